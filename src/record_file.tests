@@ -1,0 +1,84 @@
+const header = `{"machine":"laptop","players":["bo","ann"]}`
+const guess = `{"tick":3,"confirmed":{"ann":null},"guessed":{"bo":[1, 2]},"state":{"y":1.50,"x":2}}`
+
+fn parse_lines(lines: [Str]) -> Loaded { parse(lines.join("\n") + "\n") }
+
+// Returns why the line after the header is refused.
+fn refusal(line: Str) -> Text {
+  _ = parse_lines([header, line]) catch e { return "{e.line_number}: {e.reason}" }
+  "accepted"
+}
+
+test "a version is read with its inputs in the order of the players' names" {
+  loaded = parse_lines([header, "", guess])
+  expect loaded.record.machine == "laptop" and loaded.record.players == ["ann", "bo"]
+  expect loaded.record.versions(3) == [
+    Version {
+      inputs: ["null", "[1,2]"],
+      is_guessed: [false, true],
+      state: `{"x":2,"y":1.50}`,
+      line_number: 3,
+    },
+  ]
+  expect loaded.record.standing(3) == :guessed and not loaded.is_cut_off
+}
+
+test "a line with no state confirms an input" {
+  loaded = parse_lines([header, guess, `{"tick":3,"confirmed":{"bo":[1,2]}}`])
+  expect loaded.record.standing(3) == :settled and loaded.record.versions(3).size == 1
+}
+
+test "a byte-order mark, CR LF and a last line with no ending are all read" {
+  loaded = parse("\u{feff}{header}\r\n{guess}")
+  expect loaded.record.versions(3).size == 1 and not loaded.is_cut_off
+}
+
+test "a last line that's cut off is left out, and noted" {
+  loaded = parse("{header}\n{guess[..each(1..guess.size)]}")
+  expect loaded.is_cut_off and loaded.record.standing(3) == :missing
+}
+
+test "a mistake is refused, with its line" {
+  (line, reason) = each(
+    (`{"tick":-1}`, "tick must be a whole number from 0 to 72057594037927936"),
+    (`{"tick":1}`, "state is needed"),
+    (`{"tick":1,"confirmed":{"ann":0},"guessed":{"bo":0}}`, "state is needed"),
+    (`{"tick":1,"stat":{}}`, "stat isn't allowed here. Did you mean state?"),
+    (`{"tick":1,"confirmed":{"ann":0},"state":{}}`, "there's no input for bo"),
+    (`{"tick":1,"confirmed":{"cy":0}}`, "confirmed.cy isn't one of the players"),
+    (
+      `{"tick":1,"confirmed":{"ann":0},"guessed":{"ann":0},"state":{}}`,
+      "ann's input is both confirmed and guessed",
+    ),
+    (`{"tick":1,"state":7}`, "state must be an object"),
+    (`{"tick":1,"state":{"x":1,"x":2}}`, "the line has a duplicate key in an object"),
+    (`{"tick":1,"state":{"x":"\ud800"}}`, "the line has half of a surrogate pair"),
+    (`{"tick":1,"sta`, "the line must be JSON, but ends too soon"),
+  )
+  expect refusal(line) == "2: {reason}"
+}
+
+test "a state that's too deep to sort is refused" {
+  line = `{"state":` + "[".repeat(200) + "]".repeat(200) + "}"
+  expect refusal(line) == "2: the line is nested too deeply: the limit is 100 levels"
+}
+
+test "a record has to begin with a sound header" {
+  first = each(
+    "",
+    "nonsense",
+    guess,
+    `{"machine":"a","players":[]}`,
+    `{"machine":"a","players":["b","b"]}`,
+  )
+  expect parse(first) fails BadLine { line_number: 1, .. }
+}
+
+test "a damaged record is read or refused, without a panic" (at: u8, byte: u8) {
+  var contents = concat([header, "\n", guess, "\n"])
+  contents[at % contents.size] = byte
+  _ = parse(contents) catch e {
+    expect 1 <= e.line_number <= 3
+    return
+  }
+}
