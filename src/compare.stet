@@ -1,0 +1,75 @@
+// Compares machines on one tick.
+import ./record { Record, Tick, is_settled }
+
+pub table Verdict | is_difference: Bool | description: Str {
+  agreed          | false               | "all machines agree"
+  inputs_differ   | true                | "different inputs"
+  results_differ  | true                | "same inputs, different results"
+  unconfirmed     | false               | "not final on every machine"
+  missing         | false               | "missing from a record"
+}
+
+// Both machines settled the tick, on the same inputs and with the same state.
+pub spec fn agree(first: Record, second: Record, tick: Tick) -> Bool {
+  are_settled(first, second, tick)
+    and have_same_inputs(first, second, tick)
+    and first.versions(tick).last()?.state == second.versions(tick).last()?.state
+}
+
+pub spec fn differ(first: Record, second: Record, tick: Tick) -> Bool {
+  are_settled(first, second, tick) and not agree(first, second, tick)
+}
+
+pub spec fn are_settled(first: Record, second: Record, tick: Tick) -> Bool {
+  is_settled(first, tick) and is_settled(second, tick)
+}
+
+pub spec fn have_same_inputs(first: Record, second: Record, tick: Tick) -> Bool {
+  first.versions(tick).last()?.inputs == second.versions(tick).last()?.inputs
+}
+
+// Returns none unless both machines settled the tick.
+pub fn of_pair(first: Record, second: Record, tick: Tick) -> Verdict? {
+  claim (result is none) == not are_settled(first, second, tick)
+  claim (result == :agreed) == agree(first, second, tick)
+  claim (result == :inputs_differ)
+    == (differ(first, second, tick) and not have_same_inputs(first, second, tick))
+  claim (result == :results_differ)
+    == (differ(first, second, tick) and have_same_inputs(first, second, tick))
+
+  ours = try first.settled(tick)
+  theirs = try second.settled(tick)
+  if ours.inputs != theirs.inputs { return :inputs_differ }
+  if ours.state != theirs.state { :results_differ } else { :agreed }
+}
+
+// Two machines are enough to show a difference, but agreement takes them all.
+pub fn of_all(records: [Record], tick: Tick) -> Verdict {
+  claim (result == :agreed) == every first in records {
+    every second in records { agree(first, second, tick) }
+  }
+
+  claim result.is_difference == any first in records {
+    any second in records { differ(first, second, tick) }
+  }
+
+  claim (result == :inputs_differ) == any first in records {
+    any second in records {
+      are_settled(first, second, tick) and not have_same_inputs(first, second, tick)
+    }
+  }
+
+  // The harm: a tick that some machine never recorded passes for agreement.
+  claim if result == :agreed {
+    every machine in records { not machine.versions(tick).is_empty() }
+  }
+
+  if any_pair_is(:inputs_differ, records, tick) { return :inputs_differ }
+  if any_pair_is(:results_differ, records, tick) { return :results_differ }
+  if records.all(machine => machine.settled(tick) is not none) { return :agreed }
+  if records.any(machine => machine.standing(tick) == :missing) { :missing } else { :unconfirmed }
+}
+
+fn any_pair_is(verdict: Verdict, records: [Record], tick: Tick) -> Bool {
+  records.any(first => records.any(second => of_pair(first, second, tick) == verdict))
+}

@@ -1,0 +1,37 @@
+// Builds records for tests from sketches, which have a character for each tick from 0:
+//
+//     0 to 9   settled, with that digit as the state's x
+//     i        settled, with x at 0 but another input
+//     c        guessed wrongly, and then corrected so that it's like 0
+//     ?        still a guess, with x at 0
+//     g        still a guess, with x at 9
+//     !        guessed wrongly and never redone, with x at 9
+//     -        missing
+import ./record { Record, Version }
+
+pub fn version(input: Str, is_guessed: Bool, x: Int) -> Version {
+  Version { inputs: [input], is_guessed: [is_guessed], state: "\{\"x\":{x}}", line_number: 1 }
+}
+
+// The machines are named m0, m1 and so on.
+pub fn records(sketches: [Str]) -> List<Record> {
+  List.filled_by(sketches.size, index => draw("m{index}", sketches[index]))
+}
+
+fn draw(machine: Str, sketch: Str) -> Record {
+  var drawn = Record(machine, ["ann"])
+  for tick, mark in sketch.bytes {
+    if mark is 'c' | 'g' | '!' { drawn.add_version(tick, version("1", true, 9)) }
+    match mark {
+      '0'..='9' => drawn.add_version(tick, version("0", false, mark - '0'))
+      'i' => drawn.add_version(tick, version("1", false, 0))
+      'c' => drawn.add_version(tick, version("0", false, 0))
+      '?' => drawn.add_version(tick, version("0", true, 0))
+      '!' => drawn.confirm(tick, 0, "0")
+      'g' | '-' => {}
+      else => panic("a sketch has only the marks above")
+    }
+  }
+
+  drawn
+}
