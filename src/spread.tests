@@ -1,0 +1,30 @@
+import ./record { Version }
+import ./sketches
+
+fn machine_with(states: [Str]) -> Record {
+  var machine = Record("m", ["ann"])
+  for tick, state in states {
+    machine.add_version(tick, Version { ..sketches.version("0", false, 0), state })
+  }
+
+  machine
+}
+
+test "fields are listed as they're reached, even one that heals" {
+  zeros = `{"score":0,"speed":0,"x":0}`
+  steady = machine_with([zeros, zeros, zeros])
+  drifting = machine_with([
+    `{"score":0,"speed":1,"x":0}`,
+    `{"score":0,"speed":0,"x":1}`,
+    `{"score":1,"speed":0,"x":1}`,
+  ])
+  expect follow([steady, steady, drifting], [0, 1, 2]) == [
+    Reach { path: "speed", first: 0, last: 0, tick_count: 1 },
+    Reach { path: "x", first: 1, last: 2, tick_count: 2 },
+    Reach { path: "score", first: 2, last: 2, tick_count: 1 },
+  ]
+}
+
+test "guesses, discarded versions and gaps spread nothing" {
+  expect follow(sketches.records(["00000", "icg!-"]), [0, 1, 2, 3, 4]).is_empty()
+}
