@@ -7,7 +7,9 @@
 //     g        still a guess, with x at 9
 //     !        guessed wrongly and never redone, with x at 9
 //     -        missing
+import ./analysis { Analysis }
 import ./record { Record, Version }
+import ./record_file { Loaded }
 
 pub fn version(input: Str, is_guessed: Bool, x: Int) -> Version {
   Version { inputs: [input], is_guessed: [is_guessed], state: "\{\"x\":{x}}", line_number: 1 }
@@ -34,4 +36,8 @@ fn draw(machine: Str, sketch: Str) -> Record {
   }
 
   drawn
+}
+
+pub fn analyze(machines: [Record]) -> Analysis {
+  Analysis.of(machines.map(machine => Loaded { record: machine, is_cut_off: false }))
 }

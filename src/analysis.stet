@@ -1,0 +1,48 @@
+// A match's records, with all that's worked out from them before the viewer opens.
+import ./parting { Parting }
+import ./record { Record }
+import ./record_file { Loaded }
+import ./spread { Reach }
+import ./timeline { Timeline }
+
+// Says why some records can't be compared.
+pub data Mismatch { reason: Text }
+
+pub type Analysis {
+  pub readonly records: List<Record>,
+  pub readonly timeline: Timeline,
+  pub readonly parting: Parting?,
+  pub readonly spread: List<Reach>,
+  // The machines whose records stop partway through a line.
+  pub readonly cut_off: List<Text>,
+} where records.size >= 2
+
+pub fn Analysis.of(take files: List<Loaded>) -> Analysis {
+  cut_off = files.filter_map(file => if file.is_cut_off { copy file.record.machine } else { none })
+  var records = List<Record>()
+  for file in take files { records.push(take file.record) }
+  check_are_one_match(records)
+
+  whole = Timeline.of(records) else fail Mismatch { reason: "none of the records has a tick" }
+  found = parting.find(records)
+  ticks_apart = whole.recorded.filter(tick => found is some(start) and tick >= start.tick)
+  reaches = spread.follow(records, ticks_apart)
+  Analysis { records, timeline: whole, parting: found, spread: reaches, cut_off }
+}
+
+fn check_are_one_match(records: [Record]) {
+  [first, _, ..] = records else fail Mismatch { reason: "it takes at least two records to compare" }
+  var names = Set<Text>()
+  for other in records {
+    // A file that's given twice would agree with itself.
+    if not names.add(other.machine) {
+      fail Mismatch { reason: "two records are from the machine {other.machine}" }
+    }
+
+    if other.players != first.players {
+      fail Mismatch { reason: "{first.machine} and {other.machine} list different players" }
+    }
+  }
+}
+
+pub fn Analysis.players(self) -> [Text] { @records[0].players }

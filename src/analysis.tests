@@ -1,0 +1,23 @@
+import ./sketches { analyze }
+
+test "the spread leaves out a difference that healed before the parting" {
+  expect analyze(sketches.records(["00000", "10011"])).spread
+    == [Reach { path: "x", first: 3, last: 4, tick_count: 2 }]
+  expect analyze(sketches.records(["00", "10"])).spread.is_empty()
+}
+
+test "records that can't be compared are refused" {
+  one = sketches.records(["0"])
+  (records, reason) = each(
+    (one, "it takes at least two records to compare"),
+    (one + one, "two records are from the machine m0"),
+    (one + [Record("m1", ["bo"])], "m0 and m1 list different players"),
+    (sketches.records(["", ""]), "none of the records has a tick"),
+  )
+  _ = analyze(records) catch e {
+    expect e.reason == reason
+    return
+  }
+
+  panic("they were accepted")
+}
