@@ -1,0 +1,30 @@
+// The game knows nothing of how records are compared, so these tests check the whole analysis, from
+// the text of the records on, against a bug that was planted at a known tick.
+import ./compare { Verdict }
+
+test "a sound game never diverges, however much it mispredicts" {
+  found = play(u64(each(0..12)), none)
+  expect found.parting is none and found.timeline.redone.size > 50
+  expect found.timeline.count(:agreed) == 237 and found.timeline.count(:missing) == 3
+}
+
+test "a planted bug is found at its tick, as the right kind, on the right machine" {
+  tick: Tick = each(0, 1, 60, 127, 239)
+  (bug, verdict) = each(
+    (Bug.rounds_differently(tick), Verdict.results_differ),
+    (Bug.garbles_input(tick), Verdict.inputs_differ),
+  )
+  found = play(u64(each(0..3)), bug)
+  parting = try found.parting
+  expect parting.tick == tick and not parting.pairs.is_empty()
+  expect parting.pairs.all(
+    pair => pair.verdict == verdict and (pair.first == 1 or pair.second == 1)
+  )
+
+  origins = found.spread.filter(reach => reach.first == tick).map(reach => reach.path)
+  expect origins.has("karts.ann.speed")
+}
+
+test "the sample's rounding error ends up changing a score" {
+  expect sample().spread.any(reach => reach.path.ends_with("score") and reach.last == 239)
+}
