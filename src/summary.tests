@@ -1,0 +1,37 @@
+import ./sketches
+
+fn said(lanes: [Str]) -> List<Text> {
+  lines(sketches.analyze(sketches.records(lanes))).map(line => copy line.text)
+}
+
+test "the all-clear is given only if every tick agrees" {
+  expect said(["0c0", "00c"]) == ["No divergence: all machines agree on ticks 0 to 2"]
+  expect said(["00000", "010-?"]) == [
+    "No lasting difference was found, but 2 ticks couldn't be compared",
+    "Of ticks 0 to 4: 2 agreed, 1 differed and healed, 1 missing, 1 not final",
+  ]
+  expect said(["0", ""])[0] == "No lasting difference was found, but 1 tick couldn't be compared"
+}
+
+test "a parting is told with its kind, its machines and its fields" {
+  expect said(["000", "0i1"]) == [
+    "Worlds parted at tick 1: different inputs",
+    "Machines: m0 ≠ m1",
+    "Began in the inputs, and later spread to 1 field",
+  ]
+}
+
+test "both kinds are told if they begin together" {
+  expect said(["00", "0i", "01"])[..4] == [
+    "Worlds parted at tick 1: different inputs",
+    "Machines: m0 ≠ m1, m1 ≠ m2",
+    "Worlds parted at tick 1: same inputs, different results",
+    "Machines: m0 ≠ m2",
+  ]
+}
+
+test "a parting that follows unverified ticks may have begun in them" {
+  expect said(["0000", "0-!1"])[3]
+    == "It may have begun earlier: ticks 1 to 2 couldn't be compared."
+  expect said(["00", "-1"])[3] == "It may have begun earlier: tick 0 couldn't be compared."
+}
