@@ -9,6 +9,7 @@ import system
 import terminal
 import extra/term_ui as ui
 import ./analysis { Analysis }
+import ./app { App }
 import ./demo
 import ./record_file { Loaded }
 import ./view
@@ -43,8 +44,11 @@ fn load(options: Options) -> Analysis {
 
 // Takes over the terminal, runs the view until it ends, and then puts the terminal back.
 fn run_on_screen(found: Analysis) -> ui.Ending {
+  var app = App(found)
   (ending, received) = terminal.full_screen(time_to_stop, screen => with ScreenIo = screen.io() {
-    ui.run_without_undo((edit provider) => with ui.View = edit provider { view.show(found) })
+    ui.run(edit app, (edit draft, edit provider) => with ui.View = edit provider {
+      view.show(edit draft, found)
+    })
   })
 
   // If a signal stopped the program, it exits by that signal once main has returned.

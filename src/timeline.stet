@@ -12,6 +12,8 @@ pub type Timeline {
   pub readonly recorded: List<Tick>,
   // Those that any machine ran more than once.
   pub readonly redone: List<Tick>,
+  // The most times that one machine redid one tick.
+  pub readonly most_corrections: Size,
 } where stretches.size > 0
 
 // Returns none if no record has a tick.
@@ -35,7 +37,14 @@ pub fn Timeline.of(records: [Record]) -> Timeline? {
   }
 
   redone = recorded.filter(tick => records.any(machine => machine.versions(tick).size > 1))
-  Timeline { stretches, recorded, redone }
+  var most_corrections = 0
+  for machine in records {
+    for _, history in machine.histories {
+      most_corrections = max(most_corrections, history.versions.size - 1)
+    }
+  }
+
+  Timeline { stretches, recorded, redone, most_corrections }
 }
 
 fn append(edit stretches: List<Stretch>, next: Stretch) {

@@ -2,6 +2,9 @@
 import extra/term_ui as ui
 import extra/tui { Style }
 import ./analysis { Analysis }
+import ./app { App }
+import ./cursor { Landmark }
+import ./lanes { Layout }
 import ./summary { Emphasis }
 
 table emphasis_style(emphasis: Emphasis) -> Style {
@@ -11,7 +14,47 @@ table emphasis_style(emphasis: Emphasis) -> Style {
   :plain     => Style {}
 }
 
-pub fn show(found: Analysis) {
+// A letter jumps forward, and its capital jumps back.
+table jump_keys(landmark: Landmark) -> (Char, Char) {
+  :verdict_change => ('n', 'N')
+  :correction     => ('c', 'C')
+  :spread         => ('s', 'S')
+}
+
+pub fn show(edit state: App, found: Analysis) {
+  // A notice lasts until the next key.
+  ui.intercept_keys(_ => {
+    state.notice.clear()
+    false
+  })
+
   for line in summary.lines(found) { ui.text(line.text, style: emphasis_style(line.emphasis)) }
+  ui.separator()
+  ui.with_size((columns, rows) => {
+    timeline_keys(edit state, found, lanes.visible_ticks(columns))
+    layout = Layout.within(rows * 11 / 20, found)
+    ui.canvas(height: :fixed(layout.height()), (edit frame) => {
+      lanes.draw(edit frame, found, layout, state.tick, state.machine)
+    })
+  })
+
+  ui.label(state.notice, style: emphasis_style(:caution))
   if ui.is_pressed(:char('q')) { ui.quit() }
+}
+
+fn timeline_keys(edit state: App, found: Analysis, page: Size) {
+  if ui.is_pressed(:left) or ui.is_pressed(:char('h')) { state.step(found, -1) }
+  if ui.is_pressed(:right) or ui.is_pressed(:char('l')) { state.step(found, 1) }
+  if ui.is_pressed(:char('[')) { state.step(found, -page) }
+  if ui.is_pressed(:char(']')) { state.step(found, page) }
+  if ui.is_pressed(:home) { state.go_to(found.timeline.first()) }
+  if ui.is_pressed(:end) { state.go_to(found.timeline.last()) }
+  if ui.is_pressed(:char('d')) { state.go_to_parting(found) }
+  if ui.is_pressed(:char('m')) { state.change_machine(found, 1) }
+  if ui.is_pressed(:char('M')) { state.change_machine(found, -1) }
+  for landmark in Landmark.all {
+    (forward, back) = jump_keys(landmark)
+    if ui.is_pressed(:char(forward)) { state.jump(found, landmark, :forward) }
+    if ui.is_pressed(:char(back)) { state.jump(found, landmark, :back) }
+  }
 }
