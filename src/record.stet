@@ -20,12 +20,12 @@ pub data History {
 }
 
 // How a tick was left when the record ended. Only a settled tick can be compared.
-pub table Standing | description: Str {
-  settled          | "final, with all inputs confirmed"
-  guessed          | "an input was never confirmed"
-  uncorrected      | "a wrong guess was never redone"
-  rolled_back      | "rolled back and never redone"
-  missing          | "missing from the record"
+pub table Standing | brief: Str    | description: Str {
+  settled          | "final"       | "final, with all inputs confirmed"
+  guessed          | "unconfirmed" | "an input was never confirmed"
+  uncorrected      | "wrong guess" | "a wrong guess was never redone"
+  rolled_back      | "rolled back" | "rolled back and never redone"
+  missing          | "missing"     | "missing from the record"
 }
 
 // Rule 1: the last version still stands, and it ran on the real input of every player.

@@ -1,0 +1,141 @@
+// What the panes below the lanes say, as rows of text.
+import ./analysis { Analysis }
+import ./compare
+import ./record { Record, Tick, Value, Version }
+import ./values { Field }
+
+// A state that lacks a field shows this, which can't be mistaken for a JSON value.
+const absent = "(absent)"
+
+// A row's relation to the divergence. The fields pane lists its rows in this order.
+pub table Flag  | sign: Str {
+  newly_differs | "»"
+  differs       | "≠"
+  plain         | " "
+}
+
+// A value that isn't settled is shown, but takes no part in a comparison.
+pub data Cell { text: Text, is_compared: Bool = true }
+pub data Row { label: Text, cells: List<Cell>, flag: Flag = :plain }
+pub data Sheet { title: Text, headings: List<Text>, rows: List<Row> }
+
+fn text_row(label: Str, texts: [Text], flag: Flag = :plain) -> Row {
+  Row { label, cells: texts.map(text => Cell { text }), flag }
+}
+
+// Each machine's last version of a tick, side by side.
+pub fn fields(found: Analysis, tick: Tick) -> Sheet {
+  records = found.records
+  var rows = List<Row>()
+  for player, name in found.players() {
+    inputs: List<Value?> =
+      records.map(machine => machine.versions(tick).last().map(last => copy last.inputs[player]))
+    rows.push(compared_row(records, tick, Field { path: "input {name}", values: inputs }))
+  }
+
+  reached_now =
+    Set.of(found.spread.filter(reach => reach.first == tick).map(reach => copy reach.path))
+  states = records.map(machine => last_state(machine, tick))
+  for field in values.line_up(states) {
+    var row = compared_row(records, tick, field)
+    if reached_now.has(field.path) { row.flag = :newly_differs }
+    rows.push(row)
+  }
+
+  // Inputs that differ come before everything, since they explain the rest.
+  causes = rows[..found.players().size].filter(row => row.flag == :differs)
+  rows.retain(row => not causes.has(row))
+  rows.sort_by(row => Int(row.flag))
+  Sheet {
+    title: "Tick {tick}: {compare.of_all(records, tick).description}",
+    headings: records.map(machine => copy machine.machine),
+    rows: [text_row("(version)", records.map(machine => version_text(machine, tick)))]
+      + causes
+      + rows,
+  }
+}
+
+fn last_state(machine: Record, tick: Tick) -> Str {
+  if machine.versions(tick).last() is some(last) { last.state } else { `{}` }
+}
+
+fn compared_row(records: [Record], tick: Tick, field: Field) -> Row {
+  cells = List.filled_by(records.size, index => {
+    standing = records[index].standing(tick)
+    text = if standing == :missing { "" } else { field.values[index] else absent }
+    Cell { text, is_compared: standing == :settled }
+  })
+
+  compared = cells.filter(cell => cell.is_compared)
+  differs = compared.any(cell => cell.text != compared[0].text)
+  Row { label: field.path, cells, flag: if differs { :differs } else { :plain } }
+}
+
+fn version_text(machine: Record, tick: Tick) -> Text {
+  if machine.settled(tick) is some(last) { return "final, line {last.line_number}" }
+  machine.standing(tick).brief
+}
+
+// Every version of a tick on one machine, each followed by what it changed.
+pub fn corrections(machine: Record, tick: Tick) -> Sheet {
+  versions = machine.versions(tick)
+  var rows = List<Row>()
+  for index, version in versions {
+    name = if index == 0 { "first run" } else { "redo {index}" }
+    rows.push(text_row("{name}, line {version.line_number}", [
+      inputs_text(machine.players, version),
+    ]))
+    if index > 0 { rows.append(changes(versions[index - 1], version)) }
+  }
+
+  if machine.histories.get(tick) is some(history) {
+    known = List.filled_by(machine.players.size, player => {
+      "{machine.players[player]}={history.confirmed[player] else "(never)"}"
+    })
+
+    rows.push(text_row("confirmed inputs", [known.join(" ")]))
+  }
+
+  Sheet {
+    title: "Tick {tick}: {machine.standing(tick).description}",
+    headings: ["{machine.machine} (? follows a guess)"],
+    rows,
+  }
+}
+
+fn inputs_text(players: [Text], version: Version) -> Text {
+  List
+    .filled_by(players.size, player => {
+      "{players[player]}={version.inputs[player]}{if version.is_guessed[player] { "?" } else { "" }}"
+    })
+    .join(" ")
+}
+
+fn changes(earlier: Version, later: Version) -> List<Row> {
+  changed = values.line_up([earlier.state, later.state]).filter(field => field.differs())
+  changed.map(field => {
+    text_row("  {field.path}", ["{field.values[0] else absent} → {field.values[1] else absent}"])
+  })
+}
+
+// The fields that the divergence reached, with a row for each item of `found.spread`.
+pub fn spread(found: Analysis, tick: Tick) -> Sheet {
+  start = found.parting?.tick else return Sheet {
+    title: "Tick {tick}: there's no lasting difference",
+    headings: [],
+    rows: [],
+  }
+
+  reached = found.spread.count(reach => reach.first <= tick)
+  Sheet {
+    title: "Tick {tick}: {reached} of {found.spread.size.with_noun("field", "fields")} reached",
+    headings: ["first differs", "last differs", "ticks differing"],
+    rows: found.spread.map(
+      reach => text_row(
+        reach.path,
+        ["{reach.first} (+{reach.first - start})", "{reach.last}", "{reach.tick_count}"],
+        if reach.first == tick { :newly_differs } else { :plain },
+      )
+    ),
+  }
+}
