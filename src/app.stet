@@ -1,19 +1,43 @@
 // What the user is looking at. The analysis is kept apart, since this is copied for every key.
 import ./analysis { Analysis }
 import ./cursor { Direction, Landmark }
+import ./details { Sheet }
 import ./record { Tick }
+
+pub table Pane | title: Str {
+  fields       | "Fields"
+  corrections  | "Corrections"
+  spread       | "Spread"
+}
 
 pub data App {
   tick: Tick,
   // The chosen machine's position among the records.
   machine: Size = 0,
+  pane: Pane = :fields,
+  row: Size = 0,
   // Why the last key did nothing, or else empty.
   notice: Text = "",
 }
 
 pub fn App.new(found: Analysis) -> App { App { tick: cursor.opening_tick(found) } }
 
-pub fn App.go_to(edit self, tick: Tick) { @tick = tick }
+pub fn App.sheet(self, found: Analysis) -> Sheet {
+  match @pane {
+    :fields => details.fields(found, @tick)
+    :corrections => details.corrections(found.records[@machine], @tick)
+    :spread => details.spread(found, @tick)
+  }
+}
+
+pub fn App.open(edit self, pane: Pane) { (@pane, @row) = (pane, 0) }
+
+pub fn App.go_to(edit self, tick: Tick) {
+  @tick = tick
+
+  // Only the spread has the same rows on every tick.
+  if @pane != :spread { @row = 0 }
+}
 
 pub fn App.step(edit self, found: Analysis, offset: Int) {
   @go_to(cursor.moved(found, @tick, offset))
@@ -31,4 +55,13 @@ pub fn App.jump(edit self, found: Analysis, landmark: Landmark, direction: Direc
 
 pub fn App.change_machine(edit self, found: Analysis, offset: Int) {
   @machine = (@machine + offset).floor_mod(found.records.size)
+}
+
+// Goes from the selected field of the spread to its values on the tick where it first differs.
+pub fn App.follow_row(edit self, found: Analysis) {
+  if @pane != :spread { return }
+  reach = found.spread[@row]
+  (@pane, @tick) = (:fields, reach.first)
+  @row = @sheet(found).rows.find_where(row => row.label == reach.path)
+    else panic("a field is listed on a tick where it differs")
 }

@@ -46,7 +46,9 @@ fn load(options: Options) -> Analysis {
 fn run_on_screen(found: Analysis) -> ui.Ending {
   var app = App(found)
   (ending, received) = terminal.full_screen(time_to_stop, screen => with ScreenIo = screen.io() {
-    ui.run(edit app, (edit draft, edit provider) => with ui.View = edit provider {
+    // Leaving the mouse to the terminal lets the user select a value and copy it.
+    options = ui.Options { uses_mouse: false }
+    ui.run(edit app, options, (edit draft, edit provider) => with ui.View = edit provider {
       view.show(edit draft, found)
     })
   })

@@ -2,9 +2,10 @@
 import extra/term_ui as ui
 import extra/tui { Style }
 import ./analysis { Analysis }
-import ./app { App }
+import ./app { App, Pane }
 import ./cursor { Landmark }
 import ./lanes { Layout }
+import ./sheet_view
 import ./summary { Emphasis }
 
 table emphasis_style(emphasis: Emphasis) -> Style {
@@ -36,10 +37,30 @@ pub fn show(edit state: App, found: Analysis) {
     ui.canvas(height: :fixed(layout.height()), (edit frame) => {
       lanes.draw(edit frame, found, layout, state.tick, state.machine)
     })
+
+    panes(edit state, found, columns)
   })
 
   ui.label(state.notice, style: emphasis_style(:caution))
   if ui.is_pressed(:char('q')) { ui.quit() }
+}
+
+fn panes(edit state: App, found: Analysis, columns: Size) {
+  if ui.is_pressed(:tab) { state.open(Pane.all[(Int(state.pane) + 1) % Pane.all.size]) }
+  sheet = state.sheet(found)
+  ui.separator()
+  ui.row(() => {
+    ui.label(sheet.title, style: Style { bold: true }, width: :fill)
+    for pane in Pane.all {
+      ui.label(" {pane.title} ", style: Style { color: :cyan, reverse: pane == state.pane })
+    }
+  })
+
+  if ui.is_pressed(:char('j')) and state.row + 1 < sheet.rows.size { state.row += 1 }
+  if ui.is_pressed(:char('k')) and state.row > 0 { state.row -= 1 }
+  kept_column = if state.pane == :fields { state.machine } else { 0 }
+  state.row = sheet_view.show(state.pane.name, sheet, state.row, kept_column, columns)
+  if ui.is_pressed(:enter) and state.row < sheet.rows.size { state.follow_row(found) }
 }
 
 fn timeline_keys(edit state: App, found: Analysis, page: Size) {

@@ -33,3 +33,21 @@ test "a jump with nowhere to go says so, until the next key" {
   expect after("S", found).1.contains("There's no earlier spread to a new field.")
   expect not after("Sl", found).1.contains("There's no")
 }
+
+test "Tab goes through the panes, and m through the machines" {
+  found = demo.sample()
+  expect after("", found).1.contains("» karts.ann.speed")
+  expect after("\tm", found).1.contains("bo-mac (? follows a guess)")
+  expect after("\tM", found).1.contains("cy-deck (? follows a guess)")
+  expect after("\t\t", found).1.contains("first differs")
+  expect after("\t\t\t", found) == after("", found)
+}
+
+test "Enter goes from a field of the spread to where it first differs" {
+  found = demo.sample()
+  down = each("j", "\x1b[B")
+  for index, reach in found.spread {
+    (state, screen) = after("\t\t" + down.repeat(index) + "\r", found)
+    expect state.tick == reach.first and screen.contains("» {reach.path}")
+  }
+}

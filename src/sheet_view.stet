@@ -1,0 +1,78 @@
+// Draws a Sheet as a table that scrolls.
+import unicode
+import extra/term_ui as ui
+import extra/tui { Style }
+import ./details { Cell, Flag, Row, Sheet }
+
+const min_cell_width = 14
+
+// What the table takes for itself: a gap before each cell, and a scrollbar.
+const column_gap = 2
+const scrollbar_width = 2
+
+// How much of what two values share is kept ahead of their first difference.
+const context_chars = 4
+
+table flag_style(flag: Flag) -> Style {
+  :newly_differs => Style { color: :red, bold: true }
+  :differs       => Style { color: :red }
+  :plain         => Style {}
+}
+
+// Returns the selected row. If the columns don't all fit, `kept_column` is among those shown.
+pub fn show(name: Str, sheet: Sheet, selected: Size, kept_column: Size, width: Size) -> Size {
+  widest_label = sheet.rows.map(row => unicode.display_width(row.label)).max() else 0
+  label_width = min(widest_label + 2, width * 2 / 5)
+  room = width - label_width - scrollbar_width
+  count = min(sheet.headings.size, max(room / (min_cell_width + column_gap), 1))
+  first = (kept_column - count + 1).clamp(0, sheet.headings.size - count)
+
+  var columns: List<ui.TableColumn> = [ui.TableColumn { title: "", width: :fixed(label_width) }]
+  cell_width = max(room / max(count, 1) - column_gap, 1)
+  for heading in sheet.headings[first..first + count] {
+    columns.push(ui.TableColumn { title: heading, width: :fixed(cell_width) })
+  }
+
+  ui.table_list(name, columns, sheet.rows.size, selected, takes_focus: false, (index, column) => {
+    row = sheet.rows[index]
+    if column == 0 {
+      // The end of a path says more than its start.
+      label = unicode.truncate_start(row.label, max(label_width - 2, 1))
+      return ui.label("{row.flag.sign} {label}", style: flag_style(row.flag))
+    }
+
+    cell = row.cells[first + column - 1]
+    style = if cell.is_compared { flag_style(row.flag) } else { Style { dim: true } }
+    ui.label(excerpt(row, cell, cell_width), style: style)
+  })
+}
+
+// Two long values often differ only near their ends, so this drops their shared start to make room.
+fn excerpt(row: Row, cell: Cell, width: Size) -> Text {
+  if unicode.display_width(cell.text) <= width { return cell.text }
+  rivals = row.cells.filter(other => other.is_compared and other.text != cell.text)
+  shared = rivals.map(other => shared_char_count(cell.text, other.text)).min() else 0
+  chars = cell.text.char_list()
+  dropped = min(shared - context_chars, chars.size - width + 1)
+  if dropped <= 1 { return cell.text }
+
+  var rest = "…"
+  for char in chars[dropped..] { rest.push_char(char) }
+  rest
+}
+
+fn shared_char_count(first: Str, second: Str) -> Size {
+  others = second.char_list()
+  for index, char in first.char_list() {
+    if others.get(index) != char { return index }
+  }
+
+  first.char_count()
+}
+
+test "a value that's too long is cut so that its difference shows" {
+  cells: List<Cell> = [Cell { text: "0.30000000000000004" }, Cell { text: "0.30000000000000007" }]
+  row = Row { label: "x", cells }
+  expect excerpt(row, cells[0], 8) == "…0000004" and excerpt(row, cells[1], 8) == "…0000007"
+  expect excerpt(row, cells[0], 19) == cells[0].text
+}
