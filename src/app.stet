@@ -10,12 +10,20 @@ pub table Pane | title: Str {
   spread       | "Spread"
 }
 
+pub table Dialog | title: Str {
+  help           | "Keys, verdicts and lanes"
+  go_to          | "Go to tick"
+  whole_row      | "In full"
+}
+
 pub data App {
   tick: Tick,
   // The chosen machine's position among the records.
   machine: Size = 0,
   pane: Pane = :fields,
   row: Size = 0,
+  dialog: Dialog? = none,
+  typed_tick: Text = "",
   // Why the last key did nothing, or else empty.
   notice: Text = "",
 }
@@ -48,6 +56,13 @@ pub fn App.go_to_parting(edit self, found: Analysis) {
   @notice = "There's no lasting difference."
 }
 
+pub fn App.go_to_typed(edit self, found: Analysis) {
+  (first, last) = (found.timeline.first(), found.timeline.last())
+  @dialog = none
+  if @typed_tick.trim().to_int() is some(tick) and first <= tick <= last { return @go_to(tick) }
+  @notice = "The ticks run from {first} to {last}."
+}
+
 pub fn App.jump(edit self, found: Analysis, landmark: Landmark, direction: Direction) {
   if cursor.nearest(found, @tick, landmark, direction) is some(tick) { return @go_to(tick) }
   @notice = "There's no {if direction == :back { "earlier" } else { "later" }} {landmark.noun}."
@@ -57,9 +72,13 @@ pub fn App.change_machine(edit self, found: Analysis, offset: Int) {
   @machine = (@machine + offset).floor_mod(found.records.size)
 }
 
-// Goes from the selected field of the spread to its values on the tick where it first differs.
+// Goes from a field of the spread to the tick where it first differs. Other rows open in full.
 pub fn App.follow_row(edit self, found: Analysis) {
-  if @pane != :spread { return }
+  if @pane != :spread {
+    @dialog = :whole_row
+    return
+  }
+
   reach = found.spread[@row]
   (@pane, @tick) = (:fields, reach.first)
   @row = @sheet(found).rows.find_where(row => row.label == reach.path)

@@ -4,6 +4,7 @@ import extra/tui { Style }
 import ./analysis { Analysis }
 import ./app { App, Pane }
 import ./cursor { Landmark }
+import ./dialogs
 import ./lanes { Layout }
 import ./sheet_view
 import ./summary { Emphasis }
@@ -41,8 +42,21 @@ pub fn show(edit state: App, found: Analysis) {
     panes(edit state, found, columns)
   })
 
-  ui.label(state.notice, style: emphasis_style(:caution))
+  status_line(state, found)
+  if ui.is_pressed(:char('?')) { state.dialog = :help }
+  if ui.is_pressed(:char('g')) { (state.dialog, state.typed_tick) = (:go_to, "") }
   if ui.is_pressed(:char('q')) { ui.quit() }
+  dialogs.show(edit state, found)
+}
+
+fn status_line(state: App, found: Analysis) {
+  if not state.notice.is_empty() {
+    return ui.label(state.notice, style: emphasis_style(:caution))
+  }
+
+  machine = "machine {state.machine + 1}/{found.records.size}"
+  hints = "←→ tick  d divergence  s spread  m {machine}  Tab pane  ? help  q quit"
+  ui.label(hints, style: Style { dim: true })
 }
 
 fn panes(edit state: App, found: Analysis, columns: Size) {

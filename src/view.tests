@@ -1,5 +1,7 @@
 // A Session runs the view with no terminal.
 import ./demo
+import ./record { Record, Version }
+import ./sketches
 
 const right = "\x1b[C"
 const end = "\x1b[F"
@@ -50,4 +52,88 @@ test "Enter goes from a field of the spread to where it first differs" {
     (state, screen) = after("\t\t" + down.repeat(index) + "\r", found)
     expect state.tick == reach.first and screen.contains("» {reach.path}")
   }
+}
+
+test "g goes to a tick, if the match has it" {
+  found = demo.sample()
+  expect after("g127\r", found).1.contains("Tick 127: missing from a record")
+  (state, screen) = after("g{each("240", "-1", "x", "", "9".repeat(30))}\r", found)
+  expect state.tick == 137 and screen.contains("The ticks run from 0 to 239.")
+}
+
+test "the help fits on a small terminal, and Esc closes it" {
+  found = demo.sample()
+  screen = after("?", found).1
+  expect screen.contains("first, last tick") and screen.contains("no room to stack them")
+  expect after("?\x1b", found) == after("", found)
+}
+
+test "Enter shows long values in full" {
+  var records = sketches.records(["", ""])
+  for index in 0..2 {
+    state = `{"x":"` + "{index}{"a".repeat(50)}z" + `"}`
+    records[index].add_version(0, Version { ..sketches.version("0", false, 0), state })
+  }
+
+  expect after("j\r", sketches.analyze(records)).1.contains("1{"a".repeat(50)}z")
+}
+
+test "a name can't send codes to the terminal" {
+  records = sketches.records(["0"]) + [Record("\x1b[2J", ["ann"])]
+  expect not after(each("", "\tm", "\r"), sketches.analyze(records)).1.contains("\x1b")
+}
+
+type Shape = parted | agreed | one_empty | crowded | far_apart
+
+fn records_shaped(shape: Shape) -> List<Record> {
+  var records = match shape {
+    :parted | :far_apart => sketches.records(["0c-0000", "0?!ci11"])
+    :agreed => sketches.records(["0", "0"])
+    :one_empty => sketches.records(["", "c0"])
+    :crowded => sketches.records(List.filled_by(30, index => if index == 29 { "c1" } else { "c0" }))
+  }
+
+  if shape == :far_apart {
+    records[0].add_version(Size.largest(), sketches.version("0", false, 0))
+  }
+
+  records
+}
+
+type Picks = List<u8> where it.size <= 20
+
+test "no keys or screen size can lose the cursor" (
+  shape: Shape,
+  picks: Picks,
+  columns: u8,
+  rows: u8,
+) {
+  choices = [
+    "h",
+    "l",
+    "[",
+    "]",
+    "d",
+    "s",
+    "S",
+    "c",
+    "C",
+    "n",
+    "N",
+    "m",
+    "M",
+    "j",
+    "k",
+    "\t",
+    "\r",
+    "g",
+    "3",
+    "?",
+    end,
+    "\x1b[6~",
+  ]
+  found = sketches.analyze(records_shaped(shape))
+  keys = picks.map(pick => choices[pick % choices.size]).join("")
+  (state, _) = after(keys, found, (columns % 100, rows % 40))
+  expect found.timeline.first() <= state.tick <= found.timeline.last()
 }

@@ -1,0 +1,61 @@
+// The boxes that open over the screen.
+import extra/term_ui as ui
+import extra/tui { Run, Style }
+import ./analysis { Analysis }
+import ./app { App }
+import ./compare { Verdict }
+import ./lanes { Mark }
+import ./record { Standing }
+
+const keys = """
+  ← → h l  a tick     [ ]  a screen     Home End  first, last tick
+  d  where the worlds parted            g  go to a tick
+  s S  next, previous spread            c C  next, previous correction
+  n N  next, previous verdict           m M  next, previous machine
+  Tab  next pane                        ↑ ↓ k j PgUp PgDn  its rows
+  Enter  a row in full, or go to a field of the spread        q  quit
+  """
+
+pub fn show(edit state: App, found: Analysis) {
+  dialog = state.dialog else return
+  ui.dialog(dialog.name, "{dialog.title} (Esc closes)", width: :fixed(76), () => {
+    match dialog {
+      :help => help()
+      :go_to => go_to(edit state, found)
+      :whole_row => whole_row(state, found)
+    }
+
+    if ui.is_pressed(:escape) or ui.is_pressed(:enter) or ui.is_pressed(:char('q')) {
+      state.dialog = none
+    }
+  })
+}
+
+fn help() {
+  for line in keys.lines() { ui.label(line) }
+  ui.separator()
+  for verdict in Verdict.all { legend(lanes.verdict_mark(verdict), verdict.description) }
+  ui.separator()
+  for standing in Standing.all { legend(lanes.standing_mark(standing), standing.description) }
+  ui.label("A  in a difference, machines with one letter agree with each other")
+  ui.label("▲  a redo that changed the state, and · one that didn't")
+  ui.label("3  that many redos, where there's no room to stack them")
+}
+
+fn legend(mark: Mark, meaning: Str) {
+  ui.styled_text([Run { text: "{mark.glyph}", style: mark.style }, Run { text: "  {meaning}" }])
+}
+
+fn go_to(edit state: App, found: Analysis) {
+  if ui.text_input("tick", edit state.typed_tick) { state.go_to_typed(found) }
+}
+
+fn whole_row(state: App, found: Analysis) {
+  sheet = state.sheet(found)
+  row = sheet.rows[state.row]
+  ui.text(row.label.trim(), style: Style { bold: true })
+  for index, cell in row.cells {
+    ui.text(sheet.headings[index], style: Style { color: :cyan })
+    ui.text(cell.text, style: Style { dim: not cell.is_compared })
+  }
+}
