@@ -129,5 +129,5 @@ pub fn play(seed: u64, bug: Bug?) -> Analysis {
 
 // The match that `--demo` shows.
 pub fn sample() -> Analysis {
-  play(1, :rounds_differently(137)) catch _ { panic("the demo writes valid records") }
+  play(2, :rounds_differently(137)) catch _ { panic("the demo writes valid records") }
 }
