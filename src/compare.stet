@@ -64,12 +64,17 @@ pub fn of_all(records: [Record], tick: Tick) -> Verdict {
     every machine in records { not machine.versions(tick).is_empty() }
   }
 
-  if any_pair_is(:inputs_differ, records, tick) { return :inputs_differ }
-  if any_pair_is(:results_differ, records, tick) { return :results_differ }
+  // If any two machines differ, one of them differs from the first that settled the tick.
+  if records.first_where(machine => machine.settled(tick) is not none) is some(reference) {
+    if records.any(other => of_pair(reference, other, tick) == :inputs_differ) {
+      return :inputs_differ
+    }
+
+    if records.any(other => of_pair(reference, other, tick) == :results_differ) {
+      return :results_differ
+    }
+  }
+
   if records.all(machine => machine.settled(tick) is not none) { return :agreed }
   if records.any(machine => machine.standing(tick) == :missing) { :missing } else { :unconfirmed }
-}
-
-fn any_pair_is(verdict: Verdict, records: [Record], tick: Tick) -> Bool {
-  records.any(first => records.any(second => of_pair(first, second, tick) == verdict))
 }

@@ -4,7 +4,7 @@ import unicode
 import extra/tui { Frame, Style }
 import ./analysis { Analysis }
 import ./compare { Verdict }
-import ./record { Record, Standing, Tick, Version }
+import ./record { Standing, Tick, Version }
 
 const gutter = 12
 const tick_width = 2
@@ -66,7 +66,7 @@ pub fn draw(edit frame: Frame, found: Analysis, layout: Layout, cursor: Tick, ma
   draw_overview(edit frame, found, cursor)
   window.draw_ruler(edit frame, 1)
   frame.put(1, 2, "verdict", muted)
-  window.draw_row(edit frame, 2, tick => verdict_mark(compare.of_all(found.records, tick)))
+  window.draw_row(edit frame, 2, tick => verdict_mark(whole.verdict(tick)))
 
   // If the lanes don't all fit, they scroll to keep the chosen machine in view.
   top_lane = max(machine - layout.lanes + 1, 0)
@@ -75,7 +75,7 @@ pub fn draw(edit frame: Frame, found: Analysis, layout: Layout, cursor: Tick, ma
     row = header_rows + offset * (1 + layout.depth)
     name = unicode.truncate_start(found.records[lane].machine, gutter - 2)
     frame.put(0, row, if lane == machine { "▸{name}" } else { " {name}" }, Style { bold: true })
-    window.draw_row(edit frame, row, tick => lane_mark(found.records, lane, tick))
+    window.draw_row(edit frame, row, tick => lane_mark(found, lane, tick))
     for level in 1..=layout.depth {
       frame.put(3, row + level, "redo {level}", muted)
       window.draw_row(edit frame, row + level, tick => {
@@ -130,9 +130,10 @@ fn put_mark(edit frame: Frame, column: Int, row: Int, mark: Mark, is_cursor: Boo
 }
 
 // Where machines differ, those that still agree with each other share a letter.
-fn lane_mark(records: [Record], lane: Size, tick: Tick) -> Mark {
+fn lane_mark(found: Analysis, lane: Size, tick: Tick) -> Mark {
+  records = found.records
   twin = records.find_where(other => compare.of_pair(other, records[lane], tick) == :agreed)
-  if twin is some(world) and compare.of_all(records, tick).is_difference {
+  if twin is some(world) and found.timeline.verdict(tick).is_difference {
     glyph = if "ABCDEFGHIJKLMNOPQRSTUVWXYZ".get(world) is some(letter) { Char(letter) } else { '*' }
     return Mark { glyph, style: Style { color: if world == 0 { :cyan } else { :red } } }
   }

@@ -1,3 +1,4 @@
+import ./record { Record }
 import ./sketches
 
 fn drawn(records: [Record], rows: Size = 20, cursor: Tick = 0, machine: Size = 0) -> List<Text> {

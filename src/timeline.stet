@@ -58,6 +58,12 @@ fn append(edit stretches: List<Stretch>, next: Stretch) {
 pub fn Timeline.first(self) -> Tick { @stretches[0].first }
 pub fn Timeline.last(self) -> Tick { @stretches[@stretches.size - 1].last }
 
+pub fn Timeline.verdict(self, tick: Tick) -> Verdict {
+  require @first() <= tick <= @last()
+
+  @overlapping(tick, tick)[0].verdict
+}
+
 pub fn Timeline.count(self, verdict: Verdict) -> Int {
   @stretches.sum(stretch => if stretch.verdict == verdict {
     stretch.last - stretch.first + 1
