@@ -1,5 +1,5 @@
 // Finds the first lasting difference, which is the tick where the worlds parted.
-import ./compare { Verdict, agree, differ }
+import ./compare { Verdict, agree, are_settled, differ }
 import ./record { Record, Tick }
 
 // Rule 5: two machines differ on this tick, and never agree again.
@@ -7,6 +7,13 @@ spec fn is_lasting(first: Record, second: Record, tick: Tick) -> Bool {
   differ(first, second, tick) and every later: Tick {
     if later > tick { not agree(first, second, later) }
   }
+}
+
+// The first machine's record ends on this tick, where the two settled on different states.
+spec fn end_apart(first: Record, second: Record, end: Tick) -> Bool {
+  are_settled(first, second, end)
+    and first.versions(end).last()?.state != second.versions(end).last()?.state
+    and every tick, _ in first.histories { tick <= end }
 }
 
 pub fn first_lasting_tick(records: [Record]) -> Tick? {
@@ -21,6 +28,23 @@ pub fn first_lasting_tick(records: [Record]) -> Tick? {
     every second in records {
       every tick: Tick {
         if is_lasting(first, second, tick) { result is some(found) and found <= tick }
+      }
+    }
+  }
+
+  // The harm: two players finish with different scores, and the viewer finds nothing.
+  claim every first in records {
+    every second in records {
+      every end: Tick {
+        if end_apart(first, second, end) { result is not none }
+      }
+    }
+  }
+
+  prove every first in records {
+    every second in records {
+      every end: Tick {
+        if end_apart(first, second, end) { is_lasting(first, second, end) }
       }
     }
   }
