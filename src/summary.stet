@@ -56,10 +56,14 @@ fn first_unverified(found: Analysis, start: Parting) -> Int? {
 }
 
 fn spread_text(found: Analysis, start: Tick) -> Text {
-  if found.spread.is_empty() { return "No field of the state differs, then or later" }
+  if found.spread.is_empty() {
+    return "No field of the state was seen to differ, then or later"
+  }
+
   origins = found.spread.filter(reach => reach.first == start).map(reach => copy reach.path)
   later = found.spread.size - origins.size
   origin = if origins.is_empty() { "the inputs" } else { first_few(origins) }
+  if later == 0 { return "Began in {origin}, and wasn't seen to spread" }
   "Began in {origin}, and later spread to {later.with_noun("field", "fields")}"
 }
 

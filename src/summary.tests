@@ -1,3 +1,4 @@
+import ./record_file { Loaded }
 import ./sketches
 
 fn said(lanes: [Str]) -> List<Text> {
@@ -34,4 +35,16 @@ test "a parting that follows unverified ticks may have begun in them" {
   expect said(["0000", "0-!1"])[3]
     == "It may have begun earlier: ticks 1 to 2 couldn't be compared."
   expect said(["00", "-1"])[3] == "It may have begun earlier: tick 0 couldn't be compared."
+}
+
+test "a divergence needn't spread" {
+  expect said(["00", "01"])[2] == "Began in x, and wasn't seen to spread"
+  expect said(["00", "0i"])[2] == "No field of the state was seen to differ, then or later"
+}
+
+test "a record that's cut off is pointed out" {
+  files = sketches.records(["0", "0"])
+    .map(record => Loaded { record, is_cut_off: record.machine == "m1" })
+  expect lines(Analysis.of(files))[1].text
+    == "The last line of m1's record is cut off, and was left out."
 }
