@@ -1,4 +1,4 @@
-// Types into the built program, PROGRAM, on a terminal of its own, and checks what it draws.
+// Opens a long match in the built program, PROGRAM, on a terminal of its own, and types into it.
 //
 // Keep this to starting, a key or two and quitting. Test whole screens with a ui.Session.
 import exec
@@ -59,6 +59,8 @@ fn main() {
   terminal = Exec.stream(child, :input) else panic("it has no terminal")
   var screen = tui.Pane.new(80, 24, 0)
   wait_for(terminal, edit screen, "Worlds parted at tick {parting_tick}")
+  terminal.add("c\t".bytes)
+  wait_for(terminal, edit screen, "Tick 12348: final, with all inputs confirmed")
   terminal.add("q".bytes)
 
   // Read to the end, since it can't end while the terminal's buffer is full.
