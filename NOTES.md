@@ -22,3 +22,19 @@
    they had the same ones.
 5. The viewer opens at the first lasting difference: not at one that healed, and not at a later one.
 6. Every field that differs from then on is listed, at the tick where it first did.
+
+## Other rules
+- Two machines are enough for a difference, and for it to heal, whatever a third one lacks.
+- A tick with both kinds of difference, among three or more machines, is marked `I`. If the worlds
+  part there, the summary gives both kinds.
+- Different confirmed inputs are a difference even if the states match.
+- If a machine confirms two values for one input, the later one counts.
+- The match runs from the lowest tick in any record to the highest. Ticks are 0 to 2^56.
+- With no lasting difference the viewer opens at the first tick, and it says that all machines
+  agree only if they do on every tick.
+- A field that one state lacks differs from any value, even `null`. Lists are compared by position.
+- A cell of the `match` row shows its worst tick: a difference, then missing, then not final.
+- A bad line refuses its whole file, with the line's number and exit code 1. That includes unknown
+  members, a player with no input, nesting past 100 levels and half of a surrogate pair. But a last
+  line that has no newline and isn't JSON is left out, with a warning on the screen.
+- Records are refused if two name the same machine, if their players differ or if none has a tick.
