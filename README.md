@@ -90,6 +90,8 @@ Proved, for any records once they've been read:
 - The tick where the worlds parted is the earliest on which two machines differ and never agree
   again, and it's found whenever there is one.
 
+Checked at run time: that each version has one input for every player.
+
 Only tested: reading the files; keeping track of confirmations and rollbacks (against a model); that
 values keep their exact spelling; which machines are named; the spread; and the timeline, the screen
 and the keys. A small rollback game with planted bugs tests the analysis from end to end.

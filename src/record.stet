@@ -97,6 +97,8 @@ pub fn Record.standing(self, tick: Tick) -> Standing {
 }
 
 pub fn Record.versions(self, tick: Tick) -> [Version] {
+  claim if @histories.get(tick) is some(kept) { result == kept.versions } else { result.is_empty() }
+
   history = @histories.get(tick) else return []
   history.versions
 }
