@@ -1,4 +1,5 @@
 // One machine's record of a match: every version of every tick, and which of them can be trusted.
+import ./events { Event, real_input, still_stands, versions_of }
 
 pub type Tick = Size
 
@@ -57,33 +58,130 @@ pub type Record {
   pub readonly histories: Map<Tick, History> = Map(),
   // The ticks that have been run and not rolled back, in rising order.
   live_ticks: List<Tick> = [],
+  // All that the record has been told, in order.
+  pub readonly events: ProofOnly<List<Event>> = proof_only([]),
+}
+  // Rule 1: the versions, the rolled-back marks and the confirmed inputs follow from the events.
+  claim follow_from(@histories, @events, @players.size)
+  claim are_live(@live_ticks, @events)
+
+spec fn follow_from(histories: Map<Tick, History>, told: [Event], player_count: Int) -> Bool {
+  opaque
+  every tick: Tick { follows_from(histories.get(tick), told, tick, player_count) }
 }
 
-pub fn Record.new(machine: Str, take players: List<Text>) -> Record { Record { machine, players } }
+spec fn follows_from(kept: History?, told: [Event], tick: Tick, player_count: Int) -> Bool {
+  history = kept
+    else return versions_of(told, tick).is_empty()
+      and not still_stands(told, tick)
+      and every player in 0..player_count { real_input(told, tick, player) is none }
+
+  history.versions == versions_of(told, tick)
+    and still_stands(told, tick) == (not history.versions.is_empty() and not history.is_rolled_back)
+    and history.confirmed.size == player_count
+    and every player in 0..player_count {
+      history.confirmed[player] == real_input(told, tick, player)
+    }
+}
+
+spec fn are_live(ticks: [Tick], told: [Event]) -> Bool {
+  opaque
+  is_rising(ticks) and every tick: Tick { ticks.has(tick) == still_stands(told, tick) }
+}
+
+pub spec fn is_rising(ticks: [Tick]) -> Bool {
+  every later in 0..ticks.size {
+    every earlier in 0..later { ticks[earlier] < ticks[later] }
+  }
+}
+
+pub fn Record.new(machine: Str, take players: List<Text>) -> Record {
+  claim result.events.is_empty()
+
+  Record { machine, players }
+}
 
 // Notes that the machine ran a tick, which throws away what it had worked out for any later one.
 pub fn Record.add_version(edit self, tick: Tick, take version: Version) {
   require version.inputs.size == @players.size
+  claim @events == old @events + [Event.ran(tick, version)]
 
-  for undone in @live_ticks.split_off(@live_ticks.partition_point(live => live < tick)) {
-    edit history = @histories.get(undone) else panic("a tick that was run has a history")
+  spec told = @events
+  spec kept = @histories
+  @events = proof_only(@events + [Event.ran(tick, version)])
+  roll_back(edit @histories, restart_at(edit @live_ticks, tick))
+  @histories.get_or_insert(tick, empty_history(@players.size)).add(version)
+
+  prove every other: Tick {
+    follows_from(@histories.get(other), @events, other, @players.size)
+  } by {
+    prove follows_from(kept.get(other), told, other, @players.size)
+    cases other == tick
+  }
+}
+
+// Makes `tick` the last of the live ticks, and returns those that it displaces.
+fn restart_at(edit live_ticks: List<Tick>, tick: Tick) -> List<Tick> {
+  proved require is_rising(live_ticks)
+  claim is_rising(live_ticks)
+  claim every other: Tick {
+    live_ticks.has(other) == (other == tick or (other < tick and (old live_ticks).has(other)))
+  }
+
+  claim every other: Tick {
+    result.has(other) == (other >= tick and (old live_ticks).has(other))
+  }
+
+  undone = live_ticks.split_off(live_ticks.partition_point(live => live < tick))
+  live_ticks.push(tick)
+  undone
+}
+
+fn roll_back(edit histories: Map<Tick, History>, ticks: [Tick]) {
+  claim every tick: Tick {
+    histories.get(tick) == marked((old histories).get(tick), ticks.has(tick))
+  }
+
+  for done, undone in ticks {
+    invariant every tick: Tick {
+      histories.get(tick) == marked((old histories).get(tick), ticks[..done].has(tick))
+    }
+
+    edit history = histories.get(undone) else panic("a tick that was run has a history")
     history.is_rolled_back = true
   }
+}
 
-  @live_ticks.push(tick)
-  edit history = @histories.get_or_insert(tick, empty_history(@players.size))
-  for player, input in version.inputs {
-    if not version.is_guessed[player] { history.confirmed[player] = input }
+spec fn marked(kept: History?, is_undone: Bool) -> History? {
+  if is_undone and kept is some(history) {
+    History { ..history, is_rolled_back: true }
+  } else {
+    kept
+  }
+}
+
+fn History.add(edit self, take version: Version) {
+  proved require version.inputs.size == @confirmed.size
+  claim @versions == old @versions + [version] and not @is_rolled_back
+  claim @confirmed.size == old @confirmed.size
+  claim every player, input in version.inputs {
+    @confirmed[player] == if version.is_guessed[player] { (old @confirmed)[player] } else { input }
   }
 
-  history.versions.push(version)
-  history.is_rolled_back = false
+  for player, input in version.inputs {
+    if not version.is_guessed[player] { @confirmed[player] = input }
+  }
+
+  @versions.push(version)
+  @is_rolled_back = false
 }
 
 // Notes that the machine learned a player's real input, before or after it ran the tick.
 pub fn Record.confirm(edit self, tick: Tick, player: Size, take input: Value) {
   require player < @players.size
+  claim @events == old @events + [Event.confirmed(tick, player, input)]
 
+  @events = proof_only(@events + [Event.confirmed(tick, player, input)])
   @histories.get_or_insert(tick, empty_history(@players.size)).confirmed[player] = input
 }
 
@@ -105,6 +203,19 @@ pub fn Record.versions(self, tick: Tick) -> [Version] {
 
 pub spec fn is_settled(record: Record, tick: Tick) -> Bool {
   record.histories.get(tick) is some(history) and is_final_and_confirmed(history)
+}
+
+// Rule 1, from the events alone: a tick is compared just when its last run still stands, and used
+// the input that was last confirmed for every player.
+pub proof fn settles_by_its_events(record: Record, tick: Tick) {
+  claim record.versions(tick) == versions_of(record.events, tick)
+  claim is_settled(record, tick)
+    == (still_stands(record.events, tick)
+      and versions_of(record.events, tick).last() is some(last)
+      and last.inputs.size == record.players.size
+      and every player, input in last.inputs { real_input(record.events, tick, player) == input })
+
+  prove follows_from(record.histories.get(tick), record.events, tick, record.players.size)
 }
 
 // Returns the only version of a tick that may be compared, if it has one.
