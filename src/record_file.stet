@@ -1,5 +1,6 @@
 // Reads a machine's record from JSON lines. README.md describes the format.
 import json
+import ./events { Event }
 import ./record { Record, Tick, Value, Version }
 import ./values
 
@@ -59,24 +60,68 @@ fn read_header(header: json.Node) -> Record {
   Record(machine, players)
 }
 
-fn read_tick(edit current: Record, entry: json.Node, line_number: Size) {
-  entry.deny_unknown_names(["tick", "confirmed", "guessed", "state"])
-  tick: Tick = entry.at("tick").int(0, Size.largest())
-  confirmed = read_inputs(entry.at("confirmed"), current.players)
-  guessed = read_inputs(entry.at("guessed"), current.players)
-
-  is_run = entry.get("state") is not none or guessed.any(input => input is not none)
-  if not is_run and entry.at("confirmed").has_value() {
-    for player, input in confirmed {
-      if input is some(real) { current.confirm(tick, player, real) }
-    }
-
-    return
+fn read_tick(edit current: Record, line: json.Node, line_number: Size) {
+  claim if succeeds {
+    current.events == old current.events + events_of(read_entry(line, current.players, line_number))
   }
 
-  _ = entry.at("state").entries()  // This fails unless the state is an object.
+  match take read_entry(line, current.players, line_number) {
+    :run(tick, version) => current.add_version(tick, version)
+    :late_inputs(tick, inputs) => for player, input in inputs {
+      invariant current.events == old current.events + confirmations(tick, inputs[..player])
+
+      if input is some(real) { current.confirm(tick, player, real) }
+    }
+  }
+}
+
+// What a line after the header says. Late inputs have an item for each player.
+type Entry = run(Tick, Version) | late_inputs(Tick, List<Value?>)
+
+spec fn events_of(entry: Entry) -> [Event] {
+  match entry {
+    :run(tick, version) => [Event.ran(tick, version)]
+    :late_inputs(tick, inputs) => confirmations(tick, inputs)
+  }
+}
+
+spec fn confirmations(tick: Tick, inputs: [Value?]) -> [Event] {
+  player = Size.of(inputs.size - 1) else return []
+  earlier = confirmations(tick, inputs[..player])
+  if inputs[player] is some(real) {
+    earlier + [Event.confirmed(tick, player, real)]
+  } else {
+    earlier
+  }
+}
+
+fn read_entry(line: json.Node, players: [Text], line_number: Size) -> Entry {
+  // Rule 1: an input counts as confirmed just when the line has it under "confirmed".
+  claim if succeeds and read_inputs(line.at("confirmed"), players) returns listed {
+    match result {
+      :run(_, version) => every player, input in version.inputs {
+        listed[player] == if version.is_guessed[player] { none } else { input }
+      }
+      :late_inputs(_, inputs) => inputs == listed and line.get("state") is none
+    }
+  }
+
+  line.deny_unknown_names(["tick", "confirmed", "guessed", "state"])
+  tick: Tick = line.at("tick").int(0, Size.largest())
+  confirmed = read_inputs(line.at("confirmed"), players)
+  guessed = read_inputs(line.at("guessed"), players)
+
+  is_run = line.get("state") is not none or guessed.any(input => input is not none)
+  if not is_run and line.at("confirmed").has_value() { return :late_inputs(tick, confirmed) }
+
+  _ = line.at("state").entries()  // This fails unless the state is an object.
   var inputs = List<Value>()
-  for player, name in current.players {
+  for player, name in players {
+    // The proof is found without this, but only after a long search.
+    invariant inputs.size == player and every done, input in inputs {
+      confirmed[done] == if guessed[done] is none { input } else { none }
+    }
+
     inputs.push(match (confirmed[player], guessed[player]) {
       (some(input), none) | (none, some(input)) => input
       (none, none) => fail BadLine { line_number, reason: "there's no input for {name}" }
@@ -85,8 +130,8 @@ fn read_tick(edit current: Record, entry: json.Node, line_number: Size) {
   }
 
   is_guessed = guessed.map(input => input is not none)
-  state = values.canonical(entry.at("state"))
-  current.add_version(tick, Version { inputs, is_guessed, state, line_number })
+  state = values.canonical(line.at("state"))
+  :run(tick, Version { inputs, is_guessed, state, line_number })
 }
 
 // Returns an item for each player, which is none if `inputs` doesn't name them.
