@@ -1,9 +1,9 @@
 // Finds the first lasting difference, which is the tick where the worlds parted.
-import ./compare { Verdict, agree, are_settled, differ }
+import ./compare { Verdict, agree, are_settled, differ, have_same_inputs }
 import ./record { Record, Tick }
 
 // Rule 5: two machines differ on this tick, and never agree again.
-spec fn is_lasting(first: Record, second: Record, tick: Tick) -> Bool {
+pub spec fn is_lasting(first: Record, second: Record, tick: Tick) -> Bool {
   differ(first, second, tick) and every later: Tick {
     if later > tick { not agree(first, second, later) }
   }
@@ -94,20 +94,104 @@ pub data Pair { first: Size, second: Size, verdict: Verdict, last_agreed: Tick? 
 
 pub data Parting { tick: Tick, pairs: List<Pair> }
 
+// Rules 4 and 5, for one pair that's named as having parted on `tick`.
+pub spec fn is_right(pair: Pair, records: [Record], tick: Tick) -> Bool {
+  opaque
+  if not pair.first < pair.second < records.size { return false }
+  (ours, theirs) = (records[pair.first], records[pair.second])
+  kind: Verdict = if have_same_inputs(ours, theirs, tick) {
+    :results_differ
+  } else {
+    :inputs_differ
+  }
+
+  is_lasting(ours, theirs, tick)
+    and pair.verdict == kind
+    and is_last_agreement(pair.last_agreed, ours, theirs)
+}
+
+pub spec fn is_last_agreement(found: Tick?, first: Record, second: Record) -> Bool {
+  (if found is some(last) { agree(first, second, last) } else { true }) and every tick: Tick {
+    if agree(first, second, tick) { found is some(last) and tick <= last }
+  }
+}
+
+pub spec fn names(pairs: [Pair], first: Int, second: Int) -> Bool {
+  any pair in pairs { pair.first == first and pair.second == second }
+}
+
+// `found` is the earliest lasting difference, and names just the pairs that parted there.
+pub spec fn is_first_parting(found: Parting?, records: [Record]) -> Bool {
+  opaque
+  start = found else return every tick: Tick { not any_part(records, tick) }
+  not start.pairs.is_empty()
+    and every pair in start.pairs { is_right(pair, records, start.tick) }
+    and every first in 0..records.size { names_partners(start.pairs, records, start.tick, first) }
+    and every tick: Tick {
+      if any_part(records, tick) { start.tick <= tick }
+    }
+}
+
+pub spec fn any_part(records: [Record], tick: Tick) -> Bool {
+  any first in records {
+    any second in records { is_lasting(first, second, tick) }
+  }
+}
+
+// Each later machine that parts from `first` on this tick is named with it.
+pub spec fn names_partners(pairs: [Pair], records: [Record], tick: Tick, first: Int) -> Bool {
+  first >= 0 and every second in first + 1..records.size {
+    if is_lasting(records[first], records[second], tick) { names(pairs, first, second) }
+  }
+}
+
 // Returns the first lasting difference, with each pair of machines that parted there.
 pub fn find(records: [Record]) -> Parting? {
   claim result?.tick == first_lasting_tick(records)
+  claim is_first_parting(result, records)
 
   tick = try first_lasting_tick(records)
   var pairs = List<Pair>()
-  for first, ours in records {
+  for first in 0..records.size {
+    invariant every pair in pairs { is_right(pair, records, tick) }
+    invariant every done in 0..first { names_partners(pairs, records, tick, done) }
+
     for second in first + 1..records.size {
-      theirs = records[second]
-      if compare.of_pair(ours, theirs, tick) is some(verdict) and between(ours, theirs) == tick {
-        pairs.push(Pair { first, second, verdict, last_agreed: last_agreement(ours, theirs) })
+      invariant every pair in pairs { is_right(pair, records, tick) }
+      invariant every done in 0..first { names_partners(pairs, records, tick, done) }
+      invariant every done in first + 1..second {
+        if is_lasting(records[first], records[done], tick) { names(pairs, first, done) }
+      }
+
+      if parted_pair(records, first, second, tick) is some(pair) { pairs.push(pair) }
+    }
+  }
+
+  prove every first, ours in records {
+    every second, theirs in records {
+      if is_lasting(ours, theirs, tick) {
+        is_lasting(theirs, ours, tick) and names(pairs, min(first, second), max(first, second))
       }
     }
   }
 
   Parting { tick, pairs }
+}
+
+fn parted_pair(records: [Record], first: Size, second: Size, tick: Tick) -> Pair? {
+  proved require first < second < records.size
+  proved require every earlier: Tick {
+    if is_lasting(records[first], records[second], earlier) { tick <= earlier }
+  }
+
+  claim (result is not none) == is_lasting(records[first], records[second], tick)
+  claim if result is some(pair) {
+    pair.first == first and pair.second == second and is_right(pair, records, tick)
+  }
+
+  ours = records[first]
+  theirs = records[second]
+  verdict = try compare.of_pair(ours, theirs, tick)
+  if between(ours, theirs) != tick { return none }
+  Pair { first, second, verdict, last_agreed: last_agreement(ours, theirs) }
 }
