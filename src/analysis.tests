@@ -1,3 +1,4 @@
+import ./model
 import ./sketches { analyze }
 
 test "the spread leaves out a difference that healed before the parting" {
@@ -20,4 +21,17 @@ test "records that can't be compared are refused" {
   }
 
   panic("they were accepted")
+}
+
+test "from the text of the records on, standings, verdicts and the parting are the model's" {
+  played = model.random_match(each(0..model.match_count))
+  found = played.analyze()
+  ticks = played.ticks()
+  expect found.timeline.first() == ticks.first() and found.timeline.last() == ticks.last()
+  expect found.parting == played.parting()
+  for tick in ticks {
+    expect found.timeline.verdict(tick) == played.verdict(tick)
+    expect found.records.map(machine => machine.standing(tick))
+      == played.machines.map(machine => machine.standing(tick))
+  }
 }

@@ -1,0 +1,180 @@
+// A slow, plain model of the rules in NOTES.md, and random matches to try it on. It works each
+// answer out afresh from a machine's lines, and must share no code with what it checks.
+import random
+import ./analysis { Analysis }
+import ./compare { Verdict }
+import ./parting { Pair, Parting }
+import ./record { Standing, Tick }
+import ./record_file
+
+pub const match_count = 150
+pub const players: List<Text> = ["ann", "bo"]
+pub const fields: List<Text> = ["x", "y", "z"]
+
+// Inputs are by player, and a state is by field. A line with no state only confirms inputs.
+data Line { tick: Tick, confirmed: List<Int?>, guessed: List<Int?>, state: List<Int?>? }
+
+// A machine's last run of a tick.
+pub data Run { inputs: List<Int?>, state: List<Int?> }
+
+pub data Machine { lines: List<Line> }
+pub data Match { machines: List<Machine> }
+
+fn Line.inputs(self) -> List<Int?> {
+  List.filled_by(players.size, player => @confirmed[player] else @guessed[player])
+}
+
+fn Machine.last_run_at(self, tick: Tick) -> Int? {
+  @lines.find_last_where(line => line.tick == tick and line.state is not none)
+}
+
+pub fn Machine.standing(self, tick: Tick) -> Standing {
+  at = @last_run_at(tick) else return :missing
+  if @lines[at..].any(line => line.tick < tick and line.state is not none) { return :rolled_back }
+
+  var standing = Standing.settled
+  for player, used in @lines[at].inputs() {
+    told = @lines.filter_map(line => if line.tick == tick { line.confirmed[player] } else { none })
+    if told.is_empty() { standing = :guessed } else if told.last() != used { return :uncorrected }
+  }
+
+  standing
+}
+
+pub fn Machine.final_run(self, tick: Tick) -> Run? {
+  if @standing(tick) != :settled { return none }
+  line = @lines[try @last_run_at(tick)]
+  Run { inputs: line.inputs(), state: try line.state }
+}
+
+pub fn Match.ticks(self) -> List<Tick> {
+  named = @machines.flat_map(machine => machine.lines.map(line => line.tick)).sorted()
+  List.filled_by(named[named.size - 1] - named[0] + 1, offset => Tick(named[0] + offset))
+}
+
+pub fn Match.final_runs(self, tick: Tick) -> List<Run> {
+  @machines.filter_map(machine => machine.final_run(tick))
+}
+
+pub fn Match.verdict(self, tick: Tick) -> Verdict {
+  runs = @final_runs(tick)
+  if runs.any(run => run.inputs != runs[0].inputs) { return :inputs_differ }
+  if runs.any(run => run.state != runs[0].state) { return :results_differ }
+  if @machines.any(machine => machine.standing(tick) == :missing) { return :missing }
+  if runs.size == @machines.size { :agreed } else { :unconfirmed }
+}
+
+pub fn Match.parting(self) -> Parting? {
+  ticks = @ticks()
+  for tick in ticks {
+    var pairs = List<Pair>()
+    for first in 0..@machines.size {
+      for second in first + 1..@machines.size {
+        two = Match { machines: [@machines[first], @machines[second]] }
+        verdict = two.verdict(tick)
+        if verdict is not :inputs_differ | :results_differ { continue }
+        last_agreed = ticks.last_where(other => two.verdict(other) == :agreed)
+        if last_agreed is some(healed) and healed > tick { continue }
+        pairs.push(Pair { first, second, verdict, last_agreed })
+      }
+    }
+
+    if not pairs.is_empty() { return Parting { tick, pairs } }
+  }
+
+  none
+}
+
+// Writes each machine's file, and gives those to the real program.
+pub fn Match.analyze(self) -> Analysis {
+  Analysis.of(List.filled_by(@machines.size, index => {
+    header = `{"machine":"` + "m{index}" + `","players":["bo","ann"]}` + "\n"
+    record_file.parse(header + @machines[index].lines.map(line => line.written()).join("\n"))
+  }))
+}
+
+fn Line.written(self) -> Text {
+  start = "\{\"tick\":{@tick},\"confirmed\":{object(players, @confirmed)}"
+  state = @state else return start + "}"
+  "{start},\"guessed\":{object(players, @guessed)},\"state\":{object(fields, state)}}"
+}
+
+fn object(names: [Text], values: [Int?]) -> Text {
+  var members = List<Text>()
+  for index, value in values {
+    if value is some(number) { members.push("\"{names[index]}\":{number}") }
+  }
+
+  "\{{members.join(",")}}"
+}
+
+// Two to six machines play up to a dozen ticks. Some matches are calm, and some are full of slips.
+pub fn random_match(seed: Int) -> Match {
+  var rng = random.new(u64(seed))
+  first = rng.below(3)
+  last = first + rng.below(12)
+  odds = [5, 12, 40, 400][rng.below(4)]
+  Match {
+    machines: List.filled_by(2 + rng.below(5), _ => random_machine(first, last, odds, edit rng)),
+  }
+}
+
+// Every real input and sound value is 0. Each kind of slip comes once in `odds` times.
+fn random_machine(first: Tick, last: Tick, odds: Int, edit rng: random.Rng) -> Machine {
+  var lines = List<Line>(), state: List<Int?> = [0, 0, 0], tick = first
+  while tick <= last and lines.size < 50 {
+    if rng.below(odds) == 0 {
+      state[rng.below(3)] = if rng.below(3) == 0 { none } else { 1 }
+    }
+
+    if rng.below(6) == 0 { state = [0, 0, 0] }
+
+    var run = Line { tick, confirmed: [0, 0], guessed: [none, none], state }
+    player = rng.below(2)
+    if rng.below(odds) == 0 { run.confirmed[player] = 1 }
+    if rng.below(odds) < 2 {
+      (run.confirmed[player], run.guessed[player]) = (none, rng.below(2))
+    }
+
+    lines.push(run)
+
+    // An input is confirmed for this tick, or for one on either side of it.
+    if rng.below(odds) < 2 {
+      near = max(tick + rng.below(3) - 1, 0)
+      var late = Line { tick: near, confirmed: [none, none], guessed: [none, none], state: none }
+      late.confirmed[player] = 0
+      lines.push(late)
+    }
+
+    // It rolls back, or loses a tick, or goes on to the next.
+    tick = match rng.below(odds) {
+      0 => max(tick - rng.below(4), first)
+      1 => tick + 2 + rng.below(2)
+      else => tick + 1
+    }
+  }
+
+  // The record ends in the middle of a rollback.
+  if rng.below(odds) == 0 { lines.push(lines[lines.size / 2]) }
+  Machine { lines }
+}
+
+test "the random matches reach every case that the rules name" {
+  matches = List.filled_by(match_count, seed => random_match(seed))
+  standings =
+    matches.flat_map(played => played.ticks().map(tick => played.machines[0].standing(tick)))
+  verdicts = matches.map(played => played.ticks().map(tick => played.verdict(tick)))
+  partings = matches.filter_map(played => played.parting())
+
+  expect Standing.all.all(standing => standings.has(standing))
+  expect Verdict.all.all(verdict => verdicts.any(row => row.has(verdict)))
+  expect verdicts.any(row => row.all(verdict => verdict == :agreed))
+
+  // Some differences heal.
+  expect verdicts.count(row => row.any(verdict => verdict.is_difference)) > partings.size
+  expect partings.any(start => start.pairs.any(pair => pair.verdict != start.pairs[0].verdict))
+  expect partings.any(
+    start => start.pairs.any(pair => pair.last_agreed != start.pairs[0].last_agreed)
+  )
+  expect partings.any(start => start.pairs.all(pair => pair.second >= 4))
+}
