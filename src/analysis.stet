@@ -16,6 +16,8 @@ pub type Analysis {
   // The machines whose records stop partway through a line.
   pub readonly cut_off: List<Text>,
 } where records.size >= 2
+  claim timeline.describes(@timeline, @records)
+  claim parting.is_first_parting(@parting, @records)
 
 pub fn Analysis.of(take files: List<Loaded>) -> Analysis {
   cut_off = files.filter_map(file => if file.is_cut_off { copy file.record.machine } else { none })

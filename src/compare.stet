@@ -43,21 +43,49 @@ pub fn of_pair(first: Record, second: Record, tick: Tick) -> Verdict? {
   if ours.state != theirs.state { :results_differ } else { :agreed }
 }
 
-// Two machines are enough to show a difference, but agreement takes them all.
-pub fn of_all(records: [Record], tick: Tick) -> Verdict {
-  claim (result == :agreed) == every first in records {
+// Every machine has a final, confirmed version of the tick, and they're all the same.
+pub spec fn all_agree(records: [Record], tick: Tick) -> Bool {
+  every first in records {
     every second in records { agree(first, second, tick) }
   }
+}
 
-  claim result.is_difference == any first in records {
+pub spec fn any_differ(records: [Record], tick: Tick) -> Bool {
+  any first in records {
     any second in records { differ(first, second, tick) }
   }
+}
 
-  claim (result == :inputs_differ) == any first in records {
+pub spec fn any_inputs_differ(records: [Record], tick: Tick) -> Bool {
+  any first in records {
     any second in records {
       are_settled(first, second, tick) and not have_same_inputs(first, second, tick)
     }
   }
+}
+
+pub spec fn any_lack(records: [Record], tick: Tick) -> Bool {
+  any machine in records { machine.versions(tick).is_empty() }
+}
+
+pub spec fn right_verdict(records: [Record], tick: Tick) -> Verdict {
+  opaque
+
+  claim (result == :agreed) == all_agree(records, tick)
+  claim result.is_difference == any_differ(records, tick)
+
+  if any_inputs_differ(records, tick) { return :inputs_differ }
+  if any_differ(records, tick) { return :results_differ }
+  if any_lack(records, tick) { return :missing }
+  if all_agree(records, tick) { :agreed } else { :unconfirmed }
+}
+
+// Two machines are enough to show a difference, but agreement takes them all.
+pub fn of_all(records: [Record], tick: Tick) -> Verdict {
+  claim result == right_verdict(records, tick)
+  claim (result == :agreed) == all_agree(records, tick)
+  claim result.is_difference == any_differ(records, tick)
+  claim (result == :inputs_differ) == any_inputs_differ(records, tick)
 
   // The harm: a tick that some machine never recorded passes for agreement.
   claim if result == :agreed {
