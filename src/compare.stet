@@ -73,6 +73,8 @@ pub spec fn right_verdict(records: [Record], tick: Tick) -> Verdict {
 
   claim (result == :agreed) == all_agree(records, tick)
   claim result.is_difference == any_differ(records, tick)
+  claim (result == :inputs_differ) == any_inputs_differ(records, tick)
+  claim (result == :missing) == (any_lack(records, tick) and not any_differ(records, tick))
 
   if any_inputs_differ(records, tick) { return :inputs_differ }
   if any_differ(records, tick) { return :results_differ }

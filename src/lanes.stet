@@ -3,8 +3,9 @@
 import unicode
 import extra/tui { Frame, Style }
 import ./analysis { Analysis }
-import ./compare { Verdict }
-import ./record { Standing, Tick, Version }
+import ./compare { Verdict, agree, all_agree, any_differ, any_inputs_differ }
+import ./overview { Span }
+import ./record { Standing, Tick, Version, is_settled }
 
 const gutter = 12
 const tick_width = 2
@@ -35,15 +36,6 @@ pub table standing_mark(standing: Standing) -> Mark {
   :missing     => Mark { glyph: '░', style: warning }
 }
 
-// Where the overview has many ticks in one cell, it shows the most urgent verdict among them.
-table urgency(verdict: Verdict) -> Int {
-  :agreed         => 0
-  :unconfirmed    => 1
-  :missing        => 2
-  :results_differ => 3
-  :inputs_differ  => 4
-}
-
 // How many lanes are shown, and how many rows of corrections each has.
 pub data Layout { lanes: Size, depth: Size }
 
@@ -66,7 +58,7 @@ pub fn draw(edit frame: Frame, found: Analysis, layout: Layout, cursor: Tick, ma
   draw_overview(edit frame, found, cursor)
   window.draw_ruler(edit frame, 1)
   frame.put(1, 2, "verdict", muted)
-  window.draw_row(edit frame, 2, tick => verdict_mark(whole.verdict(tick)))
+  window.draw_row(edit frame, 2, tick => tick_mark(found, tick))
 
   // If the lanes don't all fit, they scroll to keep the chosen machine in view.
   top_lane = max(machine - layout.lanes + 1, 0)
@@ -86,17 +78,37 @@ pub fn draw(edit frame: Frame, found: Analysis, layout: Layout, cursor: Tick, ma
 }
 
 fn draw_overview(edit frame: Frame, found: Analysis, cursor: Tick) {
-  whole = found.timeline
   frame.put(1, 0, "match", muted)
-  length = whole.last() - whole.first() + 1
-  cells = min(frame.columns - gutter, length)
-  for cell in 0..cells {
-    first = whole.first() + Int(i128(length) * cell / cells)
-    last = whole.first() + Int(i128(length) * (cell + 1) / cells) - 1
-    worst = whole.overlapping(first, last).max_by(stretch => urgency(stretch.verdict))
-      else panic("the stretches cover the match")
-    put_mark(edit frame, gutter + cell, 0, verdict_mark(worst.verdict), first <= cursor <= last)
+  for cell, span in overview.spans(found.timeline, max(frame.columns - gutter, 0)) {
+    put_mark(
+      edit frame,
+      gutter + cell,
+      0,
+      span_mark(found, span),
+      span.first <= cursor <= span.last,
+    )
   }
+}
+
+fn span_mark(found: Analysis, span: Span) -> Mark {
+  proved require found.timeline.first() <= span.first <= span.last <= found.timeline.last()
+
+  // Rule 2: no tick passes for agreement by sharing a cell with others that agree.
+  claim (result.glyph == '=')
+    == every tick in span.first..=span.last { all_agree(found.records, tick) }
+  claim (result.glyph is 'I' | 'R')
+    == any tick in span.first..=span.last { any_differ(found.records, tick) }
+
+  verdict_mark(overview.worst_verdict(found, span))
+}
+
+fn tick_mark(found: Analysis, tick: Tick) -> Mark {
+  // Rules 1, 2 and 4, as the `verdict` row shows them.
+  claim (result.glyph == '=') == all_agree(found.records, tick)
+  claim (result.glyph is 'I' | 'R') == any_differ(found.records, tick)
+  claim (result.glyph == 'I') == any_inputs_differ(found.records, tick)
+
+  verdict_mark(found.timeline.verdict(tick))
 }
 
 // The ticks that are in view.
@@ -131,6 +143,18 @@ fn put_mark(edit frame: Frame, column: Int, row: Int, mark: Mark, is_cursor: Boo
 
 // Where machines differ, those that still agree with each other share a letter.
 fn lane_mark(found: Analysis, lane: Size, tick: Tick) -> Mark {
+  require lane < found.records.size
+  spec own = found.records[lane]
+
+  // Rules 1 and 2: a tick that isn't final is marked so, and is never put on a side.
+  claim (result.glyph is '?' | '!' | '<' | '░') == not is_settled(own, tick)
+  claim (result.glyph == '●') == (is_settled(own, tick) and not any_differ(found.records, tick))
+
+  // A letter stands for a machine that this one agrees with.
+  claim if result.glyph is 'A'..='Z' {
+    found.records.get(Int(result.glyph) - 'A') is some(named) and agree(named, own, tick)
+  }
+
   records = found.records
   twin = records.find_where(other => compare.of_pair(other, records[lane], tick) == :agreed)
   if twin is some(world) and found.timeline.verdict(tick).is_difference {

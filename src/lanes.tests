@@ -1,3 +1,4 @@
+import ./model
 import ./record { Record }
 import ./sketches
 
@@ -30,10 +31,38 @@ test "corrections stack up, and are counted where they don't fit" {
   expect drawn(records, rows: 9)[4..7] == ["   redo 1   ·", "   redo 2   2", " m1         ●"]
 }
 
-test "one missing tick shows in the overview, however many share its cell" {
+test "one tick that doesn't agree shows in the overview, however many share its cell" {
   gap = each(0..95)
-  records = sketches.records(["0".repeat(95), "0".repeat(gap) + "-" + "0".repeat(94 - gap)])
-  expect drawn(records)[0].count("░") == 1
+  (mark, glyph) = each(("-", "░"), ("?", "?"), ("1", "R"), ("i", "I"))
+  records = sketches.records(["0".repeat(95), "0".repeat(gap) + mark + "0".repeat(94 - gap)])
+  row = drawn(records)[0]
+  expect row.count(glyph) == 1 and row.count("=") == 19
+}
+
+test "a cell of the overview shows its worst tick, wherever that comes" {
+  // Each cell has two ticks.
+  lane = "0?" + "?0" + "?-" + "-?" + "-1" + "1-" + "1i" + "i1" + "00".repeat(12)
+  expect drawn(sketches.records(["00".repeat(20), lane]))[0] == " match      ??░░RRII============"
+}
+
+test "a side that begins after the 26th machine has no letter" {
+  rows = drawn(sketches.records(List.filled(25, "0") + ["1", "2", "1"]), rows: 80)
+  expect rows.last_items(4) == [" m24        A", " m25        Z", " m26        *", " m27        Z"]
+}
+
+test "every verdict and every machine's mark is drawn where the model has it" {
+  played = model.random_match(each(0..model.match_count))
+  ticks = played.ticks()
+  layout = Layout { lanes: played.machines.size, depth: 0 }
+  var frame = Frame.new((60, layout.height()))
+  draw(edit frame, played.analyze(), layout, ticks[0], 0)
+  rows = frame.text().lines().map(line => line.words().list()[1..].join(" "))
+
+  verdicts = ticks.map(tick => model.verdict_glyph(played.verdict(tick)))
+  expect rows[0] == verdicts.join("") and rows[2] == verdicts.join(" ")
+  for lane, machine in played.machines {
+    expect rows[3 + lane] == ticks.map(tick => played.lane_glyph(machine, tick)).join(" ")
+  }
 }
 
 test "the lanes scroll to the cursor and the chosen machine" {

@@ -85,6 +85,33 @@ pub fn Match.parting(self) -> Parting? {
   none
 }
 
+// The marks are those that README.md lists.
+pub table verdict_glyph(verdict: Verdict) -> Str {
+  :agreed         => "="
+  :inputs_differ  => "I"
+  :results_differ => "R"
+  :unconfirmed    => "?"
+  :missing        => "░"
+}
+
+table standing_glyph(standing: Standing) -> Str {
+  :settled     => "●"
+  :guessed     => "?"
+  :uncorrected => "!"
+  :rolled_back => "<"
+  :missing     => "░"
+}
+
+pub fn Match.lane_glyph(self, machine: Machine, tick: Tick) -> Text {
+  if machine.final_run(tick) is some(run) and @final_runs(tick).any(other => other != run) {
+    for index, other in @machines {
+      if other.final_run(tick) == run { return "ABCDEF"[index..=index] }
+    }
+  }
+
+  standing_glyph(machine.standing(tick))
+}
+
 // Writes each machine's file, and gives those to the real program.
 pub fn Match.analyze(self) -> Analysis {
   Analysis.of(List.filled_by(@machines.size, index => {
