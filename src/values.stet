@@ -14,20 +14,67 @@ pub fn canonical(node: json.Node) -> Value {
 // One field across several states. A state that lacks the field has none for it.
 pub data Field { path: Text, values: List<Value?> }
 
-pub fn Field.differs(self) -> Bool { @values.any(value => value != @values[0]) }
+pub fn Field.differs(self) -> Bool {
+  claim result == any first in @values {
+    any second in @values { first != second }
+  }
+
+  @values.any(value => value != @values[0])
+}
+
+// What a state has at a path. Splitting a state into fields is only tested.
+pub spec fn value_at(state: Str, path: Str) -> Value? { fields_of(state).get(path) }
 
 // Lines up the fields of several states, by paths such as `ships[2].hull`.
 pub fn line_up(states: [Str]) -> List<Field> {
-  var by_path = Map<Text, List<Value?>>()
-  for index, state in states {
-    document = json.parse(state) catch _ { panic("a state is valid JSON") }
-    var path = ""
-    each_field(document.root(), edit path, (name, node) => {
-      by_path.get_or_insert_by(name, () => List.filled(states.size, none))[index] = canonical(node)
-    })
+  claim every field in result { is_lined_up(field, states) }
+  claim every state in states {
+    every path: Text {
+      if value_at(state, path) is not none {
+        any field in result { field.path == path }
+      }
+    }
   }
 
-  by_path.map((path, values) => Field { path, values })
+  split = states.map(state => fields_of(state))
+  paths_in(split).map(path => Field { path, values: split.map(fields => copy fields.get(path)) })
+}
+
+pub spec fn is_lined_up(field: Field, states: [Str]) -> Bool {
+  field.values.size == states.size
+    and every index, state in states { field.values[index] == value_at(state, field.path) }
+}
+
+// Lists each path once, in the order that they first appear.
+fn paths_in(split: [Map<Text, Value>]) -> List<Text> {
+  claim every fields in split {
+    every path, _ in fields { result.has(path) }
+  }
+
+  var paths = Set<Text>()
+  for done, fields in split {
+    invariant every earlier in split[..done] {
+      every path, _ in earlier { paths.has(path) }
+    }
+
+    spec before = paths
+    for path, _ in fields {
+      invariant every seen: Text {
+        if before.has(seen) or (fields.has(seen) and not _rest.has(seen)) { paths.has(seen) }
+      }
+
+      _ = paths.add(path)
+    }
+  }
+
+  paths.keys()
+}
+
+fn fields_of(state: Str) -> Map<Text, Value> {
+  document = json.parse(state) catch _ { panic("a state is valid JSON") }
+  var fields = Map<Text, Value>(), path = ""
+  each_field(document.root(), edit path, (name, node) => fields[name] = canonical(node))
+  fields
 }
 
 // An empty list or object counts as a field, or it would look the same as one that's absent.
