@@ -1,6 +1,6 @@
 // A match's records, with all that's worked out from them before the viewer opens.
 import ./parting { Parting }
-import ./record { Record }
+import ./record { Record, Tick }
 import ./record_file { Loaded }
 import ./spread { Reach }
 import ./timeline { Timeline }
@@ -18,6 +18,11 @@ pub type Analysis {
 } where records.size >= 2
   claim timeline.describes(@timeline, @records)
   claim parting.is_first_parting(@parting, @records)
+  claim if @parting is some(start) {
+    spread.is_spread_from(@spread, @records, start.tick)
+  } else {
+    @spread.is_empty()
+  }
 
 pub fn Analysis.of(take files: List<Loaded>) -> Analysis {
   cut_off = files.filter_map(file => if file.is_cut_off { copy file.record.machine } else { none })
@@ -27,9 +32,28 @@ pub fn Analysis.of(take files: List<Loaded>) -> Analysis {
 
   whole = Timeline.of(records) else fail Mismatch { reason: "none of the records has a tick" }
   found = parting.find(records)
-  ticks_apart = whole.recorded.filter(tick => found is some(start) and tick >= start.tick)
-  reaches = spread.follow(records, ticks_apart)
+  reaches = if found is some(start) {
+    spread_from(start.tick, records, whole.recorded)
+  } else {
+    List<Reach>()
+  }
+
   Analysis { records, timeline: whole, parting: found, spread: reaches, cut_off }
+}
+
+fn spread_from(start: Tick, records: [Record], recorded: [Tick]) -> List<Reach> {
+  proved require every tick: Tick { recorded.has(tick) == timeline.is_mentioned(records, tick) }
+  claim spread.is_spread_from(result, records, start)
+
+  ticks_apart = recorded.filter(tick => tick >= start)
+  reaches = spread.follow(records, ticks_apart)
+  prove every tick: Tick {
+    if tick >= start { spread.lists_all_on(reaches, records, tick) }
+  } by {
+    cases recorded.has(tick)
+  }
+
+  reaches
 }
 
 fn check_are_one_match(records: [Record]) {

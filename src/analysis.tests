@@ -35,3 +35,10 @@ test "from the text of the records on, standings, verdicts and the parting are t
       == played.machines.map(machine => machine.standing(tick))
   }
 }
+
+test "the spread is the model's, in the order that its fields were reached" {
+  played = model.random_match(each(0..model.match_count))
+  reaches = played.analyze().spread
+  expect reaches.sorted_by(reach => reach.path[..]) == played.spread()
+  expect reaches.map(reach => reach.first).is_sorted()
+}

@@ -6,6 +6,7 @@ import ./compare { Verdict }
 import ./parting { Pair, Parting }
 import ./record { Standing, Tick }
 import ./record_file
+import ./spread { Reach }
 
 pub const match_count = 150
 pub const players: List<Text> = ["ann", "bo"]
@@ -84,6 +85,24 @@ pub fn Match.parting(self) -> Parting? {
 
   none
 }
+
+pub fn Match.spread(self) -> List<Reach> {
+  start = @parting() else return []
+  var reaches = List<Reach>()
+  for field, path in fields {
+    ticks = @ticks().filter(tick => {
+      tick >= start.tick and are_mixed(@final_runs(tick).map(run => run.state[field]))
+    })
+
+    if ticks.first() is some(first) and ticks.last() is some(last) {
+      reaches.push(Reach { path, first, last, tick_count: ticks.size })
+    }
+  }
+
+  reaches
+}
+
+pub fn are_mixed(values: [Int?]) -> Bool { values.any(value => value != values[0]) }
 
 // The marks are those that README.md lists.
 pub table verdict_glyph(verdict: Verdict) -> Str {

@@ -1,33 +1,163 @@
 // Follows a divergence from the fields where it began to those that it reached later.
 import ./record { Record, Tick }
-import ./values
+import ./values { value_at }
 
 // A field that differed between settled versions on `tick_count` ticks, from `first` to `last`.
 pub data Reach { path: Text, first: Tick, last: Tick, tick_count: Size }
 
+// Any two machines settled the tick with different values at this path, or one with none.
+pub spec fn field_differs(records: [Record], tick: Tick, path: Str) -> Bool {
+  opaque
+  any first in records {
+    any second in records {
+      first.settled(tick) is some(ours)
+        and second.settled(tick) is some(theirs)
+        and value_at(ours.state, path) != value_at(theirs.state, path)
+    }
+  }
+}
+
+// Rule 6: just the fields that differ from `start` on are listed, each at the ticks where it first
+// and last does.
+pub spec fn is_spread_from(reaches: [Reach], records: [Record], start: Tick) -> Bool {
+  opaque
+  every reach in reaches {
+    start <= reach.first and differs_at_both_ends(reach, records)
+  }
+    and every tick: Tick {
+      if tick >= start { lists_all_on(reaches, records, tick) }
+    }
+    and has_no_repeats(reaches)
+}
+
+pub spec fn differs_at_both_ends(reach: Reach, records: [Record]) -> Bool {
+  field_differs(records, reach.first, reach.path) and field_differs(records, reach.last, reach.path)
+}
+
+pub spec fn lists_all_on(reaches: [Reach], records: [Record], tick: Tick) -> Bool {
+  every path: Text {
+    if field_differs(records, tick, path) {
+      any reach in reaches { reach.path == path and reach.first <= tick <= reach.last }
+    }
+  }
+}
+
+pub spec fn has_no_repeats(reaches: [Reach]) -> Bool {
+  every index, reach in reaches {
+    every earlier in 0..index { reaches[earlier].path != reach.path }
+  }
+}
+
 // Lists the fields that differ on any of `ticks`, in the order in which they first do.
 pub fn follow(records: [Record], ticks: [Tick]) -> List<Reach> {
   require ticks.is_sorted()
+  claim every reach in result {
+    ticks.has(reach.first) and differs_at_both_ends(reach, records)
+  }
+
+  claim every tick in ticks { lists_all_on(result, records, tick) }
+  claim has_no_repeats(result)
 
   var by_path = Map<Text, Reach>()
-  for tick in ticks {
-    for path in differing_paths(records, tick) {
-      edit reach =
-        by_path.get_or_insert_by(path, () => Reach { path, first: tick, last: tick, tick_count: 0 })
-      reach.last = tick
-      reach.tick_count += 1
+  for done, tick in ticks {
+    invariant every path: Text {
+      if by_path.get(path) is some(reach) {
+        reach.path == path
+          and ticks[..done].has(reach.first)
+          and differs_at_both_ends(reach, records)
+      }
     }
+
+    invariant every earlier in ticks[..done] {
+      every path: Text {
+        if field_differs(records, earlier, path) {
+          by_path.get(path) is some(reach) and reach.first <= earlier <= reach.last
+        }
+      }
+    }
+
+    extend_to(edit by_path, differing_paths(records, tick), tick)
   }
 
   by_path.values()
 }
 
+fn extend_to(edit by_path: Map<Text, Reach>, paths: [Text], tick: Tick) {
+  claim every path: Text { is_extended(by_path, old by_path, paths, tick, path) }
+
+  for done, path in paths {
+    invariant every other: Text {
+      is_extended(by_path, old by_path, paths[..done], tick, other)
+    }
+
+    edit reach =
+      by_path.get_or_insert_by(path, () => Reach { path, first: tick, last: tick, tick_count: 0 })
+    reach.last = tick
+    reach.tick_count += 1
+  }
+}
+
+spec fn is_extended(
+  now: Map<Text, Reach>,
+  before: Map<Text, Reach>,
+  paths: [Text],
+  tick: Tick,
+  path: Text,
+) -> Bool {
+  if not paths.has(path) { return now.get(path) == before.get(path) }
+  was = before.get(path) else Reach { path, first: tick, last: tick, tick_count: 0 }
+  now.get(path) is some(reach)
+    and reach.path == was.path
+    and reach.first == was.first
+    and reach.last == tick
+}
+
 fn differing_paths(records: [Record], tick: Tick) -> List<Text> {
-  var states = List<Str>()
-  for machine in records {
-    if machine.settled(tick) is some(version) { _ = states.push_unique(version.state) }
+  claim every path: Text { result.has(path) == field_differs(records, tick, path) }
+
+  paths_that_vary(settled_states(records, tick))
+}
+
+spec fn varies(states: [Str], path: Str) -> Bool {
+  any first in states {
+    any second in states { value_at(first, path) != value_at(second, path) }
+  }
+}
+
+fn paths_that_vary(states: [Str]) -> List<Text> {
+  claim every path in result { varies(states, path) }
+  claim every path: Text {
+    if varies(states, path) { result.has(path) }
   }
 
   if states.size < 2 { return [] }
-  values.line_up(states).filter_map(field => if field.differs() { field.path } else { none })
+  fields = values.line_up(states)
+  prove every field in fields { field.differs() == varies(states, field.path) }
+  fields.filter_map(field => if field.differs() { field.path } else { none })
+}
+
+// Machines that agree share one item, so that their state is only split once.
+fn settled_states(records: [Record], tick: Tick) -> List<Str> {
+  claim every state in result {
+    any machine in records { machine.settled(tick)?.state == state }
+  }
+
+  claim every machine in records {
+    if machine.settled(tick) is some(version) { result.has(version.state) }
+  }
+
+  var states = List<Str>()
+  for done, machine in records {
+    invariant every state in states {
+      any earlier in records { earlier.settled(tick)?.state == state }
+    }
+
+    invariant every earlier in records[..done] {
+      if earlier.settled(tick) is some(version) { states.has(version.state) }
+    }
+
+    if machine.settled(tick) is some(version) { _ = states.push_unique(version.state) }
+  }
+
+  states
 }

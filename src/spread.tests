@@ -28,3 +28,10 @@ test "fields are listed as they're reached, even one that heals" {
 test "guesses, discarded versions and gaps spread nothing" {
   expect follow(sketches.records(["00000", "icg!-"]), [0, 1, 2, 3, 4]).is_empty()
 }
+
+test "a field is listed if it differs on just one of many machines" {
+  odd_one = each(0..30)
+  records =
+    sketches.records(List.filled_by(30, index => if index == odd_one { "01" } else { "00" }))
+  expect follow(records, [0, 1]) == [Reach { path: "x", first: 1, last: 1, tick_count: 1 }]
+}

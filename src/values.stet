@@ -23,7 +23,7 @@ pub fn Field.differs(self) -> Bool {
 }
 
 // What a state has at a path. Splitting a state into fields is only tested.
-pub spec fn value_at(state: Str, path: Str) -> Value? { fields_of(state).get(path) }
+pub spec fn value_at(state: Str, path: Str) -> Value? { (try fields_of(state)).get(path) }
 
 // Lines up the fields of several states, by paths such as `ships[2].hull`.
 pub fn line_up(states: [Str]) -> List<Field> {
@@ -36,7 +36,7 @@ pub fn line_up(states: [Str]) -> List<Field> {
     }
   }
 
-  split = states.map(state => fields_of(state))
+  split = states.map(state => fields_of(state) else panic("a state is valid JSON"))
   paths_in(split).map(path => Field { path, values: split.map(fields => copy fields.get(path)) })
 }
 
@@ -70,8 +70,8 @@ fn paths_in(split: [Map<Text, Value>]) -> List<Text> {
   paths.keys()
 }
 
-fn fields_of(state: Str) -> Map<Text, Value> {
-  document = json.parse(state) catch _ { panic("a state is valid JSON") }
+fn fields_of(state: Str) -> Map<Text, Value>? {
+  document = json.parse(state) catch _ { return none }
   var fields = Map<Text, Value>(), path = ""
   each_field(document.root(), edit path, (name, node) => fields[name] = canonical(node))
   fields
