@@ -1,7 +1,8 @@
 // What the panes below the lanes say, as rows of text.
 import ./analysis { Analysis }
-import ./compare
-import ./record { Record, Tick, Value, Version }
+import ./compare { any_differ, any_inputs_differ, are_settled }
+import ./record { Record, Tick, Value, Version, is_settled }
+import ./spread { field_differs }
 import ./values { Field }
 
 // A state that lacks a field shows this, which can't be mistaken for a JSON value.
@@ -25,22 +26,11 @@ fn text_row(label: Str, texts: [Text], flag: Flag = :plain) -> Row {
 
 // Each machine's last version of a tick, side by side.
 pub fn fields(found: Analysis, tick: Tick) -> Sheet {
-  records = found.records
-  var rows = List<Row>()
-  for player, name in found.players() {
-    inputs: List<Value?> =
-      records.map(machine => machine.versions(tick).last().map(last => copy last.inputs[player]))
-    rows.push(compared_row(records, tick, Field { path: "input {name}", values: inputs }))
-  }
+  // The harm: a guess, or a version that was thrown away, is flagged as a difference.
+  claim every row in result.rows { row.flag == :plain or any_differ(found.records, tick) }
 
-  reached_now =
-    Set.of(found.spread.filter(reach => reach.first == tick).map(reach => copy reach.path))
-  states = records.map(machine => last_state(machine, tick))
-  for field in values.line_up(states) {
-    var row = compared_row(records, tick, field)
-    if reached_now.has(field.path) { row.flag = :newly_differs }
-    rows.push(row)
-  }
+  records = found.records
+  var rows = input_rows(found, tick) + state_rows(found, tick)
 
   // Inputs that differ come before everything, since they explain the rest.
   causes = rows[..found.players().size].filter(row => row.flag == :differs)
@@ -55,19 +45,95 @@ pub fn fields(found: Analysis, tick: Tick) -> Sheet {
   }
 }
 
+fn input_rows(found: Analysis, tick: Tick) -> List<Row> {
+  // Rule 4: an input is only blamed if two machines' confirmed inputs differ.
+  claim every row in result { row.flag == :plain or any_inputs_differ(found.records, tick) }
+
+  List.filled_by(found.players().size, player => {
+    inputs: List<Value?> = found.records.map(
+      machine => machine.versions(tick).last().map(last => copy last.inputs[player])
+    )
+    compared_row(found.records, tick, Field {
+      path: "input {found.players()[player]}",
+      values: inputs,
+    })
+  })
+}
+
+fn state_rows(found: Analysis, tick: Tick) -> List<Row> {
+  // Rules 1 and 3: just the fields that differ between final versions are flagged.
+  claim every row in result {
+    (row.flag != :plain) == field_differs(found.records, tick, row.label)
+  }
+
+  claim every path: Text {
+    if field_differs(found.records, tick, path) {
+      any row in result { row.label == path }
+    }
+  }
+
+  reached_now =
+    Set.of(found.spread.filter(reach => reach.first == tick).map(reach => copy reach.path))
+  prove every path: Text {
+    if reached_now.has(path) { field_differs(found.records, tick, path) }
+  }
+
+  last_fields(found.records, tick).map(field => {
+    var row = compared_row(found.records, tick, field)
+    if reached_now.has(field.path) { row.flag = :newly_differs }
+    row
+  })
+}
+
+// Lines up each machine's last state, whether or not it's settled.
+fn last_fields(records: [Record], tick: Tick) -> List<Field> {
+  claim every field in result {
+    differs_where_settled(field, records, tick) == field_differs(records, tick, field.path)
+  }
+
+  claim every path: Text {
+    if field_differs(records, tick, path) {
+      any field in result { field.path == path }
+    }
+  }
+
+  states = records.map(machine => last_state(machine, tick))
+  prove every index, machine in records {
+    if machine.settled(tick) is some(version) { states[index] == version.state }
+  }
+
+  values.line_up(states)
+}
+
 fn last_state(machine: Record, tick: Tick) -> Str {
   if machine.versions(tick).last() is some(last) { last.state } else { `{}` }
 }
 
+spec fn differs_where_settled(field: Field, records: [Record], tick: Tick) -> Bool {
+  any first, ours in records {
+    any second, theirs in records {
+      are_settled(ours, theirs, tick) and field.values.get(first) != field.values.get(second)
+    }
+  }
+}
+
 fn compared_row(records: [Record], tick: Tick, field: Field) -> Row {
+  require field.values.size == records.size
+  claim result.label == field.path
+  claim result.flag == if differs_where_settled(field, records, tick) { :differs } else { :plain }
+
   cells = List.filled_by(records.size, index => {
     standing = records[index].standing(tick)
     text = if standing == :missing { "" } else { field.values[index] else absent }
     Cell { text, is_compared: standing == :settled }
   })
 
-  compared = cells.filter(cell => cell.is_compared)
-  differs = compared.any(cell => cell.text != compared[0].text)
+  prove every index, cell in cells { cell.is_compared == is_settled(records[index], tick) }
+  differs = cells.find_where(cell => cell.is_compared) is some(reference)
+    and any index, cell in cells {
+      cell.is_compared and field.values[index] != field.values[reference]
+    }
+
   Row { label: field.path, cells, flag: if differs { :differs } else { :plain } }
 }
 

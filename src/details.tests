@@ -1,3 +1,5 @@
+import ./model
+import ./record { Version }
 import ./sketches
 
 fn written(sheet: Sheet) -> List<Text> {
@@ -31,6 +33,52 @@ test "a guess's values are shown, but aren't flagged" {
     " input ann: 0 | 1",
     " x: 0 | 9",
   ]
+}
+
+test "a version that was rolled back is shown, but isn't flagged" {
+  var records = sketches.records(["00", each("01", "0i")])
+  records[1].add_version(0, sketches.version("0", false, 0))
+  rows = fields(sketches.analyze(records), 1).rows
+  expect rows[0].cells[1].text == "rolled back" and rows.any(row => row.cells[1].text == "1")
+  expect rows.all(row => row.flag == :plain)
+}
+
+test "a field that one machine lacks differs from null" {
+  var records = sketches.records(["", ""])
+  for index, state in [`{"x":null}`, `{}`] {
+    records[index].add_version(0, Version { ..sketches.version("0", false, 0), state })
+  }
+
+  expect written(fields(sketches.analyze(records), 0))[2] == "»x: null | (absent)"
+}
+
+// Checks one row against the final values that the model has for it.
+fn expect_row(sheet: Sheet, label: Str, finals: [Int?], is_new: Bool) {
+  row = sheet.rows.first_where(row => row.label == label) else {
+    expect finals.all(value => value is none)
+    return
+  }
+
+  expect row.flag.sign == if is_new { "»" } else if model.are_mixed(finals) { "≠" } else { " " }
+  expect row.cells.filter(cell => cell.is_compared).map(cell => copy cell.text)
+    == finals.map(value => if value is some(number) { "{number}" } else { "(absent)" })
+}
+
+test "the values that are compared, and the rows that are flagged, are the model's" {
+  played = model.random_match(each(0..model.match_count))
+  (found, reaches) = (played.analyze(), played.spread())
+  for tick in played.ticks() {
+    (sheet, runs) = (fields(found, tick), played.final_runs(tick))
+    expect sheet.title == "Tick {tick}: {played.verdict(tick).description}"
+    for player, name in model.players {
+      expect_row(sheet, "input {name}", runs.map(run => run.inputs[player]), false)
+    }
+
+    for field, path in model.fields {
+      is_new = reaches.any(reach => reach.path == path and reach.first == tick)
+      expect_row(sheet, path, runs.map(run => run.state[field]), is_new)
+    }
+  }
 }
 
 test "a correction is listed with what it changed" {

@@ -1,18 +1,26 @@
 // Follows a divergence from the fields where it began to those that it reached later.
-import ./record { Record, Tick }
+import ./compare { any_differ }
+import ./record { Record, Tick, is_settled }
 import ./values { value_at }
 
 // A field that differed between settled versions on `tick_count` ticks, from `first` to `last`.
 pub data Reach { path: Text, first: Tick, last: Tick, tick_count: Size }
 
+pub spec fn final_state(machine: Record, tick: Tick) -> Text? {
+  if is_settled(machine, tick) { machine.versions(tick).last()?.state } else { none }
+}
+
 // Any two machines settled the tick with different values at this path, or one with none.
 pub spec fn field_differs(records: [Record], tick: Tick, path: Str) -> Bool {
   opaque
+
+  claim if result { any_differ(records, tick) }
+
   any first in records {
     any second in records {
-      first.settled(tick) is some(ours)
-        and second.settled(tick) is some(theirs)
-        and value_at(ours.state, path) != value_at(theirs.state, path)
+      final_state(first, tick) is some(ours)
+        and final_state(second, tick) is some(theirs)
+        and value_at(ours, path) != value_at(theirs, path)
     }
   }
 }
@@ -138,26 +146,21 @@ fn paths_that_vary(states: [Str]) -> List<Text> {
 
 // Machines that agree share one item, so that their state is only split once.
 fn settled_states(records: [Record], tick: Tick) -> List<Str> {
-  claim every state in result {
-    any machine in records { machine.settled(tick)?.state == state }
-  }
-
-  claim every machine in records {
-    if machine.settled(tick) is some(version) { result.has(version.state) }
-  }
+  claim are_final_states(result, records, tick)
 
   var states = List<Str>()
   for done, machine in records {
-    invariant every state in states {
-      any earlier in records { earlier.settled(tick)?.state == state }
-    }
-
-    invariant every earlier in records[..done] {
-      if earlier.settled(tick) is some(version) { states.has(version.state) }
-    }
+    invariant are_final_states(states, records[..done], tick)
 
     if machine.settled(tick) is some(version) { _ = states.push_unique(version.state) }
   }
 
   states
+}
+
+spec fn are_final_states(states: [Str], records: [Record], tick: Tick) -> Bool {
+  states.all(state => records.any(machine => final_state(machine, tick) == state))
+    and every machine in records {
+      if final_state(machine, tick) is some(state) { states.has(state) }
+    }
 }
