@@ -2,6 +2,7 @@
 import ./analysis { Analysis }
 import ./cursor { Direction, Landmark }
 import ./details { Sheet }
+import ./parting { any_part }
 import ./record { Tick }
 
 pub table Pane | title: Str {
@@ -28,7 +29,20 @@ pub data App {
   notice: Text = "",
 }
 
-pub fn App.new(found: Analysis) -> App { App { tick: cursor.opening_tick(found) } }
+pub fn App.new(found: Analysis) -> App {
+  // Rule 5: if there's a lasting difference, it opens at one, and none comes earlier.
+  claim every tick: Tick {
+    if any_part(found.records, tick) {
+      any_part(found.records, result.tick) and result.tick <= tick
+    }
+  }
+
+  prove if found.parting is some(start) {
+    parting.is_right(start.pairs[0], found.records, start.tick)
+  }
+
+  App { tick: cursor.opening_tick(found) }
+}
 
 pub fn App.sheet(self, found: Analysis) -> Sheet {
   match @pane {

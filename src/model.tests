@@ -65,6 +65,10 @@ pub fn Match.verdict(self, tick: Tick) -> Verdict {
   if runs.size == @machines.size { :agreed } else { :unconfirmed }
 }
 
+pub fn Match.count(self, verdict: Verdict) -> Int {
+  @ticks().count(tick => @verdict(tick) == verdict)
+}
+
 pub fn Match.parting(self) -> Parting? {
   ticks = @ticks()
   for tick in ticks {

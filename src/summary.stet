@@ -1,8 +1,9 @@
 // What was found, in words, for the top of the screen.
 import ./analysis { Analysis }
-import ./compare { Verdict }
-import ./parting { Pair, Parting }
+import ./compare { Verdict, agree, all_agree, are_settled, have_same_inputs, right_verdict }
+import ./parting { Pair, Parting, any_part }
 import ./record { Tick }
+import ./timeline
 
 // How many fields or pairs of machines a line names before it counts the rest.
 const max_named = 3
@@ -10,7 +11,38 @@ const max_named = 3
 pub type Emphasis = alarm | all_clear | caution | plain
 pub data Line { text: Text, emphasis: Emphasis = :plain }
 
+spec fn always_agree(found: Analysis) -> Bool {
+  every tick in found.timeline.first()..=found.timeline.last() { all_agree(found.records, tick) }
+}
+
+// Rules 4 and 5: each pair that parted gets the headline of its kind, and there's no other alarm.
+spec fn has_right_headlines(report: [Line], found: Analysis, start: Parting) -> Bool {
+  start.pairs.all(pair => report.any(line => is_headline(line, found, start.tick, pair)))
+    and every line in report {
+      line.emphasis != :alarm or start.pairs.any(pair => is_headline(line, found, start.tick, pair))
+    }
+}
+
+spec fn is_headline(line: Line, found: Analysis, tick: Tick, pair: Pair) -> Bool {
+  ours = found.records.get(pair.first) else return false
+  theirs = found.records.get(pair.second) else return false
+  line.emphasis == :alarm
+    and if have_same_inputs(ours, theirs, tick) {
+      line.text == "Worlds parted at tick {tick}: same inputs, different results"
+    } else {
+      line.text == "Worlds parted at tick {tick}: different inputs"
+    }
+}
+
 pub fn lines(found: Analysis) -> List<Line> {
+  // Rule 2: the all-clear is given just when every machine agrees on every tick.
+  claim result.any(line => line.emphasis == :all_clear) == always_agree(found)
+  claim if found.parting is some(start) {
+    has_right_headlines(result, found, start)
+  } else {
+    result.all(line => line.emphasis != :alarm)
+  }
+
   findings = if found.parting is some(start) { parted(found, start) } else { not_parted(found) }
   findings + found.cut_off.map(machine => Line {
     text: "The last line of {machine}'s record is cut off, and was left out.",
@@ -19,18 +51,19 @@ pub fn lines(found: Analysis) -> List<Line> {
 }
 
 fn parted(found: Analysis, start: Parting) -> List<Line> {
-  var report = List<Line>()
+  proved require found.parting == start
+  claim has_right_headlines(result, found, start)
+  claim result.all(line => line.emphasis != :all_clear)
+  claim not always_agree(found) by {
+    prove parting.is_right(start.pairs[0], found.records, start.tick)
+    prove timeline.is_mentioned(found.records, start.tick)
+    prove not all_agree(found.records, start.tick)
+  }
 
   // With three machines, both kinds of difference can begin on one tick.
-  for verdict in Verdict.all {
-    pairs = start.pairs.filter(pair => pair.verdict == verdict).map(pair => pair_name(found, pair))
-    if pairs.is_empty() { continue }
-    report.push(Line {
-      text: "Worlds parted at tick {start.tick}: {verdict.description}",
-      emphasis: :alarm,
-    })
-
-    report.push(Line { text: "Machines: {first_few(pairs)}" })
+  var report = parted_by(:inputs_differ, found, start) + parted_by(:results_differ, found, start)
+  prove every pair in start.pairs {
+    parting.is_right(pair, found.records, start.tick) and pair.verdict.is_difference
   }
 
   report.push(Line { text: spread_text(found, start.tick) })
@@ -44,8 +77,76 @@ fn parted(found: Analysis, start: Parting) -> List<Line> {
   report
 }
 
+// Returns the headline and the machines for one kind of difference, if any pair parted that way.
+fn parted_by(kind: Verdict, found: Analysis, start: Parting) -> List<Line> {
+  proved require found.parting == start
+  claim every pair in start.pairs {
+    if pair.verdict == kind {
+      result.any(line => is_headline(line, found, start.tick, pair))
+    }
+  }
+
+  claim every line in result {
+    line.emphasis == :plain or start.pairs.any(pair => is_headline(line, found, start.tick, pair))
+  }
+
+  pairs = start.pairs.filter(pair => pair.verdict == kind)
+  if pairs.is_empty() { return [] }
+  headline = Line {
+    text: "Worlds parted at tick {start.tick}: {kind.description}",
+    emphasis: :alarm,
+  }
+
+  prove every pair in pairs { is_headline(headline, found, start.tick, pair) } by {
+    prove parting.is_right(pair, found.records, start.tick)
+    cases kind
+  }
+
+  [headline, Line { text: "Machines: {first_few(pairs.map(pair => pair_name(found, pair)))}" }]
+}
+
+// Nothing shows that the pair was still together on this tick.
+spec fn may_be_apart(found: Analysis, pair: Pair, tick: Int) -> Bool {
+  ours = found.records.get(pair.first) else return false
+  theirs = found.records.get(pair.second) else return false
+  every later: Tick {
+    if later >= tick { not agree(ours, theirs, later) }
+  }
+}
+
+spec fn is_uncompared(found: Analysis, pair: Pair, tick: Tick) -> Bool {
+  ours = found.records.get(pair.first) else return false
+  theirs = found.records.get(pair.second) else return false
+  not are_settled(ours, theirs, tick)
+}
+
 // Returns where the ticks begin that lie between a pair's last agreement and its parting.
 fn first_unverified(found: Analysis, start: Parting) -> Int? {
+  proved require found.parting == start
+
+  // The harm: the warning leaves out a tick on which some pair may already have been apart.
+  claim every pair in start.pairs {
+    every tick in found.timeline.first()..start.tick {
+      if may_be_apart(found, pair, tick) { result is some(first) and first <= tick }
+    }
+  }
+
+  claim if result is some(first) {
+    0 <= first < start.tick and any pair in start.pairs {
+      every tick in first..start.tick { is_uncompared(found, pair, tick) }
+    }
+  }
+
+  prove every pair in start.pairs { parting.is_right(pair, found.records, start.tick) }
+  prove every pair in start.pairs {
+    every tick in 0..start.tick {
+      if not (pair.last_agreed is some(last) and tick <= last) { is_uncompared(found, pair, tick) }
+    }
+  } by {
+    prove not any_part(found.records, tick)
+    prove not parting.is_lasting(found.records[pair.first], found.records[pair.second], tick)
+  }
+
   starts = start.pairs.map(pair => if pair.last_agreed is some(tick) {
     tick + 1
   } else {
@@ -68,9 +169,12 @@ fn spread_text(found: Analysis, start: Tick) -> Text {
 }
 
 fn not_parted(found: Analysis) -> List<Line> {
+  claim result.any(line => line.emphasis == :all_clear) == always_agree(found)
+  claim result.all(line => line.emphasis != :alarm)
+
   whole = found.timeline
   ticks = range_text(whole.first(), whole.last())
-  if whole.stretches.all(stretch => stretch.verdict == :agreed) {
+  if is_all_clear(found) {
     return [Line { text: "No divergence: all machines agree on {ticks}", emphasis: :all_clear }]
   }
 
@@ -90,6 +194,22 @@ fn not_parted(found: Analysis) -> List<Line> {
       text: "Of {ticks}: {agreed} agreed, {healed} differed and healed, {missing} missing, {unconfirmed} not final",
     },
   ]
+}
+
+fn is_all_clear(found: Analysis) -> Bool {
+  claim result == always_agree(found)
+
+  whole = found.timeline
+  prove every tick in whole.first()..=whole.last() { timeline.cover(whole.stretches, tick) } by {
+    timeline.leave_no_gap(whole.stretches, tick)
+  }
+
+  prove every stretch in whole.stretches {
+    whole.first() <= stretch.first <= whole.last()
+      and stretch.verdict == right_verdict(found.records, stretch.first)
+  }
+
+  whole.stretches.all(stretch => stretch.verdict == :agreed)
 }
 
 fn pair_name(found: Analysis, pair: Pair) -> Text {

@@ -1,3 +1,4 @@
+import ./model
 import ./record_file { Loaded }
 import ./sketches
 
@@ -35,6 +36,46 @@ test "a parting that follows unverified ticks may have begun in them" {
   expect said(["0000", "0-!1"])[3]
     == "It may have begun earlier: ticks 1 to 2 couldn't be compared."
   expect said(["00", "-1"])[3] == "It may have begun earlier: tick 0 couldn't be compared."
+}
+
+test "the warning goes back to the pair that agreed longest ago" {
+  expect said(["00000", "00-01", "0---1"]).last()
+    == "It may have begun earlier: ticks 1 to 3 couldn't be compared."
+  expect said(["00000", each("000-1", "0---1"), "0---1", "000-1"]).last()
+    == "It may have begun earlier: ticks 1 to 3 couldn't be compared."
+}
+
+test "a difference that healed isn't an all-clear" {
+  expect said(["000", "i10"]) == [
+    "No lasting difference was found",
+    "Of ticks 0 to 2: 1 agreed, 2 differed and healed, 0 missing, 0 not final",
+  ]
+}
+
+test "pairs past the third are counted" {
+  expect said(["0", "0", "1", "1"])[1] == "Machines: m0 ≠ m2, m0 ≠ m3, m1 ≠ m2 and 1 more"
+}
+
+test "the all-clear, the counts and the warning are the model's" {
+  played = model.random_match(each(0..model.match_count))
+  report = lines(played.analyze()).map(line => copy line.text)
+  (agreed, total) = (played.count(:agreed), played.ticks().size)
+  expect report[0].starts_with("No divergence") == (agreed == total)
+
+  if played.parting() is some(start) {
+    doubtful = played.ticks().filter(tick => {
+      tick < start.tick
+        and start.pairs.any(pair => not (pair.last_agreed is some(last) and tick <= last))
+    })
+
+    warning = report.first_where(line => line.starts_with("It may have begun earlier"))
+    numbers = (warning else "").words().filter_map(word => word.to_int())
+    expect numbers.first() == doubtful.first() and numbers.last() == doubtful.last()
+  } else if agreed < total {
+    healed = "{played.count(:inputs_differ) + played.count(:results_differ)} differed and healed"
+    unverified = "{played.count(:missing)} missing, {played.count(:unconfirmed)} not final"
+    expect report[1].ends_with(": {agreed} agreed, {healed}, {unverified}")
+  }
 }
 
 test "a divergence needn't spread" {
