@@ -38,6 +38,41 @@ test "a last line that's cut off is left out, and noted" {
   expect loaded.is_cut_off and loaded.record.standing(3) == :missing
 }
 
+test "a last line with no ending is still refused if it's JSON with a mistake" {
+  line = each(`{"tick":1}`, `{"tick":1,"state":{"x":1,"x":2}}`, `{"tick":1,"state":{"x":"\udc00"}}`)
+  expect parse("{header}\n{line}") fails BadLine { line_number: 2, .. }
+}
+
+fn line_with(input: Str, x: Str) -> Text {
+  `{"tick":0,"confirmed":{"ann":` + input + `,"bo":0},"state":{"x":` + x + "}}"
+}
+
+test "inputs and states keep each number's spelling" {
+  number = each("-0", "1.0", "1.10", "1E+5", "1e999", "1e-999", "9007199254740993", "7".repeat(400))
+  loaded = parse_lines([header, line_with(number, number)])
+  expect loaded.record.versions(0)[0].inputs == [number, "0"]
+  expect values.line_up([loaded.record.versions(0)[0].state])[0].values[0] == number
+}
+
+test "a guess is only right if it's spelled as the real input is" {
+  loaded = parse_lines([header, guess, `{"tick":3,"confirmed":{"bo":[1,2.0]}}`])
+  expect loaded.record.standing(3) == :uncorrected
+}
+
+test "bytes that aren't UTF-8 are refused, since different ones could be read as one character" {
+  var contents = concat([header, "\n", line_with("0", `"#"`), "\n"])
+  contents[try contents.find('#')] = each(0x80, 0xc3, 0xff)
+  expect parse(contents) fails BadLine { line_number: 2, .. }
+}
+
+test "the deepest state that's allowed is still sorted and split into fields" {
+  deepest = "[".repeat(97) + `{"b":1,"a":2}` + "]".repeat(97)
+  loaded = parse_lines([header, line_with("0", deepest)])
+  state = loaded.record.versions(0)[0].state
+  expect state.contains(`{"a":2,"b":1}`) and values.line_up([state]).size == 2
+  expect refusal(line_with("0", "[{deepest}]")).contains("nested too deeply")
+}
+
 test "a mistake is refused, with its line" {
   (line, reason) = each(
     (`{"tick":-1}`, "tick must be a whole number from 0 to 72057594037927936"),
@@ -52,6 +87,7 @@ test "a mistake is refused, with its line" {
     ),
     (`{"tick":1,"state":7}`, "state must be an object"),
     (`{"tick":1,"state":{"x":1,"x":2}}`, "the line has a duplicate key in an object"),
+    (`{"tick":1,"state":{"x":1,"\u0078":2}}`, "the line has a duplicate key in an object"),
     (`{"tick":1,"state":{"x":"\ud800"}}`, "the line has half of a surrogate pair"),
     (`{"tick":1,"sta`, "the line must be JSON, but ends too soon"),
   )

@@ -52,13 +52,14 @@ fn excerpt(row: Row, cell: Cell, width: Size) -> Text {
   if unicode.display_width(cell.text) <= width { return cell.text }
   rivals = row.cells.filter(other => other.is_compared and other.text != cell.text)
   shared = rivals.map(other => shared_char_count(cell.text, other.text)).min() else 0
-  chars = cell.text.char_list()
-  dropped = min(shared - context_chars, chars.size - width + 1)
+  dropped = shared - context_chars
   if dropped <= 1 { return cell.text }
 
   var rest = "…"
-  for char in chars[dropped..] { rest.push_char(char) }
-  rest
+  for char in cell.text.char_list()[dropped..] { rest.push_char(char) }
+
+  // If that leaves room, keep more of the start. A character may be two columns wide, or none.
+  if unicode.display_width(rest) < width { unicode.truncate_start(cell.text, width) } else { rest }
 }
 
 fn shared_char_count(first: Str, second: Str) -> Size {

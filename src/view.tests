@@ -1,5 +1,7 @@
 // A Session runs the view with no terminal.
+import ./compare { Verdict }
 import ./demo
+import ./model
 import ./record { Record, Version }
 import ./sketches
 
@@ -28,6 +30,42 @@ test "it opens at the parting, and the keys move along the timeline" {
   ] {
     expect after(keys, found).0.tick == tick
   }
+}
+
+test "the first screen has the model's tick, headlines and verdicts" {
+  played = model.random_match(each(0..model.match_count))
+  (ticks, start) = (played.ticks(), played.parting())
+  opening = start?.tick else ticks[0]
+  screen = after("", played.analyze()).1
+  expect screen.contains("Tick {opening}: {played.verdict(opening).description}")
+  expect screen.contains("No divergence") == (played.count(:agreed) == ticks.size)
+  for kind in Verdict.all {
+    expect screen.contains("Worlds parted at tick {opening}: {kind.description}")
+      == (start is some(parting) and parting.pairs.any(pair => pair.verdict == kind))
+  }
+
+  glyphs = ticks.map(tick => model.verdict_glyph(played.verdict(tick))).join("")
+  expect screen.lines().any(line => line.trim_end() == " match      {glyphs}")
+}
+
+test "Home goes to the first tick, k goes up, and d says if there's nowhere to go" {
+  found = sketches.analyze(sketches.records(["-000", "-000"]))
+  expect after("{end}\x1b[H", found).0.tick == 1 and after("jjk", found).0.row == 1
+  expect after("d", found).1.contains("There's no lasting difference.")
+  expect after("\t\t", found).1.contains("Tick 1: there's no lasting difference")
+}
+
+test "the place where two long values differ is on the screen" {
+  shared = each("a", "界", "e\u{301}").repeat(each(0, 10, 14, 20, 29, 60))
+  tail = each("", "z".repeat(40))
+  var records = sketches.records(["", ""])
+  for index, mark in ["@", "%"] {
+    state = `{"x":"` + "{shared}{mark}{tail}" + `"}`
+    records[index].add_version(0, Version { ..sketches.version("0", false, 0), state })
+  }
+
+  screen = after("", sketches.analyze(records)).1
+  expect screen.contains("@") and screen.contains("%")
 }
 
 test "a jump with nowhere to go says so, until the next key" {
