@@ -7,7 +7,9 @@
 - **Does "all inputs confirmed" cover earlier ticks' inputs too?** Here it means the tick's own.
   Otherwise one lost confirmation would hide the rest of the match. The price is that a guess that
   was never corrected can show as differing results on a later tick, so the viewer says when the
-  ticks before a divergence couldn't be compared.
+  ticks before a divergence couldn't be compared. That happens even in a sound game, if a record
+  stops while a redo is still due, so it's an exception to the first sentence of rule 1. Telling it
+  from a redo that the game forgot would take something that records lack, such as a rollback limit.
 - **Are `1` and `1.0` exactly the same?** Here they aren't: numbers are compared as written, so
   every machine has to print them the same way.
 - **What do records look like?** The spec gives no format. README.md defines one.
@@ -34,6 +36,8 @@
   agree only if they do on every tick.
 - A field that one state lacks differs from any value, even `null`. Lists are compared by position.
 - A cell of the `match` row shows its worst tick: a difference, then missing, then not final.
+- In a difference, a machine gets the letter of the first machine that it agrees with. If that's past
+  the 26th it gets `*`, and two machines with `*` needn't agree.
 - A bad line refuses its whole file, with the line's number and exit code 1. That includes unknown
   members, a player with no input, nesting past 100 levels and half of a surrogate pair. But a last
   line that has no newline and isn't JSON is left out, with a warning on the screen.

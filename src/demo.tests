@@ -1,6 +1,7 @@
 // The game knows nothing of how records are compared, so these tests check the whole analysis, from
 // the text of the records on, against a bug that was planted at a known tick.
 import ./compare { Verdict }
+import ./summary
 
 test "a sound game never diverges, however much it mispredicts" {
   found = play(u64(each(0..12)), none)
@@ -27,4 +28,30 @@ test "a planted bug is found at its tick, as the right kind, on the right machin
 
 test "the sample's rounding error ends up changing a score" {
   expect sample().spread.any(reach => reach.path.ends_with("score") and reach.last == 239)
+}
+
+// Plays a sound game, and returns the lines of each machine's record.
+fn sound_records(seed: u64) -> List<List<Text>> {
+  var rng = random.new(seed)
+  pressed = List.filled_by(tick_count, _ => players.map(_ => Pedal.all[rng.below(2)]))
+  List.filled_by(
+    2,
+    owner => record_text(owner, pressed, none, edit rng).lines().map(line => copy line),
+  )
+}
+
+// This is the price of the second open question in NOTES.md.
+test "a sound game whose record stops early is never blamed without a warning" {
+  [ann, bo] = sound_records(u64(each(0..3))) else panic("two machines played")
+  whole = record_file.parse(ann[..400].join("\n"))
+  var blamed = 0
+  for kept in 1..150 {
+    found = Analysis.of([whole, record_file.parse(bo[..kept].join("\n"))])
+    start = found.parting else continue
+    blamed += 1
+    expect start.pairs.all(pair => pair.verdict == :results_differ)
+    expect summary.lines(found).any(line => line.text.starts_with("It may have begun earlier"))
+  }
+
+  expect blamed > 0  // Otherwise this test has checked nothing.
 }
