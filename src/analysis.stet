@@ -45,15 +45,7 @@ fn spread_from(start: Tick, records: [Record], recorded: [Tick]) -> List<Reach> 
   proved require every tick: Tick { recorded.has(tick) == timeline.is_mentioned(records, tick) }
   claim spread.is_spread_from(result, records, start)
 
-  ticks_apart = recorded.filter(tick => tick >= start)
-  reaches = spread.follow(records, ticks_apart)
-  prove every tick: Tick {
-    if tick >= start { spread.lists_all_on(reaches, records, tick) }
-  } by {
-    cases recorded.has(tick)
-  }
-
-  reaches
+  spread.follow(records, recorded.filter(tick => tick >= start))
 }
 
 fn check_are_one_match(records: [Record]) {

@@ -74,9 +74,6 @@ fn state_rows(found: Analysis, tick: Tick) -> List<Row> {
 
   reached_now =
     Set.of(found.spread.filter(reach => reach.first == tick).map(reach => copy reach.path))
-  prove every path: Text {
-    if reached_now.has(path) { field_differs(found.records, tick, path) }
-  }
 
   last_fields(found.records, tick).map(field => {
     var row = compared_row(found.records, tick, field)

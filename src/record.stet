@@ -116,7 +116,6 @@ pub fn Record.add_version(edit self, tick: Tick, take version: Version) {
     follows_from(@histories.get(other), @events, other, @players.size)
   } by {
     prove follows_from(kept.get(other), told, other, @players.size)
-    cases other == tick
   }
 }
 
@@ -214,8 +213,6 @@ pub proof fn settles_by_its_events(record: Record, tick: Tick) {
       and versions_of(record.events, tick).last() is some(last)
       and last.inputs.size == record.players.size
       and every player, input in last.inputs { real_input(record.events, tick, player) == input })
-
-  prove follows_from(record.histories.get(tick), record.events, tick, record.players.size)
 }
 
 // Returns the only version of a tick that may be compared, if it has one.

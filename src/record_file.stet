@@ -68,8 +68,6 @@ fn read_tick(edit current: Record, line: json.Node, line_number: Size) {
   match take read_entry(line, current.players, line_number) {
     :run(tick, version) => current.add_version(tick, version)
     :late_inputs(tick, inputs) => for player, input in inputs {
-      invariant current.events == old current.events + confirmations(tick, inputs[..player])
-
       if input is some(real) { current.confirm(tick, player, real) }
     }
   }

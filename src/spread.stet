@@ -139,9 +139,7 @@ fn paths_that_vary(states: [Str]) -> List<Text> {
   }
 
   if states.size < 2 { return [] }
-  fields = values.line_up(states)
-  prove every field in fields { field.differs() == varies(states, field.path) }
-  fields.filter_map(field => if field.differs() { field.path } else { none })
+  values.line_up(states).filter_map(field => if field.differs() { field.path } else { none })
 }
 
 // Machines that agree share one item, so that their state is only split once.
@@ -149,9 +147,7 @@ fn settled_states(records: [Record], tick: Tick) -> List<Str> {
   claim are_final_states(result, records, tick)
 
   var states = List<Str>()
-  for done, machine in records {
-    invariant are_final_states(states, records[..done], tick)
-
+  for machine in records {
     if machine.settled(tick) is some(version) { _ = states.push_unique(version.state) }
   }
 

@@ -99,7 +99,6 @@ fn parted_by(kind: Verdict, found: Analysis, start: Parting) -> List<Line> {
 
   prove every pair in pairs { is_headline(headline, found, start.tick, pair) } by {
     prove parting.is_right(pair, found.records, start.tick)
-    cases kind
   }
 
   [headline, Line { text: "Machines: {first_few(pairs.map(pair => pair_name(found, pair)))}" }]
@@ -144,7 +143,6 @@ fn first_unverified(found: Analysis, start: Parting) -> Int? {
     }
   } by {
     prove not any_part(found.records, tick)
-    prove not parting.is_lasting(found.records[pair.first], found.records[pair.second], tick)
   }
 
   starts = start.pairs.map(pair => if pair.last_agreed is some(tick) {
@@ -200,9 +198,7 @@ fn is_all_clear(found: Analysis) -> Bool {
   claim result == always_agree(found)
 
   whole = found.timeline
-  prove every tick in whole.first()..=whole.last() { timeline.cover(whole.stretches, tick) } by {
-    timeline.leave_no_gap(whole.stretches, tick)
-  }
+  prove every tick in whole.first()..=whole.last() { timeline.cover(whole.stretches, tick) }
 
   prove every stretch in whole.stretches {
     whole.first() <= stretch.first <= whole.last()

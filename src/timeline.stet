@@ -93,16 +93,17 @@ fn stretches_over(records: [Record], recorded: [Tick]) -> List<Stretch> {
 
   var stretches = List<Stretch>()
   for done, tick in recorded {
-    invariant are_end_to_end(stretches) and are_right(stretches, records)
-    invariant stretches.first()?.first == recorded[..done].first()
-    invariant stretches.last()?.last == recorded[..done].last()
+    // The stretches so far are right, and cover the match as far as the last tick that's done.
+    invariant are_end_to_end(stretches)
+      and are_right(stretches, records)
+      and stretches.first()?.first == recorded[..done].first()
+      and stretches.last()?.last == recorded[..done].last()
 
     if stretches.last()?.last is some(previous) and previous + 1 < tick {
       gap = Stretch { first: previous + 1, last: tick - 1, verdict: :missing }
       prove is_mentioned(records, tick)
       prove every lost in gap.first..=gap.last { right_verdict(records, lost) == :missing } by {
         prove not recorded.has(lost)
-        prove not is_mentioned(records, lost)
       }
 
       append(edit stretches, gap)
