@@ -46,12 +46,12 @@ pub spec fn is_lined_up(field: Field, states: [Str]) -> Bool {
 }
 
 // Lists each path once, in the order that they first appear.
-fn paths_in(split: [Map<Text, Value>]) -> List<Text> {
+fn paths_in(split: [Map<Text, Value>]) -> List<Str> {
   claim every fields in split {
     every path, _ in fields { result.has(path) }
   }
 
-  var paths = Set<Text>()
+  var paths = List<Str>()
   for done, fields in split {
     invariant every earlier in split[..done] {
       every path, _ in earlier { paths.has(path) }
@@ -63,16 +63,19 @@ fn paths_in(split: [Map<Text, Value>]) -> List<Text> {
         if before.has(seen) or (fields.has(seen) and not _rest.has(seen)) { paths.has(seen) }
       }
 
-      _ = paths.add(path)
+      if not split[..done].any(earlier => earlier.has(path)) { paths.push(path) }
     }
   }
 
-  paths.keys()
+  paths
 }
 
 fn fields_of(state: Str) -> Map<Text, Value>? {
   document = json.parse(state) catch _ { return none }
   var fields = Map<Text, Value>(), path = ""
+
+  // Growing the map slows a long match's loading. A comma follows every field but the last.
+  fields.reserve(state.bytes.count(byte => byte == ',') + 1)
   each_field(document.root(), edit path, (name, node) => fields[name] = canonical(node))
   fields
 }
