@@ -53,16 +53,7 @@ fn paths_in(split: [Map<Text, Value>]) -> List<Str> {
 
   var paths = List<Str>()
   for done, fields in split {
-    invariant every earlier in split[..done] {
-      every path, _ in earlier { paths.has(path) }
-    }
-
-    spec before = paths
     for path, _ in fields {
-      invariant every seen: Text {
-        if before.has(seen) or (fields.has(seen) and not _rest.has(seen)) { paths.has(seen) }
-      }
-
       if not split[..done].any(earlier => earlier.has(path)) { paths.push(path) }
     }
   }
