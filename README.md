@@ -80,18 +80,48 @@ Records are held in memory. An hour at 60 ticks a second, from four machines wit
 (1.8 GB of records), took 18 seconds and 4.7 GB to open on four cores.
 
 ## What's proved, and what's tested
-Proved, for any records once they've been read:
-- A machine's tick is compared only by its last version, and just when that ran on every player's
-  confirmed input and isn't marked as rolled back.
-- A tick's verdict is agreement just when every machine has such a version, with equal inputs and
-  states. So a tick that's missing anywhere is never agreement.
-- It's a difference just when two such versions differ. It's "different inputs" if any two of them
-  had different inputs, and otherwise "different results".
-- The tick where the worlds parted is the earliest on which two machines differ and never agree
-  again, and it's found whenever there is one.
+The proofs are about calls that return: they don't rule out a panic. They begin where a line's JSON
+has been taken apart, and end at the marks, lines and rows that are handed over to be drawn.
 
-Checked at run time: that each version has one input for every player.
+Proved, for any records:
+- **Which version counts.** A machine's tick is compared only by its last run, and just when no
+  earlier tick was run after it, and it used the input that was last confirmed for every player. A
+  line adds just its own run or confirmations, and only an input that it lists as confirmed is taken
+  as one. Splitting a file into lines, and getting a line's tick, inputs and state out of its JSON,
+  are only tested.
+- **A tick's verdict.** It's agreement just when every machine has such a version, with equal inputs
+  and states, and a difference just when two such versions differ. That's "different inputs" if any
+  two of them had different inputs, and otherwise "different results". The timeline has that verdict
+  for every tick from the lowest in any record to the highest. That values keep their exact spelling
+  is only tested.
+- **The marks.** A cell of the `match` or `verdict` row is `=` just when all machines agree on all of
+  its ticks, and `I` or `R` just when one of them is a difference. A `match` cell takes its worst
+  tick's verdict, and no tick falls between two cells. In a lane, a tick that isn't final and
+  confirmed never gets `●` or a letter, and machines with one letter agree. Putting each mark in its
+  place, and which of `?`, `!`, `<` and `░` is drawn, are only tested.
+- **Where the worlds parted.** It's the earliest tick on which two machines differ and never agree
+  again. It's found whenever there is one, with just the pairs that parted there, and the cursor
+  starts on it.
+- **The summary.** The all-clear is given just when every machine agrees on every tick. Each pair
+  that parted gets a headline with that tick and its own kind of difference, and there's no other
+  such headline. The ticks where it "may have begun earlier" go back far enough to cover every one of
+  those pairs. Showing that warning, the other lines' words and counts, and the machines'
+  names are only tested.
+- **The spread.** It has just the fields that differ between any two final, confirmed versions from
+  the parting on, each once, with the first and last ticks where it does. Splitting a state into
+  named fields is only tested, as are the spread's order, its counts and its pane.
+- **The Fields pane.** It flags nothing unless the tick is a difference, and no input unless
+  confirmed inputs differ. A field's row is flagged just when two final, confirmed versions differ
+  in it. Sorting the rows, the values in their cells and which inputs are flagged are only tested.
 
-Only tested: reading the files; keeping track of confirmations and rollbacks (against a model); that
-values keep their exact spelling; which machines are named; the spread; and the timeline, the screen
-and the keys. A small rollback game with planted bugs tests the analysis from end to end.
+Checked at run time: that each version has one input for every player, and that a stored state is
+JSON.
+
+Only tested, besides what's named above: refusing bad files, the corrections, the layout and the
+keys. Random matches of up to six machines are checked against a plain model (src/model.tests), from
+the text of their records to the screen. A small rollback game with planted bugs tests the analysis
+from end to end.
+
+Not promised: that a sound game is never blamed. If a record stops while a redo is still due, a later
+tick whose own inputs were confirmed can show as "different results", with the warning that it may
+have begun earlier. NOTES.md has that as an open question.

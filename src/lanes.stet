@@ -99,6 +99,9 @@ fn span_mark(found: Analysis, span: Span) -> Mark {
   claim (result.glyph is 'I' | 'R')
     == any tick in span.first..=span.last { any_differ(found.records, tick) }
 
+  claim (result.glyph == 'I')
+    == any tick in span.first..=span.last { any_inputs_differ(found.records, tick) }
+
   verdict_mark(overview.worst_verdict(found, span))
 }
 
