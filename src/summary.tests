@@ -32,6 +32,11 @@ test "both kinds are told if they begin together" {
   ]
 }
 
+test "a guess that was never redone isn't blamed on the simulation" {
+  expect said(["0000", each("0!1", "0g1", "0!11")])[0]
+    == "Worlds may have parted at tick 2, after a guess that was never redone"
+}
+
 test "a parting that follows unverified ticks may have begun in them" {
   expect said(["0000", "0-!1"])[3]
     == "It may have begun earlier: ticks 1 to 2 couldn't be compared."
