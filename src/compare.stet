@@ -43,6 +43,17 @@ pub fn of_pair(first: Record, second: Record, tick: Tick) -> Verdict? {
   if ours.state != theirs.state { :results_differ } else { :agreed }
 }
 
+// One machine went on from a guess on this tick, and nothing shows that the other ran on the same
+// inputs.
+pub fn has_stray_guess(first: Record, second: Record, tick: Tick) -> Bool {
+  (is_left_on_guess(first, tick) or is_left_on_guess(second, tick))
+    and first.live(tick)?.inputs != second.live(tick)?.inputs
+}
+
+fn is_left_on_guess(machine: Record, tick: Tick) -> Bool {
+  machine.live(tick) is not none and machine.settled(tick) is none
+}
+
 // Every machine has a final, confirmed version of the tick, and they're all the same.
 pub spec fn all_agree(records: [Record], tick: Tick) -> Bool {
   every first in records {

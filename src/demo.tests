@@ -40,18 +40,18 @@ fn sound_records(seed: u64) -> List<List<Text>> {
   )
 }
 
-// This is the price of the second open question in NOTES.md.
-test "a sound game whose record stops early is never blamed without a warning" {
+test "a sound game is never said to have parted, wherever a record stops" {
   [ann, bo] = sound_records(u64(each(0..3))) else panic("two machines played")
   whole = record_file.parse(ann[..400].join("\n"))
-  var blamed = 0
+  var doubted = 0
   for kept in 1..150 {
     found = Analysis.of([whole, record_file.parse(bo[..kept].join("\n"))])
     start = found.parting else continue
-    blamed += 1
+    doubted += 1
+    expect summary.lines(found).all(line => not line.text.starts_with("Worlds parted"))
     expect start.pairs.all(pair => pair.verdict == :results_differ)
     expect summary.lines(found).any(line => line.text.starts_with("It may have begun earlier"))
   }
 
-  expect blamed > 0  // Otherwise this test has checked nothing.
+  expect doubted > 0  // Otherwise this test has checked nothing.
 }

@@ -9,6 +9,22 @@ pub spec fn is_lasting(first: Record, second: Record, tick: Tick) -> Bool {
   }
 }
 
+// Nothing shows that two machines were still together on this tick.
+pub spec fn may_be_apart(first: Record, second: Record, tick: Int) -> Bool {
+  every later: Tick {
+    if later >= tick { not agree(first, second, later) }
+  }
+}
+
+// Rule 1: a guess since the two last agreed would be enough to explain a difference on this tick.
+pub spec fn follows_guess(first: Record, second: Record, tick: Tick) -> Bool {
+  any earlier: Tick {
+    earlier < tick
+      and may_be_apart(first, second, earlier)
+      and compare.has_stray_guess(first, second, earlier)
+  }
+}
+
 // The first machine's record ends on this tick, where the two settled on different states.
 spec fn end_apart(first: Record, second: Record, end: Tick) -> Bool {
   are_settled(first, second, end)

@@ -215,6 +215,14 @@ pub proof fn settles_by_its_events(record: Record, tick: Tick) {
       and every player, input in last.inputs { real_input(record.events, tick, player) == input })
 }
 
+// Returns the run of a tick that the machine went on from, whether it's confirmed or not.
+pub fn Record.live(self, tick: Tick) -> read Version? {
+  claim result == if still_stands(@events, tick) { versions_of(@events, tick).last() } else { none }
+
+  history = try @histories.get(tick)
+  if history.is_rolled_back { none } else { history.versions.last() }
+}
+
 // Returns the only version of a tick that may be compared, if it has one.
 pub fn Record.settled(self, tick: Tick) -> read Version? {
   claim (result is not none) == is_settled(self, tick)

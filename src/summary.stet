@@ -27,10 +27,12 @@ spec fn is_headline(line: Line, found: Analysis, tick: Tick, pair: Pair) -> Bool
   ours = found.records.get(pair.first) else return false
   theirs = found.records.get(pair.second) else return false
   line.emphasis == :alarm
-    and if have_same_inputs(ours, theirs, tick) {
-      line.text == "Worlds parted at tick {tick}: same inputs, different results"
-    } else {
+    and if not have_same_inputs(ours, theirs, tick) {
       line.text == "Worlds parted at tick {tick}: different inputs"
+    } else if parting.follows_guess(ours, theirs, tick) {
+      line.text == "Worlds may have parted at tick {tick}, after a guess that was never redone"
+    } else {
+      line.text == "Worlds parted at tick {tick}: same inputs, different results"
     }
 }
 
@@ -108,9 +110,7 @@ fn parted_by(kind: Verdict, found: Analysis, start: Parting) -> List<Line> {
 spec fn may_be_apart(found: Analysis, pair: Pair, tick: Int) -> Bool {
   ours = found.records.get(pair.first) else return false
   theirs = found.records.get(pair.second) else return false
-  every later: Tick {
-    if later >= tick { not agree(ours, theirs, later) }
-  }
+  parting.may_be_apart(ours, theirs, tick)
 }
 
 spec fn is_uncompared(found: Analysis, pair: Pair, tick: Tick) -> Bool {
