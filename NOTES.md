@@ -6,10 +6,10 @@
   two machines share is lasting, since nothing shows that it healed.
 - **Does "all inputs confirmed" cover earlier ticks' inputs too?** Here it means the tick's own.
   Otherwise one lost confirmation would hide the rest of the match. The price is that a guess that
-  was never corrected can show as differing results on a later tick, so the viewer says when the
-  ticks before a divergence couldn't be compared. That happens even in a sound game, if a record
-  stops while a redo is still due, so it's an exception to the first sentence of rule 1. Telling it
-  from a redo that the game forgot would take something that records lack, such as a rollback limit.
+  was never redone shows as a difference on later ticks. The viewer opens there and marks them `R`,
+  but says only that the worlds "may have parted", after a guess. That happens even in a sound game,
+  if a record stops while a redo is still due. Should it count at all? Telling it from a redo that
+  the game forgot would take something that records lack, such as a rollback limit.
 - **Are `1` and `1.0` exactly the same?** Here they aren't: numbers are compared as written, so
   every machine has to print them the same way.
 - **What do records look like?** The spec gives no format. README.md defines one.
@@ -29,6 +29,8 @@
 - Two machines are enough for a difference, and for it to heal, whatever a third one lacks.
 - A tick with both kinds of difference, among three or more machines, is marked `I`. If the worlds
   part there, the summary gives both kinds.
+- A parting on the same inputs is put down to a guess if, since the pair last agreed, one of them was
+  left on a guess, and nothing shows that the other ran that tick on the same inputs.
 - Different confirmed inputs are a difference even if the states match.
 - If a machine confirms two values for one input, the later one counts.
 - The match runs from the lowest tick in any record to the highest. Ticks are 0 to 2^56.

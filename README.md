@@ -103,8 +103,9 @@ Proved, for any records:
   again. It's found whenever there is one, with just the pairs that parted there, and the cursor
   starts on it.
 - **The summary.** The all-clear is given just when every machine agrees on every tick. Each pair
-  that parted gets a headline with that tick and its own kind of difference, and there's no other
-  such headline. The ticks where it "may have begun earlier" go back far enough to cover every one of
+  that parted gets a headline with that tick and its own cause: different inputs, different results,
+  or a guess that was never redone. There's no other such headline. Results are never blamed if the
+  pair's records show them running on different inputs since they last agreed. The ticks where it "may have begun earlier" go back far enough to cover every one of
   those pairs. Showing that warning, the other lines' words and counts, and the machines'
   names are only tested.
 - **The spread.** It has just the fields that differ between any two final, confirmed versions from
@@ -122,6 +123,6 @@ keys. Random matches of up to six machines are checked against a plain model (sr
 the text of their records to the screen. A small rollback game with planted bugs tests the analysis
 from end to end.
 
-Not promised: that a sound game is never blamed. If a record stops while a redo is still due, a later
-tick whose own inputs were confirmed can show as "different results", with the warning that it may
-have begun earlier. NOTES.md has that as an open question.
+Not promised: that a sound game never shows a difference. If a record stops while a redo is still
+due, a later tick whose own inputs were confirmed can be marked `R`, under the headline "Worlds may
+have parted". NOTES.md has that as an open question.

@@ -1,6 +1,6 @@
 // The game knows nothing of how records are compared, so these tests check the whole analysis, from
 // the text of the records on, against a bug that was planted at a known tick.
-import ./compare { Verdict }
+import ./parting { Cause }
 import ./summary
 
 test "a sound game never diverges, however much it mispredicts" {
@@ -11,16 +11,12 @@ test "a sound game never diverges, however much it mispredicts" {
 
 test "a planted bug is found at its tick, as the right kind, on the right machine" {
   tick: Tick = each(0, 1, 60, 127, 239)
-  (bug, verdict) = each(
-    (Bug.rounds_differently(tick), Verdict.results_differ),
-    (Bug.garbles_input(tick), Verdict.inputs_differ),
-  )
+  (bug, cause) =
+    each((Bug.rounds_differently(tick), Cause.results), (Bug.garbles_input(tick), Cause.inputs))
   found = play(u64(each(0..3)), bug)
-  parting = try found.parting
-  expect parting.tick == tick and not parting.pairs.is_empty()
-  expect parting.pairs.all(
-    pair => pair.verdict == verdict and (pair.first == 1 or pair.second == 1)
-  )
+  start = try found.parting
+  expect start.tick == tick and not start.pairs.is_empty()
+  expect start.pairs.all(pair => pair.cause == cause and (pair.first == 1 or pair.second == 1))
 
   origins = found.spread.filter(reach => reach.first == tick).map(reach => reach.path)
   expect origins.has("karts.ann.speed")
@@ -49,7 +45,7 @@ test "a sound game is never said to have parted, wherever a record stops" {
     start = found.parting else continue
     doubted += 1
     expect summary.lines(found).all(line => not line.text.starts_with("Worlds parted"))
-    expect start.pairs.all(pair => pair.verdict == :results_differ)
+    expect start.pairs.all(pair => pair.cause == :guess)
     expect summary.lines(found).any(line => line.text.starts_with("It may have begun earlier"))
   }
 

@@ -3,7 +3,7 @@
 import random
 import ./analysis { Analysis }
 import ./compare { Verdict }
-import ./parting { Pair, Parting }
+import ./parting { Cause, Pair, Parting }
 import ./record { Standing, Tick }
 import ./record_file
 import ./spread { Reach }
@@ -69,6 +69,16 @@ pub fn Match.count(self, verdict: Verdict) -> Int {
   @ticks().count(tick => @verdict(tick) == verdict)
 }
 
+// Some machine was left on a guess, and they aren't all known to have run on the same inputs.
+fn Match.strays(self, tick: Tick) -> Bool {
+  standings = @machines.map(machine => machine.standing(tick))
+  if not standings.any(standing => standing is :guessed | :uncorrected) { return false }
+  if standings.any(standing => standing is :missing | :rolled_back) { return true }
+  used =
+    @machines.filter_map(machine => machine.last_run_at(tick).map(at => machine.lines[at].inputs()))
+  used.any(inputs => inputs != used[0])
+}
+
 pub fn Match.parting(self) -> Parting? {
   ticks = @ticks()
   for tick in ticks {
@@ -80,7 +90,13 @@ pub fn Match.parting(self) -> Parting? {
         if verdict is not :inputs_differ | :results_differ { continue }
         last_agreed = ticks.last_where(other => two.verdict(other) == :agreed)
         if last_agreed is some(healed) and healed > tick { continue }
-        pairs.push(Pair { first, second, verdict, last_agreed })
+        var cause = Cause.results
+        for earlier in (last_agreed else -1) + 1..tick {
+          if two.strays(earlier) { cause = :guess }
+        }
+
+        if verdict == :inputs_differ { cause = :inputs }
+        pairs.push(Pair { first, second, cause, last_agreed })
       }
     }
 
@@ -222,7 +238,8 @@ test "the random matches reach every case that the rules name" {
 
   // Some differences heal.
   expect verdicts.count(row => row.any(verdict => verdict.is_difference)) > partings.size
-  expect partings.any(start => start.pairs.any(pair => pair.verdict != start.pairs[0].verdict))
+  expect Cause.all.all(cause => partings.any(start => start.pairs.any(pair => pair.cause == cause)))
+  expect partings.any(start => start.pairs.any(pair => pair.cause != start.pairs[0].cause))
   expect partings.any(
     start => start.pairs.any(pair => pair.last_agreed != start.pairs[0].last_agreed)
   )

@@ -1,5 +1,5 @@
 // Finds the first lasting difference, which is the tick where the worlds parted.
-import ./compare { Verdict, agree, are_settled, differ, have_same_inputs }
+import ./compare { agree, are_settled, differ, have_same_inputs }
 import ./record { Record, Tick }
 
 // Rule 5: two machines differ on this tick, and never agree again.
@@ -105,8 +105,12 @@ fn last_agreement(first: Record, second: Record) -> Tick? {
   first.histories.keys().filter(tick => compare.of_pair(first, second, tick) == :agreed).max()
 }
 
+// Why two machines differ where they parted. With `guess` they had the same inputs there, but may
+// not have begun the tick from the same state.
+pub type Cause = inputs | results | guess
+
 // Two machines that parted, by their positions among the records.
-pub data Pair { first: Size, second: Size, verdict: Verdict, last_agreed: Tick? }
+pub data Pair { first: Size, second: Size, cause: Cause, last_agreed: Tick? }
 
 pub data Parting { tick: Tick, pairs: List<Pair> }
 
@@ -115,14 +119,10 @@ pub spec fn is_right(pair: Pair, records: [Record], tick: Tick) -> Bool {
   opaque
   if not pair.first < pair.second < records.size { return false }
   (ours, theirs) = (records[pair.first], records[pair.second])
-  kind: Verdict = if have_same_inputs(ours, theirs, tick) {
-    :results_differ
-  } else {
-    :inputs_differ
-  }
-
   is_lasting(ours, theirs, tick)
-    and pair.verdict == kind
+    and (pair.cause == :inputs) == not have_same_inputs(ours, theirs, tick)
+    and (pair.cause == :guess)
+      == (have_same_inputs(ours, theirs, tick) and follows_guess(ours, theirs, tick))
     and is_last_agreement(pair.last_agreed, ours, theirs)
 }
 
@@ -207,7 +207,41 @@ fn parted_pair(records: [Record], first: Size, second: Size, tick: Tick) -> Pair
 
   ours = records[first]
   theirs = records[second]
-  verdict = try compare.of_pair(ours, theirs, tick)
   if between(ours, theirs) != tick { return none }
-  Pair { first, second, verdict, last_agreed: last_agreement(ours, theirs) }
+  last_agreed = last_agreement(ours, theirs)
+  cause: Cause = if compare.of_pair(ours, theirs, tick) == :inputs_differ {
+    :inputs
+  } else if guessed_since(last_agreed, ours, theirs, tick) {
+    :guess
+  } else {
+    :results
+  }
+
+  Pair { first, second, cause, last_agreed }
+}
+
+fn guessed_since(agreed: Tick?, first: Record, second: Record, tick: Tick) -> Bool {
+  proved require is_last_agreement(agreed, first, second)
+  claim result == follows_guess(first, second, tick)
+
+  (first.histories.keys() + second.histories.keys()).any(earlier => {
+    not (agreed is some(last) and earlier <= last)
+      and earlier < tick
+      and compare.has_stray_guess(first, second, earlier)
+  })
+}
+
+// The harm: I'm sent to debug my simulation, though the records show that the two machines ran on
+// different inputs at some time since they last agreed.
+pub proof fn blames_results_fairly(records: [Record], start: Parting, pair: Pair, tick: Tick) {
+  require is_first_parting(start, records) and start.pairs.has(pair) and pair.cause == :results
+  require pair.first < records.size and pair.second < records.size
+  require tick <= start.tick and may_be_apart(records[pair.first], records[pair.second], tick)
+  claim if records[pair.first].live(tick) is some(ours)
+      and records[pair.second].live(tick) is some(theirs) {
+    ours.inputs == theirs.inputs
+  }
+
+  prove is_right(pair, records, start.tick)
+  prove tick == start.tick or not any_part(records, tick)
 }

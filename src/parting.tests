@@ -20,8 +20,8 @@ test "a parting names just the pairs that stay apart" {
   expect find(sketches.records(["0000", "00i0", "0-11"])) == Parting {
     tick: 2,
     pairs: [
-      Pair { first: 0, second: 2, verdict: :results_differ, last_agreed: 0 },
-      Pair { first: 1, second: 2, verdict: :inputs_differ, last_agreed: 0 },
+      Pair { first: 0, second: 2, cause: :results, last_agreed: 0 },
+      Pair { first: 1, second: 2, cause: :inputs, last_agreed: 0 },
     ],
   }
 }
@@ -29,4 +29,18 @@ test "a parting names just the pairs that stay apart" {
 test "machines may differ from the start" {
   found = try find(sketches.records(["00", "11"]))
   expect found.tick == 0 and found.pairs[0].last_agreed is none
+}
+
+fn cause_of(lanes: [Str]) -> Cause? {
+  find(sketches.records(lanes)).map(found => found.pairs[0].cause)
+}
+
+test "a guess explains a parting only if the other machine isn't known to have run the same" {
+  expect cause_of(each(["000", "0g1"], ["0!0", "001"], ["0-0", "0?1"], ["0?0", "0-1"])) == :guess
+  expect cause_of(each(["000", "0?1"], ["0g0", "0!1"], ["000", "0c1"], ["000", "0-1"])) == :results
+}
+
+test "a guess explains nothing if it healed, came later, or the inputs differ anyway" {
+  expect cause_of(["000", "!01"]) == :results and cause_of(["000", "01!"]) == :results
+  expect cause_of(["000", "0!i"]) == :inputs
 }

@@ -1,7 +1,7 @@
 // What was found, in words, for the top of the screen.
 import ./analysis { Analysis }
-import ./compare { Verdict, agree, all_agree, are_settled, have_same_inputs, right_verdict }
-import ./parting { Pair, Parting, any_part }
+import ./compare { all_agree, are_settled, have_same_inputs, right_verdict }
+import ./parting { Cause, Pair, Parting, any_part }
 import ./record { Tick }
 import ./timeline
 
@@ -62,11 +62,10 @@ fn parted(found: Analysis, start: Parting) -> List<Line> {
     prove not all_agree(found.records, start.tick)
   }
 
-  // With three machines, both kinds of difference can begin on one tick.
-  var report = parted_by(:inputs_differ, found, start) + parted_by(:results_differ, found, start)
-  prove every pair in start.pairs {
-    parting.is_right(pair, found.records, start.tick) and pair.verdict.is_difference
-  }
+  // With three machines, pairs can part on one tick for different causes.
+  var report = parted_by(:inputs, found, start)
+    + parted_by(:results, found, start)
+    + parted_by(:guess, found, start)
 
   report.push(Line { text: spread_text(found, start.tick) })
   if first_unverified(found, start) is some(tick) {
@@ -79,11 +78,11 @@ fn parted(found: Analysis, start: Parting) -> List<Line> {
   report
 }
 
-// Returns the headline and the machines for one kind of difference, if any pair parted that way.
-fn parted_by(kind: Verdict, found: Analysis, start: Parting) -> List<Line> {
+// Returns the headline and the machines for one cause, if any pair parted that way.
+fn parted_by(cause: Cause, found: Analysis, start: Parting) -> List<Line> {
   proved require found.parting == start
   claim every pair in start.pairs {
-    if pair.verdict == kind {
+    if pair.cause == cause {
       result.any(line => is_headline(line, found, start.tick, pair))
     }
   }
@@ -92,13 +91,15 @@ fn parted_by(kind: Verdict, found: Analysis, start: Parting) -> List<Line> {
     line.emphasis == :plain or start.pairs.any(pair => is_headline(line, found, start.tick, pair))
   }
 
-  pairs = start.pairs.filter(pair => pair.verdict == kind)
+  pairs = start.pairs.filter(pair => pair.cause == cause)
   if pairs.is_empty() { return [] }
-  headline = Line {
-    text: "Worlds parted at tick {start.tick}: {kind.description}",
-    emphasis: :alarm,
+  text = match cause {
+    :inputs => "Worlds parted at tick {start.tick}: different inputs"
+    :results => "Worlds parted at tick {start.tick}: same inputs, different results"
+    :guess => "Worlds may have parted at tick {start.tick}, after a guess that was never redone"
   }
 
+  headline = Line { text, emphasis: :alarm }
   prove every pair in pairs { is_headline(headline, found, start.tick, pair) } by {
     prove parting.is_right(pair, found.records, start.tick)
   }

@@ -1,7 +1,7 @@
 // A Session runs the view with no terminal.
-import ./compare { Verdict }
 import ./demo
 import ./model
+import ./parting { Cause }
 import ./record { Record, Version }
 import ./sketches
 
@@ -39,9 +39,14 @@ test "the first screen has the model's tick, headlines and verdicts" {
   screen = after("", played.analyze()).1
   expect screen.contains("Tick {opening}: {played.verdict(opening).description}")
   expect screen.contains("No divergence") == (played.count(:agreed) == ticks.size)
-  for kind in Verdict.all {
-    expect screen.contains("Worlds parted at tick {opening}: {kind.description}")
-      == (start is some(parting) and parting.pairs.any(pair => pair.verdict == kind))
+  causes = if start is some(found) { found.pairs.map(pair => pair.cause) } else { List<Cause>() }
+  expect screen.count("parted at tick") == Set.of(causes).size
+  for (cause, headline) in [
+    (Cause.inputs, "Worlds parted at tick {opening}: different inputs"),
+    (Cause.results, "Worlds parted at tick {opening}: same inputs, different results"),
+    (Cause.guess, "Worlds may have parted at tick {opening}, after a guess"),
+  ] {
+    expect screen.contains(headline) == causes.has(cause)
   }
 
   glyphs = ticks.map(tick => model.verdict_glyph(played.verdict(tick))).join("")
