@@ -43,6 +43,11 @@ test "a parting that follows unverified ticks may have begun in them" {
   expect said(["00", "-1"])[3] == "It may have begun earlier: tick 0 couldn't be compared."
 }
 
+test "records that all begin late don't show that the ticks before them agreed" {
+  expect said(["---0", "---1"]).last()
+    == "It may have begun earlier: ticks 0 to 2 couldn't be compared."
+}
+
 test "the warning goes back to the pair that agreed longest ago" {
   expect said(["00000", "00-01", "0---1"]).last()
     == "It may have begun earlier: ticks 1 to 3 couldn't be compared."
