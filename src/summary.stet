@@ -36,11 +36,23 @@ spec fn is_headline(line: Line, found: Analysis, tick: Tick, pair: Pair) -> Bool
     }
 }
 
+// Rule 2: a warning covers each earlier tick on which some pair may already have been apart, even
+// one from before the records begin.
+spec fn has_warning(report: [Line], found: Analysis, start: Parting) -> Bool {
+  every pair in start.pairs {
+    every tick in 0..start.tick {
+      if may_be_apart(found, pair, tick) {
+        any first in 0..=tick { report.has(warning(first, start.tick)) }
+      }
+    }
+  }
+}
+
 pub fn lines(found: Analysis) -> List<Line> {
   // Rule 2: the all-clear is given just when every machine agrees on every tick.
   claim result.any(line => line.emphasis == :all_clear) == always_agree(found)
   claim if found.parting is some(start) {
-    has_right_headlines(result, found, start)
+    has_right_headlines(result, found, start) and has_warning(result, found, start)
   } else {
     result.all(line => line.emphasis != :alarm)
   }
@@ -54,7 +66,7 @@ pub fn lines(found: Analysis) -> List<Line> {
 
 fn parted(found: Analysis, start: Parting) -> List<Line> {
   proved require found.parting == start
-  claim has_right_headlines(result, found, start)
+  claim has_right_headlines(result, found, start) and has_warning(result, found, start)
   claim result.all(line => line.emphasis != :all_clear)
   claim not always_agree(found) by {
     prove parting.is_right(start.pairs[0], found.records, start.tick)
@@ -68,14 +80,15 @@ fn parted(found: Analysis, start: Parting) -> List<Line> {
     + parted_by(:guess, found, start)
 
   report.push(Line { text: spread_text(found, start.tick) })
-  if first_unverified(found, start) is some(tick) {
-    report.push(Line {
-      text: "It may have begun earlier: {range_text(tick, start.tick - 1)} couldn't be compared.",
-      emphasis: :caution,
-    })
-  }
-
+  if first_unverified(found, start) is some(tick) { report.push(warning(tick, start.tick)) }
   report
+}
+
+fn warning(first: Int, start: Tick) -> Line {
+  Line {
+    text: "It may have begun earlier: {range_text(first, start - 1)} couldn't be compared.",
+    emphasis: :caution,
+  }
 }
 
 // Returns the headline and the machines for one cause, if any pair parted that way.
@@ -126,7 +139,7 @@ fn first_unverified(found: Analysis, start: Parting) -> Int? {
 
   // The harm: the warning leaves out a tick on which some pair may already have been apart.
   claim every pair in start.pairs {
-    every tick in found.timeline.first()..start.tick {
+    every tick in 0..start.tick {
       if may_be_apart(found, pair, tick) { result is some(first) and first <= tick }
     }
   }

@@ -73,9 +73,8 @@ test "the all-clear, the counts and the warning are the model's" {
   expect report[0].starts_with("No divergence") == (agreed == total)
 
   if played.parting() is some(start) {
-    doubtful = played.ticks().filter(tick => {
-      tick < start.tick
-        and start.pairs.any(pair => not (pair.last_agreed is some(last) and tick <= last))
+    doubtful = List.filled_by(start.tick, tick => tick).filter(tick => {
+      start.pairs.any(pair => not (pair.last_agreed is some(last) and tick <= last))
     })
 
     warning = report.first_where(line => line.starts_with("It may have begun earlier"))
