@@ -34,6 +34,8 @@
 - Different confirmed inputs are a difference even if the states match.
 - If a machine confirms two values for one input, the later one counts.
 - The match runs from the lowest tick in any record to the highest. Ticks are 0 to 2^56.
+- If two machines part without ever having agreed, it may have begun as early as tick 0, wherever
+  their records begin.
 - With no lasting difference the viewer opens at the first tick, and it says that all machines
   agree only if they do on every tick.
 - A field that one state lacks differs from any value, even `null`. Lists are compared by position.

@@ -105,9 +105,9 @@ Proved, for any records:
 - **The summary.** The all-clear is given just when every machine agrees on every tick. Each pair
   that parted gets a headline with that tick and its own cause: different inputs, different results,
   or a guess that was never redone. There's no other such headline. Results are never blamed if the
-  pair's records show them running on different inputs since they last agreed. The ticks where it "may have begun earlier" go back far enough to cover every one of
-  those pairs. Showing that warning, the other lines' words and counts, and the machines'
-  names are only tested.
+  pair's records show them running on different inputs since they last agreed. If a pair may have
+  been apart on an earlier tick, a warning that it "may have begun earlier" goes back to that tick.
+  The other lines' words and counts, and the machines' names, are only tested.
 - **The spread.** It has just the fields that differ between any two final, confirmed versions from
   the parting on, each once, with the first and last ticks where it does. Splitting a state into
   named fields is only tested, as are the spread's order, its counts and its pane.

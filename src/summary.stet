@@ -159,12 +159,7 @@ fn first_unverified(found: Analysis, start: Parting) -> Int? {
     prove not any_part(found.records, tick)
   }
 
-  starts = start.pairs.map(pair => if pair.last_agreed is some(tick) {
-    tick + 1
-  } else {
-    found.timeline.first()
-  })
-
+  starts = start.pairs.map(pair => if pair.last_agreed is some(tick) { tick + 1 } else { 0 })
   starts.filter(tick => tick < start.tick).min()
 }
 
