@@ -41,3 +41,13 @@ fn draw(machine: Str, sketch: Str) -> Record {
 pub fn analyze(machines: [Record]) -> Analysis {
   Analysis.of(machines.map(machine => Loaded { record: machine, is_cut_off: false }))
 }
+
+// Analyzes a match of one tick, which each machine ended with its own state.
+pub fn of_states(states: [Text]) -> Analysis {
+  var machines = records(states.map(_ => ""))
+  for index, state in states {
+    machines[index].add_version(0, Version { ..version("0", false, 0), state })
+  }
+
+  analyze(machines)
+}

@@ -1,4 +1,5 @@
 // A Session runs the view with no terminal.
+import json
 import ./demo
 import ./model
 import ./parting { Cause }
@@ -71,6 +72,19 @@ test "the place where two long values differ is on the screen" {
 
   screen = after("", sketches.analyze(records)).1
   expect screen.contains("@") and screen.contains("%")
+}
+
+test "a difference in a character that can't be seen is spelled out" {
+  (seen, unseen, spelled) = each(
+    ("Zo\u{eb}", "Zoe\u{308}", `"Zoe\u0308"`),
+    ("ab", "a\u{200b}b", `"a\u200bb"`),
+    ("a b", "a\u{a0}b", `"a\u00a0b"`),
+    ("a?", "a\u{7f}", `"a\u007f"`),
+    ("a", "a\u{e0001}", `"a\udb40\udc01"`),
+  )
+  found = sketches.of_states([seen, unseen].map(name => json.object().put("x", name).finish()))
+  screen = after(each("", "j\r"), found).1
+  expect screen.contains("\"{seen}\"") and screen.contains(spelled)
 }
 
 test "a jump with nowhere to go says so, until the next key" {
