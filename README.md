@@ -41,7 +41,8 @@ Tick 137: same inputs, different results            Fields  Corrections  Spread
 
 Below the lanes, Fields sets the machines' values side by side: `≠` marks a row that differs, and
 `»` a field that the divergence reaches on this tick. Corrections has each version of the tick on
-the chosen machine, and Spread has the fields in the order that they were reached.
+the chosen machine, and Spread has the fields in the order that they were reached. A character that
+can't be seen by itself, such as a no-break space or a combining accent, is spelled out as `\u00a0`.
 
 | Key | Action |
 |-|-|

@@ -21,7 +21,7 @@ pub data Row { label: Text, cells: List<Cell>, flag: Flag = :plain }
 pub data Sheet { title: Text, headings: List<Text>, rows: List<Row> }
 
 fn text_row(label: Str, texts: [Text], flag: Flag = :plain) -> Row {
-  Row { label, cells: texts.map(text => Cell { text }), flag }
+  Row { label, cells: texts.map(text => Cell { text: values.visible(text) }), flag }
 }
 
 // Each machine's last version of a tick, side by side.
@@ -122,7 +122,7 @@ fn compared_row(records: [Record], tick: Tick, field: Field) -> Row {
   cells = List.filled_by(records.size, index => {
     standing = records[index].standing(tick)
     text = if standing == :missing { "" } else { field.values[index] else absent }
-    Cell { text, is_compared: standing == :settled }
+    Cell { text: values.visible(text), is_compared: standing == :settled }
   })
 
   prove every index, cell in cells { cell.is_compared == is_settled(records[index], tick) }

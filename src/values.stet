@@ -1,6 +1,7 @@
 // Inputs and states are JSON values. Each is kept as one piece of text, which is small and quick to
 // compare, and is only split into fields where the viewer has to name them.
 import json
+import unicode
 import ./record { Value }
 
 // Sorts members, drops whitespace and escapes strings in one way. Numbers keep their spelling, and
@@ -9,6 +10,30 @@ pub fn canonical(node: json.Node) -> Value {
   var text = ""
   node.write_sorted_json(edit text)
   text
+}
+
+// Rule 3: spells out, as JSON would, each character that could pass for another or for none.
+pub fn visible(text: Str) -> Text {
+  var shown = "", previous: Char = ' '
+  for char in text.chars {
+    if char is ' '..='~' or stands_out(char, previous) {
+      shown.push_char(char)
+    } else {
+      for unit in "{char}".to_utf16() { shown.add("\\u{Int(unit).hex(4)}") }
+    }
+
+    previous = char
+  }
+
+  shown
+}
+
+fn stands_out(char: Char, previous: Char) -> Bool {
+  unicode.is_printable(char)
+    and not unicode.is_default_ignorable(char)
+    and unicode.char_width(char) > 0
+    and unicode.nfc("{char}") == "{char}"
+    and unicode.compose_chars(previous, char) is none
 }
 
 // One field across several states. A state that lacks the field has none for it.
@@ -97,7 +122,7 @@ fn each_field(node: json.Node, edit path: Text, visit: fn(Str, json.Node)) {
 // An unusual name is quoted, so that a member called "a.b" isn't mistaken for b inside a.
 fn add_name(edit path: Text, name: Str) {
   is_plain = name.bytes.all(byte => byte.is_letter() or byte.is_digit() or byte is '_' | '-')
-  if name.is_empty() or not is_plain { return path.add("[{json.quote(name)}]") }
+  if name.is_empty() or not is_plain { return path.add("[{visible(json.quote(name))}]") }
   if not path.is_empty() { path.push('.') }
   path.add(name)
 }
