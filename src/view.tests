@@ -87,6 +87,20 @@ test "a difference in a character that can't be seen is spelled out" {
   expect screen.contains("\"{seen}\"") and screen.contains(spelled)
 }
 
+test "a long path doesn't hide a machine's value, or a column of the spread" {
+  states =
+    [7, 7, 8].map(ammo => `{"players":[{"inventory":{"primary_weapon":{"ammo":` + "{ammo}}}}]}")
+  found = sketches.of_states(states)
+  expect last_words(after("", found).1, 3) == ["7", "7", "8"]
+  expect last_words(after("\t\t", found).1, 3) == ["(+0)", "0", "1"]
+}
+
+// Returns the end of the row of the field where the divergence began.
+fn last_words(screen: Str, count: Size) -> List<Str> {
+  row = screen.lines().first_where(line => line.starts_with("»")) else ""
+  copy row.words().list().last_items(count)
+}
+
 test "a jump with nowhere to go says so, until the next key" {
   found = demo.sample()
   expect after("S", found).1.contains("There's no earlier spread to a new field.")
