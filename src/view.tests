@@ -95,6 +95,20 @@ test "a long path doesn't hide a machine's value, or a column of the spread" {
   expect last_words(after("\t\t", found).1, 3) == ["(+0)", "0", "1"]
 }
 
+test "every column is on the screen, or is counted where a key can reach it" {
+  count = each(2..8)
+  path = "p".repeat(each(1, 20, 40))
+  size = (each(50, 64, 80, 100, 130), 24)
+  found = sketches.of_states(List.filled_by(count, index => "\{\"{path}\":{700 + index}}"))
+  for index in 0..count {
+    screen = after("m".repeat(index), found, size).1
+    hidden = count - screen.count(" 70")
+    expect screen.contains(" {700 + index}") and screen.contains("+{hidden} more") == (hidden > 0)
+  }
+
+  expect last_words(after("\t\t", found, size).1, 4) == ["0", "(+0)", "0", "1"]
+}
+
 // Returns the end of the row of the field where the divergence began.
 fn last_words(screen: Str, count: Size) -> List<Str> {
   row = screen.lines().first_where(line => line.starts_with("»")) else ""
