@@ -51,7 +51,7 @@ can't be seen by itself, such as a no-break space or a combining accent, is spel
 | `s` `S` | Next or previous tick where it spread to a new field |
 | `c` `C`, `n` `N` | Next or previous correction, or change of verdict |
 | `g` | Go to a tick by its number |
-| `m` `M` | Next or previous machine. Lanes and columns that don't fit scroll to it |
+| `m` `M` | Next or previous machine. Lanes and columns that don't fit scroll to it, and `+2 more` counts the hidden columns |
 | `Tab` | Next pane |
 | `↑` `↓` or `k` `j`, `PgUp` `PgDn` | Move through the pane's rows |
 | `Enter` | Show a row in full, or in Spread, go to where the field first differs |

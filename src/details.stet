@@ -192,7 +192,7 @@ pub fn spread(found: Analysis, tick: Tick) -> Sheet {
   reached = found.spread.count(reach => reach.first <= tick)
   Sheet {
     title: "Tick {tick}: {reached} of {found.spread.size.with_noun("field", "fields")} reached",
-    headings: ["first differs", "last differs", "ticks differing"],
+    headings: ["first differs", "last differs", "tick count"],
     rows: found.spread.map(
       reach => text_row(
         reach.path,

@@ -4,11 +4,11 @@ import extra/term_ui as ui
 import extra/tui { Style }
 import ./details { Cell, Flag, Row, Sheet }
 
-const min_cell_width = 14
-
 // What the table takes for itself: a gap before each cell, and a scrollbar.
 const column_gap = 2
 const scrollbar_width = 2
+
+const min_column_width = 14 + column_gap
 
 // How much of what two values share is kept ahead of their first difference.
 const context_chars = 4
@@ -19,15 +19,17 @@ table flag_style(flag: Flag) -> Style {
   :plain         => Style {}
 }
 
-// Returns the selected row. If the columns don't all fit, `kept_column` is among those shown.
-pub fn show(name: Str, sheet: Sheet, selected: Size, kept_column: Size, width: Size) -> Size {
-  widest_label = sheet.rows.map(row => unicode.display_width(row.label)).max() else 0
-  label_width = min(widest_label + 2, width * 2 / 5)
+// Returns the selected row. If the columns are machines and don't all fit, they scroll to the
+// chosen `machine`. No key scrolls any other columns, so those are squeezed in.
+pub fn show(name: Str, sheet: Sheet, selected: Size, machine: Size?, width: Size) -> Size {
+  label_width = width_of_labels(sheet, width)
   room = width - label_width - scrollbar_width
-  count = min(sheet.headings.size, max(room / (min_cell_width + column_gap), 1))
-  first = (kept_column - count + 1).clamp(0, sheet.headings.size - count)
+  total = sheet.headings.size
+  count = if machine is none { total } else { min(total, max(room / min_column_width, 1)) }
+  first = ((machine else 0) - count + 1).clamp(0, total - count)
 
-  var columns: List<ui.TableColumn> = [ui.TableColumn { title: "", width: :fixed(label_width) }]
+  title = if count < total { "+{total - count} more (m)" } else { "" }
+  var columns: List<ui.TableColumn> = [ui.TableColumn { title, width: :fixed(label_width) }]
   cell_width = max(room / max(count, 1) - column_gap, 1)
   for heading in sheet.headings[first..first + count] {
     columns.push(ui.TableColumn { title: heading, width: :fixed(cell_width) })
@@ -45,6 +47,14 @@ pub fn show(name: Str, sheet: Sheet, selected: Size, kept_column: Size, width: S
     style = if cell.is_compared { flag_style(row.flag) } else { Style { dim: true } }
     ui.label(excerpt(row, cell, cell_width), style: style)
   })
+}
+
+// Long labels give up some of their room, if that lets every column fit.
+fn width_of_labels(sheet: Sheet, width: Size) -> Int {
+  widest = sheet.rows.map(row => unicode.display_width(row.label)).max() else 0
+  wanted = min(widest + 2, width * 2 / 5)
+  spare = width - scrollbar_width - sheet.headings.size * min_column_width
+  if spare >= width / 4 { min(wanted, spare) } else { wanted }
 }
 
 // Two long values often differ only near their ends, so this drops their shared start to make room.
