@@ -115,6 +115,20 @@ fn last_words(screen: Str, count: Size) -> List<Str> {
   copy row.words().list().last_items(count)
 }
 
+test "machines whose names end alike can be told apart in the lanes" {
+  var records = ["alice-workstation", "bob-workstation"].map(name => Record(name, ["ann"]))
+  for edit machine in records { machine.add_version(0, sketches.version("0", false, 0)) }
+  screen = after("", sketches.analyze(records)).1
+  expect screen.contains("▸alice") and screen.contains("\n bob")
+}
+
+test "fields whose paths end alike can be told apart" {
+  players = [1, 2].map(ammo => `{"inventory":{"primary_weapon":{"ammo":` + "{ammo}}}}")
+  found = sketches.of_states(players.map(player => `{"players":[` + "{player},{player}]}"))
+  screen = after(each("", "\t\t"), found).1
+  expect screen.contains("» players[0]") and screen.contains("» players[1]")
+}
+
 test "a jump with nowhere to go says so, until the next key" {
   found = demo.sample()
   expect after("S", found).1.contains("There's no earlier spread to a new field.")
