@@ -116,10 +116,31 @@ fn last_words(screen: Str, count: Size) -> List<Str> {
 }
 
 test "machines whose names end alike can be told apart in the lanes" {
-  var records = ["alice-workstation", "bob-workstation"].map(name => Record(name, ["ann"]))
-  for edit machine in records { machine.add_version(0, sketches.version("0", false, 0)) }
-  screen = after("", sketches.analyze(records)).1
+  screen = after("", named(["alice-workstation", "bob-workstation"])).1
   expect screen.contains("▸alice") and screen.contains("\n bob")
+}
+
+// Analyzes a match of one tick, on which no two of these machines agree.
+fn named(machines: [Text]) -> Analysis {
+  var records = machines.map(name => Record(name, ["ann"]))
+  for x in 0..records.size { records[x].add_version(0, sketches.version("0", false, x)) }
+  sketches.analyze(records)
+}
+
+test "two machines never share a lane's name or a heading, wherever their names differ" {
+  filler = each("a", "界")
+  (start, finish) = (filler.repeat(each(0, 4, 12, 60)), filler.repeat(each(0, 4, 12, 60)))
+  marks: List<Text> = each(["b", "c"], ["", "\u{200b}"], ["\x01", "\x02"])
+  rows = after("", named(marks.map(mark => "m{start}{mark}{finish}"))).1.lines()
+
+  lane = try rows.find_where(row => row.starts_with("▸"))
+  expect rows[lane].trim_prefix("▸").trim_suffix("A").trim()
+    != rows[lane + 1].trim_suffix("B").trim()
+
+  title = try rows.find_where(row => row.starts_with("Tick 0"))
+  headings =
+    rows[title + 1].split_text("  ").filter(part => not part.is_blank()).map(part => part.trim())
+  expect headings.size == 2 and headings[0] != headings[1]
 }
 
 test "fields whose paths end alike can be told apart" {
