@@ -42,6 +42,8 @@
 - A cell of the `match` row shows its worst tick: a difference, then missing, then not final.
 - In a difference, a machine gets the letter of the first machine that it agrees with. If that's past
   the 26th it gets `*`, and two machines with `*` needn't agree.
+- A long name or path is cut at the end that leaves the most of them different, or in the middle.
+  Machines that would still look the same are numbered, in the order of their files.
 - A bad line refuses its whole file, with the line's number and exit code 1. That includes unknown
   members, a player with no input, nesting past 100 levels and half of a surrogate pair. But a last
   line that has no newline and isn't JSON is left out, with a warning on the screen.

@@ -1,9 +1,9 @@
 // Draws the timeline: the whole match in one row, and then the ticks around the cursor, with a lane
 // for each machine and its corrections stacked beneath.
-import unicode
 import extra/tui { Frame, Style }
 import ./analysis { Analysis }
 import ./compare { Verdict, agree, all_agree, any_differ, any_inputs_differ }
+import ./names
 import ./overview { Span }
 import ./record { Standing, Tick, Version, is_settled }
 
@@ -60,12 +60,14 @@ pub fn draw(edit frame: Frame, found: Analysis, layout: Layout, cursor: Tick, ma
   frame.put(1, 2, "verdict", muted)
   window.draw_row(edit frame, 2, tick => tick_mark(found, tick))
 
+  lane_names = names.distinct(found.records.map(record => copy record.machine), gutter - 2)
+
   // If the lanes don't all fit, they scroll to keep the chosen machine in view.
   top_lane = max(machine - layout.lanes + 1, 0)
   for offset in 0..layout.lanes {
     lane = top_lane + offset
     row = header_rows + offset * (1 + layout.depth)
-    name = unicode.truncate_start(found.records[lane].machine, gutter - 2)
+    name = lane_names[lane]
     frame.put(0, row, if lane == machine { "▸{name}" } else { " {name}" }, Style { bold: true })
     window.draw_row(edit frame, row, tick => lane_mark(found, lane, tick))
     for level in 1..=layout.depth {

@@ -3,6 +3,7 @@ import unicode
 import extra/term_ui as ui
 import extra/tui { Style }
 import ./details { Cell, Flag, Row, Sheet }
+import ./names
 
 // What the table takes for itself: a gap before each cell, and a scrollbar.
 const column_gap = 2
@@ -31,16 +32,16 @@ pub fn show(name: Str, sheet: Sheet, selected: Size, machine: Size?, width: Size
   title = if count < total { "+{total - count} more (m)" } else { "" }
   var columns: List<ui.TableColumn> = [ui.TableColumn { title, width: :fixed(label_width) }]
   cell_width = max(room / max(count, 1) - column_gap, 1)
-  for heading in sheet.headings[first..first + count] {
+  headings = names.distinct(sheet.headings, cell_width)
+  for heading in headings[first..first + count] {
     columns.push(ui.TableColumn { title: heading, width: :fixed(cell_width) })
   }
 
+  labels = names.shortened(sheet.rows.map(row => copy row.label), max(label_width - 2, 1))
   ui.table_list(name, columns, sheet.rows.size, selected, takes_focus: false, (index, column) => {
     row = sheet.rows[index]
     if column == 0 {
-      // The end of a path says more than its start.
-      label = unicode.truncate_start(row.label, max(label_width - 2, 1))
-      return ui.label("{row.flag.sign} {label}", style: flag_style(row.flag))
+      return ui.label("{row.flag.sign} {labels[index]}", style: flag_style(row.flag))
     }
 
     cell = row.cells[first + column - 1]

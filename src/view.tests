@@ -138,9 +138,8 @@ test "two machines never share a lane's name or a heading, wherever their names 
     != rows[lane + 1].trim_suffix("B").trim()
 
   title = try rows.find_where(row => row.starts_with("Tick 0"))
-  headings =
-    rows[title + 1].split_text("  ").filter(part => not part.is_blank()).map(part => part.trim())
-  expect headings.size == 2 and headings[0] != headings[1]
+  words = rows[title + 1].words().list()
+  expect words.size is 2 | 4 and words[..words.size / 2] != words[words.size / 2..]
 }
 
 test "fields whose paths end alike can be told apart" {
