@@ -149,6 +149,12 @@ test "fields whose paths end alike can be told apart" {
   expect screen.contains("» players[0]") and screen.contains("» players[1]")
 }
 
+test "a long name of a field doesn't push the lanes off the screen" {
+  key = "k".repeat(2000)
+  screen = after("", sketches.of_states([0, 1].map(x => "\{\"{key}\":{x}}"))).1
+  expect screen.contains("▸m0") and last_words(screen, 2) == ["0", "1"]
+}
+
 test "a jump with nowhere to go says so, until the next key" {
   found = demo.sample()
   expect after("S", found).1.contains("There's no earlier spread to a new field.")
