@@ -4,6 +4,7 @@ import ./demo
 import ./model
 import ./parting { Cause }
 import ./record { Record, Version }
+import ./record_file { Loaded }
 import ./sketches
 
 const right = "\x1b[C"
@@ -153,6 +154,20 @@ test "a long name of a field doesn't push the lanes off the screen" {
   key = "k".repeat(2000)
   screen = after("", sketches.of_states([0, 1].map(x => "\{\"{key}\":{x}}"))).1
   expect screen.contains("▸m0") and last_words(screen, 2) == ["0", "1"]
+}
+
+test "the lanes and the first field stay on the screen, whatever the summary has to name" {
+  (name, key) = ("n".repeat(each(1, 500)), "k".repeat(each(1, 500)))
+  (count, is_cut_off) = (each(2, 30), each(false, true))
+  files = List.filled_by(count, index => {
+    var record = Record("{name}{index}", ["ann"])
+    state = "\{{List.filled_by(5, field => "\"{key}{field}\":{index}").join(",")}}"
+    record.add_version(1, Version { ..sketches.version("0", false, 0), state })
+    Loaded { record, is_cut_off }
+  })
+
+  screen = after("", Analysis.of(files)).1
+  expect screen.contains("\n▸") and screen.contains("\n» ") and screen.contains("q quit")
 }
 
 test "a jump with nowhere to go says so, until the next key" {
