@@ -13,8 +13,8 @@ pub type Analysis {
   pub readonly timeline: Timeline,
   pub readonly parting: Parting?,
   pub readonly spread: List<Reach>,
-  // The machines whose records stop partway through a line.
-  pub readonly cut_off: List<Text>,
+  // The positions of the records that stop partway through a line.
+  pub readonly cut_off: List<Size>,
 } where records.size >= 2
   claim timeline.describes(@timeline, @records)
   claim parting.is_first_parting(@parting, @records)
@@ -25,9 +25,12 @@ pub type Analysis {
   }
 
 pub fn Analysis.of(take files: List<Loaded>) -> Analysis {
-  cut_off = files.filter_map(file => if file.is_cut_off { copy file.record.machine } else { none })
-  var records = List<Record>()
-  for file in take files { records.push(take file.record) }
+  var records = List<Record>(), cut_off = List<Size>()
+  for file in take files {
+    if file.is_cut_off { cut_off.push(records.size) }
+    records.push(take file.record)
+  }
+
   check_are_one_match(records)
 
   whole = Timeline.of(records) else fail Mismatch { reason: "none of the records has a tick" }

@@ -1,12 +1,17 @@
 // What was found, in words, for the top of the screen.
 import ./analysis { Analysis }
 import ./compare { all_agree, are_settled, have_same_inputs, right_verdict }
+import ./names
 import ./parting { Cause, Pair, Parting, any_part }
 import ./record { Tick }
 import ./timeline
 
 // How many fields or pairs of machines a line names before it counts the rest.
 const max_named = 3
+
+// Longer names are cut, to leave room on the screen for the lanes.
+const max_machine_width = 20
+const max_path_width = 48
 
 pub type Emphasis = alarm | all_clear | caution | plain
 pub data Line { text: Text, emphasis: Emphasis = :plain }
@@ -58,10 +63,18 @@ pub fn lines(found: Analysis) -> List<Line> {
   }
 
   findings = if found.parting is some(start) { parted(found, start) } else { not_parted(found) }
-  findings + found.cut_off.map(machine => Line {
-    text: "The last line of {machine}'s record is cut off, and was left out.",
-    emphasis: :caution,
-  })
+  if found.cut_off.is_empty() { return findings }
+  findings + [Line { text: cut_off_text(found), emphasis: :caution }]
+}
+
+fn cut_off_text(found: Analysis) -> Text {
+  machines = machine_names(found)
+  cut_off = found.cut_off.map(position => copy machines[position])
+  if cut_off is [only] {
+    return "The last line of {only}'s record is cut off, and was left out."
+  }
+
+  "The records of {first_few(cut_off)} are cut off, and their last lines were left out."
 }
 
 fn parted(found: Analysis, start: Parting) -> List<Line> {
@@ -117,7 +130,9 @@ fn parted_by(cause: Cause, found: Analysis, start: Parting) -> List<Line> {
     prove parting.is_right(pair, found.records, start.tick)
   }
 
-  [headline, Line { text: "Machines: {first_few(pairs.map(pair => pair_name(found, pair)))}" }]
+  machines = machine_names(found)
+  named = pairs.map(pair => "{machines[pair.first]} ≠ {machines[pair.second]}")
+  [headline, Line { text: "Machines: {first_few(named)}" }]
 }
 
 // Nothing shows that the pair was still together on this tick.
@@ -170,7 +185,12 @@ fn spread_text(found: Analysis, start: Tick) -> Text {
 
   origins = found.spread.filter(reach => reach.first == start).map(reach => copy reach.path)
   later = found.spread.size - origins.size
-  origin = if origins.is_empty() { "the inputs" } else { first_few(origins) }
+  origin = if origins.is_empty() {
+    "the inputs"
+  } else {
+    first_few(names.shortened(origins, max_path_width))
+  }
+
   if later == 0 { return "Began in {origin}, and wasn't seen to spread" }
   "Began in {origin}, and later spread to {later.with_noun("field", "fields")}"
 }
@@ -217,15 +237,15 @@ fn is_all_clear(found: Analysis) -> Bool {
   whole.stretches.all(stretch => stretch.verdict == :agreed)
 }
 
-fn pair_name(found: Analysis, pair: Pair) -> Text {
-  "{found.records[pair.first].machine} ≠ {found.records[pair.second].machine}"
+fn machine_names(found: Analysis) -> List<Text> {
+  names.distinct(found.records.map(record => copy record.machine), max_machine_width)
 }
 
 fn range_text(first: Int, last: Int) -> Text {
   if first == last { "tick {first}" } else { "ticks {first} to {last}" }
 }
 
-fn first_few(names: [Text]) -> Text {
-  named = names.first_items(max_named).join(", ")
-  if names.size > max_named { "{named} and {names.size - max_named} more" } else { named }
+fn first_few(items: [Text]) -> Text {
+  named = items.first_items(max_named).join(", ")
+  if items.size > max_named { "{named} and {items.size - max_named} more" } else { named }
 }

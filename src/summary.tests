@@ -98,3 +98,9 @@ test "a record that's cut off is pointed out" {
   expect lines(Analysis.of(files))[1].text
     == "The last line of m1's record is cut off, and was left out."
 }
+
+test "several records that are cut off share a line" {
+  files = sketches.records(List.filled(4, "0")).map(record => Loaded { record, is_cut_off: true })
+  expect lines(Analysis.of(files))[1..].map(line => copy line.text)
+    == ["The records of m0, m1, m2 and 1 more are cut off, and their last lines were left out."]
+}
