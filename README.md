@@ -114,7 +114,8 @@ Proved, for any records:
   named fields is only tested, as are the spread's order, its counts and its pane.
 - **The Fields pane.** It flags nothing unless the tick is a difference, and no input unless
   confirmed inputs differ. A field's row is flagged just when two final, confirmed versions differ
-  in it. Sorting the rows, the values in their cells and which inputs are flagged are only tested.
+  in it, and each such field has a flagged row on the pane. The rows' order, the values in their
+  cells and which inputs are flagged are only tested.
 
 Checked at run time: that each version has one input for every player, and that a stored state is
 JSON.

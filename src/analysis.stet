@@ -25,6 +25,12 @@ pub type Analysis {
   }
 
 pub fn Analysis.of(take files: List<Loaded>) -> Analysis {
+  // The harm: a record is left out, so all that's proved is about some other match.
+  claim if succeeds {
+    result.records.size == (old files).size
+      and every index, file in old files { result.records[index] == file.record }
+  }
+
   var records = List<Record>(), cut_off = List<Size>()
   for file in take files {
     if file.is_cut_off { cut_off.push(records.size) }

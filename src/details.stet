@@ -29,6 +29,13 @@ pub fn fields(found: Analysis, tick: Tick) -> Sheet {
   // The harm: a guess, or a version that was thrown away, is flagged as a difference.
   claim every row in result.rows { row.flag == :plain or any_differ(found.records, tick) }
 
+  // Rule 3: no field that differs is lost on its way to the pane.
+  claim every path: Text {
+    if field_differs(found.records, tick, path) {
+      any row in result.rows { row.label == path and row.flag != :plain }
+    }
+  }
+
   records = found.records
   var rows = input_rows(found, tick) + state_rows(found, tick)
 
