@@ -10,6 +10,10 @@
   but says only that the worlds "may have parted", after a guess. That happens even in a sound game,
   if a record stops while a redo is still due. Should it count at all? Telling it from a redo that
   the game forgot would take something that records lack, such as a rollback limit.
+- **Should a later parting between other machines be told too?** Here only the first is. With three
+  machines, one that leaves while it differs has parted for good, even if it was only a guess. The
+  viewer opens there, and a later parting of the other two shows on the timeline but not in the
+  summary. Leaving out that machine's record opens the viewer at the later one.
 - **Are `1` and `1.0` exactly the same?** Here they aren't: numbers are compared as written, so
   every machine has to print them the same way.
 - **What do records look like?** The spec gives no format. README.md defines one.
