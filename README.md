@@ -108,7 +108,8 @@ Proved, for any records:
   or a guess that was never redone. There's no other such headline. Results are never blamed if the
   pair's records show them running on different inputs since they last agreed. If a pair may have
   been apart on an earlier tick, a warning that it "may have begun earlier" goes back to that tick.
-  The other lines' words and counts, and the machines' names, are only tested.
+  Which guesses count as a cause, the other lines' words and counts, and the machines' names are
+  only tested.
 - **The spread.** It has just the fields that differ between any two final, confirmed versions from
   the parting on, each once, with the first and last ticks where it does. Splitting a state into
   named fields is only tested, as are the spread's order, its counts and its pane.

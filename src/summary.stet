@@ -92,6 +92,9 @@ fn parted(found: Analysis, start: Parting) -> List<Line> {
     + parted_by(:results, found, start)
     + parted_by(:guess, found, start)
 
+  // The proof is found without this, but only after a long search.
+  prove has_right_headlines(report, found, start)
+
   report.push(Line { text: spread_text(found, start.tick) })
   if first_unverified(found, start) is some(tick) { report.push(warning(tick, start.tick)) }
   report
