@@ -1,35 +1,27 @@
 # Notes
 
 ## Open questions about the spec
-- **What makes a difference "lasting"?** Here, the two machines never agree again. One that heals
-  is marked on the timeline, but isn't where the viewer opens. So a difference on the last tick that
-  two machines share is lasting, since nothing shows that it healed.
-- **Does "all inputs confirmed" cover earlier ticks' inputs too?** Here it means the tick's own.
-  Otherwise one lost confirmation would hide the rest of the match. The price is that a guess that
-  was never redone shows as a difference on later ticks. The viewer opens there and marks them `R`,
-  but says only that the worlds "may have parted", after a guess. That happens even in a sound game,
-  if a record stops while a redo is still due. Should it count at all? Telling it from a redo that
-  the game forgot would take something that records lack, such as a rollback limit.
 - **Should a later parting between other machines be told too?** Here only the first is. With three
   machines, one that leaves while it differs has parted for good, even if it was only a guess. The
   viewer opens there, and a later parting of the other two shows on the timeline but not in the
   summary. Leaving out that machine's record opens the viewer at the later one.
-- **Are `1` and `1.0` exactly the same?** Here they aren't: numbers are compared as written, so
-  every machine has to print them the same way.
-- **What do records look like?** The spec gives no format. README.md defines one.
 
 ## Rules that must always hold
 1. An ordinary misprediction is never blamed. Only the final version of a tick, with all of its
    inputs confirmed, can count as a divergence.
 2. A tick that's missing or unconfirmed on any machine is never shown as agreement, and never makes
    a difference look healed.
-3. No difference is too small to see. Values are compared exactly.
+3. No difference is too small to see. Values are compared exactly, as written, so `1` isn't `1.0`.
 4. I'm never sent to debug my simulation when two machines had different inputs, or my netcode when
    they had the same ones.
 5. The viewer opens at the first lasting difference: not at one that healed, and not at a later one.
 6. Every field that differs from then on is listed, at the tick where it first did.
 
 ## Other rules
+- A difference is lasting if the two machines never agree again, so one on the last tick that they
+  share is lasting. One that heals is marked on the timeline, but isn't a parting.
+- "Confirmed" covers a tick's own inputs. A difference after a guess that was never redone still
+  counts, under "may have parted".
 - Two machines are enough for a difference, and for it to heal, whatever a third one lacks.
 - A tick with both kinds of difference, among three or more machines, is marked `I`. If the worlds
   part there, the summary gives both kinds.

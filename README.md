@@ -128,4 +128,4 @@ from end to end.
 
 Not promised: that a sound game never shows a difference. If a record stops while a redo is still
 due, a later tick whose own inputs were confirmed can be marked `R`, under the headline "Worlds may
-have parted". NOTES.md has that as an open question.
+have parted". Records can't tell a redo that was forgotten from one that was still due.
