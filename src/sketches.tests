@@ -17,11 +17,16 @@ pub fn version(input: Str, is_guessed: Bool, x: Int) -> Version {
 
 // The machines are named m0, m1 and so on.
 pub fn records(sketches: [Str]) -> List<Record> {
-  List.filled_by(sketches.size, index => draw("m{index}", sketches[index]))
+  List.filled_by(sketches.size, index => draw("m{index}", "ann", sketches[index]))
 }
 
-fn draw(machine: Str, sketch: Str) -> Record {
-  var drawn = Record(machine, ["ann"])
+// The machines are named a to d, and their player is p.
+pub fn lettered(sketches: [Str]) -> List<Record> {
+  List.filled_by(sketches.size, index => draw("abcd"[index..=index], "p", sketches[index]))
+}
+
+fn draw(machine: Str, player: Str, sketch: Str) -> Record {
+  var drawn = Record(machine, [player])
   for tick, mark in sketch.bytes {
     if mark is 'c' | 'g' | '!' { drawn.add_version(tick, version("1", true, 9)) }
     match mark {

@@ -55,6 +55,44 @@ test "the first screen has the model's tick, headlines and verdicts" {
   expect screen.lines().any(line => line.trim_end() == " match      {glyphs}")
 }
 
+// Returns all that's above the first rule, as if it hadn't been wrapped.
+fn summary_on(screen: Str) -> Text { screen.cut_text("─").0.words().list().join(" ") }
+
+// a runs ticks 0 to 30, and c leaves at tick 2, where it differs.
+fn with_leaver(b: Str, others: [Str] = []) -> Analysis {
+  a = "0".repeat(31)
+  var drawn: List<Str> = [a, b, "001"]
+  drawn.extend(others)
+  sketches.analyze(sketches.lettered(drawn))
+}
+
+test "a machine that leaves while it differs doesn't hide a later parting" {
+  found = with_leaver("0".repeat(20) + "2".repeat(11))
+  told = summary_on(after("", found).1)
+  expect told.contains("at tick 2: same inputs, different results Machines: a ≠ c, b ≠ c")
+  expect told.ends_with("Later, at tick 20 (press D), a ≠ b parted: same inputs, different results")
+  for (keys, tick) in [("", 2), ("D", 20), ("DD", 20), ("DDd", 2), ("D\x1b[HD", 2)] {
+    (state, screen) = after(keys, found)
+    expect state.tick == tick and screen.contains("There's no later parting.") == (keys == "DD")
+  }
+}
+
+test "partings after the second are counted, and D goes to each" {
+  d = "0".repeat(25) + "i".repeat(6)
+  found = with_leaver("0".repeat(20) + "2".repeat(11), [d])
+  expect summary_on(after("", found).1).ends_with(
+    "Later, at tick 20 (press D, and again for 1 more tick), a ≠ b, b ≠ d parted: same inputs, different results"
+  )
+  expect ["D", "DD", "DDD"].map(keys => after(keys, found).0.tick) == [20, 25, 25]
+}
+
+test "a later difference that heals isn't a parting" {
+  (found, tick) =
+    each((with_leaver("0".repeat(20) + "2" + "0".repeat(10)), 2), (demo.sample(), 137))
+  (state, screen) = after(each("", "D"), found)
+  expect state.tick == tick and state.machine == 0 and not screen.contains("Later")
+}
+
 test "Home goes to the first tick, k goes up, and d says if there's nowhere to go" {
   found = sketches.analyze(sketches.records(["-000", "-000"]))
   expect after("{end}\x1b[H", found).0.tick == 1 and after("jjk", found).0.row == 1
