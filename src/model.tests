@@ -79,8 +79,12 @@ fn Match.strays(self, tick: Tick) -> Bool {
   used.any(inputs => inputs != used[0])
 }
 
-pub fn Match.parting(self) -> Parting? {
+pub fn Match.parting(self) -> Parting? { @partings().first() }
+
+// A pair parts once, at its own first lasting difference.
+pub fn Match.partings(self) -> List<Parting> {
   ticks = @ticks()
+  var partings = List<Parting>(), apart = Set<(Int, Int)>()
   for tick in ticks {
     var pairs = List<Pair>()
     for first in 0..@machines.size {
@@ -90,6 +94,7 @@ pub fn Match.parting(self) -> Parting? {
         if verdict is not :inputs_differ | :results_differ { continue }
         last_agreed = ticks.last_where(other => two.verdict(other) == :agreed)
         if last_agreed is some(healed) and healed > tick { continue }
+        if not apart.add((first, second)) { continue }
         var cause = Cause.results
         for earlier in (last_agreed else -1) + 1..tick {
           if two.strays(earlier) { cause = :guess }
@@ -100,10 +105,10 @@ pub fn Match.parting(self) -> Parting? {
       }
     }
 
-    if not pairs.is_empty() { return Parting { tick, pairs } }
+    if not pairs.is_empty() { partings.push(Parting { tick, pairs }) }
   }
 
-  none
+  partings
 }
 
 pub fn Match.spread(self) -> List<Reach> {
@@ -244,4 +249,11 @@ test "the random matches reach every case that the rules name" {
     start => start.pairs.any(pair => pair.last_agreed != start.pairs[0].last_agreed)
   )
   expect partings.any(start => start.pairs.all(pair => pair.second >= 4))
+
+  several = matches.map(played => played.partings()).filter(found => found.size > 1)
+  expect Cause.all.all(
+    cause => several.any(found => found[1].pairs.any(pair => pair.cause == cause))
+  )
+  expect several.any(found => found[1].pairs.any(pair => pair.cause != found[1].pairs[0].cause))
+  expect several.any(found => found.size > 3)
 }

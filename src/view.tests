@@ -93,6 +93,52 @@ test "a later difference that heals isn't a parting" {
   expect state.tick == tick and state.machine == 0 and not screen.contains("Later")
 }
 
+test "from any tick, D goes to the model's next parting, or stays and says that there's none" {
+  played = model.random_match(each(0..model.match_count))
+  (found, partings) = (played.analyze(), played.partings())
+  for tick in played.ticks() {
+    next = partings.first_where(later => later.tick > tick)?.tick
+    (state, screen) = after("g{tick}\rD", found)
+    expect state.tick == (next else tick)
+    expect screen.contains("There's no later parting.") == (next is none)
+  }
+}
+
+// The summary names the first three of a list, and counts the rest.
+fn listed(items: [Text]) -> Text {
+  if items.size <= 3 {
+    items.join(", ")
+  } else {
+    "{items[..3].join(", ")} and {items.size - 3} more"
+  }
+}
+
+test "the summary has the model's second parting, and counts the rest" {
+  played = model.random_match(each(0..model.match_count))
+  partings = played.partings()
+  told = summary_on(after("", played.analyze(), (80, 40)).1)
+  expect told.count("Later") == if partings.size > 1 { 1 } else { 0 }
+
+  second = partings.get(1) else return
+  line = try told.cut_text("Later, at tick {second.tick} (press D").1
+  expect line.starts_with(
+    if partings.size == 2 { ")" } else { ", and again for {partings.size - 2} more tick" }
+  )
+  for (cause, words) in [
+    (Cause.inputs, "parted: different inputs"),
+    (Cause.results, "parted: same inputs, different results"),
+    (Cause.guess, "may have parted, after a guess that was never redone"),
+  ] {
+    pairs =
+      second.pairs.filter(pair => pair.cause == cause).map(pair => "m{pair.first} ≠ m{pair.second}")
+    expect if pairs.is_empty() {
+      not line.contains(words)
+    } else {
+      line.contains("{listed(pairs)} {words}")
+    }
+  }
+}
+
 test "Home goes to the first tick, k goes up, and d says if there's nowhere to go" {
   found = sketches.analyze(sketches.records(["-000", "-000"]))
   expect after("{end}\x1b[H", found).0.tick == 1 and after("jjk", found).0.row == 1
