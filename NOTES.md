@@ -1,10 +1,7 @@
 # Notes
 
 ## Open questions about the spec
-- **Should a later parting between other machines be told too?** Here only the first is. With three
-  machines, one that leaves while it differs has parted for good, even if it was only a guess. The
-  viewer opens there, and a later parting of the other two shows on the timeline but not in the
-  summary. Leaving out that machine's record opens the viewer at the later one.
+None.
 
 ## Rules that must always hold
 1. An ordinary misprediction is never blamed. Only the final version of a tick, with all of its
@@ -16,6 +13,7 @@
    they had the same ones.
 5. The viewer opens at the first lasting difference: not at one that healed, and not at a later one.
 6. Every field that differs from then on is listed, at the tick where it first did.
+7. `D` can reach each tick where a pair parts later, and never stops where no pair parts.
 
 ## Other rules
 - A difference is lasting if the two machines never agree again, so one on the last tick that they

@@ -31,6 +31,10 @@ Tick 137: same inputs, different results            Fields  Corrections  Spread
 ```
 
 ## Reading the screen
+Two machines part once, at their first lasting difference. The opening tick, the headline and the
+spread go by the first pair to do so. If others part later, a line that begins "Later" gives the
+next such tick, with its pairs and their causes, and counts the rest. `D` goes to each in turn.
+
 `match` is the whole match in one row, and `verdict` is the ticks around the cursor.
 
 | Row | Marks |
@@ -47,7 +51,8 @@ can't be seen by itself, such as a no-break space or a combining accent, is spel
 | Key | Action |
 |-|-|
 | `←` `→` or `h` `l`, `[` `]`, `Home` `End` | Move by a tick, by a screen, or to either end |
-| `d` | Go to where the worlds parted |
+| `d` | Go to where the worlds first parted |
+| `D` | Go to the next tick where any two machines part |
 | `s` `S` | Next or previous tick where it spread to a new field |
 | `c` `C`, `n` `N` | Next or previous correction, or change of verdict |
 | `g` | Go to a tick by its number |
@@ -103,6 +108,9 @@ Proved, for any records:
 - **Where the worlds parted.** It's the earliest tick on which two machines differ and never agree
   again. It's found whenever there is one, with just the pairs that parted there, and the cursor
   starts on it.
+- **Later partings.** Each pair's own first lasting difference is found, with its cause, so two
+  machines that end apart are found whoever parted before them. The move that `D` makes goes to the
+  nearest such tick after the cursor, and stays if there's none. The "Later" line is only tested.
 - **The summary.** The all-clear is given just when every machine agrees on every tick. Each pair
   that parted gets a headline with that tick and its own cause: different inputs, different results,
   or a guess that was never redone. There's no other such headline. Results are never blamed if the

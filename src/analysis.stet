@@ -11,14 +11,16 @@ pub data Mismatch { reason: Text }
 pub type Analysis {
   pub readonly records: List<Record>,
   pub readonly timeline: Timeline,
-  pub readonly parting: Parting?,
+  pub readonly partings: List<Parting>,
+  // This counts from the first parting.
   pub readonly spread: List<Reach>,
   // The positions of the records that stop partway through a line.
   pub readonly cut_off: List<Size>,
 } where records.size >= 2
   claim timeline.describes(@timeline, @records)
-  claim parting.is_first_parting(@parting, @records)
-  claim if @parting is some(start) {
+  claim parting.are_all_partings(@partings, @records)
+  claim parting.is_first_parting(@partings.first(), @records)
+  claim if @partings.first() is some(start) {
     spread.is_spread_from(@spread, @records, start.tick)
   } else {
     @spread.is_empty()
@@ -40,14 +42,14 @@ pub fn Analysis.of(take files: List<Loaded>) -> Analysis {
   check_are_one_match(records)
 
   whole = Timeline.of(records) else fail Mismatch { reason: "none of the records has a tick" }
-  found = parting.find(records)
-  reaches = if found is some(start) {
+  partings = parting.find(records)
+  reaches = if partings.first() is some(start) {
     spread_from(start.tick, records, whole.recorded)
   } else {
     List<Reach>()
   }
 
-  Analysis { records, timeline: whole, parting: found, spread: reaches, cut_off }
+  Analysis { records, timeline: whole, partings, spread: reaches, cut_off }
 }
 
 fn spread_from(start: Tick, records: [Record], recorded: [Tick]) -> List<Reach> {

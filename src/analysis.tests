@@ -23,12 +23,12 @@ test "records that can't be compared are refused" {
   panic("they were accepted")
 }
 
-test "from the text of the records on, standings, verdicts and the parting are the model's" {
+test "from the text of the records on, standings, verdicts and partings are the model's" {
   played = model.random_match(each(0..model.match_count))
   found = played.analyze()
   ticks = played.ticks()
   expect found.timeline.first() == ticks.first() and found.timeline.last() == ticks.last()
-  expect found.parting == played.parting()
+  expect found.partings == played.partings()
   for tick in ticks {
     expect found.timeline.verdict(tick) == played.verdict(tick)
     expect found.records.map(machine => machine.standing(tick))

@@ -2,7 +2,7 @@
 import ./analysis { Analysis }
 import ./cursor { Direction, Landmark }
 import ./details { Sheet }
-import ./parting { any_part }
+import ./parting { any_lasting, any_part }
 import ./record { Tick }
 
 pub table Pane | title: Str {
@@ -32,12 +32,12 @@ pub data App {
 pub fn App.new(found: Analysis) -> App {
   // Rule 5: if there's a lasting difference, it opens at one, and none comes earlier.
   claim every tick: Tick {
-    if any_part(found.records, tick) {
-      any_part(found.records, result.tick) and result.tick <= tick
+    if any_lasting(found.records, tick) {
+      any_lasting(found.records, result.tick) and result.tick <= tick
     }
   }
 
-  prove if found.parting is some(start) {
+  prove if found.partings.first() is some(start) {
     parting.is_right(start.pairs[0], found.records, start.tick)
   }
 
@@ -66,8 +66,22 @@ pub fn App.step(edit self, found: Analysis, offset: Int) {
 }
 
 pub fn App.go_to_parting(edit self, found: Analysis) {
-  if found.parting is some(start) { return @go_to(start.tick) }
+  if found.partings.first() is some(start) { return @go_to(start.tick) }
   @notice = "There's no lasting difference."
+}
+
+pub fn App.go_to_next_parting(edit self, found: Analysis) {
+  // Rule 7: it only stops where a pair parts, and passes over no such tick.
+  claim @tick == old @tick or (@tick > old @tick and any_part(found.records, @tick))
+  claim every tick: Tick {
+    if tick > old @tick and any_part(found.records, tick) { old @tick < @tick <= tick }
+  }
+
+  if found.partings.first_where(later => later.tick > @tick) is some(next) {
+    return @go_to(next.tick)
+  }
+
+  @notice = "There's no later parting."
 }
 
 pub fn App.go_to_typed(edit self, found: Analysis) {

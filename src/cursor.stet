@@ -11,7 +11,9 @@ pub table Landmark | noun: Str {
   spread           | "spread to a new field"
 }
 
-pub fn opening_tick(found: Analysis) -> Tick { found.parting?.tick else found.timeline.first() }
+pub fn opening_tick(found: Analysis) -> Tick {
+  found.partings.first()?.tick else found.timeline.first()
+}
 
 // Stops at either end of the match.
 pub fn moved(found: Analysis, tick: Tick, offset: Int) -> Tick {

@@ -5,7 +5,7 @@ import ./summary
 
 test "a sound game never diverges, however much it mispredicts" {
   found = play(u64(each(0..12)), none)
-  expect found.parting is none and found.timeline.redone.size > 50
+  expect found.partings.is_empty() and found.timeline.redone.size > 50
   expect found.timeline.count(:agreed) == 237 and found.timeline.count(:missing) == 3
 }
 
@@ -14,7 +14,7 @@ test "a planted bug is found at its tick, as the right kind, on the right machin
   (bug, cause) =
     each((Bug.rounds_differently(tick), Cause.results), (Bug.garbles_input(tick), Cause.inputs))
   found = play(u64(each(0..3)), bug)
-  start = try found.parting
+  start = try found.partings.first()
   expect start.tick == tick and not start.pairs.is_empty()
   expect start.pairs.all(pair => pair.cause == cause and (pair.first == 1 or pair.second == 1))
 
@@ -42,7 +42,7 @@ test "a sound game is never said to have parted, wherever a record stops" {
   var doubted = 0
   for kept in 1..150 {
     found = Analysis.of([whole, record_file.parse(bo[..kept].join("\n"))])
-    start = found.parting else continue
+    start = found.partings.first() else continue
     doubted += 1
     expect summary.lines(found).all(line => not line.text.starts_with("Worlds parted"))
     expect start.pairs.all(pair => pair.cause == :guess)

@@ -190,7 +190,7 @@ fn changes(earlier: Version, later: Version) -> List<Row> {
 
 // The fields that the divergence reached, with a row for each item of `found.spread`.
 pub fn spread(found: Analysis, tick: Tick) -> Sheet {
-  start = found.parting?.tick else return Sheet {
+  start = found.partings.first()?.tick else return Sheet {
     title: "Tick {tick}: there's no lasting difference",
     headings: [],
     rows: [],

@@ -9,7 +9,7 @@ import ./record { Standing }
 
 const keys = """
   ← → h l  a tick     [ ]  a screen     Home End  first, last tick
-  d  where the worlds parted            g  go to a tick
+  d  where the worlds first parted      D  next parting   g  go to tick
   s S  next, previous spread            c C  next, previous correction
   n N  next, previous verdict           m M  next, previous machine
   Tab  next pane                        ↑ ↓ k j PgUp PgDn  its rows

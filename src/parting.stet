@@ -1,4 +1,4 @@
-// Finds the first lasting difference, which is the tick where the worlds parted.
+// Finds each pair of machines' first lasting difference, which is where their worlds parted.
 import ./compare { agree, are_settled, differ, have_same_inputs }
 import ./record { Record, Tick }
 
@@ -6,6 +6,13 @@ import ./record { Record, Tick }
 pub spec fn is_lasting(first: Record, second: Record, tick: Tick) -> Bool {
   differ(first, second, tick) and every later: Tick {
     if later > tick { not agree(first, second, later) }
+  }
+}
+
+// A pair parts once, at its own first lasting difference.
+pub spec fn part_at(first: Record, second: Record, tick: Tick) -> Bool {
+  is_lasting(first, second, tick) and every other: Tick {
+    if is_lasting(first, second, other) { tick <= other }
   }
 }
 
@@ -30,56 +37,6 @@ spec fn end_apart(first: Record, second: Record, end: Tick) -> Bool {
   are_settled(first, second, end)
     and first.versions(end).last()?.state != second.versions(end).last()?.state
     and every tick, _ in first.histories { tick <= end }
-}
-
-pub fn first_lasting_tick(records: [Record]) -> Tick? {
-  claim if result is some(found) {
-    any first in records {
-      any second in records { is_lasting(first, second, found) }
-    }
-  }
-
-  // No lasting difference is missed, or comes earlier.
-  claim every first in records {
-    every second in records {
-      every tick: Tick {
-        if is_lasting(first, second, tick) { result is some(found) and found <= tick }
-      }
-    }
-  }
-
-  // The harm: two players finish with different scores, and the viewer finds nothing.
-  claim every first in records {
-    every second in records {
-      every end: Tick {
-        if end_apart(first, second, end) { result is not none }
-      }
-    }
-  }
-
-  prove every first in records {
-    every second in records {
-      every end: Tick {
-        if end_apart(first, second, end) { is_lasting(first, second, end) }
-      }
-    }
-  }
-
-  records.filter_map(first => earliest_with(first, records)).min()
-}
-
-fn earliest_with(first: Record, others: [Record]) -> Tick? {
-  claim if result is some(found) {
-    any second in others { is_lasting(first, second, found) }
-  }
-
-  claim every second in others {
-    every tick: Tick {
-      if is_lasting(first, second, tick) { result is some(found) and found <= tick }
-    }
-  }
-
-  others.filter_map(second => between(first, second)).min()
 }
 
 // Returns the tick where two machines parted.
@@ -119,7 +76,7 @@ pub spec fn is_right(pair: Pair, records: [Record], tick: Tick) -> Bool {
   opaque
   if not pair.first < pair.second < records.size { return false }
   (ours, theirs) = (records[pair.first], records[pair.second])
-  is_lasting(ours, theirs, tick)
+  part_at(ours, theirs, tick)
     and (pair.cause == :inputs) == not have_same_inputs(ours, theirs, tick)
     and (pair.cause == :guess)
       == (have_same_inputs(ours, theirs, tick) and follows_guess(ours, theirs, tick))
@@ -136,19 +93,40 @@ pub spec fn names(pairs: [Pair], first: Int, second: Int) -> Bool {
   any pair in pairs { pair.first == first and pair.second == second }
 }
 
-// `found` is the earliest lasting difference, and names just the pairs that parted there.
+// It names just the pairs that part on its tick, and there's at least one.
+pub spec fn is_parting(found: Parting, records: [Record]) -> Bool {
+  not found.pairs.is_empty()
+    and every pair in found.pairs { is_right(pair, records, found.tick) }
+    and every first in 0..records.size { names_partners(found.pairs, records, found.tick, first) }
+}
+
+// `found` is the earliest lasting difference.
 pub spec fn is_first_parting(found: Parting?, records: [Record]) -> Bool {
   opaque
-  start = found else return every tick: Tick { not any_part(records, tick) }
-  not start.pairs.is_empty()
-    and every pair in start.pairs { is_right(pair, records, start.tick) }
-    and every first in 0..records.size { names_partners(start.pairs, records, start.tick, first) }
+  start = found else return every tick: Tick { not any_lasting(records, tick) }
+  is_parting(start, records) and every tick: Tick {
+    if any_lasting(records, tick) { start.tick <= tick }
+  }
+}
+
+// Rule 7: there's one for each tick where any pair parts, in order, and for no other.
+pub spec fn are_all_partings(found: [Parting], records: [Record]) -> Bool {
+  opaque
+  every index, one in found {
+    is_parting(one, records) and every earlier in 0..index { found[earlier].tick < one.tick }
+  }
     and every tick: Tick {
-      if any_part(records, tick) { start.tick <= tick }
+      any_part(records, tick) == any one in found { one.tick == tick }
     }
 }
 
 pub spec fn any_part(records: [Record], tick: Tick) -> Bool {
+  any first in records {
+    any second in records { part_at(first, second, tick) }
+  }
+}
+
+pub spec fn any_lasting(records: [Record], tick: Tick) -> Bool {
   any first in records {
     any second in records { is_lasting(first, second, tick) }
   }
@@ -157,57 +135,155 @@ pub spec fn any_part(records: [Record], tick: Tick) -> Bool {
 // Each later machine that parts from `first` on this tick is named with it.
 pub spec fn names_partners(pairs: [Pair], records: [Record], tick: Tick, first: Int) -> Bool {
   first >= 0 and every second in first + 1..records.size {
-    if is_lasting(records[first], records[second], tick) { names(pairs, first, second) }
+    if part_at(records[first], records[second], tick) { names(pairs, first, second) }
   }
 }
 
-// Returns the first lasting difference, with each pair of machines that parted there.
-pub fn find(records: [Record]) -> Parting? {
-  claim result?.tick == first_lasting_tick(records)
-  claim is_first_parting(result, records)
+// Returns each tick where a pair of machines parts, in order, with the pairs that do.
+pub fn find(records: [Record]) -> List<Parting> {
+  claim are_all_partings(result, records)
+  claim is_first_parting(result.first(), records) by { begin_with_first(result, records) }
 
-  tick = try first_lasting_tick(records)
-  var pairs = List<Pair>()
-  for first in 0..records.size {
-    invariant every pair in pairs { is_right(pair, records, tick) }
-    invariant every done in 0..first { names_partners(pairs, records, tick, done) }
-
-    for second in first + 1..records.size {
-      invariant every pair in pairs { is_right(pair, records, tick) }
-      invariant every done in 0..first { names_partners(pairs, records, tick, done) }
-      invariant every done in first + 1..second {
-        if is_lasting(records[first], records[done], tick) { names(pairs, first, done) }
-      }
-
-      if parted_pair(records, first, second, tick) is some(pair) { pairs.push(pair) }
-    }
+  parted = parted_pairs(records)
+  partings = by_tick(parted)
+  prove every found in partings { is_parting(found, records) }
+  prove every found in partings { any_part(records, found.tick) } by {
+    prove is_right(found.pairs[0], records, found.tick)
   }
 
   prove every first, ours in records {
     every second, theirs in records {
-      if is_lasting(ours, theirs, tick) {
-        is_lasting(theirs, ours, tick) and names(pairs, min(first, second), max(first, second))
+      every tick: Tick {
+        if part_at(ours, theirs, tick) {
+          part_at(theirs, ours, tick)
+            and lists(parted, tick, min(first, second), max(first, second))
+        }
       }
     }
   }
 
-  Parting { tick, pairs }
+  partings
 }
 
-fn parted_pair(records: [Record], first: Size, second: Size, tick: Tick) -> Pair? {
-  proved require first < second < records.size
-  proved require every earlier: Tick {
-    if is_lasting(records[first], records[second], earlier) { tick <= earlier }
+proof fn begin_with_first(partings: [Parting], records: [Record]) {
+  require are_all_partings(partings, records)
+  claim is_first_parting(partings.first(), records)
+
+  prove every ours in records {
+    every theirs in records {
+      every tick: Tick {
+        if is_lasting(ours, theirs, tick) { partings.first() is some(start) and start.tick <= tick }
+      }
+    }
+  } by {
+    parts_by(ours, theirs, tick)
+  }
+}
+
+// A lasting difference has a first tick.
+proof fn parts_by(first: Record, second: Record, limit: Tick) {
+  claim every tick in 0..=limit {
+    if is_lasting(first, second, tick) {
+      any start in 0..=tick { part_at(first, second, start) }
+    }
   }
 
-  claim (result is not none) == is_lasting(records[first], records[second], tick)
-  claim if result is some(pair) {
-    pair.first == first and pair.second == second and is_right(pair, records, tick)
+  if limit > 0 { parts_by(first, second, limit - 1) }
+}
+
+// The harm: two players finish with different scores, and the viewer finds nothing about them,
+// perhaps because someone else parted first.
+pub proof fn names_all_who_end_apart(
+  partings: [Parting],
+  records: [Record],
+  first: Size,
+  second: Size,
+  end: Tick,
+) {
+  require are_all_partings(partings, records) and first < records.size and second < records.size
+  require end_apart(records[first], records[second], end)
+  claim any found in partings { names(found.pairs, min(first, second), max(first, second)) }
+
+  (ours, theirs) = (records[min(first, second)], records[max(first, second)])
+  prove is_lasting(ours, theirs, end)
+  parts_by(ours, theirs, end)
+}
+
+data PartedPair { tick: Tick, pair: Pair }
+
+fn by_tick(parted: [PartedPair]) -> List<Parting> {
+  claim every index, found in result {
+    not found.pairs.is_empty() and every earlier in 0..index { result[earlier].tick < found.tick }
+  }
+
+  claim every one in parted {
+    any found in result { found.tick == one.tick }
+  }
+
+  claim every found in result {
+    every pair: Pair {
+      found.pairs.has(pair) == parted.has(PartedPair { tick: found.tick, pair })
+    }
+  }
+
+  var ticks = parted.map(one => one.tick)
+  ticks.sort()
+  ticks.dedup()
+  ticks.map(tick => Parting {
+    tick,
+    pairs: parted.filter(one => one.tick == tick).map(one => one.pair),
+  })
+}
+
+spec fn lists(parted: [PartedPair], tick: Tick, first: Int, second: Int) -> Bool {
+  any one in parted {
+    one.tick == tick and one.pair.first == first and one.pair.second == second
+  }
+}
+
+// It lists each machine before `end` that comes after `first` and parts from it.
+spec fn lists_partners(parted: [PartedPair], records: [Record], first: Int, end: Int) -> Bool {
+  first >= 0 and end <= records.size and every second in first + 1..end {
+    every tick: Tick {
+      if part_at(records[first], records[second], tick) { lists(parted, tick, first, second) }
+    }
+  }
+}
+
+fn parted_pairs(records: [Record]) -> List<PartedPair> {
+  claim every one in result { is_right(one.pair, records, one.tick) }
+  claim every first in 0..records.size { lists_partners(result, records, first, records.size) }
+
+  var parted = List<PartedPair>()
+  for first in 0..records.size {
+    invariant every one in parted { is_right(one.pair, records, one.tick) }
+    invariant every done in 0..first { lists_partners(parted, records, done, records.size) }
+
+    for second in first + 1..records.size {
+      invariant every one in parted { is_right(one.pair, records, one.tick) }
+      invariant every done in 0..first { lists_partners(parted, records, done, records.size) }
+      invariant lists_partners(parted, records, first, second)
+
+      if parted_pair(records, first, second) is some(one) { parted.push(one) }
+    }
+  }
+
+  parted
+}
+
+fn parted_pair(records: [Record], first: Size, second: Size) -> PartedPair? {
+  proved require first < second < records.size
+  claim every tick: Tick {
+    (result?.tick == tick) == part_at(records[first], records[second], tick)
+  }
+
+  claim if result is some(one) {
+    one.pair.first == first and one.pair.second == second and is_right(one.pair, records, one.tick)
   }
 
   ours = records[first]
   theirs = records[second]
-  if between(ours, theirs) != tick { return none }
+  tick = try between(ours, theirs)
   last_agreed = last_agreement(ours, theirs)
   cause: Cause = if compare.of_pair(ours, theirs, tick) == :inputs_differ {
     :inputs
@@ -217,7 +293,7 @@ fn parted_pair(records: [Record], first: Size, second: Size, tick: Tick) -> Pair
     :results
   }
 
-  Pair { first, second, cause, last_agreed }
+  PartedPair { tick, pair: Pair { first, second, cause, last_agreed } }
 }
 
 fn guessed_since(agreed: Tick?, first: Record, second: Record, tick: Tick) -> Bool {
@@ -243,5 +319,5 @@ pub proof fn blames_results_fairly(records: [Record], start: Parting, pair: Pair
   }
 
   prove is_right(pair, records, start.tick)
-  prove tick == start.tick or not any_part(records, tick)
+  prove tick == start.tick or not any_lasting(records, tick)
 }

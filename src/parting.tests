@@ -1,6 +1,6 @@
 import ./sketches
 
-fn parted_at(lanes: [Str]) -> Tick? { find(sketches.records(lanes))?.tick }
+fn parted_at(lanes: [Str]) -> Tick? { find(sketches.records(lanes)).first()?.tick }
 
 test "mispredictions and gaps aren't a parting" {
   expect parted_at(["0c0c-0g", "00c!00?"]) is none and parted_at(["", ""]) is none
@@ -17,7 +17,7 @@ test "two machines can heal after a third has left" {
 }
 
 test "a parting names just the pairs that stay apart" {
-  expect find(sketches.records(["0000", "00i0", "0-11"])) == Parting {
+  expect find(sketches.records(["0000", "00i0", "0-11"])).first() == Parting {
     tick: 2,
     pairs: [
       Pair { first: 0, second: 2, cause: :results, last_agreed: 0 },
@@ -27,12 +27,12 @@ test "a parting names just the pairs that stay apart" {
 }
 
 test "machines may differ from the start" {
-  found = try find(sketches.records(["00", "11"]))
+  found = try find(sketches.records(["00", "11"])).first()
   expect found.tick == 0 and found.pairs[0].last_agreed is none
 }
 
 fn cause_of(lanes: [Str]) -> Cause? {
-  find(sketches.records(lanes)).map(found => found.pairs[0].cause)
+  find(sketches.records(lanes)).first().map(found => found.pairs[0].cause)
 }
 
 test "a guess explains a parting only if the other machine isn't known to have run the same" {

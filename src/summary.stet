@@ -2,7 +2,7 @@
 import ./analysis { Analysis }
 import ./compare { all_agree, are_settled, have_same_inputs, right_verdict }
 import ./names
-import ./parting { Cause, Pair, Parting, any_part }
+import ./parting { Cause, Pair, Parting, any_lasting }
 import ./record { Tick }
 import ./timeline
 
@@ -56,13 +56,18 @@ spec fn has_warning(report: [Line], found: Analysis, start: Parting) -> Bool {
 pub fn lines(found: Analysis) -> List<Line> {
   // Rule 2: the all-clear is given just when every machine agrees on every tick.
   claim result.any(line => line.emphasis == :all_clear) == always_agree(found)
-  claim if found.parting is some(start) {
+  claim if found.partings.first() is some(start) {
     has_right_headlines(result, found, start) and has_warning(result, found, start)
   } else {
     result.all(line => line.emphasis != :alarm)
   }
 
-  findings = if found.parting is some(start) { parted(found, start) } else { not_parted(found) }
+  findings = if found.partings.first() is some(start) {
+    parted(found, start)
+  } else {
+    not_parted(found)
+  }
+
   if found.cut_off.is_empty() { return findings }
   findings + [Line { text: cut_off_text(found), emphasis: :caution }]
 }
@@ -78,7 +83,7 @@ fn cut_off_text(found: Analysis) -> Text {
 }
 
 fn parted(found: Analysis, start: Parting) -> List<Line> {
-  proved require found.parting == start
+  proved require found.partings.first() == start
   claim has_right_headlines(result, found, start) and has_warning(result, found, start)
   claim result.all(line => line.emphasis != :all_clear)
   claim not always_agree(found) by {
@@ -97,7 +102,30 @@ fn parted(found: Analysis, start: Parting) -> List<Line> {
 
   report.push(Line { text: spread_text(found, start.tick) })
   if first_unverified(found, start) is some(tick) { report.push(warning(tick, start.tick)) }
+  if found.partings.get(1) is some(next) { report.push(Line { text: later_text(found, next) }) }
   report
+}
+
+fn later_text(found: Analysis, next: Parting) -> Text {
+  by_cause = Cause.all.filter_map(cause => {
+    pairs = next.pairs.filter(pair => pair.cause == cause)
+    if pairs.is_empty() { none } else { "{pairs_text(found, pairs)} {later_words(cause)}" }
+  })
+
+  further = found.partings.size - 2
+  again = if further > 0 {
+    ", and again for {further.with_noun("more tick", "more ticks")}"
+  } else {
+    ""
+  }
+
+  "Later, at tick {next.tick} (press D{again}), {by_cause.join("; ")}"
+}
+
+table later_words(cause: Cause) -> Str {
+  :inputs  => "parted: different inputs"
+  :results => "parted: same inputs, different results"
+  :guess   => "may have parted, after a guess that was never redone"
 }
 
 fn warning(first: Int, start: Tick) -> Line {
@@ -109,7 +137,7 @@ fn warning(first: Int, start: Tick) -> Line {
 
 // Returns the headline and the machines for one cause, if any pair parted that way.
 fn parted_by(cause: Cause, found: Analysis, start: Parting) -> List<Line> {
-  proved require found.parting == start
+  proved require found.partings.first() == start
   claim every pair in start.pairs {
     if pair.cause == cause {
       result.any(line => is_headline(line, found, start.tick, pair))
@@ -133,9 +161,12 @@ fn parted_by(cause: Cause, found: Analysis, start: Parting) -> List<Line> {
     prove parting.is_right(pair, found.records, start.tick)
   }
 
+  [headline, Line { text: "Machines: {pairs_text(found, pairs)}" }]
+}
+
+fn pairs_text(found: Analysis, pairs: [Pair]) -> Text {
   machines = machine_names(found)
-  named = pairs.map(pair => "{machines[pair.first]} ≠ {machines[pair.second]}")
-  [headline, Line { text: "Machines: {first_few(named)}" }]
+  first_few(pairs.map(pair => "{machines[pair.first]} ≠ {machines[pair.second]}"))
 }
 
 // Nothing shows that the pair was still together on this tick.
@@ -153,7 +184,7 @@ spec fn is_uncompared(found: Analysis, pair: Pair, tick: Tick) -> Bool {
 
 // Returns where the ticks begin that lie between a pair's last agreement and its parting.
 fn first_unverified(found: Analysis, start: Parting) -> Int? {
-  proved require found.parting == start
+  proved require found.partings.first() == start
 
   // The harm: the warning leaves out a tick on which some pair may already have been apart.
   claim every pair in start.pairs {
@@ -174,7 +205,7 @@ fn first_unverified(found: Analysis, start: Parting) -> Int? {
       if not (pair.last_agreed is some(last) and tick <= last) { is_uncompared(found, pair, tick) }
     }
   } by {
-    prove not any_part(found.records, tick)
+    prove not any_lasting(found.records, tick)
   }
 
   starts = start.pairs.map(pair => if pair.last_agreed is some(tick) { tick + 1 } else { 0 })

@@ -85,6 +85,7 @@ fn timeline_keys(edit state: App, found: Analysis, page: Size) {
   if ui.is_pressed(:home) { state.go_to(found.timeline.first()) }
   if ui.is_pressed(:end) { state.go_to(found.timeline.last()) }
   if ui.is_pressed(:char('d')) { state.go_to_parting(found) }
+  if ui.is_pressed(:char('D')) { state.go_to_next_parting(found) }
   if ui.is_pressed(:char('m')) { state.change_machine(found, 1) }
   if ui.is_pressed(:char('M')) { state.change_machine(found, -1) }
   for landmark in Landmark.all {

@@ -289,6 +289,7 @@ test "the help fits on a small terminal, and Esc closes it" {
   found = demo.sample()
   screen = after("?", found).1
   expect screen.contains("first, last tick") and screen.contains("no room to stack them")
+  expect screen.contains("D  next parting   g  go to tick")
   expect after("?\x1b", found) == after("", found)
 }
 
