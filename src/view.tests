@@ -139,6 +139,31 @@ test "the summary has the model's second parting, and counts the rest" {
   }
 }
 
+// One run of a tick, on which p's input is 0 and confirmed.
+fn run_with_q(input: Str, is_guessed: Bool, x: Int) -> Version {
+  Version {
+    ..sketches.version("0", false, x),
+    inputs: ["0", input],
+    is_guessed: [false, is_guessed],
+  }
+}
+
+test "a guess that was never redone is told with its tick, its machine and its player" {
+  var a = Record("a", ["p", "q"]), b = Record("b", ["p", "q"])
+  for tick, input in ["0", "1", "0"] {
+    a.add_version(tick, run_with_q(input, false, min(tick, 1)))
+    b.add_version(tick, run_with_q("0", tick > 0, 0))
+  }
+
+  if each(true, false) { b.confirm(1, 1, "1") }
+  b.confirm(2, 1, "0")
+  expect after("", sketches.analyze([a, b])).1.lines()[..3].map(line => line.trim_end()) == [
+    "Worlds may have parted at tick 2, after a guess that was never redone",
+    "Machines: a ≠ b",
+    "The guess was at tick 1, by b (for q)",
+  ]
+}
+
 test "Home goes to the first tick, k goes up, and d says if there's nowhere to go" {
   found = sketches.analyze(sketches.records(["-000", "-000"]))
   expect after("{end}\x1b[H", found).0.tick == 1 and after("jjk", found).0.row == 1
