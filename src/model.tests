@@ -111,6 +111,57 @@ pub fn Match.partings(self) -> List<Parting> {
   partings
 }
 
+// A machine, by its position, and the players whose inputs it had wrong or unconfirmed.
+pub data Guesser { machine: Int, players: List<Text> }
+
+fn Machine.doubtful_players(self, tick: Tick) -> List<Text> {
+  var doubtful = List<Text>()
+  if @standing(tick) is :guessed | :uncorrected and @last_run_at(tick) is some(at) {
+    for player, used in @lines[at].inputs() {
+      told = @lines.last_where(line => line.tick == tick and line.confirmed[player] is not none)
+      if not (told is some(line) and line.confirmed[player] == used) {
+        doubtful.push(players[player])
+      }
+    }
+  }
+
+  doubtful
+}
+
+// The earliest tick with a guess that's the cause for a pair of the first parting, and the machines
+// of such pairs that were left on a guess there.
+pub fn Match.guess(self) -> (Tick, List<Guesser>)? {
+  start = try @parting()
+  for tick in 0..start.tick {
+    pairs = start.pairs.filter(pair => {
+      two = Match { machines: [@machines[pair.first], @machines[pair.second]] }
+      pair.cause == :guess and (pair.last_agreed else -1) < tick and two.strays(tick)
+    })
+
+    if pairs.is_empty() { continue }
+    everyone = List.filled_by(@machines.size, machine => Guesser {
+      machine,
+      players: @machines[machine].doubtful_players(tick),
+    })
+
+    return (
+      tick,
+      everyone.filter(one => {
+        not one.players.is_empty()
+          and pairs.any(pair => pair.first == one.machine or pair.second == one.machine)
+      }),
+    )
+  }
+
+  none
+}
+
+// The summary names the first three of a list, and counts the rest.
+pub fn listed(items: [Text]) -> Text {
+  if items.size <= 3 { return items.join(", ") }
+  "{items[..3].join(", ")} and {items.size - 3} more"
+}
+
 pub fn Match.spread(self) -> List<Reach> {
   start = @parting() else return []
   var reaches = List<Reach>()

@@ -37,6 +37,34 @@ test "a guess that was never redone isn't blamed on the simulation" {
     == "Worlds may have parted at tick 2, after a guess that was never redone"
 }
 
+fn guess_told(found: Analysis) -> Text? {
+  line = try lines(found).first_where(line => line.text.starts_with("The guess was at "))
+  line.text.trim_prefix("The guess was at ")
+}
+
+test "the guess's tick, machines and players are the model's" {
+  played = model.random_match(each(0..4 * model.match_count))
+  expect guess_told(played.analyze()) == played.guess().map(((tick, guessers)) => {
+    named = guessers.map(one => "m{one.machine} (for {model.listed(one.players)})")
+    "tick {tick}, by {model.listed(named)}"
+  })
+}
+
+test "only the earliest guesses that count as a cause are named" {
+  cases: List<(List<Str>, Str)> = [
+    // The guesses of tick 0 healed, and both machines made the same one on tick 2.
+    (["00?000", "!0?gg1"], "tick 3, by m1 (for ann)"),
+    (["0?0", "0g1"], "tick 1, by m0 (for ann), m1 (for ann)"),
+    // m2 parts from nobody, and then only by its inputs.
+    (["0000", "00g1", "0gg-"], "tick 2, by m1 (for ann)"),
+    (["0000", "00g1", "0ggi"], "tick 2, by m1 (for ann)"),
+    (["0000", "00g1", "0g-1"], "tick 1, by m2 (for ann)"),
+  ]
+  for (drawn, told) in cases {
+    expect guess_told(sketches.analyze(sketches.records(drawn))) == told
+  }
+}
+
 test "a parting that follows unverified ticks may have begun in them" {
   expect said(["0000", "0-!1"])[3]
     == "It may have begun earlier: ticks 1 to 2 couldn't be compared."

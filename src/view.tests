@@ -104,15 +104,6 @@ test "from any tick, D goes to the model's next parting, or stays and says that 
   }
 }
 
-// The summary names the first three of a list, and counts the rest.
-fn listed(items: [Text]) -> Text {
-  if items.size <= 3 {
-    items.join(", ")
-  } else {
-    "{items[..3].join(", ")} and {items.size - 3} more"
-  }
-}
-
 test "the summary has the model's second parting, and counts the rest" {
   played = model.random_match(each(0..model.match_count))
   partings = played.partings()
@@ -134,7 +125,7 @@ test "the summary has the model's second parting, and counts the rest" {
     expect if pairs.is_empty() {
       not line.contains(words)
     } else {
-      line.contains("{listed(pairs)} {words}")
+      line.contains("{model.listed(pairs)} {words}")
     }
   }
 }
