@@ -14,6 +14,7 @@ None.
 5. The viewer opens at the first lasting difference: not at one that healed, and not at a later one.
 6. Every field that differs from then on is listed, at the tick where it first did.
 7. `D` can reach each tick where a pair parts later, and never stops where no pair parts.
+8. Nobody is named for a guess whose input was right and confirmed.
 
 ## Other rules
 - A difference is lasting if the two machines never agree again, so one on the last tick that they

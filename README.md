@@ -35,6 +35,10 @@ Two machines part once, at their first lasting difference. The opening tick, the
 spread go by the first pair to do so. If others part later, a line that begins "Later" gives the
 next such tick, with its pairs and their causes, and counts the rest. `D` goes to each in turn.
 
+After a guess that was never redone, a pair only "may have parted". Under that headline, a line such
+as "The guess was at tick 1, by b (for q)" gives the earliest guess that counts, each machine that
+was left on one there, and the players whose inputs it had wrong or unconfirmed.
+
 `match` is the whole match in one row, and `verdict` is the ticks around the cursor.
 
 | Row | Marks |
@@ -116,8 +120,11 @@ Proved, for any records:
   or a guess that was never redone. There's no other such headline. Results are never blamed if the
   pair's records show them running on different inputs since they last agreed. If a pair may have
   been apart on an earlier tick, a warning that it "may have begun earlier" goes back to that tick.
-  Which guesses count as a cause, the other lines' words and counts, and the machines' names are
-  only tested.
+  The other lines' words and counts, and the machines' names, are only tested.
+- **Whose guess it was.** The tick that's found is the earliest with a guess that counts as the cause
+  for a pair of the first parting. With it come just those pairs' machines that were left on a guess
+  there, and for each, just the players whose inputs it had wrong or unconfirmed. Putting that into
+  the summary's line is only tested.
 - **The spread.** It has just the fields that differ between any two final, confirmed versions from
   the parting on, each once, with the first and last ticks where it does. Splitting a state into
   named fields is only tested, as are the spread's order, its counts and its pane.

@@ -1,5 +1,5 @@
 // Compares machines on one tick.
-import ./record { Record, Tick, is_settled }
+import ./record { Record, Tick, is_settled, stands }
 
 pub table Verdict | is_difference: Bool | description: Str {
   agreed          | false               | "all machines agree"
@@ -45,12 +45,25 @@ pub fn of_pair(first: Record, second: Record, tick: Tick) -> Verdict? {
 
 // One machine went on from a guess on this tick, and nothing shows that the other ran on the same
 // inputs.
+pub spec fn strays(first: Record, second: Record, tick: Tick) -> Bool {
+  (stands_on_guess(first, tick) or stands_on_guess(second, tick))
+    and not (stands(first, tick) and stands(second, tick) and have_same_inputs(first, second, tick))
+}
+
+pub spec fn stands_on_guess(machine: Record, tick: Tick) -> Bool {
+  stands(machine, tick) and not is_settled(machine, tick)
+}
+
 pub fn has_stray_guess(first: Record, second: Record, tick: Tick) -> Bool {
+  claim result == strays(first, second, tick)
+
   (is_left_on_guess(first, tick) or is_left_on_guess(second, tick))
     and first.live(tick)?.inputs != second.live(tick)?.inputs
 }
 
-fn is_left_on_guess(machine: Record, tick: Tick) -> Bool {
+pub fn is_left_on_guess(machine: Record, tick: Tick) -> Bool {
+  claim result == stands_on_guess(machine, tick)
+
   machine.live(tick) is not none and machine.settled(tick) is none
 }
 

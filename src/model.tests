@@ -101,7 +101,10 @@ pub fn Match.partings(self) -> List<Parting> {
         }
 
         if verdict == :inputs_differ { cause = :inputs }
-        pairs.push(Pair { first, second, cause, last_agreed })
+        first_guess = ticks.first_where(
+          other => cause == :guess and other > (last_agreed else -1) and two.strays(other)
+        )
+        pairs.push(Pair { first, second, cause, last_agreed, first_guess })
       }
     }
 

@@ -25,11 +25,11 @@ pub spec fn may_be_apart(first: Record, second: Record, tick: Int) -> Bool {
 
 // Rule 1: a guess since the two last agreed would be enough to explain a difference on this tick.
 pub spec fn follows_guess(first: Record, second: Record, tick: Tick) -> Bool {
-  any earlier: Tick {
-    earlier < tick
-      and may_be_apart(first, second, earlier)
-      and compare.has_stray_guess(first, second, earlier)
-  }
+  any earlier: Tick { guess_explains(first, second, earlier, tick) }
+}
+
+pub spec fn guess_explains(first: Record, second: Record, earlier: Tick, tick: Tick) -> Bool {
+  earlier < tick and may_be_apart(first, second, earlier) and compare.strays(first, second, earlier)
 }
 
 // The first machine's record ends on this tick, where the two settled on different states.
@@ -67,7 +67,14 @@ fn last_agreement(first: Record, second: Record) -> Tick? {
 pub type Cause = inputs | results | guess
 
 // Two machines that parted, by their positions among the records.
-pub data Pair { first: Size, second: Size, cause: Cause, last_agreed: Tick? }
+pub data Pair {
+  first: Size,
+  second: Size,
+  cause: Cause,
+  last_agreed: Tick?,
+  // If the cause is `guess`, the earliest tick with a guess that counts.
+  first_guess: Tick? = none,
+}
 
 pub data Parting { tick: Tick, pairs: List<Pair> }
 
@@ -81,6 +88,18 @@ pub spec fn is_right(pair: Pair, records: [Record], tick: Tick) -> Bool {
     and (pair.cause == :guess)
       == (have_same_inputs(ours, theirs, tick) and follows_guess(ours, theirs, tick))
     and is_last_agreement(pair.last_agreed, ours, theirs)
+    and if pair.cause == :guess {
+      is_first_guess(pair.first_guess, ours, theirs, tick)
+    } else {
+      pair.first_guess is none
+    }
+}
+
+pub spec fn is_first_guess(found: Tick?, first: Record, second: Record, tick: Tick) -> Bool {
+  guessed = found else return not follows_guess(first, second, tick)
+  guess_explains(first, second, guessed, tick) and every other: Tick {
+    if guess_explains(first, second, other, tick) { guessed <= other }
+  }
 }
 
 pub spec fn is_last_agreement(found: Tick?, first: Record, second: Record) -> Bool {
@@ -284,27 +303,30 @@ fn parted_pair(records: [Record], first: Size, second: Size) -> PartedPair? {
   ours = records[first]
   theirs = records[second]
   tick = try between(ours, theirs)
-  last_agreed = last_agreement(ours, theirs)
-  cause: Cause = if compare.of_pair(ours, theirs, tick) == :inputs_differ {
-    :inputs
-  } else if guessed_since(last_agreed, ours, theirs, tick) {
-    :guess
-  } else {
-    :results
+  var pair = Pair { first, second, cause: :inputs, last_agreed: last_agreement(ours, theirs) }
+  if compare.of_pair(ours, theirs, tick) != :inputs_differ {
+    pair.first_guess = first_guess_since(pair.last_agreed, ours, theirs, tick)
+    pair.cause = if pair.first_guess is none { :results } else { :guess }
   }
 
-  PartedPair { tick, pair: Pair { first, second, cause, last_agreed } }
+  PartedPair { tick, pair }
 }
 
-fn guessed_since(agreed: Tick?, first: Record, second: Record, tick: Tick) -> Bool {
+fn first_guess_since(agreed: Tick?, first: Record, second: Record, tick: Tick) -> Tick? {
   proved require is_last_agreement(agreed, first, second)
-  claim result == follows_guess(first, second, tick)
+  claim is_first_guess(result, first, second, tick)
 
-  (first.histories.keys() + second.histories.keys()).any(earlier => {
+  ticks = (first.histories.keys() + second.histories.keys()).filter(earlier => {
     not (agreed is some(last) and earlier <= last)
       and earlier < tick
       and compare.has_stray_guess(first, second, earlier)
   })
+
+  prove every earlier: Tick {
+    ticks.has(earlier) == guess_explains(first, second, earlier, tick)
+  }
+
+  ticks.min()
 }
 
 // The harm: I'm sent to debug my simulation, though the records show that the two machines ran on

@@ -204,6 +204,13 @@ pub spec fn is_settled(record: Record, tick: Tick) -> Bool {
   record.histories.get(tick) is some(history) and is_final_and_confirmed(history)
 }
 
+// The machine ran the tick, and hasn't rolled back past it since.
+pub spec fn stands(record: Record, tick: Tick) -> Bool {
+  record.histories.get(tick) is some(history)
+    and not history.versions.is_empty()
+    and not history.is_rolled_back
+}
+
 // Rule 1, from the events alone: a tick is compared just when its last run still stands, and used
 // the input that was last confirmed for every player.
 pub proof fn settles_by_its_events(record: Record, tick: Tick) {
@@ -221,6 +228,13 @@ pub fn Record.live(self, tick: Tick) -> read Version? {
 
   history = try @histories.get(tick)
   if history.is_rolled_back { none } else { history.versions.last() }
+}
+
+pub fn Record.confirmed_input(self, tick: Tick, player: Size) -> Value? {
+  require player < @players.size
+  claim result == real_input(@events, tick, player)
+
+  (try @histories.get(tick)).confirmed[player]
 }
 
 // Returns the only version of a tick that may be compared, if it has one.

@@ -1,16 +1,17 @@
 // What was found, in words, for the top of the screen.
 import ./analysis { Analysis }
 import ./compare { all_agree, are_settled, have_same_inputs, right_verdict }
+import ./guesses { Guess }
 import ./names
 import ./parting { Cause, Pair, Parting, any_lasting }
 import ./record { Tick }
 import ./timeline
 
-// How many fields or pairs of machines a line names before it counts the rest.
+// How many items of a list a line names before it counts the rest.
 const max_named = 3
 
 // Longer names are cut, to leave room on the screen for the lanes.
-const max_machine_width = 20
+const max_name_width = 20
 const max_path_width = 48
 
 pub type Emphasis = alarm | all_clear | caution | plain
@@ -100,10 +101,25 @@ fn parted(found: Analysis, start: Parting) -> List<Line> {
   // The proof is found without this, but only after a long search.
   prove has_right_headlines(report, found, start)
 
+  if guesses.behind(start, found.records) is some(guess) {
+    report.push(Line { text: guess_text(found, guess) })
+  }
+
   report.push(Line { text: spread_text(found, start.tick) })
   if first_unverified(found, start) is some(tick) { report.push(warning(tick, start.tick)) }
   if found.partings.get(1) is some(next) { report.push(Line { text: later_text(found, next) }) }
   report
+}
+
+fn guess_text(found: Analysis, guess: Guess) -> Text {
+  machines = machine_names(found)
+  players = names.distinct(found.players(), max_name_width)
+  named = guess.guessers.map(guesser => {
+    doubted = guesser.players.map(player => copy players[player])
+    "{machines[guesser.machine]} (for {first_few(doubted)})"
+  })
+
+  "The guess was at tick {guess.tick}, by {first_few(named)}"
 }
 
 fn later_text(found: Analysis, next: Parting) -> Text {
@@ -272,7 +288,7 @@ fn is_all_clear(found: Analysis) -> Bool {
 }
 
 fn machine_names(found: Analysis) -> List<Text> {
-  names.distinct(found.records.map(record => copy record.machine), max_machine_width)
+  names.distinct(found.records.map(record => copy record.machine), max_name_width)
 }
 
 fn range_text(first: Int, last: Int) -> Text {

@@ -66,7 +66,7 @@ test "only the earliest guesses that count as a cause are named" {
 }
 
 test "a parting that follows unverified ticks may have begun in them" {
-  expect said(["0000", "0-!1"])[3]
+  expect said(["0000", "0-!1"])[4]
     == "It may have begun earlier: ticks 1 to 2 couldn't be compared."
   expect said(["00", "-1"])[3] == "It may have begun earlier: tick 0 couldn't be compared."
 }
