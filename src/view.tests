@@ -270,6 +270,37 @@ test "the lanes and the first field stay on the screen, whatever the summary has
   expect screen.contains("\n▸") and screen.contains("\n» ") and screen.contains("q quit")
 }
 
+// Analyzes sketches as records that are cut off, with five players, five fields that hold x, and
+// names that are about this long.
+fn wordy(drawn: [Str], length: Size) -> Analysis {
+  (name, key) = ("n".repeat(length), "k".repeat(length))
+  Analysis.of(sketches.records(drawn).map(plain => {
+    var record = Record("{name}{plain.machine}", List.filled_by(5, player => "{name}{player}"))
+    for tick, history in plain.histories {
+      for run in history.versions {
+        record.add_version(tick, Version {
+          ..run,
+          inputs: run.inputs + List.filled_by(4, player => "{player}"),
+          is_guessed: List.filled(5, run.is_guessed[0]),
+          state: "\{{List.filled_by(5, field => "\"{key}{field}\":{run.state}").join(",")}}",
+        })
+      }
+    }
+
+    Loaded { record, is_cut_off: true }
+  }))
+}
+
+test "a guess and a later parting among long names leave room for a lane and the first field" {
+  screen = after("", wordy(["0c000", "00001", "0000i", "000g2", "0g1", "0g2", "0g3", "0g4"], 60)).1
+  expect screen.contains("\n▸") and screen.contains("\n» ") and screen.contains("q quit")
+
+  // The guess and all of the later causes are still told.
+  told = summary_on(screen)
+  expect told.contains("nm4 (for …n")
+  expect told.contains("may have parted, after a guess that was never redone The records of")
+}
+
 test "a jump with nowhere to go says so, until the next key" {
   found = demo.sample()
   expect after("S", found).1.contains("There's no earlier spread to a new field.")
