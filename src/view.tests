@@ -1,5 +1,6 @@
 // A Session runs the view with no terminal.
 import json
+import random
 import ./demo
 import ./model
 import ./parting { Cause }
@@ -299,6 +300,25 @@ test "a guess and a later parting among long names leave room for a lane and the
   told = summary_on(screen)
   expect told.contains("nm4 (for …n")
   expect told.contains("may have parted, after a guess that was never redone The records of")
+}
+
+test "a lane, the first field and each line's start are on the screen, however the machines part" {
+  var most_lines = 0
+  for seed in 0..60 {
+    var rng = random.new(u64(seed))
+    drawn = List.filled_by(2 + seed / 2, _ => {
+      marks = ["00g", "001i", "00g", "001i"].map(choices => Char(choices[rng.below(choices.size)]))
+      "c{marks[0]}{marks[1]}{marks[2]}{marks[3]}"
+    })
+
+    found = wordy(["002"] + drawn.map(sketch => sketch[..]), [1, 12, 500][seed % 3])
+    (report, screen) = (summary.lines(found), after("", found).1)
+    expect screen.contains("\n▸") and screen.contains("\n» ") and screen.contains("q quit")
+    expect report.all(line => screen.contains(line.text.first_bytes(8)))
+    most_lines = max(most_lines, report.size)
+  }
+
+  expect most_lines == 11  // That's every line that a summary can have.
 }
 
 test "a jump with nowhere to go says so, until the next key" {
