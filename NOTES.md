@@ -39,6 +39,9 @@ None.
   the 26th it gets `*`, and two machines with `*` needn't agree.
 - A long name or path is cut at the end that leaves the most of them different, or in the middle.
   Machines that would still look the same are numbered, in the order of their files.
+- To keep a lane and the opening tick's first field on a screen of 24 rows or more, the lanes give
+  way, then the summary's lists name fewer than three, and then its lines are cut, shortest first.
+  Inputs that differ still come before that field, so enough of them push it out of sight.
 - A bad line refuses its whole file, with the line's number and exit code 1. That includes unknown
   members, a player with no input, nesting past 100 levels and half of a surrogate pair. But a last
   line that has no newline and isn't JSON is left out, with a warning on the screen.

@@ -67,6 +67,10 @@ fn input_rows(found: Analysis, tick: Tick) -> List<Row> {
   })
 }
 
+pub fn differing_input_count(found: Analysis, tick: Tick) -> Size {
+  input_rows(found, tick).count(row => row.flag == :differs)
+}
+
 fn state_rows(found: Analysis, tick: Tick) -> List<Row> {
   // Rules 1 and 3: just the fields that differ between final versions are flagged.
   claim every row in result {

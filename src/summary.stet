@@ -7,8 +7,8 @@ import ./parting { Cause, Pair, Parting, any_lasting }
 import ./record { Tick }
 import ./timeline
 
-// How many items of a list a line names before it counts the rest.
-const max_named = 3
+// How many items of a list a line names before it counts the rest, if there's room.
+pub const usually_named = 3
 
 // Longer names are cut, to leave room on the screen for the lanes.
 const max_name_width = 20
@@ -54,7 +54,7 @@ spec fn has_warning(report: [Line], found: Analysis, start: Parting) -> Bool {
   }
 }
 
-pub fn lines(found: Analysis) -> List<Line> {
+pub fn lines(found: Analysis, max_named: Size = usually_named) -> List<Line> {
   // Rule 2: the all-clear is given just when every machine agrees on every tick.
   claim result.any(line => line.emphasis == :all_clear) == always_agree(found)
   claim if found.partings.first() is some(start) {
@@ -64,26 +64,26 @@ pub fn lines(found: Analysis) -> List<Line> {
   }
 
   findings = if found.partings.first() is some(start) {
-    parted(found, start)
+    parted(found, start, max_named)
   } else {
     not_parted(found)
   }
 
   if found.cut_off.is_empty() { return findings }
-  findings + [Line { text: cut_off_text(found), emphasis: :caution }]
+  findings + [Line { text: cut_off_text(found, max_named), emphasis: :caution }]
 }
 
-fn cut_off_text(found: Analysis) -> Text {
+fn cut_off_text(found: Analysis, max_named: Size) -> Text {
   machines = machine_names(found)
   cut_off = found.cut_off.map(position => copy machines[position])
   if cut_off is [only] {
     return "The last line of {only}'s record is cut off, and was left out."
   }
 
-  "The records of {first_few(cut_off)} are cut off, and their last lines were left out."
+  "The records of {first_few(cut_off, max_named)} are cut off, and their last lines were left out."
 }
 
-fn parted(found: Analysis, start: Parting) -> List<Line> {
+fn parted(found: Analysis, start: Parting, max_named: Size) -> List<Line> {
   proved require found.partings.first() == start
   claim has_right_headlines(result, found, start) and has_warning(result, found, start)
   claim result.all(line => line.emphasis != :all_clear)
@@ -94,38 +94,45 @@ fn parted(found: Analysis, start: Parting) -> List<Line> {
   }
 
   // With three machines, pairs can part on one tick for different causes.
-  var report = parted_by(:inputs, found, start)
-    + parted_by(:results, found, start)
-    + parted_by(:guess, found, start)
+  var report = parted_by(:inputs, found, start, max_named)
+    + parted_by(:results, found, start, max_named)
+    + parted_by(:guess, found, start, max_named)
 
   // The proof is found without this, but only after a long search.
   prove has_right_headlines(report, found, start)
 
   if guesses.behind(start, found.records) is some(guess) {
-    report.push(Line { text: guess_text(found, guess) })
+    report.push(Line { text: guess_text(found, guess, max_named) })
   }
 
-  report.push(Line { text: spread_text(found, start.tick) })
+  report.push(Line { text: spread_text(found, start.tick, max_named) })
   if first_unverified(found, start) is some(tick) { report.push(warning(tick, start.tick)) }
-  if found.partings.get(1) is some(next) { report.push(Line { text: later_text(found, next) }) }
+  if found.partings.get(1) is some(next) {
+    report.push(Line { text: later_text(found, next, max_named) })
+  }
+
   report
 }
 
-fn guess_text(found: Analysis, guess: Guess) -> Text {
+fn guess_text(found: Analysis, guess: Guess, max_named: Size) -> Text {
   machines = machine_names(found)
   players = names.distinct(found.players(), max_name_width)
   named = guess.guessers.map(guesser => {
     doubted = guesser.players.map(player => copy players[player])
-    "{machines[guesser.machine]} (for {first_few(doubted)})"
+    "{machines[guesser.machine]} (for {first_few(doubted, max_named)})"
   })
 
-  "The guess was at tick {guess.tick}, by {first_few(named)}"
+  "The guess was at tick {guess.tick}, by {first_few(named, max_named)}"
 }
 
-fn later_text(found: Analysis, next: Parting) -> Text {
+fn later_text(found: Analysis, next: Parting, max_named: Size) -> Text {
   by_cause = Cause.all.filter_map(cause => {
     pairs = next.pairs.filter(pair => pair.cause == cause)
-    if pairs.is_empty() { none } else { "{pairs_text(found, pairs)} {later_words(cause)}" }
+    if pairs.is_empty() {
+      none
+    } else {
+      "{pairs_text(found, pairs, max_named)} {later_words(cause)}"
+    }
   })
 
   further = found.partings.size - 2
@@ -152,7 +159,7 @@ fn warning(first: Int, start: Tick) -> Line {
 }
 
 // Returns the headline and the machines for one cause, if any pair parted that way.
-fn parted_by(cause: Cause, found: Analysis, start: Parting) -> List<Line> {
+fn parted_by(cause: Cause, found: Analysis, start: Parting, max_named: Size) -> List<Line> {
   proved require found.partings.first() == start
   claim every pair in start.pairs {
     if pair.cause == cause {
@@ -177,12 +184,12 @@ fn parted_by(cause: Cause, found: Analysis, start: Parting) -> List<Line> {
     prove parting.is_right(pair, found.records, start.tick)
   }
 
-  [headline, Line { text: "Machines: {pairs_text(found, pairs)}" }]
+  [headline, Line { text: "Machines: {pairs_text(found, pairs, max_named)}" }]
 }
 
-fn pairs_text(found: Analysis, pairs: [Pair]) -> Text {
+fn pairs_text(found: Analysis, pairs: [Pair], max_named: Size) -> Text {
   machines = machine_names(found)
-  first_few(pairs.map(pair => "{machines[pair.first]} ≠ {machines[pair.second]}"))
+  first_few(pairs.map(pair => "{machines[pair.first]} ≠ {machines[pair.second]}"), max_named)
 }
 
 // Nothing shows that the pair was still together on this tick.
@@ -228,7 +235,7 @@ fn first_unverified(found: Analysis, start: Parting) -> Int? {
   starts.filter(tick => tick < start.tick).min()
 }
 
-fn spread_text(found: Analysis, start: Tick) -> Text {
+fn spread_text(found: Analysis, start: Tick, max_named: Size) -> Text {
   if found.spread.is_empty() {
     return "No field of the state was seen to differ, then or later"
   }
@@ -238,7 +245,7 @@ fn spread_text(found: Analysis, start: Tick) -> Text {
   origin = if origins.is_empty() {
     "the inputs"
   } else {
-    first_few(names.shortened(origins, max_path_width))
+    first_few(names.shortened(origins, max_path_width), max_named)
   }
 
   if later == 0 { return "Began in {origin}, and wasn't seen to spread" }
@@ -295,7 +302,7 @@ fn range_text(first: Int, last: Int) -> Text {
   if first == last { "tick {first}" } else { "ticks {first} to {last}" }
 }
 
-fn first_few(items: [Text]) -> Text {
+fn first_few(items: [Text], max_named: Size) -> Text {
   named = items.first_items(max_named).join(", ")
   if items.size > max_named { "{named} and {items.size - max_named} more" } else { named }
 }

@@ -4,17 +4,19 @@ import extra/tui { Style }
 import ./analysis { Analysis }
 import ./app { App, Pane }
 import ./cursor { Landmark }
+import ./details
 import ./dialogs
 import ./lanes { Layout }
 import ./sheet_view
-import ./summary { Emphasis }
+import ./summary
+import ./summary_view
 
-table emphasis_style(emphasis: Emphasis) -> Style {
-  :alarm     => Style { color: :red, bold: true }
-  :all_clear => Style { color: :green, bold: true }
-  :caution   => Style { color: :yellow }
-  :plain     => Style {}
-}
+// What a screen of 24 rows has above its status line. The summary gives up no more on a smaller
+// one.
+const usual_rows = 23
+
+// A pane's rule, title and headings, the versions, and one field.
+const min_pane_rows = 5
 
 // A letter jumps forward, and its capital jumps back.
 table jump_keys(landmark: Landmark) -> (Char, Char) {
@@ -30,11 +32,9 @@ pub fn show(edit state: App, found: Analysis) {
     false
   })
 
-  for line in summary.lines(found) { ui.text(line.text, style: emphasis_style(line.emphasis)) }
-  ui.separator()
   ui.with_size((columns, rows) => {
+    layout = summary_and_layout(found, columns, rows)
     timeline_keys(edit state, found, lanes.visible_ticks(columns))
-    layout = Layout.within(rows * 11 / 20, found)
     ui.canvas(height: :fixed(layout.height()), (edit frame) => {
       lanes.draw(edit frame, found, layout, state.tick, state.machine)
     })
@@ -49,9 +49,23 @@ pub fn show(edit state: App, found: Analysis) {
   dialogs.show(edit state, found)
 }
 
+// Draws the summary and its rule, and returns the lanes' share of the rest. The lanes, and then the
+// summary, give way to keep the first field of the opening tick on the screen.
+fn summary_and_layout(found: Analysis, columns: Size, rows: Size) -> Layout {
+  room = max(rows, usual_rows) - 1 - Layout.within(0, found).height()
+
+  // Inputs that differ come ahead of that field, and there may be more than any room would hold.
+  wanted = min_pane_rows + details.differing_input_count(found, cursor.opening_tick(found))
+  pane_rows = if wanted + summary.lines(found).size <= room { wanted } else { min_pane_rows }
+
+  rest = rows - summary_view.show(found, columns, room - pane_rows) - 1
+  ui.separator()
+  Layout.within(max(min(rest * 11 / 20, rest - pane_rows), 0), found)
+}
+
 fn status_line(state: App, found: Analysis) {
   if not state.notice.is_empty() {
-    return ui.label(state.notice, style: emphasis_style(:caution))
+    return ui.label(state.notice, style: summary_view.emphasis_style(:caution))
   }
 
   machine = "machine {state.machine + 1}/{found.records.size}"

@@ -299,7 +299,7 @@ test "a guess and a later parting among long names leave room for a lane and the
   // The guess and all of the later causes are still told.
   told = summary_on(screen)
   expect told.contains("nm4 (for …n")
-  expect told.contains("may have parted, after a guess that was never redone The records of")
+  expect told.contains("may have parted, after a guess")
 }
 
 test "a lane, the first field and each line's start are on the screen, however the machines part" {
@@ -319,6 +319,25 @@ test "a lane, the first field and each line's start are on the screen, however t
   }
 
   expect most_lines == 11  // That's every line that a summary can have.
+}
+
+test "the lanes give way to inputs that differ, if that brings the first field into sight" {
+  (player_count, lane_count) = each((1, 3), (8, 1), (30, 3))
+  records = List.filled_by(3, index => {
+    var record = Record("m{index}", List.filled_by(player_count, player => "p{player}"))
+    for _ in 0..2 {
+      record.add_version(0, Version {
+        ..sketches.version("0", false, index),
+        inputs: List.filled(player_count, "{index}"),
+        is_guessed: List.filled(player_count, false),
+      })
+    }
+
+    record
+  })
+
+  screen = after("", sketches.analyze(records)).1
+  expect screen.count("redo 1") == lane_count and screen.contains("\n» x") == (player_count < 30)
 }
 
 test "a jump with nowhere to go says so, until the next key" {

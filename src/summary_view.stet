@@ -1,0 +1,55 @@
+// Draws the summary, within the rows that the lanes and the pane can spare.
+import unicode
+import extra/term_ui as ui
+import extra/tui { Run, Style }
+import ./analysis { Analysis }
+import ./summary { Emphasis, Line }
+
+pub table emphasis_style(emphasis: Emphasis) -> Style {
+  :alarm     => Style { color: :red, bold: true }
+  :all_clear => Style { color: :green, bold: true }
+  :caution   => Style { color: :yellow }
+  :plain     => Style {}
+}
+
+// A line of the summary, wrapped.
+data Paragraph { rows: List<Text>, emphasis: Emphasis }
+
+// Returns how many rows it took. That's more than `max_rows` only if there are more lines than
+// that.
+pub fn show(found: Analysis, columns: Size, max_rows: Int) -> Int {
+  paragraphs = fitted(found, columns, max_rows)
+  for paragraph in paragraphs {
+    for row in paragraph.rows { ui.label(row, style: emphasis_style(paragraph.emphasis)) }
+  }
+
+  height(paragraphs)
+}
+
+// To make room, lists name fewer of their items, and then lines lose their last rows.
+fn fitted(found: Analysis, columns: Size, max_rows: Int) -> List<Paragraph> {
+  var paragraphs = List<Paragraph>()
+  for max_named in reverse 1..=summary.usually_named {
+    paragraphs = summary.lines(found, max_named).map(line => wrapped(line, columns))
+    if height(paragraphs) <= max_rows { return paragraphs }
+  }
+
+  // The shortest lines go first, since they have the least to lose.
+  while height(paragraphs) > max_rows {
+    sizes = paragraphs.map(paragraph => paragraph.rows.size)
+    size = sizes.filter(count => count > 1).min() else break
+    edit rows = paragraphs[sizes.find(size) else panic("the least is among them")].rows
+    rows.truncate(size - 1)
+    rows[size - 2] = unicode.truncate("{rows[size - 2]}…", columns)
+  }
+
+  paragraphs
+}
+
+fn wrapped(line: Line, columns: Size) -> Paragraph {
+  rows = tui.wrap([Run { text: line.text }], columns)
+    .map(runs => copy runs.map(run => run.text[..]).join("").trim_end())
+  Paragraph { rows, emphasis: line.emphasis }
+}
+
+fn height(paragraphs: [Paragraph]) -> Int { paragraphs.sum(paragraph => paragraph.rows.size) }
