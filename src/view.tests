@@ -176,6 +176,25 @@ test "the place where two long values differ is on the screen" {
   expect screen.contains("@") and screen.contains("%")
 }
 
+test "a third machine's value doesn't hide the last digit of two floats" {
+  states = ["0.30000000000000004", "0.3000000000000001", "0.5"].map(
+    value => `{"players":{"ann":{"velocity":` + value + "}}}"
+  )
+  [a, b, c] = last_words(after("", sketches.of_states(states)).1, 3) else panic("there are three")
+  expect a.ends_with("4") and b.ends_with("1") and c == "0.5"
+}
+
+test "a correction to the end of a long value shows both ends" {
+  var records = sketches.records(["", "0"])
+  for last in ["@", "%"] {
+    state = `{"x":"` + "a".repeat(70) + last + `"}`
+    records[0].add_version(0, Version { ..sketches.version("0", false, 0), state })
+  }
+
+  screen = after("\t", sketches.analyze(records)).1
+  expect screen.contains(`a@" → `) and screen.contains(`a%"`)
+}
+
 test "a difference in a character that can't be seen is spelled out" {
   (seen, unseen, spelled) = each(
     ("Zo\u{eb}", "Zoe\u{308}", `"Zoe\u0308"`),
