@@ -20,6 +20,12 @@ fn after(keys: Str, found: Analysis, size: (Int, Int) = (80, 24)) -> (App, Text)
   (state, frame.text())
 }
 
+// Returns the screen once m has gone to this machine.
+fn choosing(machine: Size, found: Analysis, columns: Int) -> Text {
+  start = after("", found, (columns, 24)).0.machine
+  after("m".repeat((machine - start).floor_mod(found.records.size)), found, (columns, 24)).1
+}
+
 test "it opens at the parting, and the keys move along the timeline" {
   found = demo.sample()
   for (keys, tick) in [
@@ -193,6 +199,75 @@ test "a correction to the end of a long value shows both ends" {
 
   screen = after("\t", sketches.analyze(records)).1
   expect screen.contains(`a@" → `) and screen.contains(`a%"`)
+}
+
+// Each text but the first is like an earlier one, with a character changed or added, or its end
+// lost, or no change at all.
+fn similar_texts(seed: Int, count: Size) -> List<Text> {
+  var rng = random.new(u64(seed))
+  filler = ["0", "0", "界", "\u{200b}", "👍", "🇦"][rng.below(6)]
+  var texts: List<List<Str>> = [List.filled([8, 14, 30, 90][rng.below(4)], filler)]
+  for index in 1..count {
+    var chars = texts[rng.below(index) * (seed % 2)]
+    (at, mark) = (rng.below(chars.size), ["0", "1", "2", "間", "🏽", "🇧", "…"][rng.below(7)])
+    match rng.below(6) {
+      0 => chars.insert(at, mark)
+      1 => chars.truncate(at + 1)
+      2 => {}
+      else => chars[at] = mark
+    }
+
+    texts.push(chars)
+  }
+
+  texts.map(chars => chars.join(""))
+}
+
+// Splits a row of a pane into its sign, its label and its cells. Only a number has a space after
+// it.
+fn parts_of(row: Str) -> List<Text> {
+  var parts = List<Text>(), number = ""
+  for word in row.words() {
+    if word.starts_with("#") {
+      number = "{word} "
+    } else {
+      parts.push(replace(edit number, "") + word)
+    }
+  }
+
+  parts
+}
+
+test "two compared values look the same in their row just when they're equal" {
+  seed = each(0..300)
+  texts = similar_texts(seed, 2 + seed % 11)
+  found = sketches.of_states(texts.map(text => json.object().put("x", text).finish()))
+  cells = List.filled_by(texts.size, machine => {
+    screen = choosing(machine, found, [80, 87, 120][seed % 3])
+    parts = parts_of(
+      screen.lines().first_where(row => row.words().get(0) == "x" or row.starts_with("» x")) else ""
+    )
+    copy parts[min(machine + if parts[0] == "x" { 1 } else { 2 }, parts.size - 1)]
+  })
+
+  for first, text in texts {
+    for second in 0..first {
+      expect (cells[first] == cells[second]) == (text == texts[second])
+    }
+  }
+}
+
+test "the two sides of a correction never look the same" {
+  seed = each(0..100)
+  texts = similar_texts(seed, 2)
+  var records = sketches.records(["", "0"])
+  for text in texts {
+    state = json.object().put("x", text).finish()
+    records[0].add_version(0, Version { ..sketches.version("0", false, 0), state })
+  }
+
+  rows = after("\t", sketches.analyze(records)).1.lines().map(row => parts_of(row))
+  expect rows.any(row => row is ["x", before, "→", now] and before != now) == (texts[0] != texts[1])
 }
 
 test "a difference in a character that can't be seen is spelled out" {
