@@ -15,8 +15,20 @@ pub table Flag  | sign: Str {
   plain         | " "
 }
 
-// A value that isn't settled is shown, but takes no part in a comparison.
-pub data Cell { text: Text, is_compared: Bool = true }
+pub const arrow = " → "
+
+pub data Cell {
+  text: Text,
+  // A value that isn't settled is shown, but takes no part in a comparison.
+  is_compared: Bool = true,
+  // The value that a correction replaced.
+  before: Text? = none,
+}
+
+pub fn Cell.in_full(self) -> Text {
+  if @before is some(before) { "{before}{arrow}{@text}" } else { @text }
+}
+
 pub data Row { label: Text, cells: List<Cell>, flag: Flag = :plain }
 pub data Sheet { title: Text, headings: List<Text>, rows: List<Row> }
 
@@ -188,7 +200,8 @@ fn inputs_text(players: [Text], version: Version) -> Text {
 fn changes(earlier: Version, later: Version) -> List<Row> {
   changed = values.line_up([earlier.state, later.state]).filter(field => field.differs())
   changed.map(field => {
-    text_row("  {field.path}", ["{field.values[0] else absent} → {field.values[1] else absent}"])
+    sides = field.values.map(value => values.visible(value else absent))
+    Row { label: "  {field.path}", cells: [Cell { before: sides[0], text: sides[1] }] }
   })
 }
 

@@ -6,7 +6,7 @@ import ./sketches
 
 fn written(sheet: Sheet) -> List<Text> {
   [sheet.title] + sheet.rows.map(row => {
-    "{row.flag.sign}{row.label}: {row.cells.map(cell => copy cell.text).join(" | ")}"
+    "{row.flag.sign}{row.label}: {row.cells.map(cell => cell.in_full()).join(" | ")}"
   })
 }
 
@@ -127,7 +127,7 @@ test "values and names that differ never look alike, whatever their characters" 
       machine.add_version(0, Version { ..sketches.version("0", false, 0), state })
     }
 
-    [before, after] = look(corrections(machine, 0).rows[2].cells[0].text).split_text(" → ")
+    [before, after] = look(corrections(machine, 0).rows[2].cells[0].in_full()).split_text(" → ")
       else panic("a change has two sides")
     expect before != after
   }

@@ -56,6 +56,6 @@ fn whole_row(state: App, found: Analysis) {
   ui.text(row.label.trim(), style: Style { bold: true })
   for index, cell in row.cells {
     ui.text(sheet.headings[index], style: Style { color: :cyan })
-    ui.text(cell.text, style: Style { dim: not cell.is_compared })
+    ui.text(cell.in_full(), style: Style { dim: not cell.is_compared })
   }
 }

@@ -3,6 +3,7 @@ import unicode
 import extra/term_ui as ui
 import extra/tui { Style }
 import ./details { Cell, Flag, Row, Sheet }
+import ./excerpts
 import ./names
 
 // What the table takes for itself: a gap before each cell, and a scrollbar.
@@ -10,9 +11,6 @@ const column_gap = 2
 const scrollbar_width = 2
 
 const min_column_width = 14 + column_gap
-
-// How much of what two values share is kept ahead of their first difference.
-const context_chars = 4
 
 table flag_style(flag: Flag) -> Style {
   :newly_differs => Style { color: :red, bold: true }
@@ -58,33 +56,16 @@ fn width_of_labels(sheet: Sheet, width: Size) -> Int {
   if spare >= width / 4 { min(wanted, spare) } else { wanted }
 }
 
-// Two long values often differ only near their ends, so this drops their shared start to make room.
 fn excerpt(row: Row, cell: Cell, width: Size) -> Text {
-  if unicode.display_width(cell.text) <= width { return cell.text }
-  rivals = row.cells.filter(other => other.is_compared and other.text != cell.text)
-  shared = rivals.map(other => shared_char_count(cell.text, other.text)).min() else 0
-  dropped = shared - context_chars
-  if dropped <= 1 { return cell.text }
-
-  var rest = "…"
-  for char in cell.text.char_list()[dropped..] { rest.push_char(char) }
-
-  // If that leaves room, keep more of the start. A character may be two columns wide, or none.
-  if unicode.display_width(rest) < width { unicode.truncate_start(cell.text, width) } else { rest }
-}
-
-fn shared_char_count(first: Str, second: Str) -> Size {
-  others = second.char_list()
-  for index, char in first.char_list() {
-    if others.get(index) != char { return index }
+  if cell.before is some(before) {
+    sides: List<Text> = [before, cell.text]
+    room = width - unicode.display_width(details.arrow)
+    shorter = min(unicode.display_width(before), unicode.display_width(cell.text))
+    return excerpts.of_values(sides, max(max(room / 2, room - shorter), 1)).join(details.arrow)
   }
 
-  first.char_count()
-}
-
-test "a value that's too long is cut so that its difference shows" {
-  cells: List<Cell> = [Cell { text: "0.30000000000000004" }, Cell { text: "0.30000000000000007" }]
-  row = Row { label: "x", cells }
-  expect excerpt(row, cells[0], 8) == "…0000004" and excerpt(row, cells[1], 8) == "…0000007"
-  expect excerpt(row, cells[0], 19) == cells[0].text
+  compared =
+    Set.of(row.cells.filter(other => other.is_compared).map(other => copy other.text)).keys()
+  if compared.find(cell.text) is some(index) { return excerpts.of_values(compared, width)[index] }
+  excerpts.from_first_fork(compared + [cell.text], width)[compared.size]
 }

@@ -1,0 +1,143 @@
+// Cuts the texts of a pane to fit, so that different ones never look the same, and equal ones do.
+// A text's *forks* are the places where it first differs from each of the others.
+import unicode
+
+// How much of what values share is kept ahead of their first difference.
+const context_chars = 4
+
+// The room that a fork needs, for a wide character and an ellipsis.
+const min_piece_width = 3
+
+// The values have been spelled out already.
+pub fn of_values(texts: [Text], width: Size) -> List<Text> {
+  cuts = from_first_fork(texts, width)
+  hides_fork = any first, cut in cuts {
+    any second, other in cuts {
+      (cut == other or (cut.strip_suffix("…") is some(start) and other.starts_with(start)))
+        and texts[first] != texts[second]
+    }
+  }
+
+  if hides_fork { numbered(texts, around_forks(texts, width), width) } else { cuts }
+}
+
+// Long values often differ only near their ends, so this drops their shared start to make room.
+pub fn from_first_fork(texts: [Text], width: Size) -> List<Text> {
+  shared = texts.filter_map(text => {
+    if text == texts[0] { none } else { text.common_prefix(texts[0]).char_count() }
+  })
+
+  dropped = (shared.min() else 0) - context_chars
+  texts.map(text => {
+    if dropped <= 1 or unicode.display_width(text) <= width { return unicode.truncate(text, width) }
+
+    var rest = "…"
+    for char in text.char_list()[dropped..] { rest.push_char(char) }
+
+    // If that leaves room, keep more of the start. A character may be two columns wide, or none.
+    if unicode.display_width(rest) < width { return unicode.truncate_start(text, width) }
+    unicode.truncate(rest, width)
+  })
+}
+
+// Cuts out what lies between each text's forks.
+fn around_forks(texts: [Text], width: Size) -> List<Text> {
+  order = List.filled_by(texts.size, index => index).sorted_by(index => texts[index][..])
+  sorted: List<Str> = order.map(index => texts[index][..])
+  (before, after) = (forks_with_earlier(sorted), forks_with_earlier(sorted.reversed()))
+
+  var cuts = texts.map(_ => Text())
+  for rank, index in order {
+    cuts[index] = keeping(texts[index], before[rank] + after[order.size - 1 - rank], width)
+  }
+
+  cuts
+}
+
+// In a sorted list, a text forks from the one before it, and has that one's earlier forks too. So
+// only neighbors need to be compared. The forks are offsets in bytes.
+fn forks_with_earlier(sorted: [Str]) -> List<List<Size>> {
+  var found = List<List<Size>>(), forks = List<Size>()
+  for index, text in sorted {
+    if sorted.get(index - 1) is some(previous) {
+      shared = text.common_prefix(previous).size
+      fork = min(unicode.grapheme_start(text, shared), unicode.grapheme_start(previous, shared))
+      forks.retain(earlier => earlier < fork)
+      forks.push(fork)
+    }
+
+    found.push(forks)
+  }
+
+  found
+}
+
+// Splits a text at its forks, and cuts the longest pieces. If there are too many, the last are
+// kept.
+fn keeping(text: Str, take forks: List<Size>, width: Size) -> Text {
+  if unicode.display_width(text) <= width { return text }
+
+  forks.push(0)
+  forks.sort()
+  forks.dedup()
+
+  // A text that ends at a fork leaves a blank where the other goes on.
+  var widths =
+    List.filled_by(forks.size, index => max(unicode.display_width(piece(text, forks, index)), 1))
+  while widths.size > 1 and total(widths, min_piece_width) > width {
+    forks.remove(1)
+    joined = widths.remove(1)
+    widths[0] += joined
+  }
+
+  var share = width / widths.size
+  while share < width and total(widths, share + 1) <= width { share += 1 }
+
+  var cut = ""
+  for index, wanted in widths {
+    whole = piece(text, forks, index)
+    if wanted <= share { cut.add(whole) } else { cut.add(without_middle(whole, share)) }
+  }
+
+  cut
+}
+
+fn piece(text: Str, starts: [Size], index: Size) -> Str {
+  text[starts[index]..(starts.get(index + 1) else text.size)]
+}
+
+fn total(widths: [Int], share: Int) -> Int { widths.sum(wanted => min(wanted, share)) }
+
+// The start of a piece gets more of the room, since that's what differs.
+fn without_middle(text: Str, width: Int) -> Text {
+  end_width = max(width - min_piece_width, 0) / 2
+  unicode.truncate(text, width - end_width) + unicode.truncate_start(text, end_width, "")
+}
+
+// Returns the cuts that stand for more than one text. A space at the end can't be seen.
+fn ambiguous(texts: [Text], cuts: [Text]) -> Set<Text> {
+  var owners = Map<Text, Int>(), found = Set<Text>()
+  for index, cut in cuts {
+    owner = owners.get_or_insert(cut.trim_end(), index)
+    if texts[owner] != texts[index] { found.add(cut.trim_end()) }
+  }
+
+  found
+}
+
+// Numbers the texts that share a cut, in sorted order, so that a row keeps its number when it
+// moves. No value or label begins with a # of its own.
+fn numbered(texts: [Text], take cuts: List<Text>, width: Size) -> List<Text> {
+  shared = ambiguous(texts, cuts)
+  alike =
+    List.filled_by(texts.size, index => index).filter(index => shared.has(cuts[index].trim_end()))
+
+  var numbers = Map<Text, Int>()
+  for index in alike.sorted_by(index => texts[index][..]) {
+    number = numbers.get_or_insert(texts[index], numbers.size + 1)
+    tag = "#{number} "
+    cuts[index] = tag + unicode.truncate_start(cuts[index], width - tag.size)
+  }
+
+  cuts
+}

@@ -1,0 +1,24 @@
+test "a value that's too long is cut so that its difference shows" {
+  texts: List<Text> = ["0.30000000000000004", "0.30000000000000007"]
+  expect of_values(texts, 8) == ["…0000004", "…0000007"] and of_values(texts, 19) == texts
+}
+
+test "a value keeps each place where it first differs from another" {
+  texts = ["15", "16", "25", "26"].map(digits => "{digits[..1]}.{"0".repeat(20)}{digits[1..]}e-10")
+  expect of_values(texts, 14)
+    == ["1.000…0005e-10", "1.000…0006e-10", "2.000…0005e-10", "2.000…0006e-10"]
+}
+
+test "an ellipsis doesn't stand in for the digit that differs" {
+  expect of_values(["0.30000000000020004", "0.30000000000010", "0.5"], 15)[0].ends_with("20004")
+  expect of_values(["0.30000000000020004", "0.3000000000001", "0.5"], 15)[0].ends_with("20004")
+}
+
+test "values are numbered only if their cuts are the same, and equal ones share a number" {
+  texts: List<Text> = [
+    "aXbbbbbbY1", "aZbbbbbbY1", "aXbbbbbbY2", "aZbbbbbbY3", "aXbbbbbbY1", "aZbbbbbbY1",
+  ]
+  cuts = of_values(texts.map(text => "aaaaaa{text}"), 6)
+  expect cuts.map(cut => cut.starts_with("#")) == [true, true, false, false, true, true]
+  expect cuts[0] != cuts[1] and cuts[..2] == cuts[4..]
+}
