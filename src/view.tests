@@ -345,6 +345,23 @@ test "fields whose paths end alike can be told apart" {
   expect screen.contains("» players[0]") and screen.contains("» players[1]")
 }
 
+test "fields whose paths differ in the middle and at the end show both parts" {
+  found = sketches.of_states([0, 1].map(value => {
+    entity = `{"components":{"transform":{"position":` + "\{\"x\":{value},\"y\":{value}}}}}"
+    `{"world":{"simulation":{"entities":` + "\{\"e17\":{entity},\"e42\":{entity}}}}}"
+  }))
+
+  rows = after(each("", "\t\t"), found).1.lines().filter(row => row.starts_with("»"))
+  expect rows.size == 4
+  for index, (entity, axis) in [("17", ".x"), ("17", ".y"), ("42", ".x"), ("42", ".y")] {
+    label = parts_of(rows[index])[1]
+    expect label.contains(entity) and label.ends_with(axis)
+  }
+
+  expect after("jjj\r", found).1
+    .contains("world.simulation.entities.e42.components.transform.position.x")
+}
+
 test "a long name of a field doesn't push the lanes off the screen" {
   key = "k".repeat(2000)
   screen = after("", sketches.of_states([0, 1].map(x => "\{\"{key}\":{x}}"))).1
