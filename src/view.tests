@@ -362,6 +362,44 @@ test "fields whose paths differ in the middle and at the end show both parts" {
     .contains("world.simulation.entities.e42.components.transform.position.x")
 }
 
+test "different paths never share a label, in any pane or in the summary" {
+  seed = each(0..150)
+  keys = Set.of(similar_texts(seed, 2 + seed % 40)).keys()
+  var records = sketches.records(["", "0"])
+  for value in 0..3 {
+    state = "\{{keys.map(key => "{json.quote("k{key}")}:{value}").join(",")},\"x\":0}"
+    records[0].add_version(0, Version { ..sketches.version("0", false, 0), state })
+  }
+
+  found = sketches.analyze(records)
+  screens = [0, 1, 2].map(tabs => after("\t".repeat(tabs), found, ([80, 87, 120][seed % 3], 120)).1)
+  for screen in [screens[0], screens[2]] {
+    labels = screen.lines().filter(row => row.starts_with("»")).map(row => copy parts_of(row)[1])
+    expect Set.of(labels).size == keys.size
+  }
+
+  // Both redos changed every field, and give it the same label.
+  changed = screens[1].lines().filter(row => row.contains(" → ")).map(row => copy parts_of(row)[0])
+  expect Set.of(changed).size == keys.size and changed[..keys.size] == changed[keys.size..]
+
+  origins = (try summary_on(screens[0]).cut_text("Began in").1).cut_text(" and ").0
+  expect Set.of(origins.replace(" ", "").replace(",", " ").words().list()).size == min(keys.size, 3)
+}
+
+test "two players' inputs never share a label" {
+  long = "p".repeat(40)
+  players: List<Text> = each(["{long}1{long}", "{long}2{long}"], ["p", "p "], ["\u{a0}", `\u00a0`])
+  records = ["a", "b"].map(name => {
+    var record = Record(name, players)
+    record.add_version(0, run_with_q("0", false, 0))
+    record
+  })
+
+  rows = after("", sketches.analyze(records)).1.lines()
+  version = try rows.find_where(row => row.contains("(version)"))
+  expect rows[version + 1] != rows[version + 2]
+}
+
 test "a long name of a field doesn't push the lanes off the screen" {
   key = "k".repeat(2000)
   screen = after("", sketches.of_states([0, 1].map(x => "\{\"{key}\":{x}}"))).1
