@@ -1,12 +1,20 @@
 // Cuts the texts of a pane to fit, so that different ones never look the same, and equal ones do.
 // A text's *forks* are the places where it first differs from each of the others.
 import unicode
+import ./names
+import ./values
 
 // How much of what values share is kept ahead of their first difference.
 const context_chars = 4
 
 // The room that a fork needs, for a wide character and an ellipsis.
 const min_piece_width = 3
+
+pub fn of_paths(paths: [Text], width: Size) -> List<Text> {
+  cuts = names.shortened(paths, width)
+  if ambiguous(paths, cuts).is_empty() { return cuts }
+  numbered(paths, around_forks(paths.map(path => values.visible(path)), width), width)
+}
 
 // The values have been spelled out already.
 pub fn of_values(texts: [Text], width: Size) -> List<Text> {

@@ -35,7 +35,7 @@ pub fn show(name: Str, sheet: Sheet, selected: Size, machine: Size?, width: Size
     columns.push(ui.TableColumn { title: heading, width: :fixed(cell_width) })
   }
 
-  labels = names.shortened(sheet.rows.map(row => copy row.label), max(label_width - 2, 1))
+  labels = excerpts.of_paths(sheet.rows.map(row => copy row.label), max(label_width - 2, 1))
   ui.table_list(name, columns, sheet.rows.size, selected, takes_focus: false, (index, column) => {
     row = sheet.rows[index]
     if column == 0 {

@@ -1,6 +1,7 @@
 // What was found, in words, for the top of the screen.
 import ./analysis { Analysis }
 import ./compare { all_agree, are_settled, have_same_inputs, right_verdict }
+import ./excerpts
 import ./guesses { Guess }
 import ./names
 import ./parting { Cause, Pair, Parting, any_lasting }
@@ -245,7 +246,7 @@ fn spread_text(found: Analysis, start: Tick, max_named: Size) -> Text {
   origin = if origins.is_empty() {
     "the inputs"
   } else {
-    first_few(names.shortened(origins, max_path_width), max_named)
+    first_few(excerpts.of_paths(origins, max_path_width), max_named)
   }
 
   if later == 0 { return "Began in {origin}, and wasn't seen to spread" }
