@@ -2,8 +2,10 @@
 import ./analysis { Analysis }
 import ./cursor { Direction, Landmark }
 import ./details { Sheet }
+import ./excerpts { Labels }
 import ./parting { any_lasting, any_part }
 import ./record { Tick }
+import ./summary { Line }
 
 pub table Pane | title: Str {
   fields       | "Fields"
@@ -27,6 +29,9 @@ pub data App {
   typed_tick: Text = "",
   // Why the last key did nothing, or else empty.
   notice: Text = "",
+  // These are kept, since cutting a large state's paths is slow.
+  summaries: List<List<Line>>,
+  labels: Frozen<Labels>,
 }
 
 pub fn App.new(found: Analysis) -> App {
@@ -41,7 +46,11 @@ pub fn App.new(found: Analysis) -> App {
     parting.is_right(start.pairs[0], found.records, start.tick)
   }
 
-  App { tick: cursor.opening_tick(found) }
+  App {
+    tick: cursor.opening_tick(found),
+    summaries: summary.wordings(found),
+    labels: Frozen.of(Labels([], 0)),
+  }
 }
 
 pub fn App.sheet(self, found: Analysis) -> Sheet {

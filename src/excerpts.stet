@@ -16,6 +16,18 @@ pub fn of_paths(paths: [Text], width: Size) -> List<Text> {
   numbered(paths, around_forks(paths.map(path => values.visible(path)), width), width)
 }
 
+// The last answer of `of_paths`. The view runs several times for each key, and a large state's
+// paths seldom change.
+pub type Labels { paths: List<Text>, width: Size, pub readonly cuts: List<Text> }
+
+pub fn Labels.new(take paths: List<Text>, width: Size) -> Labels {
+  Labels { cuts: of_paths(paths, width), paths, width }
+}
+
+pub fn Labels.are_for(self, paths: [Text], width: Size) -> Bool {
+  @width == width and @paths == paths
+}
+
 // The values have been spelled out already.
 pub fn of_values(texts: [Text], width: Size) -> List<Text> {
   cuts = from_first_fork(texts, width)

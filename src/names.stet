@@ -14,6 +14,7 @@ pub fn shortened(names: [Text], width: Size) -> List<Text> {
   for kept in Kept.all {
     cuts = spelled.map(name => cut(name, kept, width))
     count = Set.of(cuts).size
+    if count == names.size { return cuts }
     if count > most { (best, most) = (cuts, count) }
   }
 

@@ -3,7 +3,7 @@ import unicode
 import extra/term_ui as ui
 import extra/tui { Style }
 import ./details { Cell, Flag, Row, Sheet }
-import ./excerpts
+import ./excerpts { Labels }
 import ./names
 
 // What the table takes for itself: a gap before each cell, and a scrollbar.
@@ -20,7 +20,14 @@ table flag_style(flag: Flag) -> Style {
 
 // Returns the selected row. If the columns are machines and don't all fit, they scroll to the
 // chosen `machine`. No key scrolls any other columns, so those are squeezed in.
-pub fn show(name: Str, sheet: Sheet, selected: Size, machine: Size?, width: Size) -> Size {
+pub fn show(
+  name: Str,
+  sheet: Sheet,
+  selected: Size,
+  machine: Size?,
+  width: Size,
+  edit labels: Frozen<Labels>,
+) -> Size {
   label_width = width_of_labels(sheet, width)
   room = width - label_width - scrollbar_width
   total = sheet.headings.size
@@ -35,11 +42,13 @@ pub fn show(name: Str, sheet: Sheet, selected: Size, machine: Size?, width: Size
     columns.push(ui.TableColumn { title: heading, width: :fixed(cell_width) })
   }
 
-  labels = excerpts.of_paths(sheet.rows.map(row => copy row.label), max(label_width - 2, 1))
+  (paths, path_width) = (sheet.rows.map(row => copy row.label), max(label_width - 2, 1))
+  if not labels.are_for(paths, path_width) { labels = Frozen.of(Labels(paths, path_width)) }
+
   ui.table_list(name, columns, sheet.rows.size, selected, takes_focus: false, (index, column) => {
     row = sheet.rows[index]
     if column == 0 {
-      return ui.label("{row.flag.sign} {labels[index]}", style: flag_style(row.flag))
+      return ui.label("{row.flag.sign} {labels.cuts[index]}", style: flag_style(row.flag))
     }
 
     cell = row.cells[first + column - 1]

@@ -9,7 +9,7 @@ import ./record { Tick }
 import ./timeline
 
 // How many items of a list a line names before it counts the rest, if there's room.
-pub const usually_named = 3
+const usually_named = 3
 
 // Longer names are cut, to leave room on the screen for the lanes.
 const max_name_width = 20
@@ -53,6 +53,11 @@ spec fn has_warning(report: [Line], found: Analysis, start: Parting) -> Bool {
       }
     }
   }
+}
+
+// The same lines, from the wording that names the most of each list to the one that names least.
+pub fn wordings(found: Analysis) -> List<List<Line>> {
+  List.filled_by(usually_named, fewer => lines(found, usually_named - fewer))
 }
 
 pub fn lines(found: Analysis, max_named: Size = usually_named) -> List<Line> {

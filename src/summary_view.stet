@@ -2,7 +2,6 @@
 import unicode
 import extra/term_ui as ui
 import extra/tui { Run, Style }
-import ./analysis { Analysis }
 import ./summary { Emphasis, Line }
 
 pub table emphasis_style(emphasis: Emphasis) -> Style {
@@ -17,8 +16,8 @@ data Paragraph { rows: List<Text>, emphasis: Emphasis }
 
 // Returns how many rows it took. That's more than `max_rows` only if there are more lines than
 // that.
-pub fn show(found: Analysis, columns: Size, max_rows: Int) -> Int {
-  paragraphs = fitted(found, columns, max_rows)
+pub fn show(wordings: [List<Line>], columns: Size, max_rows: Int) -> Int {
+  paragraphs = fitted(wordings, columns, max_rows)
   for paragraph in paragraphs {
     for row in paragraph.rows { ui.label(row, style: emphasis_style(paragraph.emphasis)) }
   }
@@ -27,10 +26,10 @@ pub fn show(found: Analysis, columns: Size, max_rows: Int) -> Int {
 }
 
 // To make room, lists name fewer of their items, and then lines lose their last rows.
-fn fitted(found: Analysis, columns: Size, max_rows: Int) -> List<Paragraph> {
+fn fitted(wordings: [List<Line>], columns: Size, max_rows: Int) -> List<Paragraph> {
   var paragraphs = List<Paragraph>()
-  for max_named in reverse 1..=summary.usually_named {
-    paragraphs = summary.lines(found, max_named).map(line => wrapped(line, columns))
+  for lines in wordings {
+    paragraphs = lines.map(line => wrapped(line, columns))
     if height(paragraphs) <= max_rows { return paragraphs }
   }
 

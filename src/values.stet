@@ -14,6 +14,8 @@ pub fn canonical(node: json.Node) -> Value {
 
 // Rule 3: spells out, as JSON would, each character that could pass for another or for none.
 pub fn visible(text: Str) -> Text {
+  if text.bytes.all(byte => byte is ' '..='~') { return text }
+
   var shown = "", previous: Char = ' '
   for char in text.chars {
     if char is ' '..='~' or stands_out(char, previous) {

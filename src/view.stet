@@ -8,7 +8,6 @@ import ./details
 import ./dialogs
 import ./lanes { Layout }
 import ./sheet_view
-import ./summary
 import ./summary_view
 
 // What a screen of 24 rows has above its status line. The summary gives up no more on a smaller
@@ -33,7 +32,7 @@ pub fn show(edit state: App, found: Analysis) {
   })
 
   ui.with_size((columns, rows) => {
-    layout = summary_and_layout(found, columns, rows)
+    layout = summary_and_layout(state, found, columns, rows)
     timeline_keys(edit state, found, lanes.visible_ticks(columns))
     ui.canvas(height: :fixed(layout.height()), (edit frame) => {
       lanes.draw(edit frame, found, layout, state.tick, state.machine)
@@ -51,14 +50,14 @@ pub fn show(edit state: App, found: Analysis) {
 
 // Draws the summary and its rule, and returns the lanes' share of the rest. The lanes, and then the
 // summary, give way to keep the first field of the opening tick on the screen.
-fn summary_and_layout(found: Analysis, columns: Size, rows: Size) -> Layout {
+fn summary_and_layout(state: App, found: Analysis, columns: Size, rows: Size) -> Layout {
   room = max(rows, usual_rows) - 1 - Layout.within(0, found).height()
 
   // Inputs that differ come ahead of that field, and there may be more than any room would hold.
   wanted = min_pane_rows + details.differing_input_count(found, cursor.opening_tick(found))
-  pane_rows = if wanted + summary.lines(found).size <= room { wanted } else { min_pane_rows }
+  pane_rows = if wanted + state.summaries[0].size <= room { wanted } else { min_pane_rows }
 
-  rest = rows - summary_view.show(found, columns, room - pane_rows) - 1
+  rest = rows - summary_view.show(state.summaries, columns, room - pane_rows) - 1
   ui.separator()
   Layout.within(max(min(rest * 11 / 20, rest - pane_rows), 0), found)
 }
@@ -87,7 +86,8 @@ fn panes(edit state: App, found: Analysis, columns: Size) {
   if ui.is_pressed(:char('j')) and state.row + 1 < sheet.rows.size { state.row += 1 }
   if ui.is_pressed(:char('k')) and state.row > 0 { state.row -= 1 }
   machine: Size? = if state.pane == :fields { state.machine } else { none }
-  state.row = sheet_view.show(state.pane.name, sheet, state.row, machine, columns)
+  state.row =
+    sheet_view.show(state.pane.name, sheet, state.row, machine, columns, edit state.labels)
   if ui.is_pressed(:enter) and state.row < sheet.rows.size { state.follow_row(found) }
 }
 

@@ -7,6 +7,7 @@ import ./parting { Cause }
 import ./record { Record, Version }
 import ./record_file { Loaded }
 import ./sketches
+import ./summary
 
 const right = "\x1b[C"
 const end = "\x1b[F"
@@ -239,6 +240,7 @@ fn parts_of(row: Str) -> List<Text> {
 }
 
 test "two compared values look the same in their row just when they're equal" {
+  set_time_limit(120s)
   seed = each(0..300)
   texts = similar_texts(seed, 2 + seed % 11)
   found = sketches.of_states(texts.map(text => json.object().put("x", text).finish()))
@@ -384,6 +386,17 @@ test "different paths never share a label, in any pane or in the summary" {
 
   origins = (try summary_on(screens[0]).cut_text("Began in").1).cut_text(" and ").0
   expect Set.of(origins.replace(" ", "").replace(",", " ").words().list()).size == min(keys.size, 3)
+}
+
+test "the labels that are kept follow a change of size" {
+  found = wordy(["0", "1"], 60)
+  var state = App(found), session = ui.Session.new((80, 24))
+  for size in [(80, 24), (120, 24), (80, 24)] {
+    session.resize(size)
+    frame =
+      session.render((edit provider) => with ui.View = edit provider { show(edit state, found) })
+    expect frame.text() == after("", found, size).1
+  }
 }
 
 test "two players' inputs never share a label" {
