@@ -313,6 +313,19 @@ fn last_words(screen: Str, count: Size) -> List<Str> {
   copy row.words().list().last_items(count)
 }
 
+test "the viewer opens with the odd machine's lane and value in sight" {
+  var records = sketches.lettered(["c", "c", "c", "c"])
+  for index, x in [0, 0, 0, 1] {
+    state = `{"players":{"ann":{"x":` + "{x}}}}"
+    records[index].add_version(1, Version { ..sketches.version("0", false, 0), state })
+  }
+
+  (opened, screen) = after("", sketches.analyze(records))
+  expect opened.tick == 1 and opened.machine == 3
+  expect screen.contains("\n▸d") and last_words(screen, 2) == ["0", "1"]
+  expect after("m", sketches.analyze(records)).1.contains("\n▸a")
+}
+
 test "machines whose names end alike can be told apart in the lanes" {
   screen = after("", named(["alice-workstation", "bob-workstation"])).1
   expect screen.contains("▸alice") and screen.contains("\n bob")
