@@ -326,6 +326,25 @@ test "the viewer opens with the odd machine's lane and value in sight" {
   expect after("m", sketches.analyze(records)).1.contains("\n▸a")
 }
 
+// The machine has both a lane and a column.
+fn is_in_sight(machine: Int, screen: Str) -> Bool {
+  rows = screen.lines()
+  title = rows.find_where(row => row.starts_with("Tick ")) else return false
+  rows.any(row => row.starts_with("▸m{machine} ") or row.starts_with(" m{machine} "))
+    and rows[title + 1].words().has("m{machine}")
+}
+
+test "the first machine to part from an earlier one is in sight, and is chosen only if it must be" {
+  played = model.random_match(each(0..model.match_count))
+  (found, size) = (played.analyze(), each((80, 24), (80, 50), (130, 24), (50, 20)))
+  odd = played.parting().map(start => start.pairs.map(pair => pair.second).sorted()[0]) else 0
+  (opened, screen) = after("", found, size)
+  expect is_in_sight(odd, screen)
+
+  on_first = after("M".repeat(opened.machine), found, size).1
+  expect opened.machine == if is_in_sight(odd, on_first) { 0 } else { odd }
+}
+
 test "machines whose names end alike can be told apart in the lanes" {
   screen = after("", named(["alice-workstation", "bob-workstation"])).1
   expect screen.contains("▸alice") and screen.contains("\n bob")
