@@ -39,6 +39,9 @@ After a guess that was never redone, a pair only "may have parted". Under that h
 as "The guess was at tick 1, by b (for q)" gives the earliest guess that counts, each machine that
 was left on one there, and the players whose inputs it had wrong or unconfirmed.
 
+The viewer opens with the first machine chosen. But if that would hide the lane or the column of the
+first machine to part from an earlier one on the opening tick, that one is chosen instead.
+
 `match` is the whole match in one row, and `verdict` is the ticks around the cursor.
 
 | Row | Marks |

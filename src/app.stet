@@ -23,6 +23,8 @@ pub data App {
   tick: Tick,
   // The chosen machine's position among the records.
   machine: Size = 0,
+  // Until the first key, which machine is chosen depends on the size of the screen.
+  is_opening: Bool = true,
   pane: Pane = :fields,
   row: Size = 0,
   dialog: Dialog? = none,
@@ -103,6 +105,11 @@ pub fn App.go_to_typed(edit self, found: Analysis) {
 pub fn App.jump(edit self, found: Analysis, landmark: Landmark, direction: Direction) {
   if cursor.nearest(found, @tick, landmark, direction) is some(tick) { return @go_to(tick) }
   @notice = "There's no {if direction == :back { "earlier" } else { "later" }} {landmark.noun}."
+}
+
+// `in_sight` is how many machines have both a lane and a column.
+pub fn App.choose_opening_machine(edit self, found: Analysis, in_sight: Size) {
+  @machine = if cursor.odd_machine(found) is some(odd) and odd >= in_sight { odd } else { 0 }
 }
 
 pub fn App.change_machine(edit self, found: Analysis, offset: Int) {

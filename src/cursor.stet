@@ -15,6 +15,11 @@ pub fn opening_tick(found: Analysis) -> Tick {
   found.partings.first()?.tick else found.timeline.first()
 }
 
+// The first machine that parts from an earlier one at the first parting.
+pub fn odd_machine(found: Analysis) -> Size? {
+  (try found.partings.first()).pairs.map(pair => pair.second).min()
+}
+
 // Stops at either end of the match.
 pub fn moved(found: Analysis, tick: Tick, offset: Int) -> Tick {
   (tick + offset).clamp(found.timeline.first(), found.timeline.last())

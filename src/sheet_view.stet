@@ -31,7 +31,7 @@ pub fn show(
   label_width = width_of_labels(sheet, width)
   room = width - label_width - scrollbar_width
   total = sheet.headings.size
-  count = if machine is none { total } else { min(total, max(room / min_column_width, 1)) }
+  count = if machine is none { total } else { columns_within(sheet, room) }
   first = ((machine else 0) - count + 1).clamp(0, total - count)
 
   title = if count < total { "+{total - count} more (m)" } else { "" }
@@ -55,6 +55,14 @@ pub fn show(
     style = if cell.is_compared { flag_style(row.flag) } else { Style { dim: true } }
     ui.label(excerpt(row, cell, cell_width), style: style)
   })
+}
+
+pub fn machines_in_sight(sheet: Sheet, width: Size) -> Size {
+  columns_within(sheet, width - width_of_labels(sheet, width) - scrollbar_width)
+}
+
+fn columns_within(sheet: Sheet, room: Int) -> Size {
+  min(sheet.headings.size, max(room / min_column_width, 1))
 }
 
 // Long labels give up some of their room, if that lets every column fit.

@@ -10,12 +10,11 @@ import ./lanes { Layout }
 import ./sheet_view
 import ./summary_view
 
-// What a screen of 24 rows has above its status line. The summary gives up no more on a smaller
-// one.
-const usual_rows = 23
-
 // A pane's rule, title and headings, the versions, and one field.
 const min_pane_rows = 5
+
+// However small the screen, an ordinary summary is left whole: four lines that each wrap once.
+const min_shared_rows = 8 + min_pane_rows
 
 // A letter jumps forward, and its capital jumps back.
 table jump_keys(landmark: Landmark) -> (Char, Char) {
@@ -28,11 +27,17 @@ pub fn show(edit state: App, found: Analysis) {
   // A notice lasts until the next key.
   ui.intercept_keys(_ => {
     state.notice.clear()
+    state.is_opening = false
     false
   })
 
   ui.with_size((columns, rows) => {
     layout = summary_and_layout(state, found, columns, rows)
+    if state.is_opening {
+      with_column = sheet_view.machines_in_sight(state.sheet(found), columns)
+      state.choose_opening_machine(found, min(layout.lanes, with_column))
+    }
+
     timeline_keys(edit state, found, lanes.visible_ticks(columns))
     ui.canvas(height: :fixed(layout.height()), (edit frame) => {
       lanes.draw(edit frame, found, layout, state.tick, state.machine)
@@ -51,7 +56,7 @@ pub fn show(edit state: App, found: Analysis) {
 // Draws the summary and its rule, and returns the lanes' share of the rest. The lanes, and then the
 // summary, give way to keep the first field of the opening tick on the screen.
 fn summary_and_layout(state: App, found: Analysis, columns: Size, rows: Size) -> Layout {
-  room = max(rows, usual_rows) - 1 - Layout.within(0, found).height()
+  room = max(rows - 1 - Layout.within(0, found).height(), min_shared_rows)
 
   // Inputs that differ come ahead of that field, and there may be more than any room would hold.
   wanted = min_pane_rows + details.differing_input_count(found, cursor.opening_tick(found))

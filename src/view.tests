@@ -10,6 +10,7 @@ import ./sketches
 import ./summary
 
 const right = "\x1b[C"
+const unused_key = "z"
 const end = "\x1b[F"
 
 // Returns the state and the text on the screen after these keys are typed.
@@ -299,7 +300,7 @@ test "every column is on the screen, or is counted where a key can reach it" {
   size = (each(50, 64, 80, 100, 130), 24)
   found = sketches.of_states(List.filled_by(count, index => "\{\"{path}\":{700 + index}}"))
   for index in 0..count {
-    screen = after("m".repeat(index), found, size).1
+    screen = choosing(index, found, size.0)
     hidden = count - screen.count(" 70")
     expect screen.contains(" {700 + index}") and screen.contains("+{hidden} more") == (hidden > 0)
   }
@@ -546,7 +547,7 @@ test "Tab goes through the panes, and m through the machines" {
   expect after("\tm", found).1.contains("bo-mac (? follows a guess)")
   expect after("\tM", found).1.contains("cy-deck (? follows a guess)")
   expect after("\t\t", found).1.contains("first differs")
-  expect after("\t\t\t", found) == after("", found)
+  expect after("\t\t\t", found) == after(unused_key, found)
 }
 
 test "Enter goes from a field of the spread to where it first differs" {
@@ -570,7 +571,7 @@ test "the help fits on a small terminal, and Esc closes it" {
   screen = after("?", found).1
   expect screen.contains("first, last tick") and screen.contains("no room to stack them")
   expect screen.contains("D  next parting   g  go to tick")
-  expect after("?\x1b", found) == after("", found)
+  expect after("?\x1b", found) == after(unused_key, found)
 }
 
 test "Enter shows long values in full" {
