@@ -15,6 +15,8 @@ None.
 6. Every field that differs from then on is listed, at the tick where it first did.
 7. `D` can reach each tick where a pair parts later, and never stops where no pair parts.
 8. Nobody is named for a guess whose input was right and confirmed.
+9. On 80 by 24 or more, cutting text never makes two different paths of a pane, or two different
+   compared values of a row, look the same. Equal values look the same.
 
 ## Other rules
 - A difference is lasting if the two machines never agree again, so one on the last tick that they
@@ -39,6 +41,10 @@ None.
   the 26th it gets `*`, and two machines with `*` needn't agree.
 - A long name or path is cut at the end that leaves the most of them different, or in the middle.
   Machines that would still look the same are numbered, in the order of their files.
+- If that would give two paths one label, each of the pane's long paths keeps the places where it
+  first differs from the others. So do a row's values, if dropping their shared start isn't enough.
+  The two sides of a correction count as compared. Any that still look the same are numbered in
+  sorted order, within their pane or row.
 - To keep a lane and the opening tick's first field on a screen of 24 rows or more, the lanes give
   way, then the summary's lists name fewer than three, and then its lines are cut, shortest first.
   Inputs that differ still come before that field, so enough of them push it out of sight.

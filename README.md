@@ -54,6 +54,8 @@ Below the lanes, Fields sets the machines' values side by side: `≠` marks a ro
 `»` a field that the divergence reaches on this tick. Corrections has each version of the tick on
 the chosen machine, and Spread has the fields in the order that they were reached. A character that
 can't be seen by itself, such as a no-break space or a combining accent, is spelled out as `\u00a0`.
+A path or a value that's too long keeps the parts that tell it from the others, with `…` for the
+rest. Any that would still look the same are numbered `#1`, `#2` and so on.
 
 | Key | Action |
 |-|-|
@@ -139,10 +141,11 @@ Proved, for any records:
 Checked at run time: that each version has one input for every player, and that a stored state is
 JSON.
 
-Only tested, besides what's named above: refusing bad files, the corrections, the layout and the
-keys. Random matches of up to six machines are checked against a plain model (src/model.tests), from
-the text of their records to the screen. A small rollback game with planted bugs tests the analysis
-from end to end.
+Only tested, besides what's named above: refusing bad files, the corrections, the layout, the
+keys, which machine is chosen at first, and that cut paths and values still look different. Random
+matches of up to six machines are checked against a plain model (src/model.tests), from the text of
+their records to the screen. A small rollback game with planted bugs tests the analysis from end to
+end.
 
 Not promised: that a sound game never shows a difference. If a record stops while a redo is still
 due, a later tick whose own inputs were confirmed can be marked `R`, under the headline "Worlds may
