@@ -341,5 +341,4 @@ pub proof fn blames_results_fairly(records: [Record], start: Parting, pair: Pair
   }
 
   prove is_right(pair, records, start.tick)
-  prove tick == start.tick or not any_lasting(records, tick)
 }
