@@ -44,15 +44,22 @@ pub fn of_values(texts: [Text], width: Size) -> List<Text> {
 // Long values often differ only near their ends, so this drops their shared start to make room.
 pub fn from_first_fork(texts: [Text], width: Size) -> List<Text> {
   shared = texts.filter_map(text => {
-    if text == texts[0] { none } else { text.common_prefix(texts[0]).char_count() }
+    if text == texts[0] { none } else { text.common_prefix(texts[0]).size }
   })
 
-  dropped = (shared.min() else 0) - context_chars
-  texts.map(text => {
-    if dropped <= 1 or unicode.display_width(text) <= width { return unicode.truncate(text, width) }
+  var dropped = shared.min() else 0
+  for _ in 0..context_chars {
+    if dropped > 0 { dropped = texts[0].first_bytes(dropped - 1).size }
+  }
 
-    var rest = "…"
-    for char in text.char_list()[dropped..] { rest.push_char(char) }
+  // Dropping one character for an ellipsis would gain nothing.
+  is_worth_it = dropped > 0 and texts[0][..dropped].char_count() > 1
+  texts.map(text => {
+    if not is_worth_it or unicode.display_width(text) <= width {
+      return unicode.truncate(text, width)
+    }
+
+    rest = "…{text[dropped..]}"
 
     // If that leaves room, keep more of the start. A character may be two columns wide, or none.
     if unicode.display_width(rest) < width { return unicode.truncate_start(text, width) }

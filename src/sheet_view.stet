@@ -45,6 +45,7 @@ pub fn show(
   (paths, path_width) = (sheet.rows.map(row => copy row.label), max(label_width - 2, 1))
   if not labels.are_for(paths, path_width) { labels = Frozen.of(Labels(paths, path_width)) }
 
+  var cuts_by_row = Map<Size, List<Text>>()
   ui.table_list(name, columns, sheet.rows.size, selected, takes_focus: false, (index, column) => {
     row = sheet.rows[index]
     if column == 0 {
@@ -53,7 +54,8 @@ pub fn show(
 
     cell = row.cells[first + column - 1]
     style = if cell.is_compared { flag_style(row.flag) } else { Style { dim: true } }
-    ui.label(excerpt(row, cell, cell_width), style: style)
+    cuts = cuts_by_row.get_or_insert_by(index, () => cut_cells(row, cell_width))
+    ui.label(cuts[first + column - 1], style: style)
   })
 }
 
@@ -73,16 +75,24 @@ fn width_of_labels(sheet: Sheet, width: Size) -> Int {
   if spare >= width / 4 { min(wanted, spare) } else { wanted }
 }
 
-fn excerpt(row: Row, cell: Cell, width: Size) -> Text {
-  if cell.before is some(before) {
-    sides: List<Text> = [before, cell.text]
-    room = width - unicode.display_width(details.arrow)
-    shorter = min(unicode.display_width(before), unicode.display_width(cell.text))
-    return excerpts.of_values(sides, max(max(room / 2, room - shorter), 1)).join(details.arrow)
-  }
+fn cut_cells(row: Row, width: Size) -> List<Text> {
+  compared = Set.of(row.cells.filter(cell => cell.is_compared).map(cell => copy cell.text)).keys()
+  cuts = excerpts.of_values(compared, width)
 
-  compared =
-    Set.of(row.cells.filter(other => other.is_compared).map(other => copy other.text)).keys()
-  if compared.find(cell.text) is some(index) { return excerpts.of_values(compared, width)[index] }
-  excerpts.from_first_fork(compared + [cell.text], width)[compared.size]
+  // The least and the greatest share just the start that they all do.
+  (least, greatest) = (compared.min(), compared.max())
+  row.cells.map(cell => {
+    if cell.before is some(before) { return cut_change(before, cell.text, width) }
+    if compared.find(cell.text) is some(index) { return copy cuts[index] }
+    copy excerpts.from_first_fork(
+      [cell.text, least else cell.text, greatest else cell.text],
+      width,
+    )[0]
+  })
+}
+
+fn cut_change(before: Str, after: Str, width: Size) -> Text {
+  room = width - unicode.display_width(details.arrow)
+  shorter = min(unicode.display_width(before), unicode.display_width(after))
+  excerpts.of_values([before, after], max(max(room / 2, room - shorter), 1)).join(details.arrow)
 }

@@ -192,6 +192,17 @@ test "a third machine's value doesn't hide the last digit of two floats" {
   expect a.ends_with("4") and b.ends_with("1") and c == "0.5"
 }
 
+test "a guess's long value is cut where it differs from a final one" {
+  var records = sketches.records(["", ""])
+  for index, last in ["@", "%"] {
+    state = `{"x":"` + "a".repeat(70) + last + `"}`
+    records[index].add_version(0, Version { ..sketches.version("0", index == 1, 0), state })
+  }
+
+  screen = after("", sketches.analyze(records)).1
+  expect screen.contains("unconfirmed") and screen.contains(`a%"`)
+}
+
 test "a correction to the end of a long value shows both ends" {
   var records = sketches.records(["", "0"])
   for last in ["@", "%"] {
