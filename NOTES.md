@@ -45,9 +45,9 @@ None.
   first differs from the others. So do a row's values, if dropping their shared start isn't enough.
   The two sides of a correction count as compared. Any that still look the same are numbered in
   sorted order, within their pane or row.
-- To keep a lane and the opening tick's first field on a screen of 24 rows or more, the lanes give
-  way, then the summary's lists name fewer than three, and then its lines are cut, shortest first.
-  Inputs that differ still come before that field, so enough of them push it out of sight.
+- To keep a lane and the opening tick's first field on the screen, the lanes give way, then the
+  summary's lists name fewer than three, and then its lines are cut, shortest first. Inputs that
+  differ still come before that field, so enough of them push it out of sight.
 - A bad line refuses its whole file, with the line's number and exit code 1. That includes unknown
   members, a player with no input, nesting past 100 levels and half of a surrogate pair. But a last
   line that has no newline and isn't JSON is left out, with a warning on the screen.

@@ -121,11 +121,12 @@ Proved, for any records:
   machines that end apart are found whoever parted before them. The move that `D` makes goes to the
   nearest such tick after the cursor, and stays if there's none. The "Later" line is only tested.
 - **The summary.** The all-clear is given just when every machine agrees on every tick. Each pair
-  that parted gets a headline with that tick and its own cause: different inputs, different results,
-  or a guess that was never redone. There's no other such headline. Results are never blamed if the
-  pair's records show them running on different inputs since they last agreed. If a pair may have
-  been apart on an earlier tick, a warning that it "may have begun earlier" goes back to that tick.
-  The other lines' words and counts, and the machines' names, are only tested.
+  of the first parting gets a headline with that tick and its own cause: different inputs, different
+  results, or a guess that was never redone. There's no other such headline. It never blames results
+  if the pair's records show them running on different inputs since they last agreed. If such a pair
+  may have been apart on an earlier tick, a warning that it "may have begun earlier" goes back to
+  that tick. The other lines' words and counts, the machines' names, and cutting the lines to fit a
+  crowded screen are only tested.
 - **Whose guess it was.** The tick that's found is the earliest with a guess that counts as the cause
   for a pair of the first parting. With it come just those pairs' machines that were left on a guess
   there, and for each, just the players whose inputs it had wrong or unconfirmed. Putting that into
