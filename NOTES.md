@@ -8,15 +8,22 @@ None.
    inputs confirmed, can count as a divergence.
 2. A tick that's missing or unconfirmed on any machine is never shown as agreement, and never makes
    a difference look healed.
-3. No difference is too small to see. Values are compared exactly, as written, so `1` isn't `1.0`.
+3. In an input, or a field that isn't set aside, no difference is too small to see. Values are
+   compared exactly, as written, so `1` isn't `1.0`.
 4. I'm never sent to debug my simulation when two machines had different inputs, or my netcode when
    they had the same ones.
 5. The viewer opens at the first lasting difference: not at one that healed, and not at a later one.
-6. Every field that differs from then on is listed, at the tick where it first did.
+6. Every field that isn't set aside and differs from then on is listed, at the tick where it first
+   did.
 7. `D` can reach each tick where a pair parts later, and never stops where no pair parts.
 8. Nobody is named for a guess whose input was right and confirmed.
 9. On 80 by 24 or more, cutting text never makes two different paths of a pane, or two different
    compared values of a row, look the same. Equal values look the same.
+10. No pattern ever hides a difference in an input, or in a field that it doesn't cover, or turns a
+    missing or unconfirmed tick into agreement.
+11. While any pattern is in force, the summary says so, and never gives the plain all-clear.
+12. The answers depend only on which patterns are in force, not on their order or how they got
+    there. Removing them all gives the answers of a match that never had any.
 
 ## Other rules
 - A difference is lasting if the two machines never agree again, so one on the last tick that they
@@ -48,6 +55,16 @@ None.
 - To keep a lane and the opening tick's first field on the screen, the lanes give way, then the
   summary's lists name fewer than three, and then its lines are cut, shortest first. Inputs that
   differ still come before that field, so enough of them push it out of sight.
+- If the "Set aside" line is all that would push that field off, it takes the row of the rule below
+  the summary.
+- The summary never wraps just after a cut name's leading `…`, and `+60 more (m)` is never cut.
+- Patterns are listed in sorted order, in the viewer's spelling, so `["camera"]` repeats `camera`.
+  Adding a repeat leaves the cursor where it is. A position with a leading zero is malformed, and so
+  is a space outside quotes. `*` stands for a quoted name too, and `["*"]` is just the name `*`.
+- "Only inputs were compared" is said if every field of every version is covered, even of versions
+  that don't count.
+- A change of patterns keeps the pane, and goes to its first row. After a removal, the list stays
+  open if any pattern is left.
 - A bad line refuses its whole file, with the line's number and exit code 1. That includes unknown
   members, a player with no input, nesting past 100 levels and half of a surrogate pair. But a last
   line that has no newline and isn't JSON is left out, with a warning on the screen.
