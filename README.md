@@ -11,7 +11,7 @@ in and those that it later spread to.
 ```
 Worlds parted at tick 137: same inputs, different results
 Machines: ann-pc ≠ bo-mac, bo-mac ≠ cy-deck
-Began in karts.ann.position, karts.ann.speed, and later spread to 4 fields
+Began in karts.ann.position, karts.ann.speed; later spread to 4 fields
 ────────────────────────────────────────────────────────────────────────────────
  match      ===================================░░==RRRRRRRRRRRRRRRRRRRRRRRRRRRRR
  tick       ╷120                ╷130                ╷140                ╷150

@@ -254,8 +254,8 @@ fn spread_text(found: Analysis, start: Tick, max_named: Size) -> Text {
     first_few(excerpts.of_paths(origins, max_path_width), max_named)
   }
 
-  if later == 0 { return "Began in {origin}, and wasn't seen to spread" }
-  "Began in {origin}, and later spread to {later.with_noun("field", "fields")}"
+  if later == 0 { return "Began in {origin}; wasn't seen to spread" }
+  "Began in {origin}; later spread to {later.with_noun("field", "fields")}"
 }
 
 fn not_parted(found: Analysis) -> List<Line> {

@@ -19,7 +19,7 @@ test "a parting is told with its kind, its machines and its fields" {
   expect said(["000", "0i1"]) == [
     "Worlds parted at tick 1: different inputs",
     "Machines: m0 ≠ m1",
-    "Began in the inputs, and later spread to 1 field",
+    "Began in the inputs; later spread to 1 field",
   ]
 }
 
@@ -116,7 +116,7 @@ test "the all-clear, the counts and the warning are the model's" {
 }
 
 test "a divergence needn't spread" {
-  expect said(["00", "01"])[2] == "Began in x, and wasn't seen to spread"
+  expect said(["00", "01"])[2] == "Began in x; wasn't seen to spread"
   expect said(["00", "0i"])[2] == "No field of the state was seen to differ, then or later"
 }
 

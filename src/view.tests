@@ -428,7 +428,7 @@ test "different paths never share a label, in any pane or in the summary" {
   changed = screens[1].lines().filter(row => row.contains(" → ")).map(row => copy parts_of(row)[0])
   expect Set.of(changed).size == keys.size and changed[..keys.size] == changed[keys.size..]
 
-  origins = (try summary_on(screens[0]).cut_text("Began in").1).cut_text(" and ").0
+  origins = (try summary_on(screens[0]).cut_text("Began in").1).cut(';').0.cut_text(" and ").0
   expect Set.of(origins.replace(" ", "").replace(",", " ").words().list()).size == min(keys.size, 3)
 }
 
