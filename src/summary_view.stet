@@ -46,9 +46,35 @@ fn fitted(wordings: [List<Line>], columns: Size, max_rows: Int) -> List<Paragrap
 }
 
 fn wrapped(line: Line, columns: Size) -> Paragraph {
-  rows = tui.wrap([Run { text: line.text }], columns)
-    .map(runs => copy runs.map(run => run.text[..]).join("").trim_end())
+  rows = tui.wrap([Run { text: glued(line.text) }], columns)
+    .map(runs => copy unglued(runs.map(run => run.text[..]).join("")).trim_end())
   Paragraph { rows, emphasis: line.emphasis }
 }
 
+// A row can't end at these. A summary has none of its own, since names have them spelled out.
+const word_joiner = "\u{2060}"
+const no_break_space = "\u{a0}"
+
+// Ties a cut name's leading ellipsis to the rest of it, even if that begins with spaces.
+fn glued(text: Str) -> Text {
+  var parts = text.split_text(" …").map(part => copy part)
+  for edit part in parts[1..] {
+    rest = part.trim_start()
+    part = "{word_joiner}{no_break_space.repeat(part.size - rest.size)}{rest}"
+  }
+
+  parts.join(" …")
+}
+
+fn unglued(text: Str) -> Text { text.replace(word_joiner, "").replace(no_break_space, " ") }
+
 fn height(paragraphs: [Paragraph]) -> Int { paragraphs.sum(paragraph => paragraph.rows.size) }
+
+test "a cut name stays with its leading ellipsis, and takes no more room for it" {
+  name = each("…position", "…界界", "…[2].x", "…-1", "… of ann", "…  pc")
+  text = "Began in {"x".repeat(each(55..72))}, {name}"
+  rows = wrapped(Line { text }, 80).rows
+  expect rows.all(row => not row.ends_with("…"))
+  expect rows.join("").replace(" ", "") == text.replace(" ", "")
+  expect (rows == [text]) == (unicode.display_width(text) <= 80)
+}
