@@ -28,13 +28,13 @@ pub fn show(
   width: Size,
   edit labels: Frozen<Labels>,
 ) -> Size {
-  label_width = width_of_labels(sheet, width)
+  label_width = width_of_labels(sheet, width, scrolls: machine is not none)
   room = width - label_width - scrollbar_width
   total = sheet.headings.size
   count = if machine is none { total } else { columns_within(sheet, room) }
   first = ((machine else 0) - count + 1).clamp(0, total - count)
 
-  title = if count < total { "+{total - count} more (m)" } else { "" }
+  title = hidden_text(total - count)
   var columns: List<ui.TableColumn> = [ui.TableColumn { title, width: :fixed(label_width) }]
   cell_width = max(room / max(count, 1) - column_gap, 1)
   headings = names.distinct(sheet.headings, cell_width)
@@ -59,20 +59,33 @@ pub fn show(
   })
 }
 
+fn hidden_text(count: Int) -> Text {
+  if count > 0 { "+{count} more (m)" } else { "" }
+}
+
 pub fn machines_in_sight(sheet: Sheet, width: Size) -> Size {
-  columns_within(sheet, width - width_of_labels(sheet, width) - scrollbar_width)
+  columns_within(sheet, width - width_of_labels(sheet, width, scrolls: true) - scrollbar_width)
 }
 
 fn columns_within(sheet: Sheet, room: Int) -> Size {
   min(sheet.headings.size, max(room / min_column_width, 1))
 }
 
-// Long labels give up some of their room, if that lets every column fit.
-fn width_of_labels(sheet: Sheet, width: Size) -> Int {
+// Long labels give up some of their room, if that lets every column fit. Short ones get enough for
+// the count of hidden columns, which is above them.
+fn width_of_labels(sheet: Sheet, width: Size, scrolls: Bool) -> Int {
   widest = sheet.rows.map(row => unicode.display_width(row.label)).max() else 0
-  wanted = min(widest + 2, width * 2 / 5)
+  limit = width * 2 / 5
+  var wanted = min(widest + 2, limit)
   spare = width - scrollbar_width - sheet.headings.size * min_column_width
-  if spare >= width / 4 { min(wanted, spare) } else { wanted }
+  if spare >= width / 4 { return min(wanted, spare) }
+  if not scrolls { return wanted }
+
+  loop {
+    hidden = sheet.headings.size - columns_within(sheet, width - wanted - scrollbar_width)
+    if hidden_text(hidden).size <= wanted or wanted == limit { return wanted }
+    wanted += 1
+  }
 }
 
 fn cut_cells(row: Row, width: Size) -> List<Text> {

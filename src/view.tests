@@ -319,6 +319,17 @@ test "every column is on the screen, or is counted where a key can reach it" {
   expect last_words(after("\t\t", found, size).1, 4) == ["0", "(+0)", "0", "1"]
 }
 
+test "the count of hidden columns is whole, even if every label is short" {
+  count = each(5, 13, 14, 64, 104)
+  screen = after("", sketches.analyze(List.filled_by(count, index => {
+    var record = Record("m{index}", ["p"])
+    record.add_version(0, sketches.version("0", false, 0))
+    record
+  }))).1
+
+  expect screen.contains("+{count - 4} more (m)")
+}
+
 // Returns the end of the row of the field where the divergence began.
 fn last_words(screen: Str, count: Size) -> List<Str> {
   row = screen.lines().first_where(line => line.starts_with("»")) else ""
