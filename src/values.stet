@@ -123,8 +123,17 @@ fn each_field(node: json.Node, edit path: Text, visit: fn(Str, json.Node)) {
 
 // An unusual name is quoted, so that a member called "a.b" isn't mistaken for b inside a.
 fn add_name(edit path: Text, name: Str) {
-  is_plain = name.bytes.all(byte => byte.is_letter() or byte.is_digit() or byte is '_' | '-')
-  if name.is_empty() or not is_plain { return path.add("[{visible(json.quote(name))}]") }
-  if not path.is_empty() { path.push('.') }
-  path.add(name)
+  if is_plain(name) { add_step(edit path, name) } else { add_step(edit path, quoted(name)) }
+}
+
+pub fn is_plain(name: Str) -> Bool {
+  not name.is_empty()
+    and name.bytes.all(byte => byte.is_letter() or byte.is_digit() or byte is '_' | '-')
+}
+
+pub fn quoted(name: Str) -> Text { "[{visible(json.quote(name))}]" }
+
+pub fn add_step(edit path: Text, step: Str) {
+  if not path.is_empty() and not step.starts_with("[") { path.push('.') }
+  path.add(step)
 }
