@@ -1,5 +1,7 @@
-// A match's records, with all that's worked out from them before the viewer opens.
+// A match's records, with all that's worked out from them for the patterns in force.
+import ./groups
 import ./parting { Parting }
+import ./pattern { Pattern }
 import ./record { Record, Tick }
 import ./record_file { Loaded }
 import ./spread { Reach }
@@ -10,6 +12,7 @@ pub data Mismatch { reason: Text }
 
 pub type Analysis {
   pub readonly records: List<Record>,
+  pub readonly patterns: List<Pattern>,
   pub readonly timeline: Timeline,
   pub readonly partings: List<Parting>,
   // This counts from the first parting.
@@ -17,20 +20,24 @@ pub type Analysis {
   // The positions of the records that stop partway through a line.
   pub readonly cut_off: List<Size>,
 } where records.size >= 2
+  claim groups.are_grouped(@records, @patterns)
   claim timeline.describes(@timeline, @records)
   claim parting.are_all_partings(@partings, @records)
   claim parting.is_first_parting(@partings.first(), @records)
   claim if @partings.first() is some(start) {
-    spread.is_spread_from(@spread, @records, start.tick)
+    spread.is_spread_from(@spread, @records, start.tick, @patterns)
   } else {
     @spread.is_empty()
   }
 
-pub fn Analysis.of(take files: List<Loaded>) -> Analysis {
+pub fn Analysis.of(take files: List<Loaded>, patterns: [Pattern] = []) -> Analysis {
   // The harm: a record is left out, so all that's proved is about some other match.
   claim if succeeds {
     result.records.size == (old files).size
-      and every index, file in old files { result.records[index] == file.record }
+      and every index, file in old files {
+        record.is_same_but_for_groups(result.records[index], file.record)
+      }
+      and result.has_just(patterns)
   }
 
   var records = List<Record>(), cut_off = List<Size>()
@@ -40,23 +47,52 @@ pub fn Analysis.of(take files: List<Loaded>) -> Analysis {
   }
 
   check_are_one_match(records)
+  work_out(records, cut_off, patterns)
+    else fail Mismatch { reason: "none of the records has a tick" }
+}
 
-  whole = Timeline.of(records) else fail Mismatch { reason: "none of the records has a tick" }
+// The same match, with these patterns in place of its own.
+pub fn Analysis.setting_aside(self, patterns: [Pattern]) -> Analysis {
+  claim record.are_same_but_for_groups(result.records, @records) and result.has_just(patterns)
+
+  work_out(@records, @cut_off, patterns) else panic("the match has a tick")
+}
+
+pub spec fn Analysis.has_just(self, patterns: [Pattern]) -> Bool {
+  every one: Pattern { @patterns.has(one) == patterns.has(one) }
+}
+
+// Returns none if no record has a tick.
+fn work_out(take records: List<Record>, cut_off: [Size], given: [Pattern]) -> Analysis? {
+  claim if result is some(found) {
+    record.are_same_but_for_groups(found.records, old records) and found.has_just(given)
+  }
+
+  patterns = pattern.in_order(given)
+  groups.assign(edit records, patterns)
+
+  whole = try Timeline.of(records)
   partings = parting.find(records)
   reaches = if partings.first() is some(start) {
-    spread_from(start.tick, records, whole.recorded)
+    spread_from(start.tick, records, whole.recorded, patterns)
   } else {
     List<Reach>()
   }
 
-  Analysis { records, timeline: whole, partings, spread: reaches, cut_off }
+  Analysis { records, patterns, timeline: whole, partings, spread: reaches, cut_off }
 }
 
-fn spread_from(start: Tick, records: [Record], recorded: [Tick]) -> List<Reach> {
+fn spread_from(
+  start: Tick,
+  records: [Record],
+  recorded: [Tick],
+  patterns: [Pattern],
+) -> List<Reach> {
+  proved require groups.are_grouped(records, patterns)
   proved require every tick: Tick { recorded.has(tick) == timeline.is_mentioned(records, tick) }
-  claim spread.is_spread_from(result, records, start)
+  claim spread.is_spread_from(result, records, start, patterns)
 
-  spread.follow(records, recorded.filter(tick => tick >= start))
+  spread.follow(records, recorded.filter(tick => tick >= start), patterns)
 }
 
 fn check_are_one_match(records: [Record]) {

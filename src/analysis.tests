@@ -1,4 +1,5 @@
 import ./model
+import ./record { Version }
 import ./sketches { analyze }
 
 test "the spread leaves out a difference that healed before the parting" {
@@ -41,4 +42,52 @@ test "the spread is the model's, in the order that its fields were reached" {
   reaches = played.analyze().spread
   expect reaches.sorted_by(reach => reach.path[..]) == played.spread()
   expect reaches.map(reach => reach.first).is_sorted()
+}
+
+fn spread_paths(found: Analysis) -> List<Text> { found.spread.map(reach => copy reach.path) }
+
+test "with the camera set aside, the worlds part where hp differs" {
+  expect sketches.camera_match([]).partings[0].tick == 0
+  expect sketches.camera_match(["cam"]).partings[0].tick == 0
+
+  found = sketches.camera_match(["camera"])
+  expect found.partings[0].tick == 20 and found.partings[0].pairs[0].cause == :results
+  expect found.timeline.stretches[0] == timeline.Stretch { first: 0, last: 19, verdict: :agreed }
+  expect found.spread == [Reach { path: "hp", first: 20, last: 30, tick_count: 11 }]
+}
+
+test "wildcards and quoted names set aside just what they cover" {
+  state = `{"players":{"p":{"local":N}},"shots":[{"sprite":N,"x":3}],"u":{"v":N},"u.v":N}`
+  states = ["1", "2"].map(number => state.replace("N", number))
+  expect spread_paths(sketches.of_states(states, ["players.*.local", "shots[*].sprite", `["u.v"]`]))
+    == ["u.v"]
+
+  missed = sketches.of_states(states, ["shots.*.sprite", "*.local"])
+  expect spread_paths(missed) == ["players.p.local", "shots[0].sprite", "u.v", `["u.v"]`]
+}
+
+test "an empty list is a field of its own, which its items' pattern doesn't cover" {
+  states: List<Text> = [`{"fx":[],"x":0}`, `{"fx":[7],"x":0}`]
+  expect spread_paths(sketches.of_states(states, ["fx[*]"])) == ["fx"]
+  expect sketches.of_states(states, [each("fx", "*")]).partings.is_empty()
+  expect sketches.of_states([`{}`, `{"fx":[7]}`], ["fx[*]"]).partings.is_empty()
+}
+
+test "no pattern turns a missing tick into agreement" {
+  drawn = ["0".repeat(31), "0".repeat(20) + "10000-00000"]
+  found = analyze(sketches.with_cameras(drawn), ["camera"])
+  expect found.partings.is_empty() and found.timeline.count(:agreed) == 29
+  expect found.timeline.verdict(20) == :results_differ and found.timeline.verdict(25) == :missing
+}
+
+test "no pattern hides a difference in an input" {
+  var records = sketches.with_cameras(["0".repeat(31), "0".repeat(10)])
+  for tick in 10..=30 {
+    state = `{"camera":{"x":2},"hp":` + if tick < 20 { "0}" } else { "1}" }
+    records[1].add_version(tick, Version { ..sketches.version("1", false, 0), state })
+  }
+
+  found = analyze(records, ["*"])
+  expect found.partings[0].tick == 10 and found.partings[0].pairs[0].cause == :inputs
+  expect found.spread.is_empty()
 }

@@ -13,7 +13,7 @@ pub table Verdict | is_difference: Bool | description: Str {
 pub spec fn agree(first: Record, second: Record, tick: Tick) -> Bool {
   are_settled(first, second, tick)
     and have_same_inputs(first, second, tick)
-    and first.versions(tick).last()?.state == second.versions(tick).last()?.state
+    and have_same_state(first, second, tick)
 }
 
 pub spec fn differ(first: Record, second: Record, tick: Tick) -> Bool {
@@ -28,6 +28,17 @@ pub spec fn have_same_inputs(first: Record, second: Record, tick: Tick) -> Bool 
   first.versions(tick).last()?.inputs == second.versions(tick).last()?.inputs
 }
 
+// If fields are set aside, the machines' groups stand in for their states.
+pub spec fn have_same_state(first: Record, second: Record, tick: Tick) -> Bool {
+  first.groups.get(tick) == second.groups.get(tick)
+    and (first.groups.has(tick)
+      or first.versions(tick).last()?.state == second.versions(tick).last()?.state)
+}
+
+pub spec fn final_state(machine: Record, tick: Tick) -> Text? {
+  if is_settled(machine, tick) { machine.versions(tick).last()?.state } else { none }
+}
+
 // Returns none unless both machines settled the tick.
 pub fn of_pair(first: Record, second: Record, tick: Tick) -> Verdict? {
   claim (result is none) == not are_settled(first, second, tick)
@@ -40,7 +51,10 @@ pub fn of_pair(first: Record, second: Record, tick: Tick) -> Verdict? {
   ours = try first.settled(tick)
   theirs = try second.settled(tick)
   if ours.inputs != theirs.inputs { return :inputs_differ }
-  if ours.state != theirs.state { :results_differ } else { :agreed }
+
+  group = first.groups.get(tick)
+  if group != second.groups.get(tick) { return :results_differ }
+  if group is none and ours.state != theirs.state { :results_differ } else { :agreed }
 }
 
 // One machine went on from a guess on this tick, and nothing shows that the other ran on the same

@@ -117,16 +117,12 @@ fn last_fields(records: [Record], tick: Tick) -> List<Field> {
     }
   }
 
-  states = records.map(machine => last_state(machine, tick))
+  states = records.map(machine => machine.last_state(tick))
   prove every index, machine in records {
     if machine.settled(tick) is some(version) { states[index] == version.state }
   }
 
   values.line_up(states)
-}
-
-fn last_state(machine: Record, tick: Tick) -> Str {
-  if machine.versions(tick).last() is some(last) { last.state } else { `{}` }
 }
 
 spec fn differs_where_settled(field: Field, records: [Record], tick: Tick) -> Bool {

@@ -35,7 +35,7 @@ pub spec fn guess_explains(first: Record, second: Record, earlier: Tick, tick: T
 // The first machine's record ends on this tick, where the two settled on different states.
 spec fn end_apart(first: Record, second: Record, end: Tick) -> Bool {
   are_settled(first, second, end)
-    and first.versions(end).last()?.state != second.versions(end).last()?.state
+    and not compare.have_same_state(first, second, end)
     and every tick, _ in first.histories { tick <= end }
 }
 

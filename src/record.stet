@@ -60,6 +60,9 @@ pub type Record {
   live_ticks: List<Tick> = [],
   // All that the record has been told, in order.
   pub readonly events: ProofOnly<List<Event>> = proof_only([]),
+  // While fields are set aside, machines have equal states on a tick just when they have the same
+  // number here. Otherwise it's empty. `groups.assign` fills it in.
+  pub groups: Map<Tick, Size> = Map(),
 }
   // Rule 1: the versions, the rolled-back marks and the confirmed inputs follow from the events.
   claim follow_from(@histories, @events, @players.size)
@@ -198,6 +201,19 @@ pub fn Record.versions(self, tick: Tick) -> [Version] {
 
   history = @histories.get(tick) else return []
   history.versions
+}
+
+// A tick that was never run has no fields.
+pub fn Record.last_state(self, tick: Tick) -> Str {
+  if @versions(tick).last() is some(last) { last.state } else { `{}` }
+}
+
+pub spec fn are_same_but_for_groups(now: [Record], before: [Record]) -> Bool {
+  now.size == before.size and every index, was in before { is_same_but_for_groups(now[index], was) }
+}
+
+pub spec fn is_same_but_for_groups(now: Record, was: Record) -> Bool {
+  identical(now, Record { ..was, groups: now.groups })
 }
 
 pub spec fn is_settled(record: Record, tick: Tick) -> Bool {

@@ -8,6 +8,7 @@
 //     !        guessed wrongly and never redone, with x at 9
 //     -        missing
 import ./analysis { Analysis }
+import ./pattern { Pattern }
 import ./record { Record, Version }
 import ./record_file { Loaded }
 
@@ -43,16 +44,44 @@ fn draw(machine: Str, player: Str, sketch: Str) -> Record {
   drawn
 }
 
-pub fn analyze(machines: [Record]) -> Analysis {
-  Analysis.of(machines.map(machine => Loaded { record: machine, is_cut_off: false }))
+// Like `lettered`, but x is called hp, and `camera.x` is 1 on a, 2 on b and so on.
+pub fn with_cameras(sketches: [Text]) -> List<Record> {
+  List.filled_by(sketches.size, index => {
+    plain = draw("abcd"[index..=index], "p", sketches[index])
+    var filmed = Record(plain.machine, plain.players)
+    for tick, history in plain.histories {
+      for run in history.versions {
+        state = run.state.replace(`"x"`, "\"camera\":\{\"x\":{index + 1}},\"hp\"")
+        filmed.add_version(tick, Version { ..run, state })
+      }
+    }
+
+    filmed
+  })
+}
+
+// a and b run ticks 0 to 30 with their own cameras, and b's hp differs from tick 20 on.
+pub fn camera_match(aside: [Str]) -> Analysis {
+  analyze(with_cameras(["0".repeat(31), "0".repeat(20) + "1".repeat(11)]), aside)
+}
+
+pub fn patterns(texts: [Str]) -> List<Pattern> {
+  texts.map(text => pattern.parse(text) catch _ { panic("a test's pattern is well formed") })
+}
+
+pub fn analyze(machines: [Record], aside: [Str] = []) -> Analysis {
+  Analysis.of(
+    machines.map(machine => Loaded { record: machine, is_cut_off: false }),
+    patterns(aside),
+  )
 }
 
 // Analyzes a match of one tick, which each machine ended with its own state.
-pub fn of_states(states: [Text]) -> Analysis {
+pub fn of_states(states: [Text], aside: [Str] = []) -> Analysis {
   var machines = records(states.map(_ => ""))
   for index, state in states {
     machines[index].add_version(0, Version { ..version("0", false, 0), state })
   }
 
-  analyze(machines)
+  analyze(machines, aside)
 }

@@ -1,21 +1,16 @@
 // Follows a divergence from the fields where it began to those that it reached later.
-import ./compare { any_differ }
-import ./record { Record, Tick, is_settled }
+import ./compare { any_differ, final_state, have_same_state }
+import ./groups { are_grouped }
+import ./pattern { Pattern, is_covered }
+import ./record { Record, Tick }
 import ./values { value_at }
 
 // A field that differed between settled versions on `tick_count` ticks, from `first` to `last`.
 pub data Reach { path: Text, first: Tick, last: Tick, tick_count: Size }
 
-pub spec fn final_state(machine: Record, tick: Tick) -> Text? {
-  if is_settled(machine, tick) { machine.versions(tick).last()?.state } else { none }
-}
-
 // Any two machines settled the tick with different values at this path, or one with none.
 pub spec fn field_differs(records: [Record], tick: Tick, path: Str) -> Bool {
   opaque
-
-  claim if result { any_differ(records, tick) }
-
   any first in records {
     any second in records {
       final_state(first, tick) is some(ours)
@@ -25,26 +20,51 @@ pub spec fn field_differs(records: [Record], tick: Tick, path: Str) -> Bool {
   }
 }
 
-// Rule 6: just the fields that differ from `start` on are listed, each at the ticks where it first
-// and last does.
-pub spec fn is_spread_from(reaches: [Reach], records: [Record], start: Tick) -> Bool {
+pub spec fn counts_as_different(
+  records: [Record],
+  tick: Tick,
+  path: Str,
+  patterns: [Pattern],
+) -> Bool {
+  opaque
+
+  // Rule 10: no pattern hides a difference in a field that it doesn't cover.
+  claim if result and are_grouped(records, patterns) { any_differ(records, tick) }
+
+  field_differs(records, tick, path) and not is_covered(path, patterns)
+}
+
+// Rule 6: just the fields that aren't set aside and differ from `start` on are listed, each at the
+// ticks where it first and last does.
+pub spec fn is_spread_from(
+  reaches: [Reach],
+  records: [Record],
+  start: Tick,
+  patterns: [Pattern],
+) -> Bool {
   opaque
   every reach in reaches {
-    start <= reach.first and differs_at_both_ends(reach, records)
+    start <= reach.first and differs_at_both_ends(reach, records, patterns)
   }
     and every tick: Tick {
-      if tick >= start { lists_all_on(reaches, records, tick) }
+      if tick >= start { lists_all_on(reaches, records, tick, patterns) }
     }
     and has_no_repeats(reaches)
 }
 
-pub spec fn differs_at_both_ends(reach: Reach, records: [Record]) -> Bool {
-  field_differs(records, reach.first, reach.path) and field_differs(records, reach.last, reach.path)
+pub spec fn differs_at_both_ends(reach: Reach, records: [Record], patterns: [Pattern]) -> Bool {
+  counts_as_different(records, reach.first, reach.path, patterns)
+    and counts_as_different(records, reach.last, reach.path, patterns)
 }
 
-pub spec fn lists_all_on(reaches: [Reach], records: [Record], tick: Tick) -> Bool {
+pub spec fn lists_all_on(
+  reaches: [Reach],
+  records: [Record],
+  tick: Tick,
+  patterns: [Pattern],
+) -> Bool {
   every path: Text {
-    if field_differs(records, tick, path) {
+    if counts_as_different(records, tick, path, patterns) {
       any reach in reaches { reach.path == path and reach.first <= tick <= reach.last }
     }
   }
@@ -57,13 +77,14 @@ pub spec fn has_no_repeats(reaches: [Reach]) -> Bool {
 }
 
 // Lists the fields that differ on any of `ticks`, in the order in which they first do.
-pub fn follow(records: [Record], ticks: [Tick]) -> List<Reach> {
+pub fn follow(records: [Record], ticks: [Tick], patterns: [Pattern]) -> List<Reach> {
   require ticks.is_sorted()
+  proved require are_grouped(records, patterns)
   claim every reach in result {
-    ticks.has(reach.first) and differs_at_both_ends(reach, records)
+    ticks.has(reach.first) and differs_at_both_ends(reach, records, patterns)
   }
 
-  claim every tick in ticks { lists_all_on(result, records, tick) }
+  claim every tick in ticks { lists_all_on(result, records, tick, patterns) }
   claim has_no_repeats(result)
 
   var by_path = Map<Text, Reach>()
@@ -72,19 +93,19 @@ pub fn follow(records: [Record], ticks: [Tick]) -> List<Reach> {
       if by_path.get(path) is some(reach) {
         reach.path == path
           and ticks[..done].has(reach.first)
-          and differs_at_both_ends(reach, records)
+          and differs_at_both_ends(reach, records, patterns)
       }
     }
 
     invariant every earlier in ticks[..done] {
       every path: Text {
-        if field_differs(records, earlier, path) {
+        if counts_as_different(records, earlier, path, patterns) {
           by_path.get(path) is some(reach) and reach.first <= earlier <= reach.last
         }
       }
     }
 
-    extend_to(edit by_path, differing_paths(records, tick), tick)
+    extend_to(edit by_path, differing_paths(records, tick, patterns), tick)
   }
 
   by_path.values()
@@ -120,10 +141,13 @@ spec fn is_extended(
     and reach.last == tick
 }
 
-fn differing_paths(records: [Record], tick: Tick) -> List<Text> {
-  claim every path: Text { result.has(path) == field_differs(records, tick, path) }
+fn differing_paths(records: [Record], tick: Tick, patterns: [Pattern]) -> List<Text> {
+  proved require are_grouped(records, patterns)
+  claim every path: Text {
+    result.has(path) == counts_as_different(records, tick, path, patterns)
+  }
 
-  paths_that_vary(settled_states(records, tick))
+  paths_that_vary(settled_states(records, tick)).filter(path => not is_covered(path, patterns))
 }
 
 spec fn varies(states: [Str], path: Str) -> Bool {
@@ -146,9 +170,11 @@ fn paths_that_vary(states: [Str]) -> List<Text> {
 fn settled_states(records: [Record], tick: Tick) -> List<Str> {
   claim are_final_states(result, records, tick)
 
-  var states = List<Str>()
+  var states = List<Str>(), seen = Set<Size>()
   for machine in records {
-    if machine.settled(tick) is some(version) { _ = states.push_unique(version.state) }
+    version = machine.settled(tick) else continue
+    if machine.groups.get(tick) is some(group) and not seen.add(group) { continue }
+    _ = states.push_unique(version.state)
   }
 
   states
@@ -157,6 +183,10 @@ fn settled_states(records: [Record], tick: Tick) -> List<Str> {
 spec fn are_final_states(states: [Str], records: [Record], tick: Tick) -> Bool {
   states.all(state => records.any(machine => final_state(machine, tick) == state))
     and every machine in records {
-      if final_state(machine, tick) is some(state) { states.has(state) }
+      final_state(machine, tick) is none or any twin in records {
+        have_same_state(machine, twin, tick)
+          and final_state(twin, tick) is some(state)
+          and states.has(state)
+      }
     }
 }

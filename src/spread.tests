@@ -18,7 +18,7 @@ test "fields are listed as they're reached, even one that heals" {
     `{"score":0,"speed":0,"x":1}`,
     `{"score":1,"speed":0,"x":1}`,
   ])
-  expect follow([steady, steady, drifting], [0, 1, 2]) == [
+  expect follow([steady, steady, drifting], [0, 1, 2], []) == [
     Reach { path: "speed", first: 0, last: 0, tick_count: 1 },
     Reach { path: "x", first: 1, last: 2, tick_count: 2 },
     Reach { path: "score", first: 2, last: 2, tick_count: 1 },
@@ -26,12 +26,12 @@ test "fields are listed as they're reached, even one that heals" {
 }
 
 test "guesses, discarded versions and gaps spread nothing" {
-  expect follow(sketches.records(["00000", "icg!-"]), [0, 1, 2, 3, 4]).is_empty()
+  expect follow(sketches.records(["00000", "icg!-"]), [0, 1, 2, 3, 4], []).is_empty()
 }
 
 test "a field is listed if it differs on just one of many machines" {
   odd_one = each(0..30)
   records =
     sketches.records(List.filled_by(30, index => if index == odd_one { "01" } else { "00" }))
-  expect follow(records, [0, 1]) == [Reach { path: "x", first: 1, last: 1, tick_count: 1 }]
+  expect follow(records, [0, 1], []) == [Reach { path: "x", first: 1, last: 1, tick_count: 1 }]
 }

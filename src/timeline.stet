@@ -75,7 +75,7 @@ pub fn Timeline.of(records: [Record]) -> Timeline? {
   Timeline { stretches: stretches_over(records, recorded), recorded, redone, most_corrections }
 }
 
-fn mentioned_ticks(records: [Record]) -> List<Tick> {
+pub fn mentioned_ticks(records: [Record]) -> List<Tick> {
   claim is_rising(result)
   claim every tick: Tick { result.has(tick) == is_mentioned(records, tick) }
 

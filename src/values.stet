@@ -88,7 +88,7 @@ fn paths_in(split: [Map<Text, Value>]) -> List<Str> {
   paths
 }
 
-fn fields_of(state: Str) -> Map<Text, Value>? {
+pub fn fields_of(state: Str) -> Map<Text, Value>? {
   document = json.parse(state) catch _ { return none }
   var fields = Map<Text, Value>(), path = ""
 

@@ -1,0 +1,67 @@
+// Groups the machines whose states are equal outside the fields that are set aside. That takes
+// splitting the states into fields, so it's done once for each tick, and kept in the records.
+import parallel
+import ./compare { final_state, have_same_state }
+import ./pattern { Pattern, is_covered }
+import ./record { Record, Tick, Value }
+import ./timeline
+import ./values { value_at }
+
+// Rules 3 and 10: two states are equal when every field that no pattern covers is equal.
+pub spec fn are_alike(first: Str, second: Str, patterns: [Pattern]) -> Bool {
+  if patterns.is_empty() { return first == second }
+  every path: Text {
+    is_covered(path, patterns) or value_at(first, path) == value_at(second, path)
+  }
+}
+
+// Comparing the records goes by just these patterns.
+pub spec fn are_grouped(records: [Record], patterns: [Pattern]) -> Bool {
+  opaque
+  every first in records {
+    every second in records {
+      every tick: Tick {
+        if final_state(first, tick) is some(ours) and final_state(second, tick) is some(theirs) {
+          have_same_state(first, second, tick) == are_alike(ours, theirs, patterns)
+        }
+      }
+    }
+  }
+}
+
+// Replaces any groups that the records had.
+pub fn assign(edit records: List<Record>, patterns: [Pattern]) {
+  claim are_grouped(records, patterns)
+  claim record.are_same_but_for_groups(records, old records)
+
+  ticks = if patterns.is_empty() { List<Tick>() } else { timeline.mentioned_ticks(records) }
+  by_tick = parallel.map(ticks, tick => {
+    of_states(records.map(machine => machine.last_state(tick)), patterns)
+  })
+
+  for index in 0..records.size { records[index].groups = column(ticks, by_tick, index) }
+}
+
+fn column(ticks: [Tick], by_tick: [List<Size>], index: Size) -> Map<Tick, Size> {
+  var groups = Map<Tick, Size>()
+  for at, tick in ticks { groups[tick] = by_tick[at][index] }
+  groups
+}
+
+// Gives each state a number, which it shares with just those that are like it.
+fn of_states(states: [Str], patterns: [Pattern]) -> List<Size> {
+  if states.all(state => state == states[0]) { return List.filled(states.size, 0) }
+
+  kept = states.map(state => uncovered_fields(state, patterns))
+  kept.map(fields => kept.find(fields) else panic("each is among them"))
+}
+
+fn uncovered_fields(state: Str, patterns: [Pattern]) -> Map<Text, Value> {
+  claim every path: Text {
+    result.get(path) == if is_covered(path, patterns) { none } else { value_at(state, path) }
+  }
+
+  var fields = values.fields_of(state) else panic("a state is valid JSON")
+  fields.retain((path, _) => not is_covered(path, patterns))
+  fields
+}
