@@ -1,18 +1,20 @@
 // What the panes below the lanes say, as rows of text.
 import ./analysis { Analysis }
 import ./compare { any_differ, any_inputs_differ, are_settled }
+import ./pattern { is_covered }
 import ./record { Record, Tick, Value, Version, is_settled }
-import ./spread { field_differs }
+import ./spread { counts_as_different, field_differs }
 import ./values { Field }
 
 // A state that lacks a field shows this, which can't be mistaken for a JSON value.
 const absent = "(absent)"
 
 // A row's relation to the divergence. The fields pane lists its rows in this order.
-pub table Flag  | sign: Str {
-  newly_differs | "»"
-  differs       | "≠"
-  plain         | " "
+pub table Flag  | sign: Str | is_difference: Bool {
+  newly_differs | "»"       | true
+  differs       | "≠"       | true
+  plain         | " "       | false
+  set_aside     | "~"       | false
 }
 
 pub const arrow = " → "
@@ -39,12 +41,14 @@ fn text_row(label: Str, texts: [Text], flag: Flag = :plain) -> Row {
 // Each machine's last version of a tick, side by side.
 pub fn fields(found: Analysis, tick: Tick) -> Sheet {
   // The harm: a guess, or a version that was thrown away, is flagged as a difference.
-  claim every row in result.rows { row.flag == :plain or any_differ(found.records, tick) }
+  claim every row in result.rows {
+    not row.flag.is_difference or any_differ(found.records, tick)
+  }
 
   // Rule 3: no field that differs is lost on its way to the pane.
   claim every path: Text {
-    if field_differs(found.records, tick, path) {
-      any row in result.rows { row.label == path and row.flag != :plain }
+    if counts_as_different(found.records, tick, path, found.patterns) {
+      any row in result.rows { row.label == path and row.flag.is_difference }
     }
   }
 
@@ -84,9 +88,11 @@ pub fn differing_input_count(found: Analysis, tick: Tick) -> Size {
 }
 
 fn state_rows(found: Analysis, tick: Tick) -> List<Row> {
-  // Rules 1 and 3: just the fields that differ between final versions are flagged.
+  // Rules 1 and 3: just the fields that differ between final versions are flagged, unless they're
+  // set aside.
   claim every row in result {
-    (row.flag != :plain) == field_differs(found.records, tick, row.label)
+    row.flag.is_difference == counts_as_different(found.records, tick, row.label, found.patterns)
+      and (row.flag == :set_aside) == is_covered(row.label, found.patterns)
   }
 
   claim every path: Text {
@@ -101,6 +107,7 @@ fn state_rows(found: Analysis, tick: Tick) -> List<Row> {
   last_fields(found.records, tick).map(field => {
     var row = compared_row(found.records, tick, field)
     if reached_now.has(field.path) { row.flag = :newly_differs }
+    if is_covered(field.path, found.patterns) { row.flag = :set_aside }
     row
   })
 }

@@ -54,6 +54,13 @@ test "a field that one machine lacks differs from null" {
   expect written(fields(sketches.analyze(records), 0))[2] == "»x: null | (absent)"
 }
 
+test "fields that are set aside come last, and are never flagged" {
+  expect written(fields(sketches.camera_match(["camera"]), 20))[2..]
+    == ["»hp: 0 | 1", " input p: 0 | 0", "~camera.x: 1 | 2"]
+  expect written(fields(sketches.analyze(sketches.lettered(["1", "i"]), ["*"]), 0))[2..]
+    == ["≠input p: 0 | 1", "~x: 1 | 0"]
+}
+
 // Checks one row against the final values that the model has for it.
 fn expect_row(sheet: Sheet, label: Str, finals: [Int?], is_new: Bool) {
   row = sheet.rows.first_where(row => row.label == label) else {

@@ -16,6 +16,7 @@ table flag_style(flag: Flag) -> Style {
   :newly_differs => Style { color: :red, bold: true }
   :differs       => Style { color: :red }
   :plain         => Style {}
+  :set_aside     => Style {}
 }
 
 // Returns the selected row. If the columns are machines and don't all fit, they scroll to the
