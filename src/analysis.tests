@@ -1,6 +1,9 @@
+import json
 import ./model
 import ./record { Version }
 import ./sketches { analyze }
+import ./summary
+import ./values
 
 test "the spread leaves out a difference that healed before the parting" {
   expect analyze(sketches.records(["00000", "10011"])).spread
@@ -90,4 +93,32 @@ test "no pattern hides a difference in an input" {
   found = analyze(records, ["*"])
   expect found.partings[0].tick == 10 and found.partings[0].pairs[0].cause == :inputs
   expect found.spread.is_empty()
+}
+
+fn expect_same(first: Analysis, second: Analysis) {
+  expect first.patterns == second.patterns and first.timeline == second.timeline
+  expect first.partings == second.partings and first.spread == second.spread
+  expect summary.lines(first) == summary.lines(second)
+}
+
+test "the answers depend only on which patterns are in force" {
+  played = model.random_match(each(0..model.match_count))
+  (found, plain) = (played.analyze(), model.Match { ..played, patterns: [] }.analyze())
+  other = found.setting_aside(sketches.patterns(["y", "z"]))
+  expect_same(other.setting_aside(found.patterns.reversed() + found.patterns), found)
+  expect_same(found.setting_aside([]), plain)
+}
+
+test "two states are equal just when each field that differs is covered" (
+  first: json.Sample,
+  second: json.Sample,
+) {
+  states = [first, second].map(
+    sample => values.canonical(json.parse(json.object().put("x", sample.tree()).finish()).root())
+  )
+  found = sketches.of_states(states, [each("y", "x.*", "x[*]", "x[0]", "x[*].*")])
+  differing = values.line_up([states[0], states[1]])
+    .filter(field => field.differs() and not found.patterns[0].covers(field.path))
+  expect (found.timeline.verdict(0) == :agreed) == differing.is_empty()
+  expect spread_paths(found) == differing.map(field => copy field.path)
 }

@@ -62,13 +62,23 @@ test "fields that are set aside come last, and are never flagged" {
 }
 
 // Checks one row against the final values that the model has for it.
-fn expect_row(sheet: Sheet, label: Str, finals: [Int?], is_new: Bool) {
+fn expect_row(sheet: Sheet, label: Str, finals: [Int?], is_new: Bool, is_aside: Bool = false) {
   row = sheet.rows.first_where(row => row.label == label) else {
     expect finals.all(value => value is none)
     return
   }
 
-  expect row.flag.sign == if is_new { "»" } else if model.are_mixed(finals) { "≠" } else { " " }
+  expect row.flag.sign
+    == if is_aside {
+      "~"
+    } else if is_new {
+      "»"
+    } else if model.are_mixed(finals) {
+      "≠"
+    } else {
+      " "
+    }
+
   expect row.cells.filter(cell => cell.is_compared).map(cell => copy cell.text)
     == finals.map(value => if value is some(number) { "{number}" } else { "(absent)" })
 }
@@ -77,7 +87,8 @@ test "the values that are compared, and the rows that are flagged, are the model
   played = model.random_match(each(0..model.match_count))
   (found, reaches) = (played.analyze(), played.spread())
   for tick in played.ticks() {
-    (sheet, runs) = (fields(found, tick), played.final_runs(tick))
+    (sheet, runs) =
+      (fields(found, tick), played.machines.filter_map(machine => machine.final_run(tick)))
     expect sheet.title == "Tick {tick}: {played.verdict(tick).description}"
     for player, name in model.players {
       expect_row(sheet, "input {name}", runs.map(run => run.inputs[player]), false)
@@ -85,7 +96,7 @@ test "the values that are compared, and the rows that are flagged, are the model
 
     for field, path in model.fields {
       is_new = reaches.any(reach => reach.path == path and reach.first == tick)
-      expect_row(sheet, path, runs.map(run => run.state[field]), is_new)
+      expect_row(sheet, path, runs.map(run => run.state[field]), is_new, played.is_set_aside(field))
     }
   }
 }

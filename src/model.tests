@@ -4,11 +4,12 @@ import random
 import ./analysis { Analysis }
 import ./compare { Verdict }
 import ./parting { Cause, Pair, Parting }
+import ./pattern
 import ./record { Standing, Tick }
 import ./record_file
 import ./spread { Reach }
 
-pub const match_count = 150
+pub const match_count = 300
 pub const players: List<Text> = ["ann", "bo"]
 pub const fields: List<Text> = ["x", "y", "z"]
 
@@ -19,7 +20,13 @@ data Line { tick: Tick, confirmed: List<Int?>, guessed: List<Int?>, state: List<
 pub data Run { inputs: List<Int?>, state: List<Int?> }
 
 pub data Machine { lines: List<Line> }
-pub data Match { machines: List<Machine> }
+
+// A pattern here is a field's name, or * for them all, or else it covers nothing.
+pub data Match { machines: List<Machine>, patterns: List<Text> = [] }
+
+pub fn Match.is_set_aside(self, field: Size) -> Bool {
+  @patterns.has(fields[field]) or @patterns.has("*")
+}
 
 fn Line.inputs(self) -> List<Int?> {
   List.filled_by(players.size, player => @confirmed[player] else @guessed[player])
@@ -53,8 +60,18 @@ pub fn Match.ticks(self) -> List<Tick> {
   List.filled_by(named[named.size - 1] - named[0] + 1, offset => Tick(named[0] + offset))
 }
 
+// A final run, without the fields that are set aside.
+fn Match.compared_run(self, machine: Machine, tick: Tick) -> Run? {
+  var run = try machine.final_run(tick)
+  for field in 0..fields.size {
+    if @is_set_aside(field) { run.state[field] = none }
+  }
+
+  run
+}
+
 pub fn Match.final_runs(self, tick: Tick) -> List<Run> {
-  @machines.filter_map(machine => machine.final_run(tick))
+  @machines.filter_map(machine => @compared_run(machine, tick))
 }
 
 pub fn Match.verdict(self, tick: Tick) -> Verdict {
@@ -89,7 +106,7 @@ pub fn Match.partings(self) -> List<Parting> {
     var pairs = List<Pair>()
     for first in 0..@machines.size {
       for second in first + 1..@machines.size {
-        two = Match { machines: [@machines[first], @machines[second]] }
+        two = Match { ..self, machines: [@machines[first], @machines[second]] }
         verdict = two.verdict(tick)
         if verdict is not :inputs_differ | :results_differ { continue }
         last_agreed = ticks.last_where(other => two.verdict(other) == :agreed)
@@ -137,7 +154,7 @@ pub fn Match.guess(self) -> (Tick, List<Guesser>)? {
   start = try @parting()
   for tick in 0..start.tick {
     pairs = start.pairs.filter(pair => {
-      two = Match { machines: [@machines[pair.first], @machines[pair.second]] }
+      two = Match { ..self, machines: [@machines[pair.first], @machines[pair.second]] }
       pair.cause == :guess and (pair.last_agreed else -1) < tick and two.strays(tick)
     })
 
@@ -201,9 +218,9 @@ table standing_glyph(standing: Standing) -> Str {
 }
 
 pub fn Match.lane_glyph(self, machine: Machine, tick: Tick) -> Text {
-  if machine.final_run(tick) is some(run) and @final_runs(tick).any(other => other != run) {
+  if @compared_run(machine, tick) is some(run) and @final_runs(tick).any(other => other != run) {
     for index, other in @machines {
-      if other.final_run(tick) == run { return "ABCDEF"[index..=index] }
+      if @compared_run(other, tick) == run { return "ABCDEF"[index..=index] }
     }
   }
 
@@ -212,10 +229,12 @@ pub fn Match.lane_glyph(self, machine: Machine, tick: Tick) -> Text {
 
 // Writes each machine's file, and gives those to the real program.
 pub fn Match.analyze(self) -> Analysis {
-  Analysis.of(List.filled_by(@machines.size, index => {
+  files = List.filled_by(@machines.size, index => {
     header = `{"machine":"` + "m{index}" + `","players":["bo","ann"]}` + "\n"
     record_file.parse(header + @machines[index].lines.map(line => line.written()).join("\n"))
-  }))
+  })
+
+  Analysis.of(files, @patterns.map(text => pattern.parse(text)))
 }
 
 fn Line.written(self) -> Text {
@@ -234,14 +253,21 @@ fn object(names: [Text], values: [Int?]) -> Text {
 }
 
 // Two to six machines play up to a dozen ticks. Some matches are calm, and some are full of slips.
+// An odd seed gives the match of the one before it, with some patterns.
 pub fn random_match(seed: Int) -> Match {
-  var rng = random.new(u64(seed))
+  var rng = random.new(u64(seed / 2))
   first = rng.below(3)
   last = first + rng.below(12)
   odds = [5, 12, 40, 400][rng.below(4)]
   Match {
     machines: List.filled_by(2 + rng.below(5), _ => random_machine(first, last, odds, edit rng)),
+    patterns: if seed % 2 == 0 { List<Text>() } else { random_patterns(edit rng) },
   }
+}
+
+fn random_patterns(edit rng: random.Rng) -> List<Text> {
+  choices = fields + fields + ["*", "w", "x.y"]
+  List.filled_by(1 + rng.below(3), _ => copy choices[rng.below(choices.size)])
 }
 
 // Every real input and sound value is 0. Each kind of slip comes once in `odds` times.
@@ -310,4 +336,11 @@ test "the random matches reach every case that the rules name" {
   )
   expect several.any(found => found[1].pairs.any(pair => pair.cause != found[1].pairs[0].cause))
   expect several.any(found => found.size > 3)
+
+  // Patterns move some partings, and do away with others.
+  changed = matches.filter(
+    played => played.parting()?.tick != Match { ..played, patterns: [] }.parting()?.tick
+  )
+  expect changed.count(played => played.parting() is none) > 3
+  expect changed.count(played => played.parting() is not none) > 3
 }
