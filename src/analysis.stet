@@ -1,4 +1,5 @@
 // A match's records, with all that's worked out from them for the patterns in force.
+import ./coverage { Coverage }
 import ./groups
 import ./parting { Parting }
 import ./pattern { Pattern }
@@ -13,6 +14,7 @@ pub data Mismatch { reason: Text }
 pub type Analysis {
   pub readonly records: List<Record>,
   pub readonly patterns: List<Pattern>,
+  pub readonly coverage: Coverage,
   pub readonly timeline: Timeline,
   pub readonly partings: List<Parting>,
   // This counts from the first parting.
@@ -79,7 +81,16 @@ fn work_out(take records: List<Record>, cut_off: [Size], given: [Pattern]) -> An
     List<Reach>()
   }
 
-  Analysis { records, patterns, timeline: whole, partings, spread: reaches, cut_off }
+  covered = coverage.measure(records, patterns)
+  Analysis {
+    records,
+    patterns,
+    coverage: covered,
+    timeline: whole,
+    partings,
+    spread: reaches,
+    cut_off,
+  }
 }
 
 fn spread_from(

@@ -69,14 +69,40 @@ pub fn lines(found: Analysis, max_named: Size = usually_named) -> List<Line> {
     result.all(line => line.emphasis != :alarm)
   }
 
-  findings = if found.partings.first() is some(start) {
+  // Rule 11: while any pattern is in force it says so, and never gives the plain all-clear.
+  claim if not found.patterns.is_empty() {
+    result.any(line => line.text.starts_with("Set aside: ")) and every line in result {
+      line.emphasis != :all_clear or line.text == "No divergence outside the fields set aside"
+    }
+  }
+
+  var report = if found.partings.first() is some(start) {
     parted(found, start, max_named)
   } else {
     not_parted(found)
   }
 
-  if found.cut_off.is_empty() { return findings }
-  findings + [Line { text: cut_off_text(found, max_named), emphasis: :caution }]
+  if not found.cut_off.is_empty() {
+    report.push(Line { text: cut_off_text(found, max_named), emphasis: :caution })
+  }
+
+  if not found.patterns.is_empty() {
+    report.push(Line { text: "Set aside: {patterns_text(found, max_named)}", emphasis: :caution })
+  }
+
+  report
+}
+
+fn patterns_text(found: Analysis, max_named: Size) -> Text {
+  cuts = excerpts.of_paths(found.patterns.map(one => copy one.text), max_path_width)
+  var text = first_few(cuts, max_named)
+  unused = found.coverage.unused.size
+  if unused > 0 {
+    text.add("; {unused.with_noun("pattern covers", "patterns cover")} nothing")
+  }
+
+  if found.coverage.is_total { text.add("; only inputs were compared") }
+  text
 }
 
 fn cut_off_text(found: Analysis, max_named: Size) -> Text {
@@ -265,7 +291,13 @@ fn not_parted(found: Analysis) -> List<Line> {
   whole = found.timeline
   ticks = range_text(whole.first(), whole.last())
   if is_all_clear(found) {
-    return [Line { text: "No divergence: all machines agree on {ticks}", emphasis: :all_clear }]
+    text = if found.patterns.is_empty() {
+      "No divergence: all machines agree on {ticks}"
+    } else {
+      "No divergence outside the fields set aside"
+    }
+
+    return [Line { text, emphasis: :all_clear }]
   }
 
   agreed = whole.count(:agreed)

@@ -1,4 +1,5 @@
 import ./model
+import ./record { Version }
 import ./record_file { Loaded }
 import ./sketches
 
@@ -99,6 +100,8 @@ test "the all-clear, the counts and the warning are the model's" {
   report = lines(played.analyze()).map(line => copy line.text)
   (agreed, total) = (played.count(:agreed), played.ticks().size)
   expect report[0].starts_with("No divergence") == (agreed == total)
+  expect report[0].starts_with("No divergence: all")
+    == (agreed == total and played.patterns.is_empty())
 
   if played.parting() is some(start) {
     doubtful = List.filled_by(start.tick, tick => tick).filter(tick => {
@@ -131,4 +134,61 @@ test "several records that are cut off share a line" {
   files = sketches.records(List.filled(4, "0")).map(record => Loaded { record, is_cut_off: true })
   expect lines(Analysis.of(files))[1..].map(line => copy line.text)
     == ["The records of m0, m1, m2 and 1 more are cut off, and their last lines were left out."]
+}
+
+fn texts(found: Analysis) -> List<Text> { lines(found).map(line => copy line.text) }
+
+test "the patterns are named, and those that cover nothing are counted" {
+  cases: List<(List<Str>, Str)> = [
+    (["camera", "camera"], "camera"),
+    (["cam"], "cam; 1 pattern covers nothing"),
+    (["camera.x", "camera", "*.x", "camera.*"], "*.x, camera, camera.* and 1 more"),
+    (["hp", "camera"], "camera, hp; only inputs were compared"),
+    (["*", "a", "b"], "*, a, b; 2 patterns cover nothing; only inputs were compared"),
+  ]
+  for (aside, text) in cases {
+    expect texts(sketches.camera_match(aside)).last() == "Set aside: {text}"
+  }
+}
+
+test "a wildcard of the wrong kind, or at the wrong depth, covers nothing" {
+  state = `{"players":{"p":{"local":N}},"shots":[{"sprite":N,"x":3}],"u":{"v":N},"u.v":N}`
+  states = ["1", "2"].map(number => state.replace("N", number))
+  expect texts(sketches.of_states(states, ["shots.*.sprite", "*.local"])).last()
+    == "Set aside: *.local, shots.*.sprite; 2 patterns cover nothing"
+}
+
+test "the all-clear says that fields were set aside" {
+  states: List<Text> = [`{"fx":[],"x":0}`, `{"fx":[7],"x":0}`]
+  (aside, line) = each(("fx", "Set aside: fx"), ("*", "Set aside: *; only inputs were compared"))
+  expect texts(sketches.of_states(states, [aside]))
+    == ["No divergence outside the fields set aside", line]
+}
+
+test "a field counts even if it's only in one version that was thrown away" {
+  (machine, rare_tick) = (each(0..3), each(0, 1, 57, 99))
+  var records = sketches.records(["0", "0", "0"])
+  for tick in 0..100 {
+    run = sketches.version("0", false, 0)
+    if tick == rare_tick {
+      records[machine].add_version(tick, Version { ..run, state: `{"rare":0}` })
+    }
+
+    records[machine].add_version(tick, run)
+  }
+
+  aside = each("rare", "x")
+  expect texts(sketches.analyze(records, [aside])).last() == "Set aside: {aside}"
+}
+
+test "one line names the patterns just when there are any, whatever else is found" {
+  played = model.random_match(each(0..model.match_count))
+  named = texts(played.analyze())
+    .filter(line => line.starts_with("Set aside"))
+    .map(line => copy line.cut(';').0)
+  expect if played.patterns.is_empty() {
+    named.is_empty()
+  } else {
+    named == ["Set aside: {model.listed(Set.of(played.patterns).keys().sorted())}"]
+  }
 }
