@@ -56,14 +56,22 @@ pub fn show(edit state: App, found: Analysis) {
 // Draws the summary and its rule, and returns the lanes' share of the rest. The lanes, and then the
 // summary, give way to keep the first field of the opening tick on the screen.
 fn summary_and_layout(state: App, found: Analysis, columns: Size, rows: Size) -> Layout {
-  room = max(rows - 1 - Layout.within(0, found).height(), min_shared_rows)
+  var room = max(rows - 1 - Layout.within(0, found).height(), min_shared_rows)
 
   // Inputs that differ come ahead of that field, and there may be more than any room would hold.
   wanted = min_pane_rows + details.differing_input_count(found, cursor.opening_tick(found))
+
+  // If the "Set aside" line is the one too many, it takes the rule's row.
+  has_rule = found.patterns.is_empty() or wanted + state.summaries[0].size != room + 1
+  if not has_rule { room += 1 }
   pane_rows = if wanted + state.summaries[0].size <= room { wanted } else { min_pane_rows }
 
-  rest = rows - summary_view.show(state.summaries, columns, room - pane_rows) - 1
-  ui.separator()
+  var rest = rows - summary_view.show(state.summaries, columns, room - pane_rows)
+  if has_rule {
+    ui.separator()
+    rest -= 1
+  }
+
   Layout.within(max(min(rest * 11 / 20, rest - pane_rows), 0), found)
 }
 

@@ -519,23 +519,63 @@ test "a guess and a later parting among long names leave room for a lane and the
   expect told.contains("may have parted, after a guess")
 }
 
+fn crowded_match(seed: Size) -> Analysis {
+  var rng = random.new(u64(seed))
+  drawn = List.filled_by(2 + seed / 2, _ => {
+    marks = ["00g", "001i", "00g", "001i"].map(choices => Char(choices[rng.below(choices.size)]))
+    "c{marks[0]}{marks[1]}{marks[2]}{marks[3]}"
+  })
+
+  wordy(["002"] + drawn.map(sketch => sketch[..]), [1, 12, 500][seed % 3])
+}
+
 test "a lane, the first field and each line's start are on the screen, however the machines part" {
   var most_lines = 0
   for seed in 0..60 {
-    var rng = random.new(u64(seed))
-    drawn = List.filled_by(2 + seed / 2, _ => {
-      marks = ["00g", "001i", "00g", "001i"].map(choices => Char(choices[rng.below(choices.size)]))
-      "c{marks[0]}{marks[1]}{marks[2]}{marks[3]}"
-    })
-
-    found = wordy(["002"] + drawn.map(sketch => sketch[..]), [1, 12, 500][seed % 3])
+    found = crowded_match(seed)
     (report, screen) = (summary.lines(found), after("", found).1)
     expect screen.contains("\n▸") and screen.contains("\n» ") and screen.contains("q quit")
     expect report.all(line => screen.contains(line.text.first_bytes(8)))
     most_lines = max(most_lines, report.size)
   }
 
-  expect most_lines == 11  // That's every line that a summary can have.
+  expect most_lines == 11  // That's every line that a summary can have with no patterns.
+}
+
+test "the patterns' line fits beside a lane and the first field, however the machines part" {
+  patterns = List.filled_by(5, index => "{"p".repeat(200)}{index}")
+  var most_lines = 0
+  for seed in 0..60 {
+    found = crowded_match(seed).setting_aside(sketches.patterns(patterns.map(text => text[..])))
+    (report, screen) = (summary.lines(found), after("", found).1)
+    expect screen.contains("\nSet aside") and screen.contains("\n▸") and screen.contains("\n» ")
+    expect report.all(line => screen.contains(line.text.first_bytes(8)))
+      and screen.contains("q quit")
+    most_lines = max(most_lines, report.size)
+  }
+
+  expect most_lines == 12
+}
+
+test "causes, guesses and later partings go by the fields that aren't set aside" {
+  records = sketches.with_cameras([
+    "0".repeat(31),
+    "0".repeat(19) + "g" + "1".repeat(11),
+    "0".repeat(25) + "2".repeat(6),
+  ])
+  expect sketches.analyze(records).partings is [only] and only.tick == 0 and only.pairs.size == 3
+
+  found = sketches.analyze(records, ["camera"])
+  screen = after("", found).1
+  expect screen.lines()[..3].map(line => line.trim_end()) == [
+    "Worlds may have parted at tick 20, after a guess that was never redone",
+    "Machines: a ≠ b, b ≠ c",
+    "The guess was at tick 19, by b (for p)",
+  ]
+  expect screen.contains("at tick 25 (press D), a ≠ c parted") and after("D", found).0.tick == 25
+  expect screen.contains("\nSet aside: camera")
+    and screen.contains("\n▸a")
+    and screen.contains("\n» hp")
 }
 
 test "the lanes give way to inputs that differ, if that brings the first field into sight" {
