@@ -1,4 +1,4 @@
-// diverge RECORD RECORD...
+// diverge [--ignore PATTERN]... RECORD RECORD...
 //
 // Loads each machine's record of a match, and shows where their worlds parted.
 import cli
@@ -11,18 +11,20 @@ import extra/term_ui as ui
 import ./analysis { Analysis }
 import ./app { App }
 import ./demo
+import ./pattern { Pattern }
 import ./record_file { Loaded }
 import ./view
 
 // Compares several machines' records of one match, and shows where their worlds parted.
 data Options {
   records: List<cli.File> = [],  // a file of JSON lines for each machine
-  demo: Bool,                    // show a sample match
+  demo: Bool,  // show a sample match
+  ignore: List<Text> = [],  // set aside the fields that a pattern covers, such as shots[*].sprite
 }
   where if demo { records.is_empty() } else { records.size >= 2 },
     "give two or more records, or --demo"
 
-Options is cli.Cli { records as "RECORD" }
+Options is cli.Cli { records as "RECORD", ignore as "--ignore PATTERN" }
 
 data CantLoad { reason: Text }
 
@@ -36,10 +38,19 @@ fn read_record(file: cli.File) -> Loaded {
   }
 }
 
-fn load(options: Options) -> Analysis {
-  if options.demo { return demo.sample() }
+fn read_pattern(typed: Str) -> Pattern {
+  pattern.parse(typed) catch e {
+    fail cli.invalid(
+      "diverge",
+      system.unquoted_line("the pattern '{typed}' is malformed: {e.reason}"),
+    )
+  }
+}
+
+fn load(options: Options, patterns: [Pattern]) -> Analysis {
+  if options.demo { return demo.sample().setting_aside(patterns) }
   files = cores.map(options.records, file => read_record(file))
-  Analysis.of(files) catch e { fail CantLoad { reason: e.reason } }
+  Analysis.of(files, patterns) catch e { fail CantLoad { reason: e.reason } }
 }
 
 // Takes over the terminal, runs the view until it ends, and then puts the terminal back.
@@ -60,7 +71,8 @@ fn run_on_screen(found: Analysis) -> ui.Ending {
 
 fn main() -> u8 {
   options = cli.read<Options>("diverge") catch e { return cli.report(e) }
-  found = load(options) catch e {
+  patterns = options.ignore.map(typed => read_pattern(typed)) catch e { return cli.report(e) }
+  found = load(options, patterns) catch e {
     return io.report(1, "diverge: {system.unquoted_line(e.reason)}")
   }
 

@@ -64,3 +64,21 @@ test "it takes two records, or else the demo" {
   Env.arguments = each("", "a.jsonl", "--demo a.jsonl b.jsonl").words().map(word => copy word)
   expect main() == 2
 }
+
+test "--ignore may be repeated, and works with records or with the demo" {
+  run_as_written()
+  (arguments, shown) = each(
+    ("--ignore score a.jsonl b.jsonl", "No divergence outside the fields set aside"),
+    ("--demo --ignore karts.*.speed --ignore coin", "Set aside: coin, karts.*.speed"),
+  )
+  Env.arguments = arguments.words().map(word => copy word)
+  Stdin.after(2s, "q")
+  expect main() == 0 and Stdout.out.contains(shown)
+}
+
+test "a malformed pattern is refused by name, before any record is read" {
+  typed = each("a..b", "cam*", "shots[", "shots[-1]", "")
+  Env.arguments = ["a.jsonl", "absent.jsonl", "--ignore", "score", "--ignore", typed]
+  expect main() == 2 and Stdout.out.is_empty()
+  expect Log.lines[0].contains("the pattern '{typed}' is malformed: ")
+}
