@@ -4,6 +4,7 @@ import ./cursor { Direction, Landmark }
 import ./details { Sheet }
 import ./excerpts { Labels }
 import ./parting { any_lasting, any_part }
+import ./pattern { Pattern }
 import ./record { Tick }
 import ./summary { Line }
 
@@ -17,18 +18,23 @@ pub table Dialog | title: Str {
   help           | "Keys, verdicts and lanes"
   go_to          | "Go to tick"
   whole_row      | "In full"
+  add_pattern    | "Add a pattern of fields to set aside"
 }
 
 pub data App {
   tick: Tick,
   // The chosen machine's position among the records.
   machine: Size = 0,
-  // Until the first key, which machine is chosen depends on the size of the screen.
+  // From opening or a change of patterns until the next key, which machine is chosen depends on the
+  // size of the screen.
   is_opening: Bool = true,
   pane: Pane = :fields,
   row: Size = 0,
   dialog: Dialog? = none,
   typed_tick: Text = "",
+  typed_pattern: Text = "",
+  // Why the pattern that was last entered in the box is malformed, or else empty.
+  refusal: Text = "",
   // Why the last key did nothing, or else empty.
   notice: Text = "",
   // These are kept, since cutting a large state's paths is slow.
@@ -100,6 +106,28 @@ pub fn App.go_to_typed(edit self, found: Analysis) {
   @dialog = none
   if @typed_tick.trim().to_int() is some(tick) and first <= tick <= last { return @go_to(tick) }
   @notice = "The ticks run from {first} to {last}."
+}
+
+pub fn App.ask_for_pattern(edit self, found: Analysis) {
+  sheet = @sheet(found)
+  @typed_pattern = if sheet.rows.get(@row) is some(row) and row.is_field { row.label } else { "" }
+  (@dialog, @refusal) = (:add_pattern, "")
+}
+
+pub fn App.add_typed_pattern(edit self, edit found: Frozen<Analysis>) {
+  added = pattern.parse(@typed_pattern) catch e {
+    @refusal = "That's malformed: {e.reason}."
+    return
+  }
+
+  @dialog = none
+  if not found.patterns.has(added) { @set_aside(edit found, found.patterns + [added]) }
+}
+
+// Works the match out again, and starts over in the same pane.
+fn App.set_aside(edit self, edit found: Frozen<Analysis>, patterns: [Pattern]) {
+  found = Frozen.of(found.setting_aside(patterns))
+  self = App { ..App(found.value), pane: @pane }
 }
 
 pub fn App.jump(edit self, found: Analysis, landmark: Landmark, direction: Direction) {

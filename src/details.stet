@@ -31,7 +31,14 @@ pub fn Cell.in_full(self) -> Text {
   if @before is some(before) { "{before}{arrow}{@text}" } else { @text }
 }
 
-pub data Row { label: Text, cells: List<Cell>, flag: Flag = :plain }
+pub data Row {
+  label: Text,
+  cells: List<Cell>,
+  flag: Flag = :plain,
+  // Whether the label is just a field's path.
+  is_field: Bool = false,
+}
+
 pub data Sheet { title: Text, headings: List<Text>, rows: List<Row> }
 
 fn text_row(label: Str, texts: [Text], flag: Flag = :plain) -> Row {
@@ -105,7 +112,7 @@ fn state_rows(found: Analysis, tick: Tick) -> List<Row> {
     Set.of(found.spread.filter(reach => reach.first == tick).map(reach => copy reach.path))
 
   last_fields(found.records, tick).map(field => {
-    var row = compared_row(found.records, tick, field)
+    var row = Row { ..compared_row(found.records, tick, field), is_field: true }
     if reached_now.has(field.path) { row.flag = :newly_differs }
     if is_covered(field.path, found.patterns) { row.flag = :set_aside }
     row
@@ -220,12 +227,13 @@ pub fn spread(found: Analysis, tick: Tick) -> Sheet {
   Sheet {
     title: "Tick {tick}: {reached} of {found.spread.size.with_noun("field", "fields")} reached",
     headings: ["first differs", "last differs", "tick count"],
-    rows: found.spread.map(
-      reach => text_row(
+    rows: found.spread.map(reach => Row {
+      ..text_row(
         reach.path,
         ["{reach.first} (+{reach.first - start})", "{reach.last}", "{reach.tick_count}"],
         if reach.first == tick { :newly_differs } else { :plain },
-      )
-    ),
+      ),
+      is_field: true,
+    }),
   }
 }

@@ -6,6 +6,7 @@ import ./app { App }
 import ./compare { Verdict }
 import ./lanes { Mark }
 import ./record { Standing }
+import ./summary_view
 
 const keys = """
   ← → h l  a tick     [ ]  a screen     Home End  first, last tick
@@ -16,13 +17,14 @@ const keys = """
   Enter  a row in full, or go to a field of the spread        q  quit
   """
 
-pub fn show(edit state: App, found: Analysis) {
+pub fn show(edit state: App, edit found: Frozen<Analysis>) {
   dialog = state.dialog else return
   ui.dialog(dialog.name, "{dialog.title} (Esc closes)", width: :fixed(76), () => {
     match dialog {
       :help => help()
-      :go_to => go_to(edit state, found)
-      :whole_row => whole_row(state, found)
+      :go_to => go_to(edit state, found.value)
+      :whole_row => whole_row(state, found.value)
+      :add_pattern => add_pattern(edit state, edit found)
     }
 
     if ui.is_pressed(:escape) or ui.is_pressed(:enter) or ui.is_pressed(:char('q')) {
@@ -48,6 +50,15 @@ fn legend(mark: Mark, meaning: Str) {
 
 fn go_to(edit state: App, found: Analysis) {
   if ui.text_input("tick", edit state.typed_tick) { state.go_to_typed(found) }
+}
+
+fn add_pattern(edit state: App, edit found: Frozen<Analysis>) {
+  if ui.text_input("pattern", edit state.typed_pattern) { state.add_typed_pattern(edit found) }
+  if not state.refusal.is_empty() {
+    ui.text(state.refusal, style: summary_view.emphasis_style(:caution))
+  }
+
+  ui.label("* stands for any one name, and [*] for any one position", style: Style { dim: true })
 }
 
 fn whole_row(state: App, found: Analysis) {

@@ -54,13 +54,14 @@ fn load(options: Options, patterns: [Pattern]) -> Analysis {
 }
 
 // Takes over the terminal, runs the view until it ends, and then puts the terminal back.
-fn run_on_screen(found: Analysis) -> ui.Ending {
-  var app = App(found)
+fn run_on_screen(take found: Analysis) -> ui.Ending {
+  app = App(found)
+  var state = (app, Frozen.of(found))
   (ending, received) = terminal.full_screen(time_to_stop, screen => with ScreenIo = screen.io() {
     // Leaving the mouse to the terminal lets the user select a value and copy it.
     options = ui.Options { uses_mouse: false }
-    ui.run(edit app, options, (edit draft, edit provider) => with ui.View = edit provider {
-      view.show(edit draft, found)
+    ui.run(edit state, options, (edit draft, edit provider) => with ui.View = edit provider {
+      view.show(edit draft.0, edit draft.1)
     })
   })
 

@@ -23,7 +23,13 @@ table jump_keys(landmark: Landmark) -> (Char, Char) {
   :spread         => ('s', 'S')
 }
 
-pub fn show(edit state: App, found: Analysis) {
+// The analysis is only replaced when the patterns change.
+pub fn show(edit state: App, edit found: Frozen<Analysis>) {
+  main_screen(edit state, found.value)
+  dialogs.show(edit state, edit found)
+}
+
+fn main_screen(edit state: App, found: Analysis) {
   // A notice lasts until the next key.
   ui.intercept_keys(_ => {
     state.notice.clear()
@@ -34,7 +40,7 @@ pub fn show(edit state: App, found: Analysis) {
   ui.with_size((columns, rows) => {
     layout = summary_and_layout(state, found, columns, rows)
     if state.is_opening {
-      with_column = sheet_view.machines_in_sight(state.sheet(found), columns)
+      with_column = sheet_view.machines_in_sight(details.fields(found, state.tick), columns)
       state.choose_opening_machine(found, min(layout.lanes, with_column))
     }
 
@@ -49,8 +55,8 @@ pub fn show(edit state: App, found: Analysis) {
   status_line(state, found)
   if ui.is_pressed(:char('?')) { state.dialog = :help }
   if ui.is_pressed(:char('g')) { (state.dialog, state.typed_tick) = (:go_to, "") }
+  if ui.is_pressed(:char('x')) { state.ask_for_pattern(found) }
   if ui.is_pressed(:char('q')) { ui.quit() }
-  dialogs.show(edit state, found)
 }
 
 // Draws the summary and its rule, and returns the lanes' share of the rest. The lanes, and then the

@@ -11,14 +11,15 @@ import ./summary
 
 const right = "\x1b[C"
 const unused_key = "z"
+const clear_box = "\x15"
 const end = "\x1b[F"
 
 // Returns the state and the text on the screen after these keys are typed.
 fn after(keys: Str, found: Analysis, size: (Int, Int) = (80, 24)) -> (App, Text) {
-  var state = App(found), session = ui.Session.new(size)
+  var state = App(found), shown = Frozen.of(found), session = ui.Session.new(size)
   session.send_keys(keys, uses_alt: false)
   frame =
-    session.render((edit provider) => with ui.View = edit provider { show(edit state, found) })
+    session.render((edit provider) => with ui.View = edit provider { show(edit state, edit shown) })
   (state, frame.text())
 }
 
@@ -445,11 +446,13 @@ test "different paths never share a label, in any pane or in the summary" {
 
 test "the labels that are kept follow a change of size" {
   found = wordy(["0", "1"], 60)
-  var state = App(found), session = ui.Session.new((80, 24))
+  var state = App(found), shown = Frozen.of(found), session = ui.Session.new((80, 24))
   for size in [(80, 24), (120, 24), (80, 24)] {
     session.resize(size)
-    frame =
-      session.render((edit provider) => with ui.View = edit provider { show(edit state, found) })
+    frame = session.render((edit provider) => with ui.View = edit provider {
+      show(edit state, edit shown)
+    })
+
     expect frame.text() == after("", found, size).1
   }
 }
@@ -628,6 +631,63 @@ test "g goes to a tick, if the match has it" {
   expect state.tick == 137 and screen.contains("The ticks run from 0 to 239.")
 }
 
+test "x and Enter set aside the field of the chosen row, and x and Esc change nothing" {
+  found = sketches.camera_match([])
+  expect after("jx\x1b", found).1 == after("j", found).1
+
+  (state, screen) = after("jx\r", found)
+  expect state.tick == 20 and screen == after("", sketches.camera_match(["camera.x"])).1
+  expect screen.lines().any(line => line.words().list() == ["~", "camera.x", "1", "2"])
+}
+
+test "the box starts with the full path on a field's row in Fields or Spread, and otherwise empty" {
+  path = "{"k".repeat(100)}[\"a.b\"]"
+  var records = sketches.records(["c", "0"])
+  state = "\{\"{"k".repeat(100)}\":\{\"a.b\":1},\"x\":0}"
+  records[0].add_version(0, Version { ..sketches.version("0", false, 0), state })
+  for (keys, typed) in [
+    ("", ""),
+    ("j", path[..]),
+    ("jj", ""),
+    ("jjj", "x"),
+    ("\tjj", ""),
+    ("\t\t", path[..]),
+    ("\t\tx\r", ""),
+  ] {
+    opened = after("{keys}x", sketches.analyze(records)).0
+    expect opened.dialog == :add_pattern and opened.typed_pattern == typed
+  }
+}
+
+test "a q in the box is just a letter" {
+  state = after("jjxq", sketches.camera_match([])).0
+  expect state.dialog == :add_pattern and state.typed_pattern == "q"
+}
+
+test "a malformed pattern leaves the box open, saying why, and the answers as they were" {
+  found = sketches.camera_match(["camera"])
+  keys = "lx{each("a..b", "cam*", "shots[", "shots[-1]", "")}\r"
+  (state, screen) = after(keys, found)
+  expect state.dialog == :add_pattern and screen.contains("That's malformed: ")
+  expect after("{keys}\x1b", found).1 == after("l", found).1
+  expect after("{keys}\x1bx", found).1 == after("lx", found).1
+  expect after("{keys}{clear_box}hp\r", found).1
+    == after("", sketches.camera_match(["hp", "camera"])).1
+}
+
+test "repeating a pattern changes nothing" {
+  found = sketches.camera_match(["camera"])
+  expect after("lmx{each("camera", `["camera"]`)}\r", found).1 == after("lm", found).1
+}
+
+test "after patterns are added, any pane is as if the viewer had opened with them" {
+  played = model.random_match(2 * each(0..40) + 1)
+  tabs = "\t".repeat(each(0..3))
+  typed = played.patterns.map(text => "x{clear_box}{text}\r").join("")
+  plain = model.Match { ..played, patterns: [] }.analyze()
+  expect after("{tabs}mlj{typed}{unused_key}", plain).1 == after(tabs, played.analyze()).1
+}
+
 test "the help fits on a small terminal, and Esc closes it" {
   found = demo.sample()
   screen = after("?", found).1
@@ -697,6 +757,7 @@ test "no keys or screen size can lose the cursor" (
     "g",
     "3",
     "?",
+    "x",
     end,
     "\x1b[6~",
   ]
