@@ -19,6 +19,7 @@ pub table Dialog | title: Str {
   go_to          | "Go to tick"
   whole_row      | "In full"
   add_pattern    | "Add a pattern of fields to set aside"
+  patterns       | "Patterns in force"
 }
 
 pub data App {
@@ -35,6 +36,8 @@ pub data App {
   typed_pattern: Text = "",
   // Why the pattern that was last entered in the box is malformed, or else empty.
   refusal: Text = "",
+  // The chosen pattern's position in their list.
+  pattern_row: Size = 0,
   // Why the last key did nothing, or else empty.
   notice: Text = "",
   // These are kept, since cutting a large state's paths is slow.
@@ -122,6 +125,15 @@ pub fn App.add_typed_pattern(edit self, edit found: Frozen<Analysis>) {
 
   @dialog = none
   if not found.patterns.has(added) { @set_aside(edit found, found.patterns + [added]) }
+}
+
+pub fn App.remove_chosen_pattern(edit self, edit found: Frozen<Analysis>) {
+  row = @pattern_row
+  left = found.patterns[..row] + found.patterns[row + 1..]
+  @set_aside(edit found, left)
+  if not left.is_empty() {
+    (@dialog, @pattern_row) = (:patterns, min(row, left.size - 1))
+  }
 }
 
 // Works the match out again, and starts over in the same pane.

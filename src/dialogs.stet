@@ -4,9 +4,14 @@ import extra/tui { Run, Style }
 import ./analysis { Analysis }
 import ./app { App }
 import ./compare { Verdict }
+import ./excerpts
 import ./lanes { Mark }
 import ./record { Standing }
 import ./summary_view
+
+// A longer list of patterns scrolls, and a wider one is cut to leave room for its mark.
+const max_pattern_rows = 12
+const max_pattern_width = 50
 
 const keys = """
   ← → h l  a tick     [ ]  a screen     Home End  first, last tick
@@ -25,6 +30,7 @@ pub fn show(edit state: App, edit found: Frozen<Analysis>) {
       :go_to => go_to(edit state, found.value)
       :whole_row => whole_row(state, found.value)
       :add_pattern => add_pattern(edit state, edit found)
+      :patterns => patterns(edit state, edit found)
     }
 
     if ui.is_pressed(:escape) or ui.is_pressed(:enter) or ui.is_pressed(:char('q')) {
@@ -59,6 +65,22 @@ fn add_pattern(edit state: App, edit found: Frozen<Analysis>) {
   }
 
   ui.label("* stands for any one name, and [*] for any one position", style: Style { dim: true })
+}
+
+fn patterns(edit state: App, edit found: Frozen<Analysis>) {
+  if found.patterns.is_empty() {
+    return ui.label("There are none. Close this, and press x to add one.")
+  }
+
+  cuts = excerpts.of_paths(found.patterns.map(one => copy one.text), max_pattern_width)
+  height = ui.Length.fixed(min(cuts.size, max_pattern_rows))
+  state.pattern_row = ui.list("patterns", cuts.size, state.pattern_row, height: height, index => {
+    is_unused = found.coverage.unused.has(found.patterns[index])
+    ui.label("{cuts[index]}{if is_unused { "  (covers nothing)" } else { "" }}")
+  })
+
+  ui.label("↑ ↓  choose one    Enter  remove it", style: Style { dim: true })
+  if ui.is_pressed(:enter) { state.remove_chosen_pattern(edit found) }
 }
 
 fn whole_row(state: App, found: Analysis) {

@@ -56,6 +56,7 @@ fn main_screen(edit state: App, found: Analysis) {
   if ui.is_pressed(:char('?')) { state.dialog = :help }
   if ui.is_pressed(:char('g')) { (state.dialog, state.typed_tick) = (:go_to, "") }
   if ui.is_pressed(:char('x')) { state.ask_for_pattern(found) }
+  if ui.is_pressed(:char('X')) { (state.dialog, state.pattern_row) = (:patterns, 0) }
   if ui.is_pressed(:char('q')) { ui.quit() }
 }
 

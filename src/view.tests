@@ -688,6 +688,37 @@ test "after patterns are added, any pane is as if the viewer had opened with the
   expect after("{tabs}mlj{typed}{unused_key}", plain).1 == after(tabs, played.analyze()).1
 }
 
+test "X and Enter remove the only pattern, however it was given" {
+  plain = sketches.camera_match([])
+  expect after("jx\rX\r", plain).1 == after("", plain).1
+  expect after("X\r", sketches.camera_match(["camera", "camera"])).1 == after("", plain).1
+  expect after("X", plain).1.contains("There are none")
+  expect after("lX\r", plain).1 == after("l", plain).1
+}
+
+test "X marks the patterns that cover nothing, the arrows choose one, and Esc closes the list" {
+  (found, down) = (sketches.camera_match(["hp", "cam", "camera"]), "\x1b[B")
+  screen = after("X", found).1
+  expect screen.contains("cam  (covers nothing)") and screen.count("(covers nothing)") == 1
+  expect after("lX{down}\x1b", found).1 == after("l", found).1
+
+  cases: List<(Text, List<Str>)> = [
+    ("\r", ["camera", "hp"]),
+    ("{down}{down}\x1b[A\r", ["cam", "hp"]),
+    ("{down}{down}{down}\r", ["cam", "camera"]),
+    ("{down}{down}\r\r", ["cam"]),
+  ]
+  for (keys, left) in cases {
+    expect after("X{keys}\x1b", found).1 == after("", sketches.camera_match(left)).1
+  }
+}
+
+test "a long list of long patterns scrolls, and keeps its marks" {
+  patterns = List.filled_by(40, index => "{"p".repeat(100)}{index + 10}")
+  found = sketches.camera_match(patterns.map(text => text[..]))
+  expect after("X{"\x1b[B".repeat(39)}", found).1.contains("p49  (covers nothing)")
+}
+
 test "the help fits on a small terminal, and Esc closes it" {
   found = demo.sample()
   screen = after("?", found).1
@@ -758,6 +789,7 @@ test "no keys or screen size can lose the cursor" (
     "3",
     "?",
     "x",
+    "X",
     end,
     "\x1b[6~",
   ]
