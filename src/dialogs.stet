@@ -20,6 +20,7 @@ const keys = """
   n N  next, previous verdict           m M  next, previous machine
   Tab  next pane                        ↑ ↓ k j PgUp PgDn  its rows
   Enter  a row in full, or go to a field of the spread        q  quit
+  x  set fields aside (~) by a pattern, like --ignore   X  list, remove
   """
 
 pub fn show(edit state: App, edit found: Frozen<Analysis>) {
