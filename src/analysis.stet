@@ -57,7 +57,8 @@ pub fn Analysis.of(take files: List<Loaded>, patterns: [Pattern] = []) -> Analys
 pub fn Analysis.setting_aside(self, patterns: [Pattern]) -> Analysis {
   claim record.are_same_but_for_groups(result.records, @records) and result.has_just(patterns)
 
-  work_out(@records, @cut_off, patterns) else panic("the match has a tick")
+  // The screen holds on to this analysis until the key is over, in case of a panic.
+  work_out(copy @records, @cut_off, patterns) else panic("the match has a tick")
 }
 
 pub spec fn Analysis.has_just(self, patterns: [Pattern]) -> Bool {

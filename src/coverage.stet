@@ -1,5 +1,4 @@
 // Finds how much of a match the patterns cover, over every version in every record.
-import parallel
 import ./pattern { Pattern, is_covered }
 import ./record { Record }
 import ./values
@@ -14,39 +13,18 @@ pub data Coverage {
 pub fn measure(records: [Record], patterns: [Pattern]) -> Coverage {
   var found = Coverage { unused: patterns, is_total: not patterns.is_empty() }
   for machine in records {
-    if found.is_decided() { break }
+    for _, history in machine.histories {
+      // No other field could change either answer now.
+      if found.unused.is_empty() and not found.is_total { return found }
 
-    // A typo is only known once every state has been split, so the search uses all cores.
-    states = all_states(machine)
-    var rest = states[..]
-    while parallel.find_where(rest, state => found.after(state, patterns) != found) is some(at) {
-      found = found.after(rest[at], patterns)
-      rest = rest[at + 1..]
+      for version in history.versions {
+        values.each_path(version.state, path => {
+          found.unused.retain(one => not one.covers(path))
+          found.is_total = found.is_total and is_covered(path, patterns)
+        })
+      }
     }
   }
 
   found
-}
-
-// No other state could change it.
-fn Coverage.is_decided(self) -> Bool { @unused.is_empty() and not @is_total }
-
-// What's left of it once this state's fields have been seen too.
-fn Coverage.after(self, state: Str, patterns: [Pattern]) -> Coverage {
-  if @is_decided() { return self }
-
-  fields = values.fields_of(state) else panic("a state is valid JSON")
-  Coverage {
-    unused: @unused.filter(one => not fields.any((path, _) => one.covers(path))),
-    is_total: @is_total and fields.all((path, _) => is_covered(path, patterns)),
-  }
-}
-
-fn all_states(machine: Record) -> List<Str> {
-  var states = List<Str>()
-  for _, history in machine.histories {
-    for version in history.versions { states.push(version.state) }
-  }
-
-  states
 }

@@ -52,16 +52,17 @@ fn column(ticks: [Tick], by_tick: [List<Size>], index: Size) -> Map<Tick, Size> 
 fn of_states(states: [Str], patterns: [Pattern]) -> List<Size> {
   if states.all(state => state == states[0]) { return List.filled(states.size, 0) }
 
-  kept = states.map(state => uncovered_fields(state, patterns))
-  kept.map(fields => kept.find(fields) else panic("each is among them"))
+  split = states.map(state => values.fields_of(state) else panic("a state is valid JSON"))
+  List.filled_by(split.size, index => {
+    split[..index].find_where(earlier => match_outside(earlier, split[index], patterns)) else index
+  })
 }
 
-fn uncovered_fields(state: Str, patterns: [Pattern]) -> Map<Text, Value> {
-  claim every path: Text {
-    result.get(path) == if is_covered(path, patterns) { none } else { value_at(state, path) }
+fn match_outside(ours: Map<Text, Value>, theirs: Map<Text, Value>, patterns: [Pattern]) -> Bool {
+  claim result == every path: Text {
+    is_covered(path, patterns) or ours.get(path) == theirs.get(path)
   }
 
-  var fields = values.fields_of(state) else panic("a state is valid JSON")
-  fields.retain((path, _) => not is_covered(path, patterns))
-  fields
+  ours.all((path, value) => theirs.get(path) == value or is_covered(path, patterns))
+    and theirs.all((path, _) => ours.has(path) or is_covered(path, patterns))
 }

@@ -98,6 +98,12 @@ pub fn fields_of(state: Str) -> Map<Text, Value>? {
   fields
 }
 
+pub fn each_path(state: Str, visit: fn(Str)) {
+  document = json.parse(state) catch _ { panic("a state is valid JSON") }
+  var path = ""
+  each_field(document.root(), edit path, (name, _) => visit(name))
+}
+
 // An empty list or object counts as a field, or it would look the same as one that's absent.
 fn each_field(node: json.Node, edit path: Text, visit: fn(Str, json.Node)) {
   parent_size = path.size
