@@ -61,6 +61,10 @@ fn main() {
   wait_for(terminal, edit screen, "Worlds parted at tick {parting_tick}")
   terminal.add("c\t".bytes)
   wait_for(terminal, edit screen, "Tick 12348: final, with all inputs confirmed")
+  terminal.add("xunits[*].x\r".bytes)
+  wait_for(terminal, edit screen, "No divergence outside the fields set aside")
+  terminal.add("X\r".bytes)
+  wait_for(terminal, edit screen, "Worlds parted at tick {parting_tick}")
   terminal.add("q".bytes)
 
   // Read to the end, since it can't end while the terminal's buffer is full.
