@@ -1,4 +1,5 @@
 // A match's records, with all that's worked out from them for the patterns in force.
+import ./compare
 import ./coverage { Coverage }
 import ./groups
 import ./parting { Parting }
@@ -7,6 +8,7 @@ import ./record { Record, Tick }
 import ./record_file { Loaded }
 import ./spread { Reach }
 import ./timeline { Timeline }
+import ./values
 
 // Says why some records can't be compared.
 pub data Mismatch { reason: Text }
@@ -123,3 +125,21 @@ fn check_are_one_match(records: [Record]) {
 }
 
 pub fn Analysis.players(self) -> [Text] { @records[0].players }
+
+// The harm: a pattern hides something that it doesn't cover. Wherever two machines are shown to
+// agree, both settled the tick, on the same inputs and with the same value in every other field.
+pub proof fn hides_nothing_else(
+  found: Analysis,
+  first: Size,
+  second: Size,
+  tick: Tick,
+  path: Text,
+) {
+  require first < found.records.size and second < found.records.size
+  require compare.agree(found.records[first], found.records[second], tick)
+  require every one in found.patterns { not one.covers(path) }
+  claim compare.final_state(found.records[first], tick) is some(ours)
+    and compare.final_state(found.records[second], tick) is some(theirs)
+    and compare.have_same_inputs(found.records[first], found.records[second], tick)
+    and values.value_at(ours, path) == values.value_at(theirs, path)
+}

@@ -147,7 +147,22 @@ fn differing_paths(records: [Record], tick: Tick, patterns: [Pattern]) -> List<T
     result.has(path) == counts_as_different(records, tick, path, patterns)
   }
 
-  paths_that_vary(settled_states(records, tick)).filter(path => not is_covered(path, patterns))
+  states = settled_states(records, tick)
+  prove every machine in records {
+    if final_state(machine, tick) is some(own) {
+      any state in states { groups.are_alike(own, state, patterns) }
+    }
+  }
+
+  prove every path: Text {
+    if varies(states, path) { field_differs(records, tick, path) }
+  }
+
+  prove every path: Text {
+    if counts_as_different(records, tick, path, patterns) { varies(states, path) }
+  }
+
+  paths_that_vary(states).filter(path => not is_covered(path, patterns))
 }
 
 spec fn varies(states: [Str], path: Str) -> Bool {
@@ -168,25 +183,37 @@ fn paths_that_vary(states: [Str]) -> List<Text> {
 
 // Machines that agree share one item, so that their state is only split once.
 fn settled_states(records: [Record], tick: Tick) -> List<Str> {
-  claim are_final_states(result, records, tick)
+  claim every state in result {
+    any machine in records { final_state(machine, tick) == state }
+  }
 
-  var states = List<Str>(), seen = Set<Size>()
-  for machine in records {
+  claim every machine in records {
+    final_state(machine, tick) is none or has_twin_among(result, machine, records, tick)
+  }
+
+  var states = List<Str>()
+  for done, machine in records {
+    invariant every state in states {
+      any other in records { final_state(other, tick) == state }
+    }
+
+    invariant every other in records[..done] {
+      final_state(other, tick) is none or has_twin_among(states, other, records, tick)
+    }
+
     version = machine.settled(tick) else continue
-    if machine.groups.get(tick) is some(group) and not seen.add(group) { continue }
-    _ = states.push_unique(version.state)
+    is_repeat = machine.groups.has(tick)
+      and records[..done].any(earlier => compare.of_pair(earlier, machine, tick) == :agreed)
+    if not is_repeat { states.push_unique(version.state) }
   }
 
   states
 }
 
-spec fn are_final_states(states: [Str], records: [Record], tick: Tick) -> Bool {
-  states.all(state => records.any(machine => final_state(machine, tick) == state))
-    and every machine in records {
-      final_state(machine, tick) is none or any twin in records {
-        have_same_state(machine, twin, tick)
-          and final_state(twin, tick) is some(state)
-          and states.has(state)
-      }
-    }
+spec fn has_twin_among(states: [Str], machine: Record, records: [Record], tick: Tick) -> Bool {
+  any twin in records {
+    have_same_state(machine, twin, tick)
+      and final_state(twin, tick) is some(state)
+      and states.has(state)
+  }
 }
