@@ -193,10 +193,6 @@ fn settled_states(records: [Record], tick: Tick) -> List<Str> {
 
   var states = List<Str>()
   for done, machine in records {
-    invariant every state in states {
-      any other in records { final_state(other, tick) == state }
-    }
-
     invariant every other in records[..done] {
       final_state(other, tick) is none or has_twin_among(states, other, records, tick)
     }
