@@ -16,11 +16,11 @@ const max_pattern_width = 50
 const keys = """
   ← → h l  a tick     [ ]  a screen     Home End  first, last tick
   d  where the worlds first parted      D  next parting   g  go to tick
-  s S  next, previous spread            c C  next, previous correction
-  n N  next, previous verdict           m M  next, previous machine
+  Next, previous:  s S spread  c C correction  n N verdict  m M machine
   Tab  next pane                        ↑ ↓ k j PgUp PgDn  its rows
   Enter  a row in full, or go to a field of the spread        q  quit
-  x  set fields aside (~) by a pattern, like --ignore   X  list, remove
+  x  set fields aside by a pattern, like --ignore     X  list, remove
+  ~  a field set aside. In a pattern, * is any name and [*] any position
   """
 
 pub fn show(edit state: App, edit found: Frozen<Analysis>) {
