@@ -69,7 +69,34 @@ rest. Any that would still look the same are numbered `#1`, `#2` and so on.
 | `Tab` | Next pane |
 | `↑` `↓` or `k` `j`, `PgUp` `PgDn` | Move through the pane's rows |
 | `Enter` | Show a row in full, or in Spread, go to where the field first differs |
+| `x` `X` | Add a pattern of fields to set aside, or list and remove them |
 | `?`, `q` | Help, quit |
+
+## Setting fields aside
+Some fields are meant to differ, such as a camera or a sprite's handle. Set them aside with patterns:
+
+    tmp/main --ignore camera --ignore 'shots[*].sprite' a.jsonl b.jsonl
+
+A pattern is a path as the viewer spells it in full, such as `camera.x`, `shots[2]` or `["u.v"]`. `*`
+stands for any one name, and `[*]` for any one position. It covers that path and all beneath it, by
+whole names, from the top of the state. An empty list or object is a field of its own, so `fx[*]`
+doesn't cover an empty `fx`, and `fx` does.
+
+- `--ignore` may be repeated, and works with `--demo`. A malformed pattern exits with 2.
+- `x` opens a box to type one in, which starts with the chosen field's path in Fields or Spread.
+  `Enter` adds it, or says why it's malformed, and `Esc` cancels.
+- `X` lists those in force. The arrows choose one, `Enter` removes it, and `Esc` closes the list.
+
+After a change, the match is worked out again without rereading the files, and the cursor and the
+chosen machine are as if it had just opened.
+
+Two states are equal when every field that no pattern covers is equal, and the verdicts, letters,
+partings and spread all follow from that. Fields shows the covered rows last, marked `~`. Patterns
+have no effect on inputs, on which version counts, on missing or unconfirmed ticks, or on corrections.
+
+A line of the summary that begins "Set aside" names the patterns. It counts those that cover no field
+in any version in any record, which `X` marks, and says if only inputs were compared. The all-clear
+becomes "No divergence outside the fields set aside".
 
 ## Writing a record
 A record has one JSON object on each line, in the order that things happened on that machine.
@@ -92,13 +119,21 @@ A record has one JSON object on each line, in the order that things happened on 
   all of their digits, and put NaN and the infinities in quotes. The order of members doesn't matter.
 
 Records are held in memory. An hour at 60 ticks a second, from four machines with 100 fields
-(1.8 GB of records), took 18 seconds and 4.7 GB to open on four cores.
+(1.8 GB of records), took 18 seconds and 4.7 GB to open on four cores. Twenty minutes (300 MB) took
+4 seconds and 0.8 GB to open with three patterns. A change of patterns then took 5 to 7 seconds and
+1.5 GB, since it runs on one core and works on a copy of the records.
 
 ## What's proved, and what's tested
 The proofs are about calls that return: they don't rule out a panic. They begin where a line's JSON
 has been taken apart, and end at the marks, lines and rows that are handed over to be drawn.
 
-Proved, for any records:
+Proved, for any records and patterns:
+- **What's set aside.** With patterns, two final states count as equal just when they're equal in
+  every field that no pattern covers, whatever the patterns' order or history. With none, they have
+  to be equal as a whole. That's what equal states are in all that follows. Patterns change no
+  version or input, so machines only agree where both are final and confirmed on the same inputs.
+  While there's a pattern, the summary has a line that begins "Set aside", and any all-clear has the
+  words above. Reading a pattern, which paths it covers, and the rest of that line are only tested.
 - **Which version counts.** A machine's tick is compared only by its last run, and just when no
   earlier tick was run after it, and it used the input that was last confirmed for every player. A
   line adds just its own run or confirmations, and only an input that it lists as confirmed is taken
@@ -131,22 +166,24 @@ Proved, for any records:
   for a pair of the first parting. With it come just those pairs' machines that were left on a guess
   there, and for each, just the players whose inputs it had wrong or unconfirmed. Putting that into
   the summary's line is only tested.
-- **The spread.** It has just the fields that differ between any two final, confirmed versions from
-  the parting on, each once, with the first and last ticks where it does. Splitting a state into
-  named fields is only tested, as are the spread's order, its counts and its pane.
+- **The spread.** It has just the fields that aren't set aside and differ between any two final,
+  confirmed versions from the parting on, each once, with the first and last ticks where it does.
+  Splitting a state into named fields is only tested, as are the spread's order, its counts and its
+  pane.
 - **The Fields pane.** It flags nothing unless the tick is a difference, and no input unless
   confirmed inputs differ. A field's row is flagged just when two final, confirmed versions differ
-  in it, and each such field has a flagged row on the pane. The rows' order, the values in their
-  cells and which inputs are flagged are only tested.
+  in it and it isn't set aside, and each such field has a flagged row on the pane. A field's row is
+  marked as set aside just when a pattern covers it. The rows' order, the values in their cells and
+  which inputs are flagged are only tested.
 
 Checked at run time: that each version has one input for every player, and that a stored state is
 JSON.
 
 Only tested, besides what's named above: refusing bad files, the corrections, the layout, the
 keys, which machine is chosen at first, and that cut paths and values still look different. Random
-matches of up to six machines are checked against a plain model (src/model.tests), from the text of
-their records to the screen. A small rollback game with planted bugs tests the analysis from end to
-end.
+matches of up to six machines, with and without patterns, are checked against a plain model
+(src/model.tests), from the text of their records to the screen. A small rollback game with planted
+bugs tests the analysis from end to end.
 
 Not promised: that a sound game never shows a difference. If a record stops while a redo is still
 due, a later tick whose own inputs were confirmed can be marked `R`, under the headline "Worlds may
