@@ -1,7 +1,11 @@
 # Notes
 
 ## Open questions about the spec
-None.
+- Rounding every long number would show `0.30000000000000004` and `0.3000000000000001` both as
+  `≈0.300`, against rules 3 and 9. Those rules win, so just such numbers stay as written (rule 15).
+  Would you rather see them to as many places as it takes to tell them apart?
+- Should that go for a `~` row too? I took it that a field that's set aside isn't compared, so its
+  numbers in Fields are always rounded, even if they then look the same.
 
 ## Rules that must always hold
 1. An ordinary misprediction is never blamed. Only the final version of a tick, with all of its
@@ -24,6 +28,11 @@ None.
 11. While any pattern is in force, the summary says so, and never gives the plain all-clear.
 12. The answers depend only on which patterns are in force, not on their order or how they got
     there. Removing them all gives the answers of a match that never had any.
+13. A number that has lost digits to rounding always carries `≈`, and no other number does.
+14. Rounding changes nothing above the panes, and with it off, the panes show numbers as written.
+15. With rounding on, a field's number with more than three digits after its point is shown to
+    three, in Fields and in the changes of Corrections. But two different compared values of a row
+    that would round to the same text stay as written, as does any value there that equals one.
 
 ## Other rules
 - A difference is lasting if the two machines never agree again, so one on the last tick that they
@@ -65,6 +74,11 @@ None.
   that don't count.
 - A change of patterns keeps the pane, and goes to its first row. After a removal, the list stays
   open if any pattern is left.
+- A number is rounded from its written digits, with a half going away from zero. It keeps its sign,
+  trailing zeros and exponent, so `-0.0004` is `≈-0.000`, and `9.9996E+3` is `≈10.000E+3`.
+- `≈` is enough to tell two values apart, so `1.5004` beside `1.500` is `≈1.500`. A value that isn't
+  final and confirmed isn't compared, so it may round to the same text as another.
+- A rounded number that's still too long is cut, or numbered, after its `≈`.
 - A bad line refuses its whole file, with the line's number and exit code 1. That includes unknown
   members, a player with no input, nesting past 100 levels and half of a surrogate pair. But a last
   line that has no newline and isn't JSON is left out, with a warning on the screen.
