@@ -1,0 +1,25 @@
+// Shortens long numbers for the screen. It works on their digits, since a float would change them.
+
+const places = 3
+const decimal_digits = ascii_set("0123456789")
+
+// Returns none unless the value is a number with more digits after its point than are kept.
+pub fn of_number(value: Str) -> Text? {
+  start = if value.starts_with("-") { 1 } else { 0 }
+  point = value.bytes.skip(start, decimal_digits)
+  if value.get(point) != '.' { return none }
+
+  end = value.bytes.skip(point + 1, decimal_digits)
+  fraction = value[point + 1..end]
+  if fraction.size <= places { return none }
+
+  var digits = value[start..point] + fraction[..places]
+  if fraction[places] >= '5' { digits = plus_one(digits) }
+  whole_size = digits.size - places
+  "{value[..start]}{digits[..whole_size]}.{digits[whole_size..]}{value[end..]}"
+}
+
+fn plus_one(digits: Str) -> Text {
+  at = digits.bytes.find_last_where(digit => digit != '9') else return "1" + "0".repeat(digits.size)
+  "{digits[..at]}{Char(digits[at] + 1)}{"0".repeat(digits.size - at - 1)}"
+}
