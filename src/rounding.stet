@@ -23,3 +23,15 @@ fn plus_one(digits: Str) -> Text {
   at = digits.bytes.find_last_where(digit => digit != '9') else return "1" + "0".repeat(digits.size)
   "{digits[..at]}{Char(digits[at] + 1)}{"0".repeat(digits.size - at - 1)}"
 }
+
+// Rounds the values of one row, of which some are `compared`. A value that stays as written has
+// none. The mark is enough to tell a rounded value from one that isn't.
+pub fn of_row(values: [Text], compared: [Text]) -> List<Text?> {
+  rivals = compared.map(value => of_number(value))
+  values.map(value => {
+    rounded = of_number(value)
+    hides_difference = compared.has(value)
+      and any index, other in compared { rivals[index] == rounded and other != value }
+    if hides_difference { none } else { rounded }
+  })
+}

@@ -32,3 +32,14 @@ test "rounding agrees with whole-number arithmetic" {
       == "{sign}{thousandths / 1000}.{(thousandths % 1000).zero_pad(3)}{exponent}"
   }
 }
+
+test "just the compared values that would look the same stay as written" {
+  values: List<Text> = ["0.30000000000000004", "0.3000000000000001", "0.51234", "0.51234", "0.300"]
+  expect of_row(values, values) == [none, none, "0.512", "0.512", none]
+  expect of_row(values, values[1..]) == ["0.300", "0.300", "0.512", "0.512", none]
+}
+
+test "a value that isn't compared only stays as written if it equals one that does" {
+  values: List<Text> = ["1.00001", "0.99999", "1.00001", "1.00002"]
+  expect of_row(values, values[..2]) == [none, none, none, "1.000"]
+}
