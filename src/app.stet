@@ -38,7 +38,8 @@ pub data App {
   refusal: Text = "",
   // The chosen pattern's position in their list.
   pattern_row: Size = 0,
-  // Why the last key did nothing, or else empty.
+  is_rounding: Bool = false,
+  // What the last key switched, or why it did nothing, or else empty.
   notice: Text = "",
   // These are kept, since cutting a large state's paths is slow.
   summaries: List<List<Line>>,
@@ -111,6 +112,11 @@ pub fn App.go_to_typed(edit self, found: Analysis) {
   @notice = "The ticks run from {first} to {last}."
 }
 
+pub fn App.switch_rounding(edit self) {
+  @is_rounding = not @is_rounding
+  @notice = "Rounding is {if @is_rounding { "on" } else { "off" }}."
+}
+
 pub fn App.ask_for_pattern(edit self, found: Analysis) {
   sheet = @sheet(found)
   @typed_pattern = if sheet.rows.get(@row) is some(row) and row.is_field { row.label } else { "" }
@@ -139,7 +145,7 @@ pub fn App.remove_chosen_pattern(edit self, edit found: Frozen<Analysis>) {
 // Works the match out again, and starts over in the same pane.
 fn App.set_aside(edit self, edit found: Frozen<Analysis>, patterns: [Pattern]) {
   found = Frozen.of(found.setting_aside(patterns))
-  self = App { ..App(found.value), pane: @pane }
+  self = App { ..App(found.value), pane: @pane, is_rounding: @is_rounding }
 }
 
 pub fn App.jump(edit self, found: Analysis, landmark: Landmark, direction: Direction) {

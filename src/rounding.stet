@@ -1,5 +1,8 @@
 // Shortens long numbers for the screen. It works on their digits, since a float would change them.
 
+const mark = "≈"
+pub const mark_width = 1
+
 const places = 3
 const decimal_digits = ascii_set("0123456789")
 
@@ -33,5 +36,13 @@ pub fn of_row(values: [Text], compared: [Text]) -> List<Text?> {
     hides_difference = compared.has(value)
       and any index, other in compared { rivals[index] == rounded and other != value }
     if hides_difference { none } else { rounded }
+  })
+}
+
+// Chooses each value's text, by whether `of_row` gave it a number. The texts have been cut already,
+// so that no cut can drop the mark.
+pub fn marked(numbers: [Text?], rounded: [Text], written: [Text]) -> List<Text> {
+  List.filled_by(numbers.size, index => {
+    if numbers[index] is none { copy written[index] } else { mark + rounded[index] }
   })
 }

@@ -5,6 +5,7 @@ import extra/tui { Style }
 import ./details { Cell, Flag, Row, Sheet }
 import ./excerpts { Labels }
 import ./names
+import ./rounding
 
 // What the table takes for itself: a gap before each cell, and a scrollbar.
 const column_gap = 2
@@ -27,6 +28,7 @@ pub fn show(
   selected: Size,
   machine: Size?,
   width: Size,
+  is_rounding: Bool,
   edit labels: Frozen<Labels>,
 ) -> Size {
   label_width = width_of_labels(sheet, width, scrolls: machine is not none)
@@ -55,7 +57,7 @@ pub fn show(
 
     cell = row.cells[first + column - 1]
     style = if cell.is_compared { flag_style(row.flag) } else { Style { dim: true } }
-    cuts = cuts_by_row.get_or_insert_by(index, () => cut_cells(row, cell_width))
+    cuts = cuts_by_row.get_or_insert_by(index, () => shown_cells(row, cell_width, is_rounding))
     ui.label(cuts[first + column - 1], style: style)
   })
 }
@@ -89,14 +91,36 @@ fn width_of_labels(sheet: Sheet, width: Size, scrolls: Bool) -> Int {
   }
 }
 
-fn cut_cells(row: Row, width: Size) -> List<Text> {
-  compared = Set.of(row.cells.filter(cell => cell.is_compared).map(cell => copy cell.text)).keys()
+// Only the rows in sight are rounded and cut, so the sheet keeps its values as written.
+fn shown_cells(row: Row, width: Size, is_rounding: Bool) -> List<Text> {
+  if row.cells is [cell] and cell.before is some(before) {
+    return [shown_change([before, cell.text], width, is_rounding)]
+  }
+
+  cuts = cut_cells(row.cells, width)
+  if not (is_rounding and row.is_field) { return cuts }
+
+  compared = if row.flag == :set_aside { List<Text>() } else { compared_values(row.cells) }
+  numbers = rounding.of_row(row.cells.map(cell => copy cell.text), compared)
+  var cells = row.cells
+  for index, number in numbers {
+    if number is some(text) { cells[index].text = text }
+  }
+
+  rounding.marked(numbers, cut_cells(cells, width - rounding.mark_width), cuts)
+}
+
+fn compared_values(cells: [Cell]) -> List<Text> {
+  Set.of(cells.filter(cell => cell.is_compared).map(cell => copy cell.text)).keys()
+}
+
+fn cut_cells(cells: [Cell], width: Size) -> List<Text> {
+  compared = compared_values(cells)
   cuts = excerpts.of_values(compared, width)
 
   // The least and the greatest share just the start that they all do.
   (least, greatest) = (compared.min(), compared.max())
-  row.cells.map(cell => {
-    if cell.before is some(before) { return cut_change(before, cell.text, width) }
+  cells.map(cell => {
     if compared.find(cell.text) is some(index) { return copy cuts[index] }
     copy excerpts.from_first_fork(
       [cell.text, least else cell.text, greatest else cell.text],
@@ -105,8 +129,13 @@ fn cut_cells(row: Row, width: Size) -> List<Text> {
   })
 }
 
-fn cut_change(before: Str, after: Str, width: Size) -> Text {
+fn shown_change(sides: [Text], width: Size, is_rounding: Bool) -> Text {
+  numbers: List<Text?> = if is_rounding { rounding.of_row(sides, sides) } else { [none, none] }
+  rounded = List.filled_by(sides.size, index => copy (numbers[index] else sides[index]))
+  widths = rounding.marked(numbers, rounded, sides).map(side => unicode.display_width(side))
+
   room = width - unicode.display_width(details.arrow)
-  shorter = min(unicode.display_width(before), unicode.display_width(after))
-  excerpts.of_values([before, after], max(max(room / 2, room - shorter), 1)).join(details.arrow)
+  side_width = max(max(room / 2, room - min(widths[0], widths[1])), 1)
+  rounded_cuts = excerpts.of_values(rounded, side_width - rounding.mark_width)
+  rounding.marked(numbers, rounded_cuts, excerpts.of_values(sides, side_width)).join(details.arrow)
 }

@@ -105,9 +105,17 @@ fn panes(edit state: App, found: Analysis, columns: Size) {
 
   if ui.is_pressed(:char('j')) and state.row + 1 < sheet.rows.size { state.row += 1 }
   if ui.is_pressed(:char('k')) and state.row > 0 { state.row -= 1 }
+  if ui.is_pressed(:char('r')) { state.switch_rounding() }
   machine: Size? = if state.pane == :fields { state.machine } else { none }
-  state.row =
-    sheet_view.show(state.pane.name, sheet, state.row, machine, columns, edit state.labels)
+  state.row = sheet_view.show(
+    state.pane.name,
+    sheet,
+    state.row,
+    machine,
+    columns,
+    state.is_rounding,
+    edit state.labels,
+  )
   if ui.is_pressed(:enter) and state.row < sheet.rows.size { state.follow_row(found) }
 }
 

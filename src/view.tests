@@ -719,6 +719,149 @@ test "a long list of long patterns scrolls, and keeps its marks" {
   expect after("X{"\x1b[B".repeat(39)}", found).1.contains("p49  (covers nothing)")
 }
 
+// a and b run these ticks once each, and every tick ends in the machine's own state.
+fn pair_with(a: Str, b: Str, input: Str = "0", tick_count: Size = 1) -> List<Record> {
+  var records = sketches.lettered(["", ""])
+  for index, state in [a, b] {
+    for tick in 0..tick_count {
+      records[index].add_version(tick, Version { ..sketches.version(input, false, 0), state })
+    }
+  }
+
+  records
+}
+
+fn has_row(screen: Str, words: Str) -> Bool {
+  screen.lines().any(line => line.words().list().join(" ") == words)
+}
+
+fn bottom_line(screen: Str) -> Str { screen.lines()[23].trim_end() }
+
+test "r turns rounding on and off, and says so until the next key" {
+  found = sketches.analyze(
+    pair_with(
+      `{"x":16.368348697767152,"y":0.30000000000000004}`,
+      `{"x":17.25049,"y":0.30000000000000004}`,
+    )
+  )
+  plain = after("j", found).1
+  expect has_row(plain, "» x 16.368348697767152 17.25049") and not plain.contains("≈")
+
+  (state, screen) = after("jr", found)
+  expect state.row == 1 and bottom_line(screen) == "Rounding is on."
+  expect has_row(screen, "» x ≈16.368 ≈17.250") and has_row(screen, "y ≈0.300 ≈0.300")
+  expect bottom_line(after("jr{unused_key}", found).1) == bottom_line(plain)
+
+  in_full = after("jr\r", found).1
+  expect in_full.contains("16.368348697767152") and in_full.contains("17.25049")
+
+  back = after("jr\r\x1br", found).1
+  expect back.lines()[..23] == plain.lines()[..23] and bottom_line(back) == "Rounding is off."
+}
+
+// Returns a state whose fields are f0, f1 and so on.
+fn state_of(values: [Str]) -> Text {
+  "\{{List.filled_by(values.size, index => "\"f{index}\":{values[index]}").join(",")}}"
+}
+
+test "long numbers are rounded, and shorter numbers, strings and inputs aren't" {
+  cases: List<(Str, Str)> = each(
+    [
+      ("1.0005", "≈1.001"),
+      ("2.0004999", "≈2.000"),
+      ("-1.0005", "≈-1.001"),
+      ("99.9996", "≈100.000"),
+      ("-0.0004", "≈-0.000"),
+      ("1.5000", "≈1.500"),
+      ("9007199254740993.12345", "≈9007199254740993.123"),
+    ],
+    [
+      ("1.2345678e-05", "≈1.235e-05"),
+      ("9.9996E+3", "≈10.000E+3"),
+      ("7", "7"),
+      ("1.0", "1.0"),
+      ("0.125", "0.125"),
+      ("1e-9", "1e-9"),
+      (`"0.123456"`, `"0.123456"`),
+    ],
+  )
+  (state, input) = (state_of(cases.map(one => one.0)), each("0", "0.123456"))
+  screen = after("r", sketches.analyze(pair_with(state, state, input))).1
+  expect screen.starts_with("No divergence") and has_row(screen, "input p {input} {input}")
+  for index, (_, shown) in cases { expect has_row(screen, "f{index} {shown} {shown}") }
+}
+
+// a runs tick 0 on a guess, and redoes it to end as b does.
+fn corrected(before: Str, now: Str, guess: Str = "1") -> List<Record> {
+  var records = sketches.lettered(["", ""])
+  records[0].add_version(0, Version {
+    ..sketches.version(guess, true, 0),
+    state: "\{\"x\":{before}}",
+  })
+
+  for edit record in records {
+    record.add_version(0, Version { ..sketches.version("0", false, 0), state: "\{\"x\":{now}}" })
+  }
+
+  records
+}
+
+test "a correction's change is rounded, but not its inputs, or the row in full" {
+  guess = each("1", "0.123456")
+  found = sketches.analyze(corrected("1.23456", "2.71828", guess))
+  screen = after("r\t", found).1
+  expect has_row(screen, "x ≈1.235 → ≈2.718") and has_row(screen, "first run, line 1 p={guess}?")
+  expect after("r\tjj\r", found).1.contains("1.23456 → 2.71828")
+}
+
+test "rounding lasts through moves and changes of patterns, and an r in a box is just a letter" {
+  records = pair_with(`{"camera":1.11111}`, `{"camera":2.22222}`, tick_count: 4)
+  found = sketches.analyze(records, ["camera"])
+  for (keys, sign, tick) in [
+    ("r", "~", 0),
+    ("rl", "~", 1),
+    ("rlX\r", "»", 0),
+    ("rlX\rjx\r", "~", 0),
+  ] {
+    (state, screen) = after(keys, found)
+    expect state.tick == tick and has_row(screen, "{sign} camera ≈1.111 ≈2.222")
+  }
+
+  typing = after("rxr", found).0
+  expect typing.typed_pattern == "r" and typing.is_rounding
+  expect not after("{each("x", "X", "g", "?", "\r")}r\x1b", found).0.is_rounding
+}
+
+test "numbers that would round alike stay as written, unless they're set aside or a guess" {
+  (a, b) = ("0.30000000000000004", "0.3000000000000001")
+  var records = pair_with(state_of([a]), state_of([b]))
+  expect has_row(after("r", sketches.analyze(records)).1, "» f0 {a} {b}")
+  expect has_row(after("r", sketches.analyze(records, ["f0"])).1, "~ f0 ≈0.300 ≈0.300")
+
+  records[1].add_version(0, Version { ..sketches.version("1", true, 0), state: state_of([b]) })
+  expect has_row(after("r", sketches.analyze(records)).1, "f0 ≈0.300 ≈0.300")
+}
+
+test "the sides of a correction that would round alike stay as written, whatever is set aside" {
+  (before, now, shown) = each(
+    ("1.23456", "1.23457", "1.23456 → 1.23457"),
+    ("1.5004", "1.500", "≈1.500 → 1.500"),
+    ("null", "0.12345", "null → ≈0.123"),
+  )
+  found = sketches.analyze(corrected(before, now), [each("x", "y")])
+  expect has_row(after("r\t", found).1, "x {shown}")
+}
+
+test "a rounded number that's still too long is cut after its mark" {
+  [a, b] =
+    ["12345", "12456"].map(fraction => "{"7".repeat(70)}.{fraction}") else panic("there are two")
+  screen = after("r", sketches.analyze(pair_with(state_of([a]), state_of([b])))).1
+  expect has_row(screen, "» f0 ≈…{"7".repeat(25)}.123 ≈…{"7".repeat(25)}.125")
+
+  changes = after("r\t", sketches.analyze(corrected(a, b))).1
+  expect has_row(changes, "x ≈…{"7".repeat(21)}.123 → ≈…{"7".repeat(21)}.125")
+}
+
 test "the help fits on a small terminal, and Esc closes it" {
   found = demo.sample()
   screen = after("?", found).1
@@ -792,6 +935,7 @@ test "no keys or screen size can lose the cursor" (
     "?",
     "x",
     "X",
+    "r",
     end,
     "\x1b[6~",
   ]
