@@ -310,6 +310,33 @@ fn random_machine(first: Tick, last: Tick, odds: Int, edit rng: random.Rng) -> M
   Machine { lines }
 }
 
+// A number as it's written, and to three places if it has more.
+pub data Number { written: Text, rounded: Text? }
+
+// Whether a number is shown rounded, in a row that compares all of these.
+pub fn Number.is_rounded(self, row: [Number]) -> Bool {
+  @rounded is not none and row.all(other => other == self or other.rounded != @rounded)
+}
+
+// The numbers are close to each other and to a carry, and may be too long for a cell when rounded.
+pub fn close_numbers(seed: Int, count: Size) -> List<Number> {
+  var rng = random.new(u64(seed))
+  filler = "7".repeat([0, 3, 4, 40][rng.below(4)])
+  (sign, exponent) = (["", "-"][rng.below(2)], ["", "e-05"][rng.below(2)])
+  List.filled_by(count, _ => {
+    start = "{sign}1{filler}{rng.below(4) / 3}{filler}"
+    places = 3 + rng.below(3)
+    one = Int(10).pow(places)
+    units = 2 * one - 7 + rng.below(9)
+    thousandths = (units * 1000 + one / 2) / one
+    rounded = "{start}{thousandths / 1000}.{(thousandths % 1000).zero_pad(3)}{exponent}"
+    Number {
+      written: "{start}{units / one}.{(units % one).zero_pad(places)}{exponent}",
+      rounded: if places > 3 { rounded } else { none },
+    }
+  })
+}
+
 test "the random matches reach every case that the rules name" {
   matches = List.filled_by(match_count, seed => random_match(seed))
   standings =

@@ -862,6 +862,60 @@ test "a rounded number that's still too long is cut after its mark" {
   expect has_row(changes, "x ≈…{"7".repeat(21)}.123 → ≈…{"7".repeat(21)}.125")
 }
 
+test "rounded or cut, a row has the model's marks, and only its equal numbers look the same" {
+  seed = each(0..120)
+  numbers = model.close_numbers(seed, 2 + seed % 11)
+  found = sketches.of_states(numbers.map(number => state_of([number.written])))
+
+  // Every machine has a column, of about the least width.
+  size = (max(80, 30 + 16 * numbers.size), 24)
+  [plain, cells] = [unused_key, "r"].map(key => {
+    row = after(key, found, size).1
+        .lines()
+        .map(line => parts_of(line))
+        .last_where(parts => parts.has("f0"))
+      else panic("the field has a row")
+    copy row.last_items(numbers.size)
+  }) else panic("there are two")
+
+  for index, number in numbers {
+    if number.is_rounded(numbers) {
+      expect cells[index].starts_with("≈")
+      expect cells[index] == "≈{try number.rounded}"
+        or (number.written.size > 13 and cells[index].contains("…"))
+    } else {
+      expect cells[index] == plain[index] and not cells[index].contains("≈")
+    }
+
+    for other in 0..index {
+      expect (cells[index] == cells[other]) == (number == numbers[other])
+    }
+  }
+}
+
+test "rounded or cut, the sides of a correction have the model's marks, and look different" {
+  numbers = model.close_numbers(each(0..200), 2)
+  found = sketches.analyze(corrected(numbers[0].written, numbers[1].written))
+  rows = after("r\t", found).1.lines().map(row => parts_of(row))
+  expect rows.any(row => {
+    row is ["x", before, "→", now]
+      and before != now
+      and [before, now].map(side => side.starts_with("≈"))
+        == numbers.map(number => number.is_rounded(numbers))
+  }) == (numbers[0] != numbers[1])
+}
+
+test "r moves nothing and changes nothing above the panes, and a second r undoes it" {
+  states = ["1.23456", "2.34567"].map(value => state_of(List.filled(40, value)))
+  found = sketches.analyze(pair_with(states[0], states[1], tick_count: 3), [each("f0", "other")])
+  keys = each("", "\t", "\t\t") + each("", "lm") + "j".repeat(each(0, 30))
+  ((before, plain), (state, screen)) = (after(keys, found), after("{keys}r", found))
+  expect (state.tick, state.machine, state.pane, state.row)
+    == (before.tick, before.machine, before.pane, before.row)
+  expect screen.cut_text("\nTick ").0 == plain.cut_text("\nTick ").0
+  expect after("{keys}rr{unused_key}", found).1 == plain
+}
+
 test "the help fits on a small terminal, and Esc closes it" {
   found = demo.sample()
   screen = after("?", found).1
