@@ -1,4 +1,4 @@
-// diverge [--ignore PATTERN]... RECORD RECORD...
+// diverge [--round] [--ignore PATTERN]... RECORD RECORD...
 //
 // Loads each machine's record of a match, and shows where their worlds parted.
 import cli
@@ -20,6 +20,7 @@ data Options {
   records: List<cli.File> = [],  // a file of JSON lines for each machine
   demo: Bool,  // show a sample match
   ignore: List<Text> = [],  // set aside the fields that a pattern covers, such as shots[*].sprite
+  round: Bool,  // open with long numbers rounded to three places
 }
   where if demo { records.is_empty() } else { records.size >= 2 },
     "give two or more records, or --demo"
@@ -54,8 +55,8 @@ fn load(options: Options, patterns: [Pattern]) -> Analysis {
 }
 
 // Takes over the terminal, runs the view until it ends, and then puts the terminal back.
-fn run_on_screen(take found: Analysis) -> ui.Ending {
-  app = App(found)
+fn run_on_screen(take found: Analysis, is_rounding: Bool) -> ui.Ending {
+  app = App { ..App(found), is_rounding }
   var state = (app, Frozen.of(found))
   (ending, received) = terminal.full_screen(time_to_stop, screen => with ScreenIo = screen.io() {
     // Leaving the mouse to the terminal lets the user select a value and copy it.
@@ -77,7 +78,7 @@ fn main() -> u8 {
     return io.report(1, "diverge: {system.unquoted_line(e.reason)}")
   }
 
-  ending = run_on_screen(found) catch e {
+  ending = run_on_screen(found, options.round) catch e {
     return io.report(1, "diverge: can't use the terminal: {e}")
   }
 

@@ -76,6 +76,20 @@ test "--ignore may be repeated, and works with records or with the demo" {
   expect main() == 0 and Stdout.out.contains(shown)
 }
 
+test "--round opens with rounding on, and works with the other options" {
+  run_as_written()
+  Fs.files["c.jsonl"] = Fs.files["b.jsonl"].replace(":2}", ":2.71828}")
+  (arguments, shown) = each(
+    ("a.jsonl c.jsonl", "2.71828"),
+    ("--round a.jsonl c.jsonl", "≈2.718"),
+    ("--round --ignore score a.jsonl c.jsonl", "≈2.718"),
+    ("--demo --round", "Worlds parted at tick 137"),
+  )
+  Env.arguments = arguments.words().map(word => copy word)
+  Stdin.after(2s, "q")
+  expect main() == 0 and Stdout.out.contains(shown) and not Stdout.out.contains("Rounding is")
+}
+
 test "a malformed pattern is refused by name, before any record is read" {
   typed = each("a..b", "cam*", "shots[", "shots[-1]", "")
   Env.arguments = ["a.jsonl", "absent.jsonl", "--ignore", "score", "--ignore", typed]

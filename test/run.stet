@@ -13,7 +13,7 @@ const tick_count = 36_000
 const parting_tick = 12_345
 
 fn state(tick: Int, drift: Int) -> Text {
-  units = List.filled_by(20, unit => "\{\"x\":{tick + unit * drift}.5,\"y\":{unit}}")
+  units = List.filled_by(20, unit => "\{\"x\":{tick + unit * drift}.3685,\"y\":{unit}}")
   "\{\"units\":[{units.join(",")}]}"
 }
 
@@ -59,6 +59,8 @@ fn main() {
   terminal = Exec.stream(child, :input) else panic("it has no terminal")
   var screen = tui.Pane.new(80, 24, 0)
   wait_for(terminal, edit screen, "Worlds parted at tick {parting_tick}")
+  terminal.add("r".bytes)
+  wait_for(terminal, edit screen, "≈{parting_tick}.369")
   terminal.add("c\t".bytes)
   wait_for(terminal, edit screen, "Tick 12348: final, with all inputs confirmed")
   terminal.add("xunits[*].x\r".bytes)
