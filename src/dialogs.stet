@@ -17,7 +17,7 @@ const keys = """
   ← → h l  a tick     [ ]  a screen     Home End  first, last tick
   d  where the worlds first parted      D  next parting   g  go to tick
   Next, previous:  s S spread  c C correction  n N verdict  m M machine
-  Tab  next pane                        ↑ ↓ k j PgUp PgDn  its rows
+  Tab  next pane   ↑ ↓ k j PgUp PgDn  its rows   r  round floats, marked ≈
   Enter  a row in full, or go to a field of the spread        q  quit
   x  set fields aside by a pattern, like --ignore     X  list, remove
   ~  a field set aside. In a pattern, * is any name and [*] any position

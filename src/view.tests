@@ -921,6 +921,7 @@ test "the help fits on a small terminal, and Esc closes it" {
   screen = after("?", found).1
   expect screen.contains("first, last tick") and screen.contains("no room to stack them")
   expect screen.contains("D  next parting   g  go to tick")
+  expect screen.contains("its rows   r  round floats, marked ≈")
   expect screen.contains("like --ignore     X  list, remove")
     and screen.contains("[*] any position")
   expect after("?\x1b", found) == after(unused_key, found)
