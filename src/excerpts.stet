@@ -30,6 +30,8 @@ pub fn Labels.are_for(self, paths: [Text], width: Size) -> Bool {
 
 // The values have been spelled out already.
 pub fn of_values(texts: [Text], width: Size) -> List<Text> {
+  if texts.all(text => unicode.display_width(text) <= width) { return texts }
+
   cuts = from_first_fork(texts, width)
   hides_fork = any first, cut in cuts {
     any second, other in cuts {
