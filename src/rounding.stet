@@ -30,18 +30,51 @@ fn plus_one(digits: Str) -> Text {
 // Rounds the values of one row, of which some are `compared`. A value that stays as written has
 // none. The mark is enough to tell a rounded value from one that isn't.
 pub fn of_row(values: [Text], compared: [Text]) -> List<Text?> {
+  claim result.size == values.size
+
+  // Rule 15: nothing else keeps a long number from being rounded.
+  claim every index, value in values {
+    if rounds_like_another(value, compared) {
+      result[index] is none
+    } else {
+      result[index] == of_number(value)
+    }
+  }
+
+  // The harm, against rules 3 and 9: two different compared values are rounded to one text.
+  claim every first, ours in values {
+    every second, theirs in values {
+      if compared.has(ours) and compared.has(theirs) and ours != theirs {
+        result[first] is none or result[first] != result[second]
+      }
+    }
+  }
+
   rivals = compared.map(value => of_number(value))
+  prove every index, other in compared { rivals[index] == of_number(other) }
   values.map(value => {
     rounded = of_number(value)
     hides_difference = compared.has(value)
       and any index, other in compared { rivals[index] == rounded and other != value }
+    prove hides_difference == rounds_like_another(value, compared)
     if hides_difference { none } else { rounded }
   })
+}
+
+spec fn rounds_like_another(value: Text, compared: [Text]) -> Bool {
+  compared.has(value)
+    and any other in compared { other != value and of_number(other) == of_number(value) }
 }
 
 // Chooses each value's text, by whether `of_row` gave it a number. The texts have been cut already,
 // so that no cut can drop the mark.
 pub fn marked(numbers: [Text?], rounded: [Text], written: [Text]) -> List<Text> {
+  // Rule 13: every rounded number gets the mark, and it's added to nothing else.
+  claim result.size == numbers.size
+  claim every index, number in numbers {
+    if number is none { result[index] == written[index] } else { result[index].starts_with("≈") }
+  }
+
   List.filled_by(numbers.size, index => {
     if numbers[index] is none { copy written[index] } else { mark + rounded[index] }
   })
