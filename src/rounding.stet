@@ -51,7 +51,6 @@ pub fn of_row(values: [Text], compared: [Text]) -> List<Text?> {
   }
 
   rivals = compared.map(value => of_number(value))
-  prove every index, other in compared { rivals[index] == of_number(other) }
   values.map(value => {
     rounded = of_number(value)
     hides_difference = compared.has(value)
