@@ -70,7 +70,18 @@ rest. Any that would still look the same are numbered `#1`, `#2` and so on.
 | `↑` `↓` or `k` `j`, `PgUp` `PgDn` | Move through the pane's rows |
 | `Enter` | Show a row in full, or in Spread, go to where the field first differs |
 | `x` `X` | Add a pattern of fields to set aside, or list and remove them |
+| `r` | Turn rounding of long numbers on or off |
 | `?`, `q` | Help, quit |
+
+## Rounding long numbers
+`r` turns rounding on and off, and `--round` opens with it on. In Fields, and in the changes of
+Corrections, a field's number with more than three digits after its point is then shown to three,
+after a `≈`. So `16.368348697767152` is `≈16.368`, and `1.2345678e-05` is `≈1.235e-05`. Strings and
+inputs aren't rounded, `Enter` shows a row as written, and values are still compared exactly.
+
+Rounding never hides a difference. If two final, confirmed values of a row, or the two sides of a
+correction, differ but would round to the same text, they stay as written. A `~` row isn't compared,
+so its numbers are always rounded.
 
 ## Setting fields aside
 Some fields are meant to differ, such as a camera or a sprite's handle. Set them aside with patterns:
@@ -175,15 +186,19 @@ Proved, for any records and patterns:
   in it and it isn't set aside, and each such field has a flagged row on the pane. A field's row is
   marked as set aside just when a pattern covers it. The rows' order, the values in their cells and
   which inputs are flagged are only tested.
+- **Rounding.** Two different compared values of a row are never rounded to the same text, and only
+  such a clash keeps one of the row's numbers from being rounded. Each that's rounded begins with
+  `≈`, even if it's cut, and `≈` is added to no other. Which values are long numbers, their rounded
+  digits, which rows are rounded and which of their values count as compared are only tested.
 
 Checked at run time: that each version has one input for every player, and that a stored state is
 JSON.
 
-Only tested, besides what's named above: refusing bad files, the corrections, the layout, the
-keys, which machine is chosen at first, and that cut paths and values still look different. Random
-matches of up to six machines, with and without patterns, are checked against a plain model
-(src/model.tests), from the text of their records to the screen. A small rollback game with planted
-bugs tests the analysis from end to end.
+Only tested, besides what's named above: refusing bad files, the corrections, the layout, the keys,
+which machine is chosen at first, that rounding changes nothing above the panes, and that cut paths
+and values still look different. Random matches of up to six machines, with and without patterns,
+are checked against a plain model (src/model.tests), from the text of their records to the screen. A
+small rollback game with planted bugs tests the analysis from end to end.
 
 Not promised: that a sound game never shows a difference. If a record stops while a redo is still
 due, a later tick whose own inputs were confirmed can be marked `R`, under the headline "Worlds may
