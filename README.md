@@ -187,9 +187,10 @@ Proved, for any records and patterns:
   marked as set aside just when a pattern covers it. The rows' order, the values in their cells and
   which inputs are flagged are only tested.
 - **Rounding.** Two different compared values of a row are never rounded to the same text, and only
-  such a clash keeps one of the row's numbers from being rounded. Each that's rounded begins with
-  `≈`, even if it's cut, and `≈` is added to no other. Which values are long numbers, their rounded
-  digits, which rows are rounded and which of their values count as compared are only tested.
+  such a clash keeps one of the row's long numbers from being rounded. The step that marks a row
+  puts `≈` before each rounded number, and before nothing else. Which values are long numbers, their
+  rounded digits, which rows are rounded, which values count as compared, and cutting and drawing
+  the cells are only tested.
 
 Checked at run time: that each version has one input for every player, and that a stored state is
 JSON.
