@@ -135,62 +135,62 @@ Records are held in memory. An hour at 60 ticks a second, from four machines wit
 1.5 GB, since it runs on one core and works on a copy of the records.
 
 ## What's proved, and what's tested
-The proofs are about calls that return: they don't rule out a panic. They begin where a line's JSON
-has been taken apart, and end at the marks, lines and rows that are handed over to be drawn.
+The proofs cover the steps between reading the records and drawing the screen. They don't rule out a
+panic. These jobs, which several of the rules rely on, are only tested:
+- Splitting a file into lines, and reading each line's tick, inputs and state exactly as written.
+- Splitting a state into named fields.
+- Reading a pattern, and deciding which fields it covers.
+- Drawing the answers, cutting them to fit, and showing the new ones after a change of patterns.
 
 Proved, for any records and patterns:
-- **What's set aside.** With patterns, two final states count as equal just when they're equal in
-  every field that no pattern covers, whatever the patterns' order or history. With none, they have
-  to be equal as a whole. That's what equal states are in all that follows. Patterns change no
-  version or input, so machines only agree where both are final and confirmed on the same inputs.
-  While there's a pattern, the summary has a line that begins "Set aside", and any all-clear has the
-  words above. Reading a pattern, which paths it covers, and the rest of that line are only tested.
-- **Which version counts.** A machine's tick is compared only by its last run, and just when no
-  earlier tick was run after it, and it used the input that was last confirmed for every player. A
-  line adds just its own run or confirmations, and only an input that it lists as confirmed is taken
-  as one. Splitting a file into lines, and getting a line's tick, inputs and state out of its JSON,
-  are only tested.
-- **A tick's verdict.** It's agreement just when every machine has such a version, with equal inputs
-  and states, and a difference just when two such versions differ. That's "different inputs" if any
-  two of them had different inputs, and otherwise "different results". The timeline has that verdict
-  for every tick from the lowest in any record to the highest. That values keep their exact spelling
-  is only tested.
+- **Which version counts.** Only a machine's last run of a tick is compared. It counts just when it
+  used every player's last confirmed input, and no earlier tick was run after it. Below, such a run
+  is called *final*. An input is confirmed only if a line lists it as confirmed.
+- **What's set aside.** Two final states count as equal just when they match in every field that no
+  pattern covers, whatever the patterns' order or history. With no patterns, they have to match as a
+  whole. Patterns change no input, and don't change which run is final.
+- **A tick's verdict.** It's agreement just when every machine has a final run, with equal inputs
+  and states, and a difference just when two final runs differ. That's "different inputs" if any
+  two of them had different inputs, and otherwise "different results". Every tick gets its verdict,
+  from the lowest in any record to the highest.
 - **The marks.** A cell of the `match` or `verdict` row is `=` just when all machines agree on all of
   its ticks, and `I` or `R` just when one of them is a difference. A `match` cell takes its worst
-  tick's verdict, and no tick falls between two cells. In a lane, a tick that isn't final and
-  confirmed never gets `●` or a letter, and machines with one letter agree. Putting each mark in its
-  place, and which of `?`, `!`, `<` and `░` is drawn, are only tested.
+  tick's verdict, and no tick falls between two cells. In a lane, a tick that isn't final never gets
+  `●` or a letter, and machines with the same letter agree. Which of `?`, `!`, `<` and `░` is drawn
+  is only tested.
 - **Where the worlds parted.** It's the earliest tick on which two machines differ and never agree
   again. It's found whenever there is one, with just the pairs that parted there, and the cursor
   starts on it.
-- **Later partings.** Each pair's own first lasting difference is found, with its cause, so two
-  machines that end apart are found whoever parted before them. The move that `D` makes goes to the
-  nearest such tick after the cursor, and stays if there's none. The "Later" line is only tested.
-- **The summary.** The all-clear is given just when every machine agrees on every tick. Each pair
-  of the first parting gets a headline with that tick and its own cause: different inputs, different
-  results, or a guess that was never redone. There's no other such headline. It never blames results
-  if the pair's records show them running on different inputs since they last agreed. If such a pair
-  may have been apart on an earlier tick, a warning that it "may have begun earlier" goes back to
-  that tick. The other lines' words and counts, the machines' names, and cutting the lines to fit a
-  crowded screen are only tested.
-- **Whose guess it was.** The tick that's found is the earliest with a guess that counts as the cause
-  for a pair of the first parting. With it come just those pairs' machines that were left on a guess
-  there, and for each, just the players whose inputs it had wrong or unconfirmed. Putting that into
-  the summary's line is only tested.
-- **The spread.** It has just the fields that aren't set aside and differ between any two final,
-  confirmed versions from the parting on, each once, with the first and last ticks where it does.
-  Splitting a state into named fields is only tested, as are the spread's order, its counts and its
-  pane.
+- **Later partings.** Each pair's own first lasting difference is found, with its cause, even if
+  others parted before them. `D` goes to the nearest such tick after the cursor, and stays if there's
+  none. The "Later" line is only tested.
+- **The all-clear.** It's given just when every machine agrees on every tick. While there's a
+  pattern, the summary has a line that begins "Set aside", and any all-clear reads "No divergence
+  outside the fields set aside".
+- **The headlines.** Each pair of the first parting gets a headline with that tick and its own cause:
+  different inputs, different results, or a guess that was never redone. There's no other such
+  headline. Results are never blamed if, since the pair last agreed, both recorded a run of a tick
+  and their last runs of it used different inputs. That leaves out a run that's missing, or was
+  rolled back and never redone: results can then be blamed even though the confirmed inputs differed
+  (a bug, in REVIEWS.md).
+- **The warning.** If a pair of the first parting may have been apart on earlier ticks, the summary
+  has a warning that goes back to the first of them. The warning's wording, with the ticks that it
+  prints, is only tested. So are the summary's other words, counts and names.
+- **Whose guess it was.** If the first parting is put down to a guess, the earliest guess that could
+  explain it is found. So are just the machines of those pairs that were left on a guess there, and
+  just the players whose inputs each had wrong or unconfirmed.
+- **The spread.** It has just the fields that aren't set aside and differ between any two final runs
+  from the parting on. Each is there once, with the first and last ticks where it differs. The
+  spread's order, its counts and its pane are only tested.
 - **The Fields pane.** It flags nothing unless the tick is a difference, and no input unless
-  confirmed inputs differ. A field's row is flagged just when two final, confirmed versions differ
-  in it and it isn't set aside, and each such field has a flagged row on the pane. A field's row is
-  marked as set aside just when a pattern covers it. The rows' order, the values in their cells and
-  which inputs are flagged are only tested.
+  confirmed inputs differ. A field's row is flagged just when two final runs differ in it and it
+  isn't set aside, and each such field has a flagged row on the pane. A field's row is marked as set
+  aside just when a pattern covers it. That the other rows reach the pane is only tested, as are the
+  rows' order, the values in their cells and which inputs are flagged.
 - **Rounding.** Two different compared values of a row are never rounded to the same text, and only
-  such a clash keeps one of the row's long numbers from being rounded. The step that marks a row
-  puts `≈` before each rounded number, and before nothing else. Which values are long numbers, their
-  rounded digits, which rows are rounded, which values count as compared, and cutting and drawing
-  the cells are only tested.
+  such a clash keeps one of the row's long numbers from being rounded. A cell gets `≈` just when it's
+  handed over as rounded. Handing over the right cells is only tested, as are the rounded digits,
+  which rows are rounded, and which values count as long numbers or as compared.
 
 Checked at run time: that each version has one input for every player, and that a stored state is
 JSON.
