@@ -165,6 +165,89 @@ test "a guess that was never redone is told with its tick, its machine and its p
   ]
 }
 
+// a and b agree on tick 0, record tick 1 as `fill` says, and end tick 2 with these values of x.
+fn around_tick_1(ends: [Int], fill: fn(edit Record, edit Record)) -> List<Record> {
+  var records = sketches.lettered(["0", "0"])
+  fill(edit records[0], edit records[1])
+  for index, x in ends {
+    records[index].add_version(2, sketches.version("0", false, x))
+  }
+
+  records
+}
+
+// On tick 1, a only confirms these inputs in turn, and b runs on a confirmed 2.
+fn confirming(inputs: [Str], ends: [Int]) -> List<Record> {
+  around_tick_1(ends, (edit a, edit b) => {
+    for input in inputs { a.confirm(1, 0, input) }
+    b.add_version(1, sketches.version("2", false, 2))
+  })
+}
+
+fn top_lines(screen: Str) -> List<Str> { screen.lines()[..3].map(line => line.trim_end()) }
+
+const after_different_inputs = [
+  "Worlds parted at tick 2, after different inputs",
+  "Machines: a ≠ b",
+  "The inputs differed at tick 1 (for p)",
+]
+
+test "confirmed inputs that differed are the cause, even if their tick is missing or rolled back" {
+  (a_runs, b_runs, verdicts) =
+    each((false, true, "= ░ R"), (false, false, "= ░ R"), (true, true, "= ? R"))
+  found = sketches.analyze(around_tick_1([1, 2], (edit a, edit b) => {
+    if a_runs {
+      a.add_version(1, sketches.version("1", false, 1))
+      a.add_version(0, sketches.version("0", false, 0))
+    } else {
+      a.confirm(1, 0, "1")
+    }
+
+    if b_runs { b.add_version(1, sketches.version("2", false, 2)) } else { b.confirm(1, 0, "2") }
+  }))
+
+  (state, screen) = after("", found)
+  expect state.tick == 2 and has_row(screen, "verdict {verdicts}")
+  expect screen.contains("It may have begun earlier: tick 1 couldn't be compared.")
+  expect screen.contains("Tick 2: same inputs, different results")
+  expect top_lines(screen) == after_different_inputs
+  expect has_row(after("h", found).1, "input p 1 2")
+}
+
+test "inputs aren't blamed if they ended up equal, only one confirmed them, or the pair agreed since" {
+  var healed = confirming(["1"], [2, 2])
+  for x in 0..2 { healed[x].add_version(3, sketches.version("0", false, x)) }
+  (records, tick) = each(
+    (confirming(["2"], [1, 2]), 2),
+    (confirming(["1", "2"], [1, 2]), 2),
+    (confirming([], [1, 2]), 2),
+    (healed, 3),
+  )
+  told = summary_on(after("", sketches.analyze(records)).1)
+  expect told.starts_with("Worlds parted at tick {tick}: same inputs, different results")
+  expect told.count("inputs") == 1
+}
+
+test "confirmed inputs that differed come ahead of a guess" {
+  var a = Record("a", ["p", "q"]), b = Record("b", ["p", "q"])
+  a.add_version(0, run_with_q("0", false, 0))
+  a.add_version(1, Version { ..run_with_q("0", true, 1), inputs: ["1", "0"] })
+  a.add_version(2, run_with_q("0", false, 1))
+  b.add_version(0, run_with_q("0", false, 0))
+  b.add_version(1, Version { ..run_with_q("0", false, 2), inputs: ["2", "0"] })
+  b.add_version(2, run_with_q("0", false, 2))
+
+  screen = after("", sketches.analyze([a, b])).1
+  expect top_lines(screen) == after_different_inputs and not summary_on(screen).contains("guess")
+}
+
+test "a later parting is put down to inputs that differed before it" {
+  records = confirming(["1"], [1, 2]) + [sketches.lettered(["", "", "9"])[2]]
+  (state, screen) = after("", sketches.analyze(records))
+  expect state.tick == 0 and has_row(screen, "Machines: a ≠ c, b ≠ c")
+  expect has_row(screen, "Later, at tick 2 (press D), a ≠ b parted, after different inputs")
+}
+
 test "Home goes to the first tick, k goes up, and d says if there's nowhere to go" {
   found = sketches.analyze(sketches.records(["-000", "-000"]))
   expect after("{end}\x1b[H", found).0.tick == 1 and after("jjk", found).0.row == 1
