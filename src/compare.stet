@@ -1,4 +1,5 @@
 // Compares machines on one tick.
+import ./events { real_input }
 import ./record { Record, Tick, is_settled, stands }
 
 pub table Verdict | is_difference: Bool | description: Str {
@@ -55,6 +56,19 @@ pub fn of_pair(first: Record, second: Record, tick: Tick) -> Verdict? {
   group = first.groups.get(tick)
   if group != second.groups.get(tick) { return :results_differ }
   if group is none and ours.state != theirs.state { :results_differ } else { :agreed }
+}
+
+// The two records last confirmed different inputs for this player, whether or not they ran the
+// tick.
+pub spec fn dispute(first: Record, second: Record, tick: Tick, player: Int) -> Bool {
+  0 <= player < first.players.size
+    and real_input(first.events, tick, player) is some(ours)
+    and real_input(second.events, tick, player) is some(theirs)
+    and ours != theirs
+}
+
+pub spec fn have_dispute(first: Record, second: Record, tick: Tick) -> Bool {
+  any player in 0..first.players.size { dispute(first, second, tick, player) }
 }
 
 // One machine went on from a guess on this tick, and nothing shows that the other ran on the same

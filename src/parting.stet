@@ -342,3 +342,20 @@ pub proof fn blames_results_fairly(records: [Record], start: Parting, pair: Pair
 
   prove is_right(pair, records, start.tick)
 }
+
+// The harm, against rule 4: results or a guess are blamed though the records confirm different
+// inputs since the two machines last agreed, or inputs are blamed though they don't.
+pub proof fn blames_inputs_fairly(records: [Record], found: Parting, pair: Pair) {
+  require is_parting(found, records) and found.pairs.has(pair)
+  require pair.first < records.size and pair.second < records.size
+  require records[pair.first].players == records[pair.second].players  // Others are refused.
+  claim (pair.cause is :results | :guess) == every tick in 0..=found.tick {
+    not (may_be_apart(records[pair.first], records[pair.second], tick)
+      and compare.have_dispute(records[pair.first], records[pair.second], tick))
+  }
+
+  prove is_right(pair, records, found.tick)
+
+  record.settles_by_its_events(records[pair.first], found.tick)
+  record.settles_by_its_events(records[pair.second], found.tick)
+}
