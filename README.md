@@ -51,11 +51,15 @@ first machine to part from an earlier one on the opening tick, that one is chose
 | Its corrections | `▲` the redo changed the state, `·` it didn't. A digit counts redos that there's no room to stack, and `+` is more than nine |
 
 Below the lanes, Fields sets the machines' values side by side: `≠` marks a row that differs, and
-`»` a field that the divergence reaches on this tick. Corrections has each version of the tick on
-the chosen machine, and Spread has the fields in the order that they were reached. A character that
-can't be seen by itself, such as a no-break space or a combining accent, is spelled out as `\u00a0`.
-A path or a value that's too long keeps the parts that tell it from the others, with `…` for the
-rest. Any that would still look the same are numbered `#1`, `#2` and so on.
+`»` a field that the divergence reaches on this tick. A machine with no run of the tick shows the
+inputs that it confirmed there, which never flag a row.
+
+Corrections has each version of the tick on the chosen machine, and Spread has the fields in the
+order that they were reached.
+
+A character that can't be seen by itself, such as a no-break space or a combining accent, is spelled
+out as `\u00a0`. A path or a value that's too long keeps the parts that tell it from the others, with
+`…` for the rest. Any that would still look the same are numbered `#1`, `#2` and so on.
 
 | Key | Action |
 |-|-|

@@ -80,14 +80,18 @@ fn input_rows(found: Analysis, tick: Tick) -> List<Row> {
   claim every row in result { row.flag == :plain or any_inputs_differ(found.records, tick) }
 
   List.filled_by(found.players().size, player => {
-    inputs: List<Value?> = found.records.map(
-      machine => machine.versions(tick).last().map(last => copy last.inputs[player])
-    )
+    inputs = found.records.map(machine => shown_input(machine, tick, player))
     compared_row(found.records, tick, Field {
       path: "input {found.players()[player]}",
       values: inputs,
     })
   })
+}
+
+// A machine with no run of the tick shows what it confirmed there.
+fn shown_input(machine: Record, tick: Tick, player: Size) -> Value? {
+  last = machine.versions(tick).last() else return machine.confirmed_input(tick, player)
+  last.inputs[player]
 }
 
 pub fn differing_input_count(found: Analysis, tick: Tick) -> Size {
@@ -154,7 +158,7 @@ fn compared_row(records: [Record], tick: Tick, field: Field) -> Row {
 
   cells = List.filled_by(records.size, index => {
     standing = records[index].standing(tick)
-    text = if standing == :missing { "" } else { field.values[index] else absent }
+    text = field.values[index] else (if standing == :missing { "" } else { absent })
     Cell { text: values.visible(text), is_compared: standing == :settled }
   })
 

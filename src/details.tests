@@ -101,6 +101,27 @@ test "the values that are compared, and the rows that are flagged, are the model
   }
 }
 
+test "a machine with no run of a tick shows just the inputs that it last confirmed there" {
+  played = model.random_match(each(0..model.match_count))
+  found = played.analyze()
+  for tick in played.ticks() {
+    rows = fields(found, tick).rows
+    for index, machine in played.machines {
+      if machine.standing(tick) != :missing { continue }
+      for row in rows[1..] {
+        player = model.players.find_where(name => row.label == "input {name}")
+        text = if player is some(whose) and machine.confirmed(tick, whose) is some(input) {
+          "{input}"
+        } else {
+          ""
+        }
+
+        expect row.cells[index] == Cell { text, is_compared: false }
+      }
+    }
+  }
+}
+
 // What a reader can make out of some text in a terminal.
 fn look(text: Str) -> Text {
   var seen = ""

@@ -36,6 +36,10 @@ fn Machine.last_run_at(self, tick: Tick) -> Int? {
   @lines.find_last_where(line => line.tick == tick and line.state is not none)
 }
 
+pub fn Machine.confirmed(self, tick: Tick, player: Size) -> Int? {
+  @lines.filter_map(line => if line.tick == tick { line.confirmed[player] } else { none }).last()
+}
+
 pub fn Machine.standing(self, tick: Tick) -> Standing {
   at = @last_run_at(tick) else return :missing
   if @lines[at..].any(line => line.tick < tick and line.state is not none) { return :rolled_back }
