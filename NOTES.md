@@ -6,6 +6,9 @@
   Would you rather see them to as many places as it takes to tell them apart?
 - Should that go for a `~` row too? I took it that a field that's set aside isn't compared, so its
   numbers in Fields are always rounded, even if they then look the same.
+- The ticket on five faults gives its case 1 the verdicts `= ░ R` even where a ran tick 1 and rolled it
+  back, but it also keeps the marks as they are. A rolled-back tick has always been `?`, so that
+  variant shows `= ? R`. Should such a tick count as missing instead?
 
 ## Rules that must always hold
 1. An ordinary misprediction is never blamed. Only the final version of a tick, with all of its
@@ -33,6 +36,8 @@
 15. With rounding on, a field's number with more than three digits after its point is shown to
     three, in Fields and in the changes of Corrections. But two different compared values of a row
     that would round to the same text stay as written, as does any value there that equals one.
+16. The summary never blames results or a guess for a pair whose confirmed inputs differed between
+    their last agreement and their parting, and never blames inputs that didn't differ.
 
 ## Other rules
 - A difference is lasting if the two machines never agree again, so one on the last tick that they
@@ -42,8 +47,9 @@
 - Two machines are enough for a difference, and for it to heal, whatever a third one lacks.
 - A tick with both kinds of difference, among three or more machines, is marked `I`. If the worlds
   part there, the summary gives both kinds.
-- A parting on the same inputs is put down to a guess if, since the pair last agreed, one of them was
-  left on a guess, and nothing shows that the other ran that tick on the same inputs.
+- A parting on the same inputs is put down to a guess if, since the pair last agreed, no confirmed
+  inputs differed, one of them was left on a guess, and nothing shows that the other ran that tick on
+  the same inputs.
 - Different confirmed inputs are a difference even if the states match.
 - If a machine confirms two values for one input, the later one counts.
 - The match runs from the lowest tick in any record to the highest. Ticks are 0 to 2^56.

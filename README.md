@@ -35,9 +35,15 @@ Two machines part once, at their first lasting difference. The opening tick, the
 spread go by the first pair to do so. If others part later, a line that begins "Later" gives the
 next such tick, with its pairs and their causes, and counts the rest. `D` goes to each in turn.
 
-After a guess that was never redone, a pair only "may have parted". Under that headline, a line such
-as "The guess was at tick 1, by b (for q)" gives the earliest guess that counts, each machine that
-was left on one there, and the players whose inputs it had wrong or unconfirmed.
+A pair that parts on the same inputs does so "after different inputs" if their records confirm
+different inputs for one player on an earlier tick, since they last agreed or from the start if they
+never did. That tick may be missing or not final. Each record's last confirmation counts, and an
+input that only one confirms shows nothing. Under that headline, a line such as "The inputs differed
+at tick 1 (for p)" gives the earliest such tick for its pairs, and the players who differ there.
+
+Otherwise, after a guess that was never redone, a pair only "may have parted". Under that headline, a
+line such as "The guess was at tick 1, by b (for q)" gives the earliest guess that counts, each
+machine that was left on one there, and the players whose inputs it had wrong or unconfirmed.
 
 The viewer opens with the first machine chosen. But if that would hide the lane or the column of the
 first machine to part from an earlier one on the opening tick, that one is chosen instead.
@@ -172,11 +178,13 @@ Proved, for any records and patterns:
   pattern, the summary has a line that begins "Set aside", and any all-clear reads "No divergence
   outside the fields set aside".
 - **The headlines.** Each pair of the first parting gets a headline with that tick and its own cause:
-  different inputs, different results, or a guess that was never redone. There's no other such
-  headline. Results are never blamed if, since the pair last agreed, both recorded a run of a tick
-  and their last runs of it used different inputs. That leaves out a run that's missing, or was
-  rolled back and never redone: results can then be blamed even though the confirmed inputs differed
-  (a bug, in REVIEWS.md).
+  different inputs there or earlier, different results, or a guess that was never redone. There's no
+  other such headline.
+- **When inputs are blamed.** Any pair's cause is its inputs just when the two records' last
+  confirmations differ for some player, on a tick after their last agreement and up to their parting.
+  Nor are results blamed if both went on from runs of such a tick that used different inputs.
+- **Whose inputs differed.** If the first parting came after different inputs, the earliest such tick
+  of those pairs is found, with just the players who differ there.
 - **The warning.** If a pair of the first parting may have been apart on earlier ticks, the summary
   has a warning that goes back to the first of them. The warning's wording, with the ticks that it
   prints, is only tested. So are the summary's other words, counts and names.

@@ -71,6 +71,22 @@ pub spec fn have_dispute(first: Record, second: Record, tick: Tick) -> Bool {
   any player in 0..first.players.size { dispute(first, second, tick, player) }
 }
 
+pub fn disputed_players(first: Record, second: Record, tick: Tick) -> List<Size> {
+  claim every player: Size { result.has(player) == dispute(first, second, tick, player) }
+  claim result.is_empty() == not have_dispute(first, second, tick)
+
+  var players = List<Size>()
+  for player in 0..first.players.size {
+    if first.confirmed_input(tick, player) is some(ours)
+        and second.confirmed_input(tick, player) is some(theirs)
+        and ours != theirs {
+      players.push(player)
+    }
+  }
+
+  players
+}
+
 // One machine went on from a guess on this tick, and nothing shows that the other ran on the same
 // inputs.
 pub spec fn strays(first: Record, second: Record, tick: Tick) -> Bool {

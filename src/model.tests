@@ -9,7 +9,11 @@ import ./record { Standing, Tick }
 import ./record_file
 import ./spread { Reach }
 
-pub const match_count = 300
+pub const match_count = 400
+
+// This many of those log a state with every run.
+const full_match_count = 300
+
 pub const players: List<Text> = ["ann", "bo"]
 pub const fields: List<Text> = ["x", "y", "z"]
 
@@ -100,6 +104,18 @@ fn Match.strays(self, tick: Tick) -> Bool {
   used.any(inputs => inputs != used[0])
 }
 
+// The players for whom the machines confirmed more than one input between them.
+fn Match.disputed(self, tick: Tick) -> List<Text> {
+  var disputed = List<Text>()
+  for player, name in players {
+    if Set.of(@machines.filter_map(machine => machine.confirmed(tick, player))).size > 1 {
+      disputed.push(name)
+    }
+  }
+
+  disputed
+}
+
 pub fn Match.parting(self) -> Parting? { @partings().first() }
 
 // A pair parts once, at its own first lasting difference.
@@ -121,11 +137,18 @@ pub fn Match.partings(self) -> List<Parting> {
           if two.strays(earlier) { cause = :guess }
         }
 
+        first_dispute = ticks.first_where(other => {
+          verdict != :inputs_differ
+            and (last_agreed else -1) < other < tick
+            and not two.disputed(other).is_empty()
+        })
+
+        if first_dispute is not none { cause = :earlier_inputs }
         if verdict == :inputs_differ { cause = :inputs }
         first_guess = ticks.first_where(
           other => cause == :guess and other > (last_agreed else -1) and two.strays(other)
         )
-        pairs.push(Pair { first, second, cause, last_agreed, first_guess })
+        pairs.push(Pair { first, second, cause, last_agreed, first_guess, first_dispute })
       }
     }
 
@@ -133,6 +156,24 @@ pub fn Match.partings(self) -> List<Parting> {
   }
 
   partings
+}
+
+// The earliest tick whose inputs are the cause for a pair of the first parting, and the players
+// whose inputs differ there for any such pair.
+pub fn Match.dispute(self) -> (Tick, List<Text>)? {
+  start = try @parting()
+  for tick in 0..start.tick {
+    named = players.filter(name => start.pairs.any(pair => {
+      two = Match { ..self, machines: [@machines[pair.first], @machines[pair.second]] }
+      pair.cause == :earlier_inputs
+        and (pair.last_agreed else -1) < tick
+        and two.disputed(tick).has(name)
+    }))
+
+    if not named.is_empty() { return (tick, named) }
+  }
+
+  none
 }
 
 // A machine, by its position, and the players whose inputs it had wrong or unconfirmed.
@@ -263,9 +304,18 @@ pub fn random_match(seed: Int) -> Match {
   first = rng.below(3)
   last = first + rng.below(12)
   odds = [5, 12, 40, 400][rng.below(4)]
-  Match {
-    machines: List.filled_by(2 + rng.below(5), _ => random_machine(first, last, odds, edit rng)),
-    patterns: if seed % 2 == 0 { List<Text>() } else { random_patterns(edit rng) },
+  var machines = List.filled_by(2 + rng.below(5), _ => random_machine(first, last, odds, edit rng))
+  if seed % match_count >= full_match_count {
+    for edit machine in machines { machine.drop_states(edit rng) }
+  }
+
+  Match { machines, patterns: if seed % 2 == 0 { List<Text>() } else { random_patterns(edit rng) } }
+}
+
+// Keeps every confirmed input, each fourth tick's runs, and a few of the others.
+fn Machine.drop_states(edit self, edit rng: random.Rng) {
+  for edit line in @lines {
+    if line.tick % 4 != 0 and rng.below(6) != 0 { line.state = none }
   }
 }
 

@@ -23,6 +23,17 @@ pub spec fn may_be_apart(first: Record, second: Record, tick: Int) -> Bool {
   }
 }
 
+// Rule 16: the two confirmed different inputs since they last agreed, and before this tick.
+pub spec fn follows_dispute(first: Record, second: Record, tick: Tick) -> Bool {
+  any earlier: Tick { dispute_explains(first, second, earlier, tick) }
+}
+
+pub spec fn dispute_explains(first: Record, second: Record, earlier: Tick, tick: Tick) -> Bool {
+  earlier < tick
+    and may_be_apart(first, second, earlier)
+    and compare.have_dispute(first, second, earlier)
+}
+
 // Rule 1: a guess since the two last agreed would be enough to explain a difference on this tick.
 pub spec fn follows_guess(first: Record, second: Record, tick: Tick) -> Bool {
   any earlier: Tick { guess_explains(first, second, earlier, tick) }
@@ -62,9 +73,15 @@ fn last_agreement(first: Record, second: Record) -> Tick? {
   first.histories.keys().filter(tick => compare.of_pair(first, second, tick) == :agreed).max()
 }
 
-// Why two machines differ where they parted. With `guess` they had the same inputs there, but may
-// not have begun the tick from the same state.
-pub type Cause = inputs | results | guess
+// Why two machines differ where they parted. With `earlier_inputs` or `guess` they had the same
+// inputs there, but may not have begun the tick from the same state.
+pub type Cause = inputs | earlier_inputs | results | guess
+
+pub spec fn right_cause(first: Record, second: Record, tick: Tick) -> Cause {
+  if not have_same_inputs(first, second, tick) { return :inputs }
+  if follows_dispute(first, second, tick) { return :earlier_inputs }
+  if follows_guess(first, second, tick) { :guess } else { :results }
+}
 
 // Two machines that parted, by their positions among the records.
 pub data Pair {
@@ -74,6 +91,8 @@ pub data Pair {
   last_agreed: Tick?,
   // If the cause is `guess`, the earliest tick with a guess that counts.
   first_guess: Tick? = none,
+  // If it's `earlier_inputs`, the earliest tick with different confirmed inputs that count.
+  first_dispute: Tick? = none,
 }
 
 pub data Parting { tick: Tick, pairs: List<Pair> }
@@ -84,15 +103,25 @@ pub spec fn is_right(pair: Pair, records: [Record], tick: Tick) -> Bool {
   if not pair.first < pair.second < records.size { return false }
   (ours, theirs) = (records[pair.first], records[pair.second])
   part_at(ours, theirs, tick)
-    and (pair.cause == :inputs) == not have_same_inputs(ours, theirs, tick)
-    and (pair.cause == :guess)
-      == (have_same_inputs(ours, theirs, tick) and follows_guess(ours, theirs, tick))
+    and pair.cause == right_cause(ours, theirs, tick)
     and is_last_agreement(pair.last_agreed, ours, theirs)
     and if pair.cause == :guess {
       is_first_guess(pair.first_guess, ours, theirs, tick)
     } else {
       pair.first_guess is none
     }
+    and if pair.cause == :earlier_inputs {
+      is_first_dispute(pair.first_dispute, ours, theirs, tick)
+    } else {
+      pair.first_dispute is none
+    }
+}
+
+pub spec fn is_first_dispute(found: Tick?, first: Record, second: Record, tick: Tick) -> Bool {
+  disputed = found else return not follows_dispute(first, second, tick)
+  dispute_explains(first, second, disputed, tick) and every other: Tick {
+    if dispute_explains(first, second, other, tick) { disputed <= other }
+  }
 }
 
 pub spec fn is_first_guess(found: Tick?, first: Record, second: Record, tick: Tick) -> Bool {
@@ -305,11 +334,32 @@ fn parted_pair(records: [Record], first: Size, second: Size) -> PartedPair? {
   tick = try between(ours, theirs)
   var pair = Pair { first, second, cause: :inputs, last_agreed: last_agreement(ours, theirs) }
   if compare.of_pair(ours, theirs, tick) != :inputs_differ {
-    pair.first_guess = first_guess_since(pair.last_agreed, ours, theirs, tick)
-    pair.cause = if pair.first_guess is none { :results } else { :guess }
+    if first_dispute_since(pair.last_agreed, ours, theirs, tick) is some(disputed) {
+      (pair.cause, pair.first_dispute) = (:earlier_inputs, disputed)
+    } else {
+      pair.first_guess = first_guess_since(pair.last_agreed, ours, theirs, tick)
+      pair.cause = if pair.first_guess is none { :results } else { :guess }
+    }
   }
 
   PartedPair { tick, pair }
+}
+
+fn first_dispute_since(agreed: Tick?, first: Record, second: Record, tick: Tick) -> Tick? {
+  proved require is_last_agreement(agreed, first, second)
+  claim is_first_dispute(result, first, second, tick)
+
+  ticks = first.histories.keys().filter(earlier => {
+    not (agreed is some(last) and earlier <= last)
+      and earlier < tick
+      and not compare.disputed_players(first, second, earlier).is_empty()
+  })
+
+  prove every earlier: Tick {
+    ticks.has(earlier) == dispute_explains(first, second, earlier, tick)
+  }
+
+  ticks.min()
 }
 
 fn first_guess_since(agreed: Tick?, first: Record, second: Record, tick: Tick) -> Tick? {
@@ -343,7 +393,7 @@ pub proof fn blames_results_fairly(records: [Record], start: Parting, pair: Pair
   prove is_right(pair, records, start.tick)
 }
 
-// The harm, against rule 4: results or a guess are blamed though the records confirm different
+// The harm, against rule 16: results or a guess are blamed though the records confirm different
 // inputs since the two machines last agreed, or inputs are blamed though they don't.
 pub proof fn blames_inputs_fairly(records: [Record], found: Parting, pair: Pair) {
   require is_parting(found, records) and found.pairs.has(pair)

@@ -1,6 +1,7 @@
 // What was found, in words, for the top of the screen.
 import ./analysis { Analysis }
 import ./compare { all_agree, are_settled, have_same_inputs, right_verdict }
+import ./disputes { Dispute }
 import ./excerpts
 import ./guesses { Guess }
 import ./names
@@ -36,6 +37,8 @@ spec fn is_headline(line: Line, found: Analysis, tick: Tick, pair: Pair) -> Bool
   line.emphasis == :alarm
     and if not have_same_inputs(ours, theirs, tick) {
       line.text == "Worlds parted at tick {tick}: different inputs"
+    } else if parting.follows_dispute(ours, theirs, tick) {
+      line.text == "Worlds parted at tick {tick}, after different inputs"
     } else if parting.follows_guess(ours, theirs, tick) {
       line.text == "Worlds may have parted at tick {tick}, after a guess that was never redone"
     } else {
@@ -127,7 +130,12 @@ fn parted(found: Analysis, start: Parting, max_named: Size) -> List<Line> {
 
   // With three machines, pairs can part on one tick for different causes.
   var report = parted_by(:inputs, found, start, max_named)
-    + parted_by(:results, found, start, max_named)
+    + parted_by(:earlier_inputs, found, start, max_named)
+  if disputes.behind(start, found.records) is some(dispute) {
+    report.push(Line { text: dispute_text(found, dispute, max_named) })
+  }
+
+  report += parted_by(:results, found, start, max_named)
     + parted_by(:guess, found, start, max_named)
 
   // The proof is found without this, but only after a long search.
@@ -144,6 +152,12 @@ fn parted(found: Analysis, start: Parting, max_named: Size) -> List<Line> {
   }
 
   report
+}
+
+fn dispute_text(found: Analysis, dispute: Dispute, max_named: Size) -> Text {
+  players = names.distinct(found.players(), max_name_width)
+  named = dispute.players.map(player => copy players[player])
+  "The inputs differed at tick {dispute.tick} (for {first_few(named, max_named)})"
 }
 
 fn guess_text(found: Analysis, guess: Guess, max_named: Size) -> Text {
@@ -178,9 +192,10 @@ fn later_text(found: Analysis, next: Parting, max_named: Size) -> Text {
 }
 
 table later_words(cause: Cause) -> Str {
-  :inputs  => "parted: different inputs"
-  :results => "parted: same inputs, different results"
-  :guess   => "may have parted, after a guess that was never redone"
+  :inputs         => "parted: different inputs"
+  :earlier_inputs => "parted, after different inputs"
+  :results        => "parted: same inputs, different results"
+  :guess          => "may have parted, after a guess that was never redone"
 }
 
 fn warning(first: Int, start: Tick) -> Line {
@@ -207,6 +222,7 @@ fn parted_by(cause: Cause, found: Analysis, start: Parting, max_named: Size) -> 
   if pairs.is_empty() { return [] }
   text = match cause {
     :inputs => "Worlds parted at tick {start.tick}: different inputs"
+    :earlier_inputs => "Worlds parted at tick {start.tick}, after different inputs"
     :results => "Worlds parted at tick {start.tick}: same inputs, different results"
     :guess => "Worlds may have parted at tick {start.tick}, after a guess that was never redone"
   }

@@ -1,5 +1,5 @@
 import ./model
-import ./record { Version }
+import ./record { Record, Version }
 import ./record_file { Loaded }
 import ./sketches
 
@@ -64,6 +64,38 @@ test "only the earliest guesses that count as a cause are named" {
   for (drawn, told) in cases {
     expect guess_told(sketches.analyze(sketches.records(drawn))) == told
   }
+}
+
+test "the tick and the players whose inputs differed are the model's, under their headline" {
+  played = model.random_match(each(0..4 * model.match_count))
+  report = texts(played.analyze())
+  at = report.find_where(line => line.starts_with("The inputs differed"))
+  (tick, players) = played.dispute() else {
+    expect at is none
+    return
+  }
+
+  expect report[try at] == "The inputs differed at tick {tick} (for {model.listed(players)})"
+  expect report[(try at) - 2].ends_with(", after different inputs")
+}
+
+test "the players whose inputs differed are cut and counted" {
+  players = List.filled_by(6, player => "{"p".repeat(30)}{player}")
+  found = sketches.analyze(List.filled_by(2, index => {
+    var machine = Record("m{index}", players)
+    for player in 0..6 { machine.confirm(0, player, "{index * player}") }
+    machine.add_version(1, Version {
+      ..sketches.version("0", false, index),
+      inputs: players.map(_ => "0"),
+      is_guessed: players.map(_ => false),
+    })
+
+    machine
+  }))
+
+  cut = "…{"p".repeat(18)}"
+  (max_named, named) = each((3, "{cut}1, {cut}2, {cut}3 and 2 more"), (1, "{cut}1 and 4 more"))
+  expect lines(found, max_named)[2].text == "The inputs differed at tick 0 (for {named})"
 }
 
 test "a parting that follows unverified ticks may have begun in them" {

@@ -55,6 +55,7 @@ test "the first screen has the model's tick, headlines and verdicts" {
   expect screen.count("parted at tick") == Set.of(causes).size
   for (cause, headline) in [
     (Cause.inputs, "Worlds parted at tick {opening}: different inputs"),
+    (Cause.earlier_inputs, "Worlds parted at tick {opening}, after different inputs"),
     (Cause.results, "Worlds parted at tick {opening}: same inputs, different results"),
     (Cause.guess, "Worlds may have parted at tick {opening}, after a guess"),
   ] {
@@ -127,6 +128,7 @@ test "the summary has the model's second parting, and counts the rest" {
   )
   for (cause, words) in [
     (Cause.inputs, "parted: different inputs"),
+    (Cause.earlier_inputs, "parted, after different inputs"),
     (Cause.results, "parted: same inputs, different results"),
     (Cause.guess, "may have parted, after a guess that was never redone"),
   ] {
