@@ -68,8 +68,9 @@
   The two sides of a correction count as compared. Any that still look the same are numbered in
   sorted order, within their pane or row.
 - To keep a lane and the opening tick's first field on the screen, the lanes give way, then the
-  summary's lists name fewer than three, and then its lines are cut, shortest first. Inputs that
-  differ still come before that field, so enough of them push it out of sight.
+  summary's lists name fewer than three, then a summary of over 11 lines joins machines to their
+  headlines, and then its lines are cut, shortest first. Inputs that differ still come before that
+  field, so enough of them push it out of sight.
 - If the "Set aside" line is all that would push that field off, it takes the row of the rule below
   the summary.
 - The summary never wraps just after a cut name's leading `…`, and `+60 more (m)` is never cut.

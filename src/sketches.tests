@@ -6,6 +6,7 @@
 //     ?        still a guess, with x at 0
 //     g        still a guess, with x at 9
 //     !        guessed wrongly and never redone, with x at 9
+//     l        missing, but with another input confirmed
 //     -        missing
 import ./analysis { Analysis }
 import ./pattern { Pattern }
@@ -36,6 +37,7 @@ fn draw(machine: Str, player: Str, sketch: Str) -> Record {
       'c' => drawn.add_version(tick, version("0", false, 0))
       '?' => drawn.add_version(tick, version("0", true, 0))
       '!' => drawn.confirm(tick, 0, "0")
+      'l' => drawn.confirm(tick, 0, "1")
       'g' | '-' => {}
       else => panic("a sketch has only the marks above")
     }

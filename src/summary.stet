@@ -16,6 +16,9 @@ const usually_named = 3
 const max_name_width = 20
 const max_path_width = 48
 
+// On 80 by 24, this many lines and "Set aside" leave room for a lane and the first field.
+const max_lines = 11
+
 pub type Emphasis = alarm | all_clear | caution | plain
 pub data Line { text: Text, emphasis: Emphasis = :plain }
 
@@ -58,9 +61,31 @@ spec fn has_warning(report: [Line], found: Analysis, start: Parting) -> Bool {
   }
 }
 
-// The same lines, from the wording that names the most of each list to the one that names least.
+// The same lines, from the wording that names the most of each list to the one that names least. If
+// there are too many for a small screen, a last wording joins some.
 pub fn wordings(found: Analysis) -> List<List<Line>> {
-  List.filled_by(usually_named, fewer => lines(found, usually_named - fewer))
+  var reports = List.filled_by(usually_named, fewer => lines(found, usually_named - fewer))
+  limit = if found.patterns.is_empty() { max_lines } else { max_lines + 1 }
+  if reports.last() is some(briefest) and briefest.size > limit {
+    reports.push(joined(briefest, limit))
+  }
+
+  reports
+}
+
+// Puts the machines on their headline's line, from the top, until there are few enough lines.
+fn joined(take report: List<Line>, limit: Size) -> List<Line> {
+  var at = 0
+  while at < report.size and report.size > limit {
+    if report[at].emphasis == :alarm {
+      machines = report.remove(at + 1)
+      report[at].text.add(". {machines.text}")
+    }
+
+    at += 1
+  }
+
+  report
 }
 
 pub fn lines(found: Analysis, max_named: Size = usually_named) -> List<Line> {

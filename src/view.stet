@@ -67,11 +67,12 @@ fn summary_and_layout(state: App, found: Analysis, columns: Size, rows: Size) ->
 
   // Inputs that differ come ahead of that field, and there may be more than any room would hold.
   wanted = min_pane_rows + details.differing_input_count(found, cursor.opening_tick(found))
+  fewest_lines = state.summaries[state.summaries.size - 1].size
 
   // If the "Set aside" line is the one too many, it takes the rule's row.
-  has_rule = found.patterns.is_empty() or wanted + state.summaries[0].size != room + 1
+  has_rule = found.patterns.is_empty() or wanted + fewest_lines != room + 1
   if not has_rule { room += 1 }
-  pane_rows = if wanted + state.summaries[0].size <= room { wanted } else { min_pane_rows }
+  pane_rows = if wanted + fewest_lines <= room { wanted } else { min_pane_rows }
 
   var rest = rows - summary_view.show(state.summaries, columns, room - pane_rows)
   if has_rule {

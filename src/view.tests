@@ -583,6 +583,10 @@ fn wordy(drawn: [Str], length: Size) -> Analysis {
   Analysis.of(sketches.records(drawn).map(plain => {
     var record = Record("{name}{plain.machine}", List.filled_by(5, player => "{name}{player}"))
     for tick, history in plain.histories {
+      if history.versions.is_empty() and history.confirmed[0] is some(input) {
+        for player in 0..5 { record.confirm(tick, player, input) }
+      }
+
       for run in history.versions {
         record.add_version(tick, Version {
           ..run,
@@ -607,10 +611,12 @@ test "a guess and a later parting among long names leave room for a lane and the
   expect told.contains("may have parted, after a guess")
 }
 
+// From seed 60 on, inputs may differ before the first parting too.
 fn crowded_match(seed: Size) -> Analysis {
   var rng = random.new(u64(seed))
-  drawn = List.filled_by(2 + seed / 2, _ => {
-    marks = ["00g", "001i", "00g", "001i"].map(choices => Char(choices[rng.below(choices.size)]))
+  early = if seed < 60 { "00g" } else { "00gl" }
+  drawn = List.filled_by(2 + seed % 60 / 2, _ => {
+    marks = [early, "001i", "00g", "001i"].map(choices => Char(choices[rng.below(choices.size)]))
     "c{marks[0]}{marks[1]}{marks[2]}{marks[3]}"
   })
 
@@ -619,7 +625,7 @@ fn crowded_match(seed: Size) -> Analysis {
 
 test "a lane, the first field and each line's start are on the screen, however the machines part" {
   var most_lines = 0
-  for seed in 0..60 {
+  for seed in 0..120 {
     found = crowded_match(seed)
     (report, screen) = (summary.lines(found), after("", found).1)
     expect screen.contains("\n▸") and screen.contains("\n» ") and screen.contains("q quit")
@@ -627,13 +633,13 @@ test "a lane, the first field and each line's start are on the screen, however t
     most_lines = max(most_lines, report.size)
   }
 
-  expect most_lines == 11  // That's every line that a summary can have with no patterns.
+  expect most_lines == 14  // That's every line that a summary can have with no patterns.
 }
 
 test "the patterns' line fits beside a lane and the first field, however the machines part" {
   patterns = List.filled_by(5, index => "{"p".repeat(200)}{index}")
   var most_lines = 0
-  for seed in 0..60 {
+  for seed in 0..120 {
     found = crowded_match(seed).setting_aside(sketches.patterns(patterns.map(text => text[..])))
     (report, screen) = (summary.lines(found), after("", found).1)
     expect screen.contains("\nSet aside") and screen.contains("\n▸") and screen.contains("\n» ")
@@ -642,7 +648,17 @@ test "the patterns' line fits beside a lane and the first field, however the mac
     most_lines = max(most_lines, report.size)
   }
 
-  expect most_lines == 12
+  expect most_lines == 15
+}
+
+test "with all four causes, machines share their headlines' rows only if the screen is short" {
+  found = sketches.analyze(sketches.records(["c000", "000i", "00i", "0l1", "002", "0g3"]))
+  screen = after("", found).1
+  expect screen.starts_with(
+    "Worlds parted at tick 2: different inputs. Machines: m0 ≠ m2 and 4 more"
+  )
+  expect screen.count("Machines: ") == 4 and screen.contains("\n» x")
+  expect after("", found, (80, 30)).1.count("\nMachines: ") == 4
 }
 
 test "causes, guesses and later partings go by the fields that aren't set aside" {
