@@ -1006,6 +1006,17 @@ test "rounded or cut, the sides of a correction have the model's marks, and look
   }) == (numbers[0] != numbers[1])
 }
 
+test "a number that's cut keeps its exponent" {
+  tiny = "5.551115123125783e-17"
+  (other, cut, rounded) = each(("0.0", "0.0", "0.0"), (tiny, "5.551115123…e-17", "≈5.551e-17"))
+  found = sketches.of_states(
+    [other, tiny, other].map(value => `{"players":{"ann":{"velocity":` + value + "}}}")
+  )
+  start = "{if other == tiny { "" } else { "» " }}players.ann.velocity"
+  expect has_row(after("r", found).1, "{start} {rounded} ≈5.551e-17 {rounded}")
+  expect has_row(after("", found).1, "{start} {cut} 5.551115123…e-17 {cut}")
+}
+
 test "r moves nothing and changes nothing above the panes, and a second r undoes it" {
   states = ["1.23456", "2.34567"].map(value => state_of(List.filled(40, value)))
   found = sketches.analyze(pair_with(states[0], states[1], tick_count: 3), [each("f0", "other")])
