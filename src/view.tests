@@ -1017,6 +1017,85 @@ test "a number that's cut keeps its exponent" {
   expect has_row(after("", found).1, "{start} {cut} 5.551115123…e-17 {cut}")
 }
 
+data Scaled { digits: Text, exponent: Text }
+
+fn Scaled.written(self) -> Text { @digits + @exponent }
+
+// Each number but the first is like an earlier one, with other digits or another exponent, or with
+// no change at all.
+fn similar_numbers(seed: Int, count: Size) -> List<Scaled> {
+  var rng = random.new(u64(seed))
+  exponents = ["e-17", "e-16", "e-7", "E+308", "e5", "e-4932", ""]
+  start = ["5.", "-5.", "{"5".repeat(30)}."][rng.below(3)]
+  var numbers: List<Scaled> = [
+    Scaled {
+      digits: start + "0".repeat([8, 16, 70][rng.below(3)]),
+      exponent: exponents[rng.below(6)],
+    },
+  ]
+  for index in 1..count {
+    var number = numbers[rng.below(index) * (seed % 2)]
+    at = start.size + rng.below(number.digits.size - start.size)
+    match rng.below(6) {
+      0 => number.exponent = exponents[rng.below(7)]
+      1 => number.digits.truncate(at + 1)
+      2 => {}
+      else => number.digits = "{number.digits[..at]}{rng.below(3)}{number.digits[at + 1..]}"
+    }
+
+    numbers.push(number)
+  }
+
+  numbers
+}
+
+fn expect_exponents(cells: [Text], numbers: [Scaled]) {
+  for index, cell in cells {
+    at = cell.bytes.find_where(byte => byte is 'e' | 'E') else cell.size
+    expect cell[at..] == numbers[index].exponent
+    expect cell == numbers[index].written() or cell.contains("…") or cell.starts_with("≈")
+  }
+}
+
+test "every number in Fields keeps its exponent, and only equal compared ones look the same" {
+  seed = each(0..300)
+  numbers = similar_numbers(seed, 2 + seed % 11)
+
+  // The last machine may be on a guess, and so not compared.
+  compared = numbers.size - if seed % 3 == 0 { 1 } else { 0 }
+  var records = sketches.records(numbers.map(_ => ""))
+  for index, number in numbers {
+    run = sketches.version(number.written(), index >= compared, 0)
+    records[index].add_version(0, Version { ..run, state: state_of([number.written()]) })
+  }
+
+  // Every machine has a column, of about the least width.
+  screen = after(each("", "r"), sketches.analyze(records), (max(80, 14 + 16 * numbers.size), 40)).1
+  for label in ["f0", "ann"] {
+    row = try screen.lines().map(line => parts_of(line)).last_where(parts => parts.has(label))
+    cells = row.last_items(numbers.size)
+    expect_exponents(cells, numbers)
+    for index in 0..compared {
+      for other in 0..index {
+        expect (cells[index] == cells[other]) == (numbers[index] == numbers[other])
+      }
+    }
+  }
+}
+
+test "both sides of a correction keep their exponents, and look different" {
+  numbers = similar_numbers(each(0..300), 2)
+  if numbers[0] == numbers[1] { return }
+
+  found = sketches.analyze(corrected(numbers[0].written(), numbers[1].written()))
+  row = try after(each("\t", "r\t"), found).1
+    .lines()
+    .first_where(line => line.starts_with("    x "))
+  [_, before, _, now] = parts_of(row) else panic("a change has two sides")
+  expect_exponents([before, now], numbers)
+  expect before != now
+}
+
 test "r moves nothing and changes nothing above the panes, and a second r undoes it" {
   states = ["1.23456", "2.34567"].map(value => state_of(List.filled(40, value)))
   found = sketches.analyze(pair_with(states[0], states[1], tick_count: 3), [each("f0", "other")])
