@@ -86,6 +86,8 @@
 - `≈` is enough to tell two values apart, so `1.5004` beside `1.500` is `≈1.500`. A value that isn't
   final and confirmed isn't compared, so it may round to the same text as another.
 - A rounded number that's still too long is cut, or numbered, after its `≈`.
+- A cut keeps an exponent only if the whole value is a number. An input that's a list or an object is
+  cut as text in Fields.
 - A bad line refuses its whole file, with the line's number and exit code 1. That includes unknown
   members, a player with no input, nesting past 100 levels and half of a surrogate pair. But a last
   line that has no newline and isn't JSON is left out, with a warning on the screen.

@@ -65,7 +65,9 @@ order that they were reached.
 
 A character that can't be seen by itself, such as a no-break space or a combining accent, is spelled
 out as `\u00a0`. A path or a value that's too long keeps the parts that tell it from the others, with
-`…` for the rest. Any that would still look the same are numbered `#1`, `#2` and so on.
+`…` for the rest. Any that would still look the same are numbered `#1`, `#2` and so on. A number
+keeps its whole exponent, as in `5.551115123…e-17`, unless its cell has no room both for that and to
+tell it from the others.
 
 | Key | Action |
 |-|-|

@@ -1,5 +1,6 @@
 // Cuts the texts of a pane to fit, so that different ones never look the same, and equal ones do.
-// A text's *forks* are the places where it first differs from each of the others.
+// A text's *forks* are the places where it first differs from each of the others. A number
+// keeps its exponent, without which it would read as another size.
 import unicode
 import ./names
 import ./values
@@ -13,7 +14,8 @@ const min_piece_width = 3
 pub fn of_paths(paths: [Text], width: Size) -> List<Text> {
   cuts = names.shortened(paths, width)
   if ambiguous(paths, cuts).is_empty() { return cuts }
-  numbered(paths, around_forks(paths.map(path => values.visible(path)), width), width)
+  spelled = paths.map(path => values.visible(path))
+  numbered(paths, around_forks(spelled, (path, forks) => keeping(path, forks, width)), width)
 }
 
 // The last answer of `of_paths`. The view runs several times for each key, and a large state's
@@ -33,14 +35,17 @@ pub fn of_values(texts: [Text], width: Size) -> List<Text> {
   if texts.all(text => unicode.display_width(text) <= width) { return texts }
 
   cuts = from_first_fork(texts, width)
+  endings = texts.map(text => "…{kept_exponent(text, width)}")
   hides_fork = any first, cut in cuts {
     any second, other in cuts {
-      (cut == other or (cut.strip_suffix("…") is some(start) and other.starts_with(start)))
+      (cut == other
+          or (cut.strip_suffix(endings[first]) is some(start) and other.starts_with(start)))
         and texts[first] != texts[second]
     }
   }
 
-  if hides_fork { numbered(texts, around_forks(texts, width), width) } else { cuts }
+  if not hides_fork { return cuts }
+  numbered(texts, around_forks(texts, (text, forks) => value_keeping(text, forks, width)), width)
 }
 
 // Long values often differ only near their ends, so this drops their shared start to make room.
@@ -57,27 +62,40 @@ pub fn from_first_fork(texts: [Text], width: Size) -> List<Text> {
   // Dropping one character for an ellipsis would gain nothing.
   is_worth_it = dropped > 0 and texts[0][..dropped].char_count() > 1
   texts.map(text => {
+    exponent = kept_exponent(text, width)
     if not is_worth_it or unicode.display_width(text) <= width {
-      return unicode.truncate(text, width)
+      return cut_before(exponent, text, width)
     }
 
     rest = "…{text[dropped..]}"
 
     // If that leaves room, keep more of the start. A character may be two columns wide, or none.
     if unicode.display_width(rest) < width { return unicode.truncate_start(text, width) }
-    unicode.truncate(rest, width)
+    cut_before(exponent, rest, width)
   })
 }
 
-// Cuts out what lies between each text's forks.
-fn around_forks(texts: [Text], width: Size) -> List<Text> {
+// Returns a number's exponent, if it has one that fits beside an ellipsis.
+fn kept_exponent(value: Str, width: Size) -> Str {
+  if value.get(0) is not some('-' | '0'..='9') { return "" }
+  start = value.bytes.find_where(byte => byte is 'e' | 'E') else return ""
+  if value.size - start < width { value[start..] } else { "" }
+}
+
+// Cuts the end of a text, but for this much of it.
+fn cut_before(ending: Str, text: Str, width: Size) -> Text {
+  unicode.truncate(text.trim_suffix(ending), width - ending.size) + ending
+}
+
+// Finds each text's forks, and has `cut` take out what lies between them.
+fn around_forks(texts: [Text], cut: fn(Str, [Size]) -> Text) -> List<Text> {
   order = List.filled_by(texts.size, index => index).sorted_by(index => texts[index][..])
   sorted: List<Str> = order.map(index => texts[index][..])
   (before, after) = (forks_with_earlier(sorted), forks_with_earlier(sorted.reversed()))
 
   var cuts = texts.map(_ => Text())
   for rank, index in order {
-    cuts[index] = keeping(texts[index], before[rank] + after[order.size - 1 - rank], width)
+    cuts[index] = cut(texts[index], before[rank] + after[order.size - 1 - rank])
   }
 
   cuts
@@ -129,6 +147,14 @@ fn keeping(text: Str, take forks: List<Size>, width: Size) -> Text {
   }
 
   cut
+}
+
+fn value_keeping(value: Str, forks: [Size], width: Size) -> Text {
+  exponent = kept_exponent(value, width)
+  if exponent.is_empty() { return keeping(value, forks, width) }
+
+  digits = value.trim_suffix(exponent)
+  keeping(digits, forks.filter(fork => fork < digits.size), width - exponent.size) + exponent
 }
 
 fn piece(text: Str, starts: [Size], index: Size) -> Str {

@@ -22,3 +22,23 @@ test "values are numbered only if their cuts are the same, and equal ones share 
   expect cuts.map(cut => cut.starts_with("#")) == [true, true, false, false, true, true]
   expect cuts[0] != cuts[1] and cuts[..2] == cuts[4..]
 }
+
+test "only a number has an exponent, and it's lost only if there's no room for it" {
+  (value, cut) = each(
+    ("-1.234567890E+308", "-1.23…E+308"),
+    (`"1.234567890e-17"`, `"1.2345678…`),
+    ("1.2e-12345678", "…e-12345678"),
+    ("1.2e-123456789", "1.2e-12345…"),
+  )
+  expect of_values([value], 11) == [cut]
+}
+
+test "numbers fit and look different, however long their exponents" {
+  (width, exponent) = (each(13..=20), "e-{"1".repeat(each(1..=24))}")
+  texts = ["11", "12", "21"].flat_map(digits => {
+    ["", "2"].map(last => "5.555555{digits[..1]}555555{digits[1..]}555{exponent}{last}")
+  })
+
+  cuts = of_values(texts, width)
+  expect Set.of(cuts).size == texts.size and cuts.all(cut => unicode.display_width(cut) <= width)
+}

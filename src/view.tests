@@ -327,7 +327,7 @@ fn similar_texts(seed: Int, count: Size) -> List<Text> {
 fn parts_of(row: Str) -> List<Text> {
   var parts = List<Text>(), number = ""
   for word in row.words() {
-    if word.starts_with("#") {
+    if word.trim_prefix("≈").starts_with("#") {
       number = "{word} "
     } else {
       parts.push(replace(edit number, "") + word)
