@@ -1128,6 +1128,43 @@ test "Enter shows long values in full" {
   expect after("j\r", sketches.analyze(records)).1.contains("1{"a".repeat(50)}z")
 }
 
+// Returns the rows of the open box, without the blanks after them.
+fn box_rows(screen: Str) -> List<Text> {
+  rows = screen.lines()
+  top = rows.find_where(row => row.contains("╭")) else panic("a box is open")
+  bottom = rows.find_where(row => row.contains("╰")) else panic("a box is open")
+  rows[top + 1..bottom].map(row => {
+    inside = row.cut_text("│ ").1 else panic("a box has sides")
+    copy inside.cut_text(" │").0.cut_text(" ┃").0.trim_end()
+  })
+}
+
+// Returns the box that Enter opens on x, which has these strings on a and b.
+fn in_full(a: Str, b: Str) -> List<Text> {
+  records = pair_with(json.object().put("x", a).finish(), json.object().put("x", b).finish())
+  box_rows(after("j\r", sketches.analyze(records)).1)
+}
+
+fn board(piece: Size) -> Text { "{" ".repeat(piece)}#{" ".repeat(199 - piece)}" }
+
+fn board_rows(piece: Size) -> List<Text> {
+  ["\"{"␣".repeat(71)}", "{"␣".repeat(piece - 71)}#{"␣".repeat(142 - piece)}", "{"␣".repeat(57)}\""]
+}
+
+test "Enter shows every cell of a board of spaces, in Fields and in a correction" {
+  expect in_full(board(100), board(110)) == ["x", "a"] + board_rows(100) + ["b"] + board_rows(110)
+
+  found = sketches.analyze(corrected(json.quote(board(100)), json.quote(board(110)), guess: "0"))
+  expect box_rows(after("\tjj\r", found).1)[2..] == board_rows(100) + ["→"] + board_rows(110)
+}
+
+test "in full, one space looks different from two, wherever they fall" {
+  letters = "a".repeat(each(0..150))
+  rows = in_full("{letters} end", "{letters}  end")
+  second = try rows.find("b")
+  expect rows[2..second] != rows[second + 1..]
+}
+
 test "a name can't send codes to the terminal" {
   records = sketches.records(["0"]) + [Record("\x1b[2J", ["ann"])]
   expect not after(each("", "\tm", "\r"), sketches.analyze(records)).1.contains("\x1b")
