@@ -1165,6 +1165,58 @@ test "in full, one space looks different from two, wherever they fall" {
   expect rows[2..second] != rows[second + 1..]
 }
 
+// Runs of spaces, among characters that are wide, unseen, joined or used by the box itself.
+fn spaced_text(edit rng: random.Rng) -> Text {
+  chars = [
+    " ",
+    " ",
+    " ",
+    "z",
+    "z",
+    "界",
+    "␣",
+    "→",
+    "\"",
+    "\\",
+    "\t",
+    "\u{a0}",
+    "👍",
+    "🏽",
+    "🇦",
+    "ा",
+  ]
+  List
+    .filled_by(rng.below(12), _ => {
+      chars[rng.below(chars.size)].repeat(1 + rng.below([1, 3, 80][rng.below(3)]))
+    })
+    .join("")
+}
+
+fn read_back(rows: [Text]) -> Text { rows.join("").replace("␣", " ") }
+
+test "a path and its values can be read back exactly from the box, however wide it is" {
+  var rng = random.new(u64(each(0..100)))
+  (key, ours, theirs) =
+    ("k.{spaced_text(edit rng)}", spaced_text(edit rng), spaced_text(edit rng) + "!")
+  states = [ours, theirs].map(text => json.object().put(key, text).finish())
+  var records = pair_with(states[1], states[1])
+  records[0].add_version(0, Version { ..sketches.version("0", false, 0), state: states[0] })
+  found = sketches.analyze(records)
+  size = (each(33, 80, 200), 200)
+
+  rows = box_rows(after("j\r", found, size).1)
+  (a, b) = (try rows.find("a"), try rows.find("b"))
+  expect json.try_decode<List<Text>>(read_back(rows[..a])) == [key]
+  expect json.try_decode<Text>(read_back(rows[a + 1..b])) == ours
+  expect json.try_decode<Text>(read_back(rows[b + 1..])) == theirs
+
+  change = read_back(box_rows(after("\tjj\r", found, size).1))
+  expect change.starts_with(read_back(rows[..a]))
+  expect [" → ", "→"].any(arrow => {
+    change.ends_with(read_back(rows[b + 1..]) + arrow + read_back(rows[a + 1..b]))
+  })
+}
+
 test "a name can't send codes to the terminal" {
   records = sketches.records(["0"]) + [Record("\x1b[2J", ["ann"])]
   expect not after(each("", "\tm", "\r"), sketches.analyze(records)).1.contains("\x1b")
