@@ -38,6 +38,7 @@
     that would round to the same text stay as written, as does any value there that equals one.
 16. The summary never blames results or a guess for a pair whose confirmed inputs differed between
     their last agreement and their parting, and never blames inputs that didn't differ.
+17. "In full" never shows two different values of a row alike.
 
 ## Other rules
 - A difference is lasting if the two machines never agree again, so one on the last tick that they
@@ -88,6 +89,8 @@
 - A rounded number that's still too long is cut, or numbered, after its `≈`.
 - A cut keeps an exponent only if the whole value is a number. An input that's a list or an object is
   cut as text in Fields.
+- "In full" wraps where a line is full, even inside a word. If a change doesn't fit on one line, its
+  `→` gets a line of its own between the two sides.
 - A bad line refuses its whole file, with the line's number and exit code 1. That includes unknown
   members, a player with no input, nesting past 100 levels and half of a surrogate pair. But a last
   line that has no newline and isn't JSON is left out, with a warning on the screen.

@@ -69,6 +69,9 @@ out as `\u00a0`. A path or a value that's too long keeps the parts that tell it 
 keeps its whole exponent, as in `5.551115123…e-17`, unless its cell has no room both for that and to
 tell it from the others.
 
+`Enter` opens "In full", which has every character of a row's path and values. A space there is drawn
+as `␣` if it's next to another or at either end of a line, and a real `␣` is spelled out as `\u2423`.
+
 | Key | Action |
 |-|-|
 | `←` `→` or `h` `l`, `[` `]`, `Home` `End` | Move by a tick, by a screen, or to either end |

@@ -4,10 +4,17 @@ import extra/tui { Run, Style }
 import ./analysis { Analysis }
 import ./app { App }
 import ./compare { Verdict }
+import ./details { Cell }
 import ./excerpts
 import ./lanes { Mark }
 import ./record { Standing }
 import ./summary_view
+import ./wrapping
+
+const box_width = 76
+
+// A border and a space on each side.
+const frame_width = 4
 
 // A longer list of patterns scrolls, and a wider one is cut to leave room for its mark.
 const max_pattern_rows = 12
@@ -23,13 +30,14 @@ const keys = """
   ~  a field set aside. In a pattern, * is any name and [*] any position
   """
 
-pub fn show(edit state: App, edit found: Frozen<Analysis>) {
+pub fn show(edit state: App, edit found: Frozen<Analysis>, screen_width: Size) {
   dialog = state.dialog else return
-  ui.dialog(dialog.name, "{dialog.title} (Esc closes)", width: :fixed(76), () => {
+  ui.dialog(dialog.name, "{dialog.title} (Esc closes)", width: :fixed(box_width), () => {
     match dialog {
       :help => help()
       :go_to => go_to(edit state, found.value)
-      :whole_row => whole_row(state, found.value)
+      :whole_row =>
+        whole_row(state, found.value, max(min(screen_width, box_width) - frame_width, 1))
       :add_pattern => add_pattern(edit state, edit found)
       :patterns => patterns(edit state, edit found)
     }
@@ -84,12 +92,25 @@ fn patterns(edit state: App, edit found: Frozen<Analysis>) {
   if ui.is_pressed(:enter) { state.remove_chosen_pattern(edit found) }
 }
 
-fn whole_row(state: App, found: Analysis) {
+// It's told its width, since the box wouldn't scroll what a `ui.with_size` holds.
+fn whole_row(state: App, found: Analysis, width: Size) {
   sheet = state.sheet(found)
   row = sheet.rows[state.row]
-  ui.text(row.label.trim(), style: Style { bold: true })
+  show_rows(wrapping.rows(row.label.trim_start(), width), Style { bold: true })
   for index, cell in row.cells {
-    ui.text(sheet.headings[index], style: Style { color: :cyan })
-    ui.text(cell.in_full(), style: Style { dim: not cell.is_compared })
+    show_rows(wrapping.rows(sheet.headings[index], width), Style { color: :cyan })
+    show_rows(cell_rows(cell, width), Style { dim: not cell.is_compared })
   }
+}
+
+// If a change has to wrap, each side begins a row, so that they line up.
+fn cell_rows(cell: Cell, width: Size) -> List<Text> {
+  rows = wrapping.rows(cell.in_full(), width)
+  before = cell.before else return rows
+  if rows.size == 1 { return rows }
+  wrapping.rows(before, width) + [details.arrow.trim()] + wrapping.rows(cell.text, width)
+}
+
+fn show_rows(rows: [Text], style: Style) {
+  for row in rows { ui.label(row, style: style) }
 }

@@ -12,29 +12,39 @@ pub fn canonical(node: json.Node) -> Value {
   text
 }
 
+// The screen drops all but the first 16 characters of a grapheme, and text beside one may join it.
+const max_grapheme_chars = 14
+
 // Rule 3: spells out, as JSON would, each character that could pass for another or for none.
 pub fn visible(text: Str) -> Text {
   if text.bytes.all(byte => byte is ' '..='~') { return text }
 
+  is_normal = unicode.nfc(text) == text
   var shown = "", previous: Char = ' '
-  for char in text.chars {
-    if char is ' '..='~' or stands_out(char, previous) {
-      shown.push_char(char)
-    } else {
-      for unit in "{char}".to_utf16() { shown.add("\\u{Int(unit).hex(4)}") }
-    }
+  for grapheme in unicode.graphemes(text) {
+    var count = 0
+    for char in grapheme.chars {
+      count += 1
+      if char is ' '..='~'
+          or (count <= max_grapheme_chars and stands_out(char, previous, is_normal)) {
+        shown.push_char(char)
+      } else {
+        for unit in "{char}".to_utf16() { shown.add("\\u{Int(unit).hex(4)}") }
+      }
 
-    previous = char
+      previous = char
+    }
   }
 
   shown
 }
 
-fn stands_out(char: Char, previous: Char) -> Bool {
+// If the whole text is in normal form, so is each character, which is slow to check by itself.
+fn stands_out(char: Char, previous: Char, is_normal: Bool) -> Bool {
   unicode.is_printable(char)
     and not unicode.is_default_ignorable(char)
     and unicode.char_width(char) > 0
-    and unicode.nfc("{char}") == "{char}"
+    and (is_normal or unicode.nfc("{char}") == "{char}")
     and unicode.compose_chars(previous, char) is none
 }
 

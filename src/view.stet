@@ -25,11 +25,12 @@ table jump_keys(landmark: Landmark) -> (Char, Char) {
 
 // The analysis is only replaced when the patterns change.
 pub fn show(edit state: App, edit found: Frozen<Analysis>) {
-  main_screen(edit state, found.value)
-  dialogs.show(edit state, edit found)
+  width = main_screen(edit state, found.value)
+  dialogs.show(edit state, edit found, width)
 }
 
-fn main_screen(edit state: App, found: Analysis) {
+// Returns the screen's width.
+fn main_screen(edit state: App, found: Analysis) -> Size {
   // A notice lasts until the next key.
   ui.intercept_keys(_ => {
     state.notice.clear()
@@ -37,7 +38,9 @@ fn main_screen(edit state: App, found: Analysis) {
     false
   })
 
+  var width: Size = 0
   ui.with_size((columns, rows) => {
+    width = columns
     layout = summary_and_layout(state, found, columns, rows)
     if state.is_opening {
       with_column = sheet_view.machines_in_sight(details.fields(found, state.tick), columns)
@@ -58,6 +61,7 @@ fn main_screen(edit state: App, found: Analysis) {
   if ui.is_pressed(:char('x')) { state.ask_for_pattern(found) }
   if ui.is_pressed(:char('X')) { (state.dialog, state.pattern_row) = (:patterns, 0) }
   if ui.is_pressed(:char('q')) { ui.quit() }
+  width
 }
 
 // Draws the summary and its rule, and returns the lanes' share of the rest. The lanes, and then the

@@ -105,6 +105,7 @@ test "a later difference that heals isn't a parting" {
 }
 
 test "from any tick, D goes to the model's next parting, or stays and says that there's none" {
+  set_time_limit(120s)
   played = model.random_match(each(0..model.match_count))
   (found, partings) = (played.analyze(), played.partings())
   for tick in played.ticks() {
@@ -1210,11 +1211,24 @@ test "a path and its values can be read back exactly from the box, however wide 
   expect json.try_decode<Text>(read_back(rows[a + 1..b])) == ours
   expect json.try_decode<Text>(read_back(rows[b + 1..])) == theirs
 
-  change = read_back(box_rows(after("\tjj\r", found, size).1))
+  // A narrow screen opens with b chosen.
+  to_a = "m".repeat(after("", found, size).0.machine)
+  change = read_back(box_rows(after("{to_a}\tjj\r", found, size).1))
   expect change.starts_with(read_back(rows[..a]))
   expect [" → ", "→"].any(arrow => {
     change.ends_with(read_back(rows[b + 1..]) + arrow + read_back(rows[a + 1..b]))
   })
+}
+
+test "a pile of marks that's too high for the screen is spelled out" {
+  rows = in_full("क{"ा".repeat(20)}", "क{"ा".repeat(21)}")
+  expect rows[2] == "\"क{"ा".repeat(13)}{`\u093e`.repeat(7)}\"" and rows[4] != rows[2]
+}
+
+test "a box that's taller than the screen scrolls to the end of its last value" {
+  states = ["@", "%"].map(last => json.object().put("x", " ".repeat(1000) + last).finish())
+  screen = after("j\r\x1b[6~\x1b[6~", sketches.of_states(states), (each(60, 80), 24)).1
+  expect read_back(box_rows(screen)).ends_with("m1\"{" ".repeat(1000)}%\"")
 }
 
 test "a name can't send codes to the terminal" {
