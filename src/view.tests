@@ -916,6 +916,42 @@ test "a correction's change is rounded, but not its inputs, or the row in full" 
   expect after("r\tjj\r", found).1.contains("1.23456 → 2.71828")
 }
 
+fn buttons(jumps: Bool) -> Text {
+  `{"down":false,"fire":false,"jump":` + "{jumps}" + `,"left":false,"right":false,"up":false}`
+}
+
+fn run_with_buttons(q_jumps: Bool, is_guessed: Bool, x: Int) -> Version {
+  Version { ..run_with_q("0", is_guessed, x), inputs: [buttons(false), buttons(q_jumps)] }
+}
+
+// Returns the rows of Corrections, with just the label of each that lists inputs.
+fn corrections_on(screen: Str) -> List<Text> {
+  pane = screen.cut_text("(? follows a guess)").1 else panic("Corrections is open")
+  pane.cut_text("←→").0
+    .lines()
+    .map(row => row.cut_text("p=").0.words().list().join(" "))
+    .filter(row => not row.is_empty())
+}
+
+test "Corrections names the button that a guess had wrong" {
+  var a = Record("a", ["p", "q"]), b = Record("b", ["p", "q"])
+  a.add_version(0, run_with_buttons(false, true, 0))
+  b.add_version(0, run_with_buttons(true, false, 1))
+
+  (first, redo, confirmed) = ("first run, line 1", "redo 1, line 1", "confirmed inputs")
+  jump = "input q.jump false → true"
+  var redone = a, told = a, unchanged = a
+  redone.add_version(0, run_with_buttons(true, false, 1))
+  told.confirm(0, 1, buttons(true))
+  unchanged.add_version(0, run_with_buttons(false, false, 0))
+
+  panes =
+    [redone, told, unchanged].map(own => corrections_on(after("\t", sketches.analyze([own, b])).1))
+  expect panes[0] == [first, redo, jump, "x 0 → 1", confirmed]
+  expect panes[1] == [first, confirmed, jump]
+  expect panes[2] == [first, redo, confirmed]
+}
+
 test "rounding lasts through moves and changes of patterns, and an r in a box is just a letter" {
   records = pair_with(`{"camera":1.11111}`, `{"camera":2.22222}`, tick_count: 4)
   found = sketches.analyze(records, ["camera"])
