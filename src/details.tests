@@ -1,4 +1,5 @@
 import json
+import random
 import unicode
 import ./model
 import ./record { Version }
@@ -188,6 +189,83 @@ test "a wrong guess that was never redone is shown beside the truth" {
     " first run, line 1: ann=1?",
     " confirmed inputs: ann=0",
   ]
+}
+
+// An input as it's written, and its parts, each with what follows the player in its path.
+data Input { written: Text, parts: List<(Text, Text)> }
+
+const sample_inputs: List<Input> = [
+  Input { written: "1", parts: [("", "1")] },
+  Input { written: "1.0", parts: [("", "1.0")] },
+  Input { written: "null", parts: [("", "null")] },
+  Input { written: `{}`, parts: [("", `{}`)] },
+  Input { written: "[1,[]]", parts: [("[0]", "1"), ("[1]", "[]")] },
+  Input { written: `{"a":1,"b":{"c":2}}`, parts: [(".a", "1"), (".b.c", "2")] },
+  Input { written: `{"a":1,"b":{"c":"2"}}`, parts: [(".a", "1"), (".b.c", `"2"`)] },
+  Input { written: `{"a":null,"b.c":2}`, parts: [(".a", "null"), (`["b.c"]`, "2")] },
+]
+
+const player_names: List<Text> = ["p", "p.a", "q\u{200b}"]
+const player_paths: List<Text> = ["p", `["p.a"]`, `["q\u200b"]`]
+
+// The rows that are due when each player's input goes from one to the other, sorted.
+fn due_rows(earlier: [Input], later: [Input]) -> List<Text> {
+  var rows = Set<Text>()
+  for player, name in player_paths {
+    (was, now) = (Map.of_pairs(earlier[player].parts), Map.of_pairs(later[player].parts))
+    for part in was.keys() + now.keys() {
+      if was.get(part) != now.get(part) {
+        rows.add(
+          "   input {name}{part}: {was.get(part) else "(absent)"} → {now.get(part) else "(absent)"}"
+        )
+      }
+    }
+  }
+
+  rows.keys().sorted()
+}
+
+test "Corrections has a row for just the parts of inputs that a redo or a confirmation changed" {
+  var rng = random.new(u64(each(0..300)))
+  var machine = Record("m", player_names), runs = List<List<Input>>()
+  var confirmed: List<Input?> = [none, none, none]
+  for _ in 0..=rng.below(6) {
+    inputs = player_names.map(_ => copy sample_inputs[rng.below(sample_inputs.size)])
+    is_guessed = player_names.map(name => name != "p" and rng.below(3) > 0)
+    is_run = rng.below(3) > 0
+    for player, input in inputs {
+      if is_guessed[player] { continue }
+      confirmed[player] = input
+      if not is_run { machine.confirm(0, player, input.written) }
+    }
+
+    if is_run {
+      texts = inputs.map(input => copy input.written)
+      machine.add_version(0, Version {
+        ..sketches.version("0", false, runs.size),
+        inputs: texts,
+        is_guessed,
+      })
+
+      runs.push(inputs)
+    }
+  }
+
+  // The rows under each run, and then those under "confirmed inputs".
+  var groups = List<List<Text>>()
+  for row in written(corrections(machine, 0))[1..] {
+    if row.starts_with("  ") { groups[groups.size - 1].push(row) } else { groups.push([]) }
+  }
+
+  expect groups.size == runs.size + 1 and groups[0].is_empty()
+  for redo in 1..runs.size {
+    expect groups[redo].pop() == "   x: {redo - 1} → {redo}"
+    expect groups[redo].sorted() == due_rows(runs[redo - 1], runs[redo])
+  }
+
+  last = runs.last() else return
+  real = List.filled_by(last.size, player => copy (confirmed[player] else last[player]))
+  expect groups[runs.size].sorted() == due_rows(last, real)
 }
 
 test "the spread counts from the parting" {
