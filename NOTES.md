@@ -39,6 +39,8 @@
 16. The summary never blames results or a guess for a pair whose confirmed inputs differed between
     their last agreement and their parting, and never blames inputs that didn't differ.
 17. "In full" never shows two different values of a row alike.
+18. Corrections has a row for each part of an input that a redo changed, and none for a part that it
+    didn't.
 
 ## Other rules
 - A difference is lasting if the two machines never agree again, so one on the last tick that they
@@ -91,6 +93,8 @@
   cut as text in Fields.
 - "In full" wraps where a line is full, even inside a word. If a change doesn't fit on one line, its
   `→` gets a line of its own between the two sides.
+- Under "confirmed inputs", there's no row for an input that was never confirmed, or if the tick was
+  never run.
 - A bad line refuses its whole file, with the line's number and exit code 1. That includes unknown
   members, a player with no input, nesting past 100 levels and half of a surrogate pair. But a last
   line that has no newline and isn't JSON is left out, with a warning on the screen.

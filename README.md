@@ -60,8 +60,11 @@ Below the lanes, Fields sets the machines' values side by side: `≠` marks a ro
 `»` a field that the divergence reaches on this tick. A machine with no run of the tick shows the
 inputs that it confirmed there, which never flag a row.
 
-Corrections has each version of the tick on the chosen machine, and Spread has the fields in the
-order that they were reached.
+Corrections has each version of the tick on the chosen machine. Under a redo are the parts of inputs
+that changed from the run before, such as `input q.jump  false → true`, and then the fields that did.
+Under "confirmed inputs" are the parts that differ from the last run's. Inputs are split and named as
+if they were a state with a member for each player. Spread has the fields in the order that they were
+reached.
 
 A character that can't be seen by itself, such as a no-break space or a combining accent, is spelled
 out as `\u00a0`. A path or a value that's too long keeps the parts that tell it from the others, with

@@ -1,4 +1,5 @@
 // What the panes below the lanes say, as rows of text.
+import json
 import ./analysis { Analysis }
 import ./compare { any_differ, any_inputs_differ, are_settled }
 import ./pattern { is_covered }
@@ -37,6 +38,8 @@ pub data Row {
   flag: Flag = :plain,
   // Whether the label is just a field's path.
   is_field: Bool = false,
+  // Only a state's values are rounded, and never an input's.
+  can_round: Bool = false,
 }
 
 pub data Sheet { title: Text, headings: List<Text>, rows: List<Row> }
@@ -116,7 +119,7 @@ fn state_rows(found: Analysis, tick: Tick) -> List<Row> {
     Set.of(found.spread.filter(reach => reach.first == tick).map(reach => copy reach.path))
 
   last_fields(found.records, tick).map(field => {
-    var row = Row { ..compared_row(found.records, tick, field), is_field: true }
+    var row = Row { ..compared_row(found.records, tick, field), is_field: true, can_round: true }
     if reached_now.has(field.path) { row.flag = :newly_differs }
     if is_covered(field.path, found.patterns) { row.flag = :set_aside }
     row
@@ -185,7 +188,10 @@ pub fn corrections(machine: Record, tick: Tick) -> Sheet {
     rows.push(text_row("{name}, line {version.line_number}", [
       inputs_text(machine.players, version),
     ]))
-    if index > 0 { rows.append(changes(versions[index - 1], version)) }
+    if versions.get(index - 1) is some(earlier) {
+      rows.append(input_changes(machine.players, earlier.inputs, version.inputs))
+      rows.append(changes("", earlier.state, version.state, can_round: true))
+    }
   }
 
   if machine.histories.get(tick) is some(history) {
@@ -194,6 +200,14 @@ pub fn corrections(machine: Record, tick: Tick) -> Sheet {
     })
 
     rows.push(text_row("confirmed inputs", [known.join(" ")]))
+    if versions.last() is some(last) {
+      // Nothing shows that an input was wrong if it was never confirmed.
+      real = List.filled_by(
+        last.inputs.size,
+        player => copy (history.confirmed[player] else last.inputs[player]),
+      )
+      rows.append(input_changes(machine.players, last.inputs, real))
+    }
   }
 
   Sheet {
@@ -211,11 +225,30 @@ fn inputs_text(players: [Text], version: Version) -> Text {
     .join(" ")
 }
 
-fn changes(earlier: Version, later: Version) -> List<Row> {
-  changed = values.line_up([earlier.state, later.state]).filter(field => field.differs())
+// Rule 18: the inputs are split and named as a state with a member for each player would be.
+fn input_changes(players: [Text], earlier: [Value], later: [Value]) -> List<Row> {
+  if earlier == later { return [] }
+
+  // Splitting every player's input would be slow in a large match.
+  var before = List<Text>(), after = List<Text>()
+  for player, name in players {
+    if earlier[player] == later[player] { continue }
+    before.push("{json.quote(name)}:{earlier[player]}")
+    after.push("{json.quote(name)}:{later[player]}")
+  }
+
+  changes("input ", "\{{before.join(",")}}", "\{{after.join(",")}}", can_round: false)
+}
+
+fn changes(prefix: Str, earlier: Str, later: Str, can_round: Bool) -> List<Row> {
+  changed = values.line_up([earlier, later]).filter(field => field.differs())
   changed.map(field => {
     sides = field.values.map(value => values.visible(value else absent))
-    Row { label: "  {field.path}", cells: [Cell { before: sides[0], text: sides[1] }] }
+    Row {
+      label: "  {prefix}{field.path}",
+      cells: [Cell { before: sides[0], text: sides[1] }],
+      can_round,
+    }
   })
 }
 

@@ -178,6 +178,7 @@ test "a correction is listed with what it changed" {
     "Tick 0: final, with all inputs confirmed",
     " first run, line 1: ann=1?",
     " redo 1, line 1: ann=0",
+    "   input ann: 1 → 0",
     "   x: 9 → 0",
     " confirmed inputs: ann=0",
   ]
@@ -188,6 +189,7 @@ test "a wrong guess that was never redone is shown beside the truth" {
     "Tick 0: a wrong guess was never redone",
     " first run, line 1: ann=1?",
     " confirmed inputs: ann=0",
+    "   input ann: 1 → 0",
   ]
 }
 

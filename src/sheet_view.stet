@@ -94,11 +94,11 @@ fn width_of_labels(sheet: Sheet, width: Size, scrolls: Bool) -> Int {
 // Only the rows in sight are rounded and cut, so the sheet keeps its values as written.
 fn shown_cells(row: Row, width: Size, is_rounding: Bool) -> List<Text> {
   if row.cells is [cell] and cell.before is some(before) {
-    return [shown_change([before, cell.text], width, is_rounding)]
+    return [shown_change([before, cell.text], width, is_rounding and row.can_round)]
   }
 
   cuts = cut_cells(row.cells, width)
-  if not (is_rounding and row.is_field) { return cuts }
+  if not (is_rounding and row.can_round) { return cuts }
 
   compared = if row.flag == :set_aside { List<Text>() } else { compared_values(row.cells) }
   numbers = rounding.of_row(row.cells.map(cell => copy cell.text), compared)

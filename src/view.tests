@@ -913,7 +913,15 @@ test "a correction's change is rounded, but not its inputs, or the row in full" 
   found = sketches.analyze(corrected("1.23456", "2.71828", guess))
   screen = after("r\t", found).1
   expect has_row(screen, "x ≈1.235 → ≈2.718") and has_row(screen, "first run, line 1 p={guess}?")
-  expect after("r\tjj\r", found).1.contains("1.23456 → 2.71828")
+  expect after("r\tjjj\r", found).1.contains("1.23456 → 2.71828")
+}
+
+test "an input's change is cut and shown in full as a field's is, but isn't rounded or set aside" {
+  guess = "0.{"1".repeat(55)}e-17"
+  found = sketches.analyze(corrected("0", "0", guess), [each("*", "p", "input")])
+  expect has_row(after("r\t", found).1, "input p 0.{"1".repeat(46)}…e-17 → 0")
+  expect box_rows(after("r\tjj\r", found).1) == ["input p", "a (? follows a guess)", "{guess} → 0"]
+  expect after("\tjjx", found).0.typed_pattern == ""
 }
 
 fn buttons(jumps: Bool) -> Text {
