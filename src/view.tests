@@ -461,8 +461,8 @@ test "machines whose names end alike can be told apart in the lanes" {
 }
 
 // Analyzes a match of one tick, on which no two of these machines agree.
-fn named(machines: [Text]) -> Analysis {
-  var records = machines.map(name => Record(name, ["ann"]))
+fn named(machines: [Text], player: Str = "ann") -> Analysis {
+  var records = machines.map(name => Record(name, [player]))
   for x in 0..records.size { records[x].add_version(0, sketches.version("0", false, x)) }
   sketches.analyze(records)
 }
@@ -1273,6 +1273,12 @@ test "a box that's taller than the screen scrolls to the end of its last value" 
   states = ["@", "%"].map(last => json.object().put("x", " ".repeat(1000) + last).finish())
   screen = after("j\r\x1b[6~\x1b[6~", sketches.of_states(states), (each(60, 80), 24)).1
   expect read_back(box_rows(screen)).ends_with("m1\"{" ".repeat(1000)}%\"")
+}
+
+test "Enter spells out a zero-width space in the name of a machine or a player" {
+  found = named(["pc", "pc\u{200b}"], player: "p\u{200b}")
+  expect box_rows(after("j\r", found).1) == ["x", "pc", "0", `pc\u200b`, "1"]
+  expect box_rows(after("jj\r", found).1)[0] == `input p\u200b`
 }
 
 test "a name can't send codes to the terminal" {
