@@ -1281,6 +1281,23 @@ test "Enter spells out a zero-width space in the name of a machine or a player" 
   expect box_rows(after("jj\r", found).1)[0] == `input p\u200b`
 }
 
+test "on any row, Enter spells names as if they had been written that way" {
+  (unseen, spelled) = each(
+    ("\u{200b}", `\u200b`),
+    ("\u{a0}", `\u00a0`),
+    ("\u{301}", `\u0301`),
+    ("\t", `\u0009`),
+    ("\n", `\u000a`),
+    ("\u{e0001}", `\udb40\udc01`),
+  )
+  keys = each("", "j", "jj", "\t", "\tj", "\tm")
+  boxes = [unseen, spelled].map(mark => {
+    box_rows(after("{keys}\r", named(["a{mark}", "{mark}b"], player: "p{mark}")).1)
+  })
+
+  expect boxes[0] == boxes[1] and boxes[0].any(row => row.contains(spelled))
+}
+
 test "a name can't send codes to the terminal" {
   records = sketches.records(["0"]) + [Record("\x1b[2J", ["ann"])]
   expect not after(each("", "\tm", "\r"), sketches.analyze(records)).1.contains("\x1b")
