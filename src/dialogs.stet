@@ -7,8 +7,10 @@ import ./compare { Verdict }
 import ./details { Cell }
 import ./excerpts
 import ./lanes { Mark }
+import ./names
 import ./record { Standing }
 import ./summary_view
+import ./values
 import ./wrapping
 
 const box_width = 76
@@ -96,9 +98,10 @@ fn patterns(edit state: App, edit found: Frozen<Analysis>) {
 fn whole_row(state: App, found: Analysis, width: Size) {
   sheet = state.sheet(found)
   row = sheet.rows[state.row]
-  show_rows(wrapping.rows(row.label.trim_start(), width), Style { bold: true })
+  headings = names.distinct(sheet.headings, Size.largest())
+  show_rows(wrapping.rows(values.visible(row.label.trim_start()), width), Style { bold: true })
   for index, cell in row.cells {
-    show_rows(wrapping.rows(sheet.headings[index], width), Style { color: :cyan })
+    show_rows(wrapping.rows(headings[index], width), Style { color: :cyan })
     show_rows(cell_rows(cell, width), Style { dim: not cell.is_compared })
   }
 }
