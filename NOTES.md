@@ -1,11 +1,6 @@
 # Notes
 
 ## Open questions about the spec
-- Rounding every long number would show `0.30000000000000004` and `0.3000000000000001` both as
-  `≈0.300`, against rules 3 and 9. Those rules win, so just such numbers stay as written (rule 15).
-  Would you rather see them to as many places as it takes to tell them apart?
-- Should that go for a `~` row too? I took it that a field that's set aside isn't compared, so its
-  numbers in Fields are always rounded, even if they then look the same.
 - The ticket on five faults gives its case 1 the verdicts `= ░ R` even where a ran tick 1 and rolled it
   back, but it also keeps the marks as they are. A rolled-back tick has always been `?`, so that
   variant shows `= ? R`. Should such a tick count as missing instead?

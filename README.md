@@ -152,6 +152,13 @@ Records are held in memory. An hour at 60 ticks a second, from four machines wit
 4 seconds and 0.8 GB to open with three patterns. A change of patterns then took 5 to 7 seconds and
 1.5 GB, since it runs on one core and works on a copy of the records.
 
+## Limits
+- A cause is sought only since the pair last agreed, even if they agreed only because of a pattern.
+- A reset after the match heals a difference, and a rematch is read as redos, so a record should end
+  with its match.
+- The spread can include the effects of a guess that was never redone.
+- Dozens of machines are slow to open, and tens of thousands of fields slow the keys.
+
 ## What's proved, and what's tested
 The proofs cover the steps between reading the records and drawing the screen. They don't rule out a
 panic. These jobs, which several of the rules rely on, are only tested:
@@ -190,7 +197,8 @@ Proved, for any records and patterns:
   other such headline.
 - **When inputs are blamed.** Any pair's cause is its inputs just when the two records' last
   confirmations differ for some player, on a tick after their last agreement and up to their parting.
-  Nor are results blamed if both went on from runs of such a tick that used different inputs.
+  At the first parting, results also aren't blamed if both machines went on from runs of such a tick
+  that used different inputs, even as guesses.
 - **Whose inputs differed.** If the first parting came after different inputs, the earliest such tick
   of those pairs is found, with just the players who differ there.
 - **The warning.** If a pair of the first parting may have been apart on earlier ticks, the summary
@@ -216,10 +224,11 @@ Checked at run time: that each version has one input for every player, and that 
 JSON.
 
 Only tested, besides what's named above: refusing bad files, the corrections, the layout, the keys,
-which machine is chosen at first, that rounding changes nothing above the panes, and that cut paths
-and values still look different. Random matches of up to six machines, with and without patterns,
-are checked against a plain model (src/model.tests), from the text of their records to the screen. A
-small rollback game with planted bugs tests the analysis from end to end.
+which machine is chosen at first, that rounding changes nothing above the panes, that cut paths and
+values still look different, that cut numbers keep their exponents, and that "In full" can be read
+back exactly. Random matches of up to six machines, with and without patterns, and with all or only
+some of their states, are checked against a plain model (src/model.tests), from the text of their
+records to the screen. A small rollback game with planted bugs tests the analysis from end to end.
 
 Not promised: that a sound game never shows a difference. If a record stops while a redo is still
 due, a later tick whose own inputs were confirmed can be marked `R`, under the headline "Worlds may
