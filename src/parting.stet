@@ -304,12 +304,15 @@ fn parted_pairs(records: [Record]) -> List<PartedPair> {
 
   var parted = List<PartedPair>()
   for first in 0..records.size {
+    // The pairs so far are right, and include all of those that begin with an earlier machine.
     invariant every one in parted { is_right(one.pair, records, one.tick) }
     invariant every done in 0..first { lists_partners(parted, records, done, records.size) }
 
     for second in first + 1..records.size {
       invariant every one in parted { is_right(one.pair, records, one.tick) }
       invariant every done in 0..first { lists_partners(parted, records, done, records.size) }
+
+      // They include this machine's too, as far as `second`.
       invariant lists_partners(parted, records, first, second)
 
       if parted_pair(records, first, second) is some(one) { parted.push(one) }
