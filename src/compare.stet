@@ -61,7 +61,7 @@ pub fn of_pair(first: Record, second: Record, tick: Tick) -> Verdict? {
 // The two records last confirmed different inputs for this player, whether or not they ran the
 // tick.
 pub spec fn dispute(first: Record, second: Record, tick: Tick, player: Int) -> Bool {
-  0 <= player < first.players.size
+  0 <= player < min(first.players.size, second.players.size)
     and real_input(first.events, tick, player) is some(ours)
     and real_input(second.events, tick, player) is some(theirs)
     and ours != theirs
@@ -75,11 +75,12 @@ pub fn disputed_players(first: Record, second: Record, tick: Tick) -> List<Size>
   claim every player: Size { result.has(player) == dispute(first, second, tick, player) }
   claim result.is_empty() == not have_dispute(first, second, tick)
 
+  others = second.confirmed_inputs(tick)
+  if others.is_empty() { return [] }
+
   var players = List<Size>()
-  for player in 0..first.players.size {
-    if first.confirmed_input(tick, player) is some(ours)
-        and second.confirmed_input(tick, player) is some(theirs)
-        and ours != theirs {
+  for player, input in first.confirmed_inputs(tick) {
+    if input is some(ours) and others[player] is some(theirs) and ours != theirs {
       players.push(player)
     }
   }

@@ -253,6 +253,17 @@ pub fn Record.confirmed_input(self, tick: Tick, player: Size) -> Value? {
   (try @histories.get(tick)).confirmed[player]
 }
 
+// Returns an item for each player, unless the record doesn't mention the tick.
+pub fn Record.confirmed_inputs(self, tick: Tick) -> [Value?] {
+  claim result.is_empty() or result.size == @players.size
+  claim every player in 0..@players.size {
+    real_input(@events, tick, player) == if result.is_empty() { none } else { result[player] }
+  }
+
+  history = @histories.get(tick) else return []
+  history.confirmed
+}
+
 // Returns the only version of a tick that may be compared, if it has one.
 pub fn Record.settled(self, tick: Tick) -> read Version? {
   claim (result is not none) == is_settled(self, tick)
