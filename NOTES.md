@@ -1,8 +1,8 @@
 # Notes
 
 ## Open questions about the spec
-- The ticket on five faults gives its case 1 the verdicts `= ░ R` even where a ran tick 1 and rolled it
-  back, but it also keeps the marks as they are. A rolled-back tick has always been `?`, so that
+- The ticket on five faults gives its case 1 the verdicts `= ░ R` even where a ran tick 1 and rolled
+  it back, but it also keeps the marks as they are. A rolled-back tick has always been `?`, so that
   variant shows `= ? R`. Should such a tick count as missing instead?
 
 ## Rules that must always hold
@@ -86,6 +86,7 @@
 - A rounded number that's still too long is cut, or numbered, after its `≈`.
 - A cut keeps an exponent only if the whole value is a number. An input that's a list or an object is
   cut as text in Fields.
+- If more than 14 characters join into one letter or emoji, the rest are spelled out.
 - "In full" wraps where a line is full, even inside a word. If a change doesn't fit on one line, its
   `→` gets a line of its own between the two sides.
 - Under "confirmed inputs", there's no row for an input that was never confirmed, or if the tick was
