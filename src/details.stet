@@ -225,7 +225,7 @@ fn inputs_text(players: [Text], version: Version) -> Text {
     .join(" ")
 }
 
-// Rule 18: the inputs are split and named as a state with a member for each player would be.
+// Rule 13: the inputs are split and named as a state with a member for each player would be.
 fn input_changes(players: [Text], earlier: [Value], later: [Value]) -> List<Row> {
   if earlier == later { return [] }
 

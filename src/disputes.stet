@@ -35,7 +35,7 @@ pub fn behind(start: Parting, records: [Record]) -> Dispute? {
     }
   }
 
-  // Rule 16: nobody is named whose inputs didn't differ there, and nobody else is left out.
+  // Rule 4: nobody is named whose inputs didn't differ there, and nobody else is left out.
   claim if result is some(found) {
     not found.players.is_empty() and every player: Size {
       found.players.has(player)

@@ -7,7 +7,7 @@ import ./record { Record, Tick, Value }
 import ./timeline
 import ./values { value_at }
 
-// Rules 3 and 10: two states are equal when every field that no pattern covers is equal.
+// Rule 3: two states are equal when every field that no pattern covers is equal.
 pub spec fn are_alike(first: Str, second: Str, patterns: [Pattern]) -> Bool {
   if patterns.is_empty() { return first == second }
   every path: Text {
@@ -15,7 +15,7 @@ pub spec fn are_alike(first: Str, second: Str, patterns: [Pattern]) -> Bool {
   }
 }
 
-// Rule 12: the patterns' order and repeats make no difference to which states are equal.
+// Rule 11: the patterns' order and repeats make no difference to which states are equal.
 pub proof fn go_by_the_set(first: Text, second: Text, patterns: [Pattern], others: [Pattern]) {
   require every one: Pattern { patterns.has(one) == others.has(one) }
   claim are_alike(first, second, patterns) == are_alike(first, second, others)

@@ -23,7 +23,7 @@ pub spec fn may_be_apart(first: Record, second: Record, tick: Int) -> Bool {
   }
 }
 
-// Rule 16: the two confirmed different inputs since they last agreed, and before this tick.
+// Rule 4: the two confirmed different inputs since they last agreed, and before this tick.
 pub spec fn follows_dispute(first: Record, second: Record, tick: Tick) -> Bool {
   any earlier: Tick { dispute_explains(first, second, earlier, tick) }
 }
@@ -396,7 +396,7 @@ pub proof fn blames_results_fairly(records: [Record], start: Parting, pair: Pair
   prove is_right(pair, records, start.tick)
 }
 
-// The harm, against rule 16: results or a guess are blamed though the records confirm different
+// The harm, against rule 4: results or a guess are blamed though the records confirm different
 // inputs since the two machines last agreed, or inputs are blamed though they don't.
 pub proof fn blames_inputs_fairly(records: [Record], found: Parting, pair: Pair) {
   require is_parting(found, records) and found.pairs.has(pair)

@@ -103,7 +103,7 @@ pub fn is_covered(path: Str, patterns: [Pattern]) -> Bool {
   patterns.any(one => one.covers(path))
 }
 
-// Rule 12: sorts patterns and drops repeats, so that nothing shows how they were given.
+// Rule 11: sorts patterns and drops repeats, so that nothing shows how they were given.
 pub fn in_order(patterns: [Pattern]) -> List<Pattern> {
   claim every one: Pattern { result.has(one) == patterns.has(one) }
 

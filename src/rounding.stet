@@ -32,7 +32,7 @@ fn plus_one(digits: Str) -> Text {
 pub fn of_row(values: [Text], compared: [Text]) -> List<Text?> {
   claim result.size == values.size
 
-  // Rule 15: nothing else keeps a long number from being rounded.
+  // Rule 12: nothing else keeps a long number from being rounded.
   claim every index, value in values {
     if rounds_like_another(value, compared) {
       result[index] is none
@@ -68,7 +68,7 @@ spec fn rounds_like_another(value: Text, compared: [Text]) -> Bool {
 // Chooses each value's text, by whether `of_row` gave it a number. The texts have been cut already,
 // so that no cut can drop the mark.
 pub fn marked(numbers: [Text?], rounded: [Text], written: [Text]) -> List<Text> {
-  // Rule 13: every rounded number gets the mark, and it's added to nothing else.
+  // Rule 12: every rounded number gets the mark, and it's added to nothing else.
   claim result.size == numbers.size
   claim every index, number in numbers {
     if number is none { result[index] == written[index] } else { result[index].starts_with("≈") }

@@ -28,7 +28,7 @@ pub spec fn counts_as_different(
 ) -> Bool {
   opaque
 
-  // Rule 10: no pattern hides a difference in a field that it doesn't cover.
+  // Rule 3: no pattern hides a difference in a field that it doesn't cover.
   claim if result and are_grouped(records, patterns) { any_differ(records, tick) }
 
   field_differs(records, tick, path) and not is_covered(path, patterns)

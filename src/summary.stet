@@ -97,7 +97,7 @@ pub fn lines(found: Analysis, max_named: Size = usually_named) -> List<Line> {
     result.all(line => line.emphasis != :alarm)
   }
 
-  // Rule 11: while any pattern is in force it says so, and never gives the plain all-clear.
+  // Rule 10: while any pattern is in force it says so, and never gives the plain all-clear.
   claim if not found.patterns.is_empty() {
     result.any(line => line.text.starts_with("Set aside: ")) and every line in result {
       line.emphasis != :all_clear or line.text == "No divergence outside the fields set aside"
