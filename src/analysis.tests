@@ -1,7 +1,6 @@
 import json
 import ./model
-import ./record { Version }
-import ./sketches { analyze }
+import ./sketches { analyze, run }
 import ./summary
 import ./values
 
@@ -87,7 +86,7 @@ test "no pattern hides a difference in an input" {
   var records = sketches.with_cameras(["0".repeat(31), "0".repeat(10)])
   for tick in 10..=30 {
     state = `{"camera":{"x":2},"hp":` + if tick < 20 { "0}" } else { "1}" }
-    records[1].add_version(tick, Version { ..sketches.version("1", false, 0), state })
+    records[1].add_version(tick, run(state, ["1"]))
   }
 
   found = analyze(records, ["*"])

@@ -2,8 +2,7 @@ import json
 import random
 import unicode
 import ./model
-import ./record { Version }
-import ./sketches
+import ./sketches { run, with_x }
 
 fn written(sheet: Sheet) -> List<Text> {
   [sheet.title] + sheet.rows.map(row => {
@@ -40,7 +39,7 @@ test "a guess's values are shown, but aren't flagged" {
 
 test "a version that was rolled back is shown, but isn't flagged" {
   var records = sketches.records(["00", each("01", "0i")])
-  records[1].add_version(0, sketches.version("0", false, 0))
+  records[1].add_version(0, run(with_x(0)))
   rows = fields(sketches.analyze(records), 1).rows
   expect rows[0].cells[1].text == "rolled back" and rows.any(row => row.cells[1].text == "1")
   expect rows.all(row => row.flag == :plain)
@@ -48,9 +47,7 @@ test "a version that was rolled back is shown, but isn't flagged" {
 
 test "a field that one machine lacks differs from null" {
   var records = sketches.records(["", ""])
-  for index, state in [`{"x":null}`, `{}`] {
-    records[index].add_version(0, Version { ..sketches.version("0", false, 0), state })
-  }
+  for index, state in [`{"x":null}`, `{}`] { records[index].add_version(0, run(state)) }
 
   expect written(fields(sketches.analyze(records), 0))[2] == "»x: null | (absent)"
 }
@@ -164,7 +161,7 @@ test "values and names that differ never look alike, whatever their characters" 
     var machine = Record("m", ["ann"])
     for text in [first, second] {
       state = json.object().put("x", text).finish()
-      machine.add_version(0, Version { ..sketches.version("0", false, 0), state })
+      machine.add_version(0, run(state))
     }
 
     [before, after] = look(corrections(machine, 0).rows[2].cells[0].in_full()).split_text(" → ")
@@ -242,13 +239,11 @@ test "Corrections has a row for just the parts of inputs that a redo or a confir
     }
 
     if is_run {
-      texts = inputs.map(input => copy input.written)
-      machine.add_version(0, Version {
-        ..sketches.version("0", false, runs.size),
-        inputs: texts,
-        is_guessed,
+      texts = List.filled_by(inputs.size, player => {
+        inputs[player].written + if is_guessed[player] { "?" } else { "" }
       })
 
+      machine.add_version(0, run(with_x(runs.size), texts))
       runs.push(inputs)
     }
   }

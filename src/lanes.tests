@@ -1,6 +1,6 @@
 import ./model
 import ./record { Record }
-import ./sketches
+import ./sketches { run, with_x }
 
 fn drawn(records: [Record], rows: Size = 20, cursor: Tick = 0, machine: Size = 0) -> List<Text> {
   found = sketches.analyze(records)
@@ -26,7 +26,7 @@ test "each machine has a lane, with its corrections beneath" {
 
 test "corrections stack up, and are counted where they don't fit" {
   var records = sketches.records(["0", "0"])
-  for x in [0, 5, 0] { records[0].add_version(0, sketches.version("0", false, x)) }
+  for x in [0, 5, 0] { records[0].add_version(0, run(with_x(x))) }
   expect drawn(records)[4..7] == ["   redo 1   ·", "   redo 2   ▲", "   redo 3   ▲"]
   expect drawn(records, rows: 9)[4..7] == ["   redo 1   ·", "   redo 2   2", " m1         ●"]
 }

@@ -13,9 +13,18 @@ import ./pattern { Pattern }
 import ./record { Record, Version }
 import ./record_file { Loaded }
 
-pub fn version(input: Str, is_guessed: Bool, x: Int) -> Version {
-  Version { inputs: [input], is_guessed: [is_guessed], state: "\{\"x\":{x}}", line_number: 1 }
+// One run of a tick, with an input for each player. An input that ends in ? is a guess.
+pub fn run(state: Str, inputs: [Text] = ["0"]) -> Version {
+  Version {
+    inputs: inputs.map(input => copy input.trim_suffix("?")),
+    is_guessed: inputs.map(input => input.ends_with("?")),
+    state,
+    line_number: 1,
+  }
 }
+
+// Returns a state whose only field is x.
+pub fn with_x<T: Shown>(value: T) -> Text { "\{\"x\":{value}}" }
 
 // The machines are named m0, m1 and so on.
 pub fn records(sketches: [Str]) -> List<Record> {
@@ -30,12 +39,12 @@ pub fn lettered(sketches: [Str]) -> List<Record> {
 fn draw(machine: Str, player: Str, sketch: Str) -> Record {
   var drawn = Record(machine, [player])
   for tick, mark in sketch.bytes {
-    if mark is 'c' | 'g' | '!' { drawn.add_version(tick, version("1", true, 9)) }
+    if mark is 'c' | 'g' | '!' { drawn.add_version(tick, run(with_x(9), ["1?"])) }
     match mark {
-      '0'..='9' => drawn.add_version(tick, version("0", false, mark - '0'))
-      'i' => drawn.add_version(tick, version("1", false, 0))
-      'c' => drawn.add_version(tick, version("0", false, 0))
-      '?' => drawn.add_version(tick, version("0", true, 0))
+      '0'..='9' => drawn.add_version(tick, run(with_x(mark - '0')))
+      'i' => drawn.add_version(tick, run(with_x(0), ["1"]))
+      'c' => drawn.add_version(tick, run(with_x(0)))
+      '?' => drawn.add_version(tick, run(with_x(0), ["0?"]))
       '!' => drawn.confirm(tick, 0, "0")
       'l' => drawn.confirm(tick, 0, "1")
       'g' | '-' => {}
@@ -52,9 +61,9 @@ pub fn with_cameras(sketches: [Text]) -> List<Record> {
     plain = draw("abcd"[index..=index], "p", sketches[index])
     var filmed = Record(plain.machine, plain.players)
     for tick, history in plain.histories {
-      for run in history.versions {
-        state = run.state.replace(`"x"`, "\"camera\":\{\"x\":{index + 1}},\"hp\"")
-        filmed.add_version(tick, Version { ..run, state })
+      for version in history.versions {
+        state = version.state.replace(`"x"`, "\"camera\":\{\"x\":{index + 1}},\"hp\"")
+        filmed.add_version(tick, Version { ..version, state })
       }
     }
 
@@ -81,9 +90,7 @@ pub fn analyze(machines: [Record], aside: [Str] = []) -> Analysis {
 // Analyzes a match of one tick, which each machine ended with its own state.
 pub fn of_states(states: [Text], aside: [Str] = []) -> Analysis {
   var machines = records(states.map(_ => ""))
-  for index, state in states {
-    machines[index].add_version(0, Version { ..version("0", false, 0), state })
-  }
+  for index, state in states { machines[index].add_version(0, run(state)) }
 
   analyze(machines, aside)
 }

@@ -1,11 +1,8 @@
-import ./record { Version }
-import ./sketches
+import ./sketches { run }
 
 fn machine_with(states: [Str]) -> Record {
   var machine = Record("m", ["ann"])
-  for tick, state in states {
-    machine.add_version(tick, Version { ..sketches.version("0", false, 0), state })
-  }
+  for tick, state in states { machine.add_version(tick, run(state)) }
 
   machine
 }

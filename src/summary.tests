@@ -1,7 +1,7 @@
 import ./model
-import ./record { Record, Version }
+import ./record { Record }
 import ./record_file { Loaded }
-import ./sketches
+import ./sketches { run, with_x }
 
 fn said(lanes: [Str]) -> List<Text> {
   lines(sketches.analyze(sketches.records(lanes))).map(line => copy line.text)
@@ -84,12 +84,7 @@ test "the players whose inputs differed are cut and counted" {
   found = sketches.analyze(List.filled_by(2, index => {
     var machine = Record("m{index}", players)
     for player in 0..6 { machine.confirm(0, player, "{index * player}") }
-    machine.add_version(1, Version {
-      ..sketches.version("0", false, index),
-      inputs: players.map(_ => "0"),
-      is_guessed: players.map(_ => false),
-    })
-
+    machine.add_version(1, run(with_x(index), players.map(_ => "0")))
     machine
   }))
 
@@ -201,12 +196,8 @@ test "a field counts even if it's only in one version that was thrown away" {
   (machine, rare_tick) = (each(0..3), each(0, 1, 57, 99))
   var records = sketches.records(["0", "0", "0"])
   for tick in 0..100 {
-    run = sketches.version("0", false, 0)
-    if tick == rare_tick {
-      records[machine].add_version(tick, Version { ..run, state: `{"rare":0}` })
-    }
-
-    records[machine].add_version(tick, run)
+    if tick == rare_tick { records[machine].add_version(tick, run(`{"rare":0}`)) }
+    records[machine].add_version(tick, run(with_x(0)))
   }
 
   aside = each("rare", "x")

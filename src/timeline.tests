@@ -1,4 +1,4 @@
-import ./sketches
+import ./sketches { run, with_x }
 
 test "ticks with one verdict make one stretch" {
   timeline = try Timeline.of(sketches.records(["-0000-00", "-0c---11"]))
@@ -13,9 +13,7 @@ test "ticks with one verdict make one stretch" {
 
 test "a huge gap between agreements is missing, and costs nothing" {
   var records = sketches.records(["0", "0"])
-  for edit machine in records {
-    machine.add_version(Size.largest(), sketches.version("0", false, 0))
-  }
+  for edit machine in records { machine.add_version(Size.largest(), run(with_x(0))) }
 
   timeline = try Timeline.of(records)
   expect timeline.count(:agreed) == 2 and timeline.count(:missing) == Size.largest() - 1

@@ -6,7 +6,7 @@ import ./model
 import ./parting { Cause }
 import ./record { Record, Version }
 import ./record_file { Loaded }
-import ./sketches
+import ./sketches { run, with_x }
 import ./summary
 
 const right = "\x1b[C"
@@ -143,20 +143,11 @@ test "the summary has the model's second parting, and counts the rest" {
   }
 }
 
-// One run of a tick, on which p's input is 0 and confirmed.
-fn run_with_q(input: Str, is_guessed: Bool, x: Int) -> Version {
-  Version {
-    ..sketches.version("0", false, x),
-    inputs: ["0", input],
-    is_guessed: [false, is_guessed],
-  }
-}
-
 test "a guess that was never redone is told with its tick, its machine and its player" {
   var a = Record("a", ["p", "q"]), b = Record("b", ["p", "q"])
   for tick, input in ["0", "1", "0"] {
-    a.add_version(tick, run_with_q(input, false, min(tick, 1)))
-    b.add_version(tick, run_with_q("0", tick > 0, 0))
+    a.add_version(tick, run(with_x(min(tick, 1)), ["0", input]))
+    b.add_version(tick, run(with_x(0), ["0", if tick > 0 { "0?" } else { "0" }]))
   }
 
   if each(true, false) { b.confirm(1, 1, "1") }
@@ -172,9 +163,7 @@ test "a guess that was never redone is told with its tick, its machine and its p
 fn around_tick_1(ends: [Int], fill: fn(edit Record, edit Record)) -> List<Record> {
   var records = sketches.lettered(["0", "0"])
   fill(edit records[0], edit records[1])
-  for index, x in ends {
-    records[index].add_version(2, sketches.version("0", false, x))
-  }
+  for index, x in ends { records[index].add_version(2, run(with_x(x))) }
 
   records
 }
@@ -183,7 +172,7 @@ fn around_tick_1(ends: [Int], fill: fn(edit Record, edit Record)) -> List<Record
 fn confirming(inputs: [Str], ends: [Int]) -> List<Record> {
   around_tick_1(ends, (edit a, edit b) => {
     for input in inputs { a.confirm(1, 0, input) }
-    b.add_version(1, sketches.version("2", false, 2))
+    b.add_version(1, run(with_x(2), ["2"]))
   })
 }
 
@@ -200,13 +189,13 @@ test "confirmed inputs that differed are the cause, even if their tick is missin
     each((false, true, "= ░ R"), (false, false, "= ░ R"), (true, true, "= ? R"))
   found = sketches.analyze(around_tick_1([1, 2], (edit a, edit b) => {
     if a_runs {
-      a.add_version(1, sketches.version("1", false, 1))
-      a.add_version(0, sketches.version("0", false, 0))
+      a.add_version(1, run(with_x(1), ["1"]))
+      a.add_version(0, run(with_x(0)))
     } else {
       a.confirm(1, 0, "1")
     }
 
-    if b_runs { b.add_version(1, sketches.version("2", false, 2)) } else { b.confirm(1, 0, "2") }
+    if b_runs { b.add_version(1, run(with_x(2), ["2"])) } else { b.confirm(1, 0, "2") }
   }))
 
   (state, screen) = after("", found)
@@ -219,7 +208,7 @@ test "confirmed inputs that differed are the cause, even if their tick is missin
 
 test "inputs aren't blamed if they ended up equal, only one confirmed them, or the pair agreed since" {
   var healed = confirming(["1"], [2, 2])
-  for x in 0..2 { healed[x].add_version(3, sketches.version("0", false, x)) }
+  for x in 0..2 { healed[x].add_version(3, run(with_x(x))) }
   (records, tick) = each(
     (confirming(["2"], [1, 2]), 2),
     (confirming(["1", "2"], [1, 2]), 2),
@@ -233,12 +222,12 @@ test "inputs aren't blamed if they ended up equal, only one confirmed them, or t
 
 test "confirmed inputs that differed come ahead of a guess" {
   var a = Record("a", ["p", "q"]), b = Record("b", ["p", "q"])
-  a.add_version(0, run_with_q("0", false, 0))
-  a.add_version(1, Version { ..run_with_q("0", true, 1), inputs: ["1", "0"] })
-  a.add_version(2, run_with_q("0", false, 1))
-  b.add_version(0, run_with_q("0", false, 0))
-  b.add_version(1, Version { ..run_with_q("0", false, 2), inputs: ["2", "0"] })
-  b.add_version(2, run_with_q("0", false, 2))
+  a.add_version(0, run(with_x(0), ["0", "0"]))
+  a.add_version(1, run(with_x(1), ["1", "0?"]))
+  a.add_version(2, run(with_x(1), ["0", "0"]))
+  b.add_version(0, run(with_x(0), ["0", "0"]))
+  b.add_version(1, run(with_x(2), ["2", "0"]))
+  b.add_version(2, run(with_x(2), ["0", "0"]))
 
   screen = after("", sketches.analyze([a, b])).1
   expect top_lines(screen) == after_different_inputs and not summary_on(screen).contains("guess")
@@ -264,7 +253,7 @@ test "the place where two long values differ is on the screen" {
   var records = sketches.records(["", ""])
   for index, mark in ["@", "%"] {
     state = `{"x":"` + "{shared}{mark}{tail}" + `"}`
-    records[index].add_version(0, Version { ..sketches.version("0", false, 0), state })
+    records[index].add_version(0, run(state))
   }
 
   screen = after("", sketches.analyze(records)).1
@@ -283,7 +272,7 @@ test "a guess's long value is cut where it differs from a final one" {
   var records = sketches.records(["", ""])
   for index, last in ["@", "%"] {
     state = `{"x":"` + "a".repeat(70) + last + `"}`
-    records[index].add_version(0, Version { ..sketches.version("0", index == 1, 0), state })
+    records[index].add_version(0, run(state, [if index == 1 { "0?" } else { "0" }]))
   }
 
   screen = after("", sketches.analyze(records)).1
@@ -294,7 +283,7 @@ test "a correction to the end of a long value shows both ends" {
   var records = sketches.records(["", "0"])
   for last in ["@", "%"] {
     state = `{"x":"` + "a".repeat(70) + last + `"}`
-    records[0].add_version(0, Version { ..sketches.version("0", false, 0), state })
+    records[0].add_version(0, run(state))
   }
 
   screen = after("\t", sketches.analyze(records)).1
@@ -364,7 +353,7 @@ test "the two sides of a correction never look the same" {
   var records = sketches.records(["", "0"])
   for text in texts {
     state = json.object().put("x", text).finish()
-    records[0].add_version(0, Version { ..sketches.version("0", false, 0), state })
+    records[0].add_version(0, run(state))
   }
 
   rows = after("\t", sketches.analyze(records)).1.lines().map(row => parts_of(row))
@@ -410,7 +399,7 @@ test "the count of hidden columns is whole, even if every label is short" {
   count = each(5, 13, 14, 64, 104)
   screen = after("", sketches.analyze(List.filled_by(count, index => {
     var record = Record("m{index}", ["p"])
-    record.add_version(0, sketches.version("0", false, 0))
+    record.add_version(0, run(with_x(0)))
     record
   }))).1
 
@@ -427,7 +416,7 @@ test "the viewer opens with the odd machine's lane and value in sight" {
   var records = sketches.lettered(["c", "c", "c", "c"])
   for index, x in [0, 0, 0, 1] {
     state = `{"players":{"ann":{"x":` + "{x}}}}"
-    records[index].add_version(1, Version { ..sketches.version("0", false, 0), state })
+    records[index].add_version(1, run(state))
   }
 
   (opened, screen) = after("", sketches.analyze(records))
@@ -463,7 +452,7 @@ test "machines whose names end alike can be told apart in the lanes" {
 // Analyzes a match of one tick, on which no two of these machines agree.
 fn named(machines: [Text], player: Str = "ann") -> Analysis {
   var records = machines.map(name => Record(name, [player]))
-  for x in 0..records.size { records[x].add_version(0, sketches.version("0", false, x)) }
+  for x in 0..records.size { records[x].add_version(0, run(with_x(x))) }
   sketches.analyze(records)
 }
 
@@ -512,7 +501,7 @@ test "different paths never share a label, in any pane or in the summary" {
   var records = sketches.records(["", "0"])
   for value in 0..3 {
     state = "\{{keys.map(key => "{json.quote("k{key}")}:{value}").join(",")},\"x\":0}"
-    records[0].add_version(0, Version { ..sketches.version("0", false, 0), state })
+    records[0].add_version(0, run(state))
   }
 
   found = sketches.analyze(records)
@@ -548,7 +537,7 @@ test "two players' inputs never share a label" {
   players: List<Text> = each(["{long}1{long}", "{long}2{long}"], ["p", "p "], ["\u{a0}", `\u00a0`])
   records = ["a", "b"].map(name => {
     var record = Record(name, players)
-    record.add_version(0, run_with_q("0", false, 0))
+    record.add_version(0, run(with_x(0), ["0", "0"]))
     record
   })
 
@@ -569,7 +558,7 @@ test "the lanes and the first field stay on the screen, whatever the summary has
   files = List.filled_by(count, index => {
     var record = Record("{name}{index}", ["ann"])
     state = "\{{List.filled_by(5, field => "\"{key}{field}\":{index}").join(",")}}"
-    record.add_version(1, Version { ..sketches.version("0", false, 0), state })
+    record.add_version(1, run(state))
     Loaded { record, is_cut_off }
   })
 
@@ -588,13 +577,11 @@ fn wordy(drawn: [Str], length: Size) -> Analysis {
         for player in 0..5 { record.confirm(tick, player, input) }
       }
 
-      for run in history.versions {
-        record.add_version(tick, Version {
-          ..run,
-          inputs: run.inputs + List.filled_by(4, player => "{player}"),
-          is_guessed: List.filled(5, run.is_guessed[0]),
-          state: "\{{List.filled_by(5, field => "\"{key}{field}\":{run.state}").join(",")}}",
-        })
+      for drawn_run in history.versions {
+        fields = List.filled_by(5, field => "\"{key}{field}\":{drawn_run.state}")
+        inputs = drawn_run.inputs + List.filled_by(4, player => "{player}")
+        mark = if drawn_run.is_guessed[0] { "?" } else { "" }
+        record.add_version(tick, run("\{{fields.join(",")}}", inputs.map(input => input + mark)))
       }
     }
 
@@ -688,11 +675,7 @@ test "the lanes give way to inputs that differ, if that brings the first field i
   records = List.filled_by(3, index => {
     var record = Record("m{index}", List.filled_by(player_count, player => "p{player}"))
     for _ in 0..2 {
-      record.add_version(0, Version {
-        ..sketches.version("0", false, index),
-        inputs: List.filled(player_count, "{index}"),
-        is_guessed: List.filled(player_count, false),
-      })
+      record.add_version(0, run(with_x(index), List.filled(player_count, "{index}")))
     }
 
     record
@@ -746,7 +729,7 @@ test "the box starts with the full path on a field's row in Fields or Spread, an
   path = "{"k".repeat(100)}[\"a.b\"]"
   var records = sketches.records(["c", "0"])
   state = "\{\"{"k".repeat(100)}\":\{\"a.b\":1},\"x\":0}"
-  records[0].add_version(0, Version { ..sketches.version("0", false, 0), state })
+  records[0].add_version(0, run(state))
   for (keys, typed) in [
     ("", ""),
     ("j", path[..]),
@@ -825,9 +808,7 @@ test "a long list of long patterns scrolls, and keeps its marks" {
 fn pair_with(a: Str, b: Str, input: Str = "0", tick_count: Size = 1) -> List<Record> {
   var records = sketches.lettered(["", ""])
   for index, state in [a, b] {
-    for tick in 0..tick_count {
-      records[index].add_version(tick, Version { ..sketches.version(input, false, 0), state })
-    }
+    for tick in 0..tick_count { records[index].add_version(tick, run(state, [input])) }
   }
 
   records
@@ -896,15 +877,8 @@ test "long numbers are rounded, and shorter numbers, strings and inputs aren't" 
 // a runs tick 0 on a guess, and redoes it to end as b does.
 fn corrected(before: Str, now: Str, guess: Str = "1") -> List<Record> {
   var records = sketches.lettered(["", ""])
-  records[0].add_version(0, Version {
-    ..sketches.version(guess, true, 0),
-    state: "\{\"x\":{before}}",
-  })
-
-  for edit record in records {
-    record.add_version(0, Version { ..sketches.version("0", false, 0), state: "\{\"x\":{now}}" })
-  }
-
+  records[0].add_version(0, run(with_x(before), ["{guess}?"]))
+  for edit record in records { record.add_version(0, run(with_x(now))) }
   records
 }
 
@@ -929,7 +903,7 @@ fn buttons(jumps: Bool) -> Text {
 }
 
 fn run_with_buttons(q_jumps: Bool, is_guessed: Bool, x: Int) -> Version {
-  Version { ..run_with_q("0", is_guessed, x), inputs: [buttons(false), buttons(q_jumps)] }
+  run(with_x(x), [buttons(false), buttons(q_jumps) + if is_guessed { "?" } else { "" }])
 }
 
 // Returns the rows of Corrections, with just the label of each that lists inputs.
@@ -984,7 +958,7 @@ test "numbers that would round alike stay as written, unless they're set aside o
   expect has_row(after("r", sketches.analyze(records)).1, "» f0 {a} {b}")
   expect has_row(after("r", sketches.analyze(records, ["f0"])).1, "~ f0 ≈0.300 ≈0.300")
 
-  records[1].add_version(0, Version { ..sketches.version("1", true, 0), state: state_of([b]) })
+  records[1].add_version(0, run(state_of([b]), ["1?"]))
   expect has_row(after("r", sketches.analyze(records)).1, "f0 ≈0.300 ≈0.300")
 }
 
@@ -1110,8 +1084,8 @@ test "every number in Fields keeps its exponent, and only equal compared ones lo
   compared = numbers.size - if seed % 3 == 0 { 1 } else { 0 }
   var records = sketches.records(numbers.map(_ => ""))
   for index, number in numbers {
-    run = sketches.version(number.written(), index >= compared, 0)
-    records[index].add_version(0, Version { ..run, state: state_of([number.written()]) })
+    input = number.written() + if index < compared { "" } else { "?" }
+    records[index].add_version(0, run(state_of([number.written()]), [input]))
   }
 
   // Every machine has a column, of about the least width.
@@ -1167,7 +1141,7 @@ test "Enter shows long values in full" {
   var records = sketches.records(["", ""])
   for index in 0..2 {
     state = `{"x":"` + "{index}{"a".repeat(50)}z" + `"}`
-    records[index].add_version(0, Version { ..sketches.version("0", false, 0), state })
+    records[index].add_version(0, run(state))
   }
 
   expect after("j\r", sketches.analyze(records)).1.contains("1{"a".repeat(50)}z")
@@ -1245,7 +1219,7 @@ test "a path and its values can be read back exactly from the box, however wide 
     ("k.{spaced_text(edit rng)}", spaced_text(edit rng), spaced_text(edit rng) + "!")
   states = [ours, theirs].map(text => json.object().put(key, text).finish())
   var records = pair_with(states[1], states[1])
-  records[0].add_version(0, Version { ..sketches.version("0", false, 0), state: states[0] })
+  records[0].add_version(0, run(states[0]))
   found = sketches.analyze(records)
   size = (each(33, 80, 200), 200)
 
@@ -1313,9 +1287,7 @@ fn records_shaped(shape: Shape) -> List<Record> {
     :crowded => sketches.records(List.filled_by(30, index => if index == 29 { "c1" } else { "c0" }))
   }
 
-  if shape == :far_apart {
-    records[0].add_version(Size.largest(), sketches.version("0", false, 0))
-  }
+  if shape == :far_apart { records[0].add_version(Size.largest(), run(with_x(0))) }
 
   records
 }
