@@ -2,15 +2,13 @@ import json
 import random
 import unicode
 import ./model
-import ./sketches { run, with_x }
+import ./sketches { analyzed, run, with_x }
 
 fn written(sheet: Sheet) -> List<Text> {
   [sheet.title] + sheet.rows.map(row => {
     "{row.flag.sign}{row.label}: {row.cells.map(cell => cell.in_full()).join(" | ")}"
   })
 }
-
-fn analyzed(lanes: [Str]) -> Analysis { sketches.analyze(sketches.records(lanes)) }
 
 test "differing inputs come first, and then differing fields" {
   found = analyzed(["00", "i1", "1-"])
@@ -46,10 +44,8 @@ test "a version that was rolled back is shown, but isn't flagged" {
 }
 
 test "a field that one machine lacks differs from null" {
-  var records = sketches.records(["", ""])
-  for index, state in [`{"x":null}`, `{}`] { records[index].add_version(0, run(state)) }
-
-  expect written(fields(sketches.analyze(records), 0))[2] == "»x: null | (absent)"
+  found = sketches.of_states([`{"x":null}`, `{}`])
+  expect written(fields(found, 0))[2] == "»x: null | (absent)"
 }
 
 test "fields that are set aside come last, and are never flagged" {

@@ -1,4 +1,5 @@
-// Builds records for tests from sketches, which have a character for each tick from 0:
+// Builds records for tests, from lists of runs or from sketches. A sketch has a character for each
+// tick from 0:
 //
 //     0 to 9   settled, with that digit as the state's x
 //     i        settled, with x at 0 but another input
@@ -26,6 +27,32 @@ pub fn run(state: Str, inputs: [Text] = ["0"]) -> Version {
 // Returns a state whose only field is x.
 pub fn with_x<T: Shown>(value: T) -> Text { "\{\"x\":{value}}" }
 
+// A machine that makes these runs, of ticks 0, 1 and so on.
+pub fn machine(name: Str, runs: [Version], players: [Text] = ["p"]) -> Record {
+  var made = Record(name, players)
+  for tick, version in runs { made.add_version(tick, version) }
+  made
+}
+
+// The machines a and b, with the runs of each.
+pub fn pair(a: [Version], b: [Version], players: [Text] = ["p"]) -> List<Record> {
+  [machine("a", a, players), machine("b", b, players)]
+}
+
+// Like `pair`, but a runs tick 0 on a guess, and redoes it to end with x as b has it.
+pub fn corrected(before: Str, now: Str, guess: Str = "1") -> List<Record> {
+  var both = pair([run(with_x(before), ["{guess}?"])], [run(with_x(now))])
+  both[0].add_version(0, run(with_x(now)))
+  both
+}
+
+// Analyzes a match of one tick, which m0, m1 and so on each ended with their own state.
+pub fn of_states(states: [Text], aside: [Str] = []) -> Analysis {
+  machines =
+    List.filled_by(states.size, index => machine("m{index}", [run(states[index])], ["ann"]))
+  analyze(machines, aside)
+}
+
 // The machines are named m0, m1 and so on.
 pub fn records(sketches: [Str]) -> List<Record> {
   List.filled_by(sketches.size, index => draw("m{index}", "ann", sketches[index]))
@@ -36,8 +63,8 @@ pub fn lettered(sketches: [Str]) -> List<Record> {
   List.filled_by(sketches.size, index => draw("abcd"[index..=index], "p", sketches[index]))
 }
 
-fn draw(machine: Str, player: Str, sketch: Str) -> Record {
-  var drawn = Record(machine, [player])
+fn draw(name: Str, player: Str, sketch: Str) -> Record {
+  var drawn = Record(name, [player])
   for tick, mark in sketch.bytes {
     if mark is 'c' | 'g' | '!' { drawn.add_version(tick, run(with_x(9), ["1?"])) }
     match mark {
@@ -81,16 +108,8 @@ pub fn patterns(texts: [Str]) -> List<Pattern> {
 }
 
 pub fn analyze(machines: [Record], aside: [Str] = []) -> Analysis {
-  Analysis.of(
-    machines.map(machine => Loaded { record: machine, is_cut_off: false }),
-    patterns(aside),
-  )
+  Analysis.of(machines.map(record => Loaded { record, is_cut_off: false }), patterns(aside))
 }
 
-// Analyzes a match of one tick, which each machine ended with its own state.
-pub fn of_states(states: [Text], aside: [Str] = []) -> Analysis {
-  var machines = records(states.map(_ => ""))
-  for index, state in states { machines[index].add_version(0, run(state)) }
-
-  analyze(machines, aside)
-}
+// Analyzes the records of these sketches.
+pub fn analyzed(sketches: [Str]) -> Analysis { analyze(records(sketches)) }

@@ -1,19 +1,11 @@
 import ./sketches { run }
 
-fn machine_with(states: [Str]) -> Record {
-  var machine = Record("m", ["ann"])
-  for tick, state in states { machine.add_version(tick, run(state)) }
-
-  machine
-}
-
 test "fields are listed as they're reached, even one that heals" {
-  zeros = `{"score":0,"speed":0,"x":0}`
-  steady = machine_with([zeros, zeros, zeros])
-  drifting = machine_with([
-    `{"score":0,"speed":1,"x":0}`,
-    `{"score":0,"speed":0,"x":1}`,
-    `{"score":1,"speed":0,"x":1}`,
+  steady = sketches.machine("a", List.filled(3, run(`{"score":0,"speed":0,"x":0}`)))
+  drifting = sketches.machine("b", [
+    run(`{"score":0,"speed":1,"x":0}`),
+    run(`{"score":0,"speed":0,"x":1}`),
+    run(`{"score":1,"speed":0,"x":1}`),
   ])
   expect follow([steady, steady, drifting], [0, 1, 2], []) == [
     Reach { path: "speed", first: 0, last: 0, tick_count: 1 },

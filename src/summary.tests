@@ -1,23 +1,22 @@
 import ./model
 import ./record { Record }
 import ./record_file { Loaded }
-import ./sketches { run, with_x }
+import ./sketches { analyzed, run, with_x }
 
-fn said(lanes: [Str]) -> List<Text> {
-  lines(sketches.analyze(sketches.records(lanes))).map(line => copy line.text)
-}
+fn said(found: Analysis) -> List<Text> { lines(found).map(line => copy line.text) }
 
 test "the all-clear is given only if every tick agrees" {
-  expect said(["0c0", "00c"]) == ["No divergence: all machines agree on ticks 0 to 2"]
-  expect said(["00000", "010-?"]) == [
+  expect said(analyzed(["0c0", "00c"])) == ["No divergence: all machines agree on ticks 0 to 2"]
+  expect said(analyzed(["00000", "010-?"])) == [
     "No lasting difference was found, but 2 ticks couldn't be compared",
     "Of ticks 0 to 4: 2 agreed, 1 differed and healed, 1 missing, 1 not final",
   ]
-  expect said(["0", ""])[0] == "No lasting difference was found, but 1 tick couldn't be compared"
+  expect said(analyzed(["0", ""]))[0]
+    == "No lasting difference was found, but 1 tick couldn't be compared"
 }
 
 test "a parting is told with its kind, its machines and its fields" {
-  expect said(["000", "0i1"]) == [
+  expect said(analyzed(["000", "0i1"])) == [
     "Worlds parted at tick 1: different inputs",
     "Machines: m0 ≠ m1",
     "Began in the inputs; later spread to 1 field",
@@ -25,7 +24,7 @@ test "a parting is told with its kind, its machines and its fields" {
 }
 
 test "both kinds are told if they begin together" {
-  expect said(["00", "0i", "01"])[..4] == [
+  expect said(analyzed(["00", "0i", "01"]))[..4] == [
     "Worlds parted at tick 1: different inputs",
     "Machines: m0 ≠ m1, m1 ≠ m2",
     "Worlds parted at tick 1: same inputs, different results",
@@ -34,7 +33,7 @@ test "both kinds are told if they begin together" {
 }
 
 test "a guess that was never redone isn't blamed on the simulation" {
-  expect said(["0000", each("0!1", "0g1", "0!11")])[0]
+  expect said(analyzed(["0000", each("0!1", "0g1", "0!11")]))[0]
     == "Worlds may have parted at tick 2, after a guess that was never redone"
 }
 
@@ -61,14 +60,12 @@ test "only the earliest guesses that count as a cause are named" {
     (["0000", "00g1", "0ggi"], "tick 2, by m1 (for ann)"),
     (["0000", "00g1", "0g-1"], "tick 1, by m2 (for ann)"),
   ]
-  for (drawn, told) in cases {
-    expect guess_told(sketches.analyze(sketches.records(drawn))) == told
-  }
+  for (drawn, told) in cases { expect guess_told(analyzed(drawn)) == told }
 }
 
 test "the tick and the players whose inputs differed are the model's, under their headline" {
   played = model.random_match(each(0..4 * model.match_count))
-  report = texts(played.analyze())
+  report = said(played.analyze())
   at = report.find_where(line => line.starts_with("The inputs differed"))
   (tick, players) = played.dispute() else {
     expect at is none
@@ -94,37 +91,38 @@ test "the players whose inputs differed are cut and counted" {
 }
 
 test "a parting that follows unverified ticks may have begun in them" {
-  expect said(["0000", "0-!1"])[4]
+  expect said(analyzed(["0000", "0-!1"]))[4]
     == "It may have begun earlier: ticks 1 to 2 couldn't be compared."
-  expect said(["00", "-1"])[3] == "It may have begun earlier: tick 0 couldn't be compared."
+  expect said(analyzed(["00", "-1"]))[3]
+    == "It may have begun earlier: tick 0 couldn't be compared."
 }
 
 test "records that all begin late don't show that the ticks before them agreed" {
-  expect said(["---0", "---1"]).last()
+  expect said(analyzed(["---0", "---1"])).last()
     == "It may have begun earlier: ticks 0 to 2 couldn't be compared."
 }
 
 test "the warning goes back to the pair that agreed longest ago" {
-  expect said(["00000", "00-01", "0---1"]).last()
+  expect said(analyzed(["00000", "00-01", "0---1"])).last()
     == "It may have begun earlier: ticks 1 to 3 couldn't be compared."
-  expect said(["00000", each("000-1", "0---1"), "0---1", "000-1"]).last()
+  expect said(analyzed(["00000", each("000-1", "0---1"), "0---1", "000-1"])).last()
     == "It may have begun earlier: ticks 1 to 3 couldn't be compared."
 }
 
 test "a difference that healed isn't an all-clear" {
-  expect said(["000", "i10"]) == [
+  expect said(analyzed(["000", "i10"])) == [
     "No lasting difference was found",
     "Of ticks 0 to 2: 1 agreed, 2 differed and healed, 0 missing, 0 not final",
   ]
 }
 
 test "pairs past the third are counted" {
-  expect said(["0", "0", "1", "1"])[1] == "Machines: m0 ≠ m2, m0 ≠ m3, m1 ≠ m2 and 1 more"
+  expect said(analyzed(["0", "0", "1", "1"]))[1] == "Machines: m0 ≠ m2, m0 ≠ m3, m1 ≠ m2 and 1 more"
 }
 
 test "the all-clear, the counts and the warning are the model's" {
   played = model.random_match(each(0..model.match_count))
-  report = lines(played.analyze()).map(line => copy line.text)
+  report = said(played.analyze())
   (agreed, total) = (played.count(:agreed), played.ticks().size)
   expect report[0].starts_with("No divergence") == (agreed == total)
   expect report[0].starts_with("No divergence: all")
@@ -146,24 +144,22 @@ test "the all-clear, the counts and the warning are the model's" {
 }
 
 test "a divergence needn't spread" {
-  expect said(["00", "01"])[2] == "Began in x; wasn't seen to spread"
-  expect said(["00", "0i"])[2] == "No field of the state was seen to differ, then or later"
+  expect said(analyzed(["00", "01"]))[2] == "Began in x; wasn't seen to spread"
+  expect said(analyzed(["00", "0i"]))[2]
+    == "No field of the state was seen to differ, then or later"
 }
 
 test "a record that's cut off is pointed out" {
   files = sketches.records(["0", "0"])
     .map(record => Loaded { record, is_cut_off: record.machine == "m1" })
-  expect lines(Analysis.of(files))[1].text
-    == "The last line of m1's record is cut off, and was left out."
+  expect said(Analysis.of(files))[1] == "The last line of m1's record is cut off, and was left out."
 }
 
 test "several records that are cut off share a line" {
   files = sketches.records(List.filled(4, "0")).map(record => Loaded { record, is_cut_off: true })
-  expect lines(Analysis.of(files))[1..].map(line => copy line.text)
+  expect said(Analysis.of(files))[1..]
     == ["The records of m0, m1, m2 and 1 more are cut off, and their last lines were left out."]
 }
-
-fn texts(found: Analysis) -> List<Text> { lines(found).map(line => copy line.text) }
 
 test "the patterns are named, and those that cover nothing are counted" {
   cases: List<(List<Str>, Str)> = [
@@ -174,21 +170,21 @@ test "the patterns are named, and those that cover nothing are counted" {
     (["*", "a", "b"], "*, a, b; 2 patterns cover nothing; only inputs were compared"),
   ]
   for (aside, text) in cases {
-    expect texts(sketches.camera_match(aside)).last() == "Set aside: {text}"
+    expect said(sketches.camera_match(aside)).last() == "Set aside: {text}"
   }
 }
 
 test "a wildcard of the wrong kind, or at the wrong depth, covers nothing" {
   state = `{"players":{"p":{"local":N}},"shots":[{"sprite":N,"x":3}],"u":{"v":N},"u.v":N}`
   states = ["1", "2"].map(number => state.replace("N", number))
-  expect texts(sketches.of_states(states, ["shots.*.sprite", "*.local"])).last()
+  expect said(sketches.of_states(states, ["shots.*.sprite", "*.local"])).last()
     == "Set aside: *.local, shots.*.sprite; 2 patterns cover nothing"
 }
 
 test "the all-clear says that fields were set aside" {
   states: List<Text> = [`{"fx":[],"x":0}`, `{"fx":[7],"x":0}`]
   (aside, line) = each(("fx", "Set aside: fx"), ("*", "Set aside: *; only inputs were compared"))
-  expect texts(sketches.of_states(states, [aside]))
+  expect said(sketches.of_states(states, [aside]))
     == ["No divergence outside the fields set aside", line]
 }
 
@@ -201,12 +197,12 @@ test "a field counts even if it's only in one version that was thrown away" {
   }
 
   aside = each("rare", "x")
-  expect texts(sketches.analyze(records, [aside])).last() == "Set aside: {aside}"
+  expect said(sketches.analyze(records, [aside])).last() == "Set aside: {aside}"
 }
 
 test "one line names the patterns just when there are any, whatever else is found" {
   played = model.random_match(each(0..model.match_count))
-  named = texts(played.analyze())
+  named = said(played.analyze())
     .filter(line => line.starts_with("Set aside"))
     .map(line => copy line.cut(';').0)
   expect if played.patterns.is_empty() {

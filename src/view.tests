@@ -6,7 +6,7 @@ import ./model
 import ./parting { Cause }
 import ./record { Record, Version }
 import ./record_file { Loaded }
-import ./sketches { run, with_x }
+import ./sketches { analyzed, corrected, run, with_x }
 import ./summary
 
 const right = "\x1b[C"
@@ -144,15 +144,14 @@ test "the summary has the model's second parting, and counts the rest" {
 }
 
 test "a guess that was never redone is told with its tick, its machine and its player" {
-  var a = Record("a", ["p", "q"]), b = Record("b", ["p", "q"])
-  for tick, input in ["0", "1", "0"] {
-    a.add_version(tick, run(with_x(min(tick, 1)), ["0", input]))
-    b.add_version(tick, run(with_x(0), ["0", if tick > 0 { "0?" } else { "0" }]))
-  }
-
-  if each(true, false) { b.confirm(1, 1, "1") }
-  b.confirm(2, 1, "0")
-  expect after("", sketches.analyze([a, b])).1.lines()[..3].map(line => line.trim_end()) == [
+  var records = sketches.pair(
+    [run(with_x(0), ["0", "0"]), run(with_x(1), ["0", "1"]), run(with_x(1), ["0", "0"])],
+    [run(with_x(0), ["0", "0"]), run(with_x(0), ["0", "0?"]), run(with_x(0), ["0", "0?"])],
+    ["p", "q"],
+  )
+  if each(true, false) { records[1].confirm(1, 1, "1") }
+  records[1].confirm(2, 1, "0")
+  expect top_lines(after("", sketches.analyze(records)).1) == [
     "Worlds may have parted at tick 2, after a guess that was never redone",
     "Machines: a ≠ b",
     "The guess was at tick 1, by b (for q)",
@@ -221,15 +220,12 @@ test "inputs aren't blamed if they ended up equal, only one confirmed them, or t
 }
 
 test "confirmed inputs that differed come ahead of a guess" {
-  var a = Record("a", ["p", "q"]), b = Record("b", ["p", "q"])
-  a.add_version(0, run(with_x(0), ["0", "0"]))
-  a.add_version(1, run(with_x(1), ["1", "0?"]))
-  a.add_version(2, run(with_x(1), ["0", "0"]))
-  b.add_version(0, run(with_x(0), ["0", "0"]))
-  b.add_version(1, run(with_x(2), ["2", "0"]))
-  b.add_version(2, run(with_x(2), ["0", "0"]))
-
-  screen = after("", sketches.analyze([a, b])).1
+  records = sketches.pair(
+    [run(with_x(0), ["0", "0"]), run(with_x(1), ["1", "0?"]), run(with_x(1), ["0", "0"])],
+    [run(with_x(0), ["0", "0"]), run(with_x(2), ["2", "0"]), run(with_x(2), ["0", "0"])],
+    ["p", "q"],
+  )
+  screen = after("", sketches.analyze(records)).1
   expect top_lines(screen) == after_different_inputs and not summary_on(screen).contains("guess")
 }
 
@@ -241,7 +237,7 @@ test "a later parting is put down to inputs that differed before it" {
 }
 
 test "Home goes to the first tick, k goes up, and d says if there's nowhere to go" {
-  found = sketches.analyze(sketches.records(["-000", "-000"]))
+  found = analyzed(["-000", "-000"])
   expect after("{end}\x1b[H", found).0.tick == 1 and after("jjk", found).0.row == 1
   expect after("d", found).1.contains("There's no lasting difference.")
   expect after("\t\t", found).1.contains("Tick 1: there's no lasting difference")
@@ -250,13 +246,8 @@ test "Home goes to the first tick, k goes up, and d says if there's nowhere to g
 test "the place where two long values differ is on the screen" {
   shared = each("a", "界", "e\u{301}").repeat(each(0, 10, 14, 20, 29, 60))
   tail = each("", "z".repeat(40))
-  var records = sketches.records(["", ""])
-  for index, mark in ["@", "%"] {
-    state = `{"x":"` + "{shared}{mark}{tail}" + `"}`
-    records[index].add_version(0, run(state))
-  }
-
-  screen = after("", sketches.analyze(records)).1
+  states = ["@", "%"].map(mark => with_x("\"{shared}{mark}{tail}\""))
+  screen = after("", sketches.of_states(states)).1
   expect screen.contains("@") and screen.contains("%")
 }
 
@@ -269,12 +260,8 @@ test "a third machine's value doesn't hide the last digit of two floats" {
 }
 
 test "a guess's long value is cut where it differs from a final one" {
-  var records = sketches.records(["", ""])
-  for index, last in ["@", "%"] {
-    state = `{"x":"` + "a".repeat(70) + last + `"}`
-    records[index].add_version(0, run(state, [if index == 1 { "0?" } else { "0" }]))
-  }
-
+  states = ["@", "%"].map(last => with_x("\"{"a".repeat(70)}{last}\""))
+  records = sketches.pair([run(states[0])], [run(states[1], ["0?"])])
   screen = after("", sketches.analyze(records)).1
   expect screen.contains("unconfirmed") and screen.contains(`a%"`)
 }
@@ -397,12 +384,8 @@ test "every column is on the screen, or is counted where a key can reach it" {
 
 test "the count of hidden columns is whole, even if every label is short" {
   count = each(5, 13, 14, 64, 104)
-  screen = after("", sketches.analyze(List.filled_by(count, index => {
-    var record = Record("m{index}", ["p"])
-    record.add_version(0, run(with_x(0)))
-    record
-  }))).1
-
+  records = List.filled_by(count, index => sketches.machine("m{index}", [run(with_x(0))]))
+  screen = after("", sketches.analyze(records)).1
   expect screen.contains("+{count - 4} more (m)")
 }
 
@@ -451,9 +434,9 @@ test "machines whose names end alike can be told apart in the lanes" {
 
 // Analyzes a match of one tick, on which no two of these machines agree.
 fn named(machines: [Text], player: Str = "ann") -> Analysis {
-  var records = machines.map(name => Record(name, [player]))
-  for x in 0..records.size { records[x].add_version(0, run(with_x(x))) }
-  sketches.analyze(records)
+  sketches.analyze(
+    List.filled_by(machines.size, x => sketches.machine(machines[x], [run(with_x(x))], [player]))
+  )
 }
 
 test "two machines never share a lane's name or a heading, wherever their names differ" {
@@ -535,12 +518,8 @@ test "the labels that are kept follow a change of size" {
 test "two players' inputs never share a label" {
   long = "p".repeat(40)
   players: List<Text> = each(["{long}1{long}", "{long}2{long}"], ["p", "p "], ["\u{a0}", `\u00a0`])
-  records = ["a", "b"].map(name => {
-    var record = Record(name, players)
-    record.add_version(0, run(with_x(0), ["0", "0"]))
-    record
-  })
-
+  runs = [run(with_x(0), ["0", "0"])]
+  records = sketches.pair(runs, runs, players)
   rows = after("", sketches.analyze(records)).1.lines()
   version = try rows.find_where(row => row.contains("(version)"))
   expect rows[version + 1] != rows[version + 2]
@@ -640,7 +619,7 @@ test "the patterns' line fits beside a lane and the first field, however the mac
 }
 
 test "with all four causes, machines share their headlines' rows only if the screen is short" {
-  found = sketches.analyze(sketches.records(["c000", "000i", "00i", "0l1", "002", "0g3"]))
+  found = analyzed(["c000", "000i", "00i", "0l1", "002", "0g3"])
   screen = after("", found).1
   expect screen.starts_with(
     "Worlds parted at tick 2: different inputs. Machines: m0 ≠ m2 and 4 more"
@@ -659,7 +638,7 @@ test "causes, guesses and later partings go by the fields that aren't set aside"
 
   found = sketches.analyze(records, ["camera"])
   screen = after("", found).1
-  expect screen.lines()[..3].map(line => line.trim_end()) == [
+  expect top_lines(screen) == [
     "Worlds may have parted at tick 20, after a guess that was never redone",
     "Machines: a ≠ b, b ≠ c",
     "The guess was at tick 19, by b (for p)",
@@ -804,16 +783,6 @@ test "a long list of long patterns scrolls, and keeps its marks" {
   expect after("X{"\x1b[B".repeat(39)}", found).1.contains("p49  (covers nothing)")
 }
 
-// a and b run these ticks once each, and every tick ends in the machine's own state.
-fn pair_with(a: Str, b: Str, input: Str = "0", tick_count: Size = 1) -> List<Record> {
-  var records = sketches.lettered(["", ""])
-  for index, state in [a, b] {
-    for tick in 0..tick_count { records[index].add_version(tick, run(state, [input])) }
-  }
-
-  records
-}
-
 fn has_row(screen: Str, words: Str) -> Bool {
   screen.lines().any(line => line.words().list().join(" ") == words)
 }
@@ -822,9 +791,9 @@ fn bottom_line(screen: Str) -> Str { screen.lines()[23].trim_end() }
 
 test "r turns rounding on and off, and says so until the next key" {
   found = sketches.analyze(
-    pair_with(
-      `{"x":16.368348697767152,"y":0.30000000000000004}`,
-      `{"x":17.25049,"y":0.30000000000000004}`,
+    sketches.pair(
+      [run(`{"x":16.368348697767152,"y":0.30000000000000004}`)],
+      [run(`{"x":17.25049,"y":0.30000000000000004}`)],
     )
   )
   plain = after("j", found).1
@@ -869,17 +838,10 @@ test "long numbers are rounded, and shorter numbers, strings and inputs aren't" 
     ],
   )
   (state, input) = (state_of(cases.map(one => one.0)), each("0", "0.123456"))
-  screen = after("r", sketches.analyze(pair_with(state, state, input))).1
+  runs = [run(state, [input])]
+  screen = after("r", sketches.analyze(sketches.pair(runs, runs))).1
   expect screen.starts_with("No divergence") and has_row(screen, "input p {input} {input}")
   for index, (_, shown) in cases { expect has_row(screen, "f{index} {shown} {shown}") }
-}
-
-// a runs tick 0 on a guess, and redoes it to end as b does.
-fn corrected(before: Str, now: Str, guess: Str = "1") -> List<Record> {
-  var records = sketches.lettered(["", ""])
-  records[0].add_version(0, run(with_x(before), ["{guess}?"]))
-  for edit record in records { record.add_version(0, run(with_x(now))) }
-  records
 }
 
 test "a correction's change is rounded, but not its inputs, or the row in full" {
@@ -916,9 +878,11 @@ fn corrections_on(screen: Str) -> List<Text> {
 }
 
 test "Corrections names the button that a guess had wrong" {
-  var a = Record("a", ["p", "q"]), b = Record("b", ["p", "q"])
-  a.add_version(0, run_with_buttons(false, true, 0))
-  b.add_version(0, run_with_buttons(true, false, 1))
+  [a, b] = sketches.pair(
+    [run_with_buttons(false, true, 0)],
+    [run_with_buttons(true, false, 1)],
+    ["p", "q"],
+  ) else panic("there are two")
 
   (first, redo, confirmed) = ("first run, line 1", "redo 1, line 1", "confirmed inputs")
   jump = "input q.jump false → true"
@@ -935,7 +899,10 @@ test "Corrections names the button that a guess had wrong" {
 }
 
 test "rounding lasts through moves and changes of patterns, and an r in a box is just a letter" {
-  records = pair_with(`{"camera":1.11111}`, `{"camera":2.22222}`, tick_count: 4)
+  records = sketches.pair(
+    List.filled(4, run(`{"camera":1.11111}`)),
+    List.filled(4, run(`{"camera":2.22222}`)),
+  )
   found = sketches.analyze(records, ["camera"])
   for (keys, sign, tick) in [
     ("r", "~", 0),
@@ -954,7 +921,7 @@ test "rounding lasts through moves and changes of patterns, and an r in a box is
 
 test "numbers that would round alike stay as written, unless they're set aside or a guess" {
   (a, b) = ("0.30000000000000004", "0.3000000000000001")
-  var records = pair_with(state_of([a]), state_of([b]))
+  var records = sketches.pair([run(state_of([a]))], [run(state_of([b]))])
   expect has_row(after("r", sketches.analyze(records)).1, "» f0 {a} {b}")
   expect has_row(after("r", sketches.analyze(records, ["f0"])).1, "~ f0 ≈0.300 ≈0.300")
 
@@ -975,7 +942,7 @@ test "the sides of a correction that would round alike stay as written, whatever
 test "a rounded number that's still too long is cut after its mark" {
   [a, b] =
     ["12345", "12456"].map(fraction => "{"7".repeat(70)}.{fraction}") else panic("there are two")
-  screen = after("r", sketches.analyze(pair_with(state_of([a]), state_of([b])))).1
+  screen = after("r", sketches.of_states([state_of([a]), state_of([b])])).1
   expect has_row(screen, "» f0 ≈…{"7".repeat(25)}.123 ≈…{"7".repeat(25)}.125")
 
   changes = after("r\t", sketches.analyze(corrected(a, b))).1
@@ -1116,8 +1083,8 @@ test "both sides of a correction keep their exponents, and look different" {
 }
 
 test "r moves nothing and changes nothing above the panes, and a second r undoes it" {
-  states = ["1.23456", "2.34567"].map(value => state_of(List.filled(40, value)))
-  found = sketches.analyze(pair_with(states[0], states[1], tick_count: 3), [each("f0", "other")])
+  runs = ["1.23456", "2.34567"].map(value => List.filled(3, run(state_of(List.filled(40, value)))))
+  found = sketches.analyze(sketches.pair(runs[0], runs[1]), [each("f0", "other")])
   keys = each("", "\t", "\t\t") + each("", "lm") + "j".repeat(each(0, 30))
   ((before, plain), (state, screen)) = (after(keys, found), after("{keys}r", found))
   expect (state.tick, state.machine, state.pane, state.row)
@@ -1138,13 +1105,8 @@ test "the help fits on a small terminal, and Esc closes it" {
 }
 
 test "Enter shows long values in full" {
-  var records = sketches.records(["", ""])
-  for index in 0..2 {
-    state = `{"x":"` + "{index}{"a".repeat(50)}z" + `"}`
-    records[index].add_version(0, run(state))
-  }
-
-  expect after("j\r", sketches.analyze(records)).1.contains("1{"a".repeat(50)}z")
+  states = [0, 1].map(first => with_x("\"{first}{"a".repeat(50)}z\""))
+  expect after("j\r", sketches.of_states(states)).1.contains("1{"a".repeat(50)}z")
 }
 
 // Returns the rows of the open box, without the blanks after them.
@@ -1160,7 +1122,7 @@ fn box_rows(screen: Str) -> List<Text> {
 
 // Returns the box that Enter opens on x, which has these strings on a and b.
 fn in_full(a: Str, b: Str) -> List<Text> {
-  records = pair_with(json.object().put("x", a).finish(), json.object().put("x", b).finish())
+  records = sketches.pair([run(with_x(json.quote(a)))], [run(with_x(json.quote(b)))])
   box_rows(after("j\r", sketches.analyze(records)).1)
 }
 
@@ -1218,7 +1180,7 @@ test "a path and its values can be read back exactly from the box, however wide 
   (key, ours, theirs) =
     ("k.{spaced_text(edit rng)}", spaced_text(edit rng), spaced_text(edit rng) + "!")
   states = [ours, theirs].map(text => json.object().put(key, text).finish())
-  var records = pair_with(states[1], states[1])
+  var records = sketches.pair([run(states[1])], [run(states[1])])
   records[0].add_version(0, run(states[0]))
   found = sketches.analyze(records)
   size = (each(33, 80, 200), 200)
