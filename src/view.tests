@@ -1,4 +1,3 @@
-// A Session runs the view with no terminal.
 import json
 import random
 import ./demo
@@ -6,28 +5,12 @@ import ./model
 import ./parting { Cause }
 import ./record { Record, Version }
 import ./record_file { Loaded }
+import ./screens/session {
+  Seen, after, bottom_line, box_rows, choosing, clear_box, down, end, has_row, home, last_words,
+  parts_of, right, summary_on, top_lines, unused_key,
+}
 import ./sketches { analyzed, corrected, run, with_x }
 import ./summary
-
-const right = "\x1b[C"
-const unused_key = "z"
-const clear_box = "\x15"
-const end = "\x1b[F"
-
-// Returns the state and the text on the screen after these keys are typed.
-fn after(keys: Str, found: Analysis, size: (Int, Int) = (80, 24)) -> (App, Text) {
-  var state = App(found), shown = Frozen.of(found), session = ui.Session.new(size)
-  session.send_keys(keys, uses_alt: false)
-  frame =
-    session.render((edit provider) => with ui.View = edit provider { show(edit state, edit shown) })
-  (state, frame.text())
-}
-
-// Returns the screen once m has gone to this machine.
-fn choosing(machine: Size, found: Analysis, columns: Int) -> Text {
-  start = after("", found, (columns, 24)).0.machine
-  after("m".repeat((machine - start).floor_mod(found.records.size)), found, (columns, 24)).1
-}
 
 test "it opens at the parting, and the keys move along the timeline" {
   found = demo.sample()
@@ -40,7 +23,7 @@ test "it opens at the parting, and the keys move along the timeline" {
     ("]]d", 137),
     ("NN", 126),
   ] {
-    expect after(keys, found).0.tick == tick
+    expect after(keys, found).state.tick == tick
   }
 }
 
@@ -48,7 +31,7 @@ test "the first screen has the model's tick, headlines and verdicts" {
   played = model.random_match(each(0..model.match_count))
   (ticks, start) = (played.ticks(), played.parting())
   opening = start?.tick else ticks[0]
-  screen = after("", played.analyze()).1
+  screen = after("", played.analyze()).screen
   expect screen.contains("Tick {opening}: {played.verdict(opening).description}")
   expect screen.contains("No divergence") == (played.count(:agreed) == ticks.size)
   causes = if start is some(found) { found.pairs.map(pair => pair.cause) } else { List<Cause>() }
@@ -66,9 +49,6 @@ test "the first screen has the model's tick, headlines and verdicts" {
   expect screen.lines().any(line => line.trim_end() == " match      {glyphs}")
 }
 
-// Returns all that's above the first rule, as if it hadn't been wrapped.
-fn summary_on(screen: Str) -> Text { screen.cut_text("─").0.words().list().join(" ") }
-
 // a runs ticks 0 to 30, and c leaves at tick 2, where it differs.
 fn with_leaver(b: Str, others: [Str] = []) -> Analysis {
   a = "0".repeat(31)
@@ -79,11 +59,11 @@ fn with_leaver(b: Str, others: [Str] = []) -> Analysis {
 
 test "a machine that leaves while it differs doesn't hide a later parting" {
   found = with_leaver("0".repeat(20) + "2".repeat(11))
-  told = summary_on(after("", found).1)
+  told = summary_on(after("", found).screen)
   expect told.contains("at tick 2: same inputs, different results Machines: a ≠ c, b ≠ c")
   expect told.ends_with("Later, at tick 20 (press D), a ≠ b parted: same inputs, different results")
-  for (keys, tick) in [("", 2), ("D", 20), ("DD", 20), ("DDd", 2), ("D\x1b[HD", 2)] {
-    (state, screen) = after(keys, found)
+  for (keys, tick) in [("", 2), ("D", 20), ("DD", 20), ("DDd", 2), ("D{home}D", 2)] {
+    Seen { state, screen, .. } = after(keys, found)
     expect state.tick == tick and screen.contains("There's no later parting.") == (keys == "DD")
   }
 }
@@ -91,16 +71,16 @@ test "a machine that leaves while it differs doesn't hide a later parting" {
 test "partings after the second are counted, and D goes to each" {
   d = "0".repeat(25) + "i".repeat(6)
   found = with_leaver("0".repeat(20) + "2".repeat(11), [d])
-  expect summary_on(after("", found).1).ends_with(
+  expect summary_on(after("", found).screen).ends_with(
     "Later, at tick 20 (press D, and again for 1 more tick), a ≠ b, b ≠ d parted: same inputs, different results"
   )
-  expect ["D", "DD", "DDD"].map(keys => after(keys, found).0.tick) == [20, 25, 25]
+  expect ["D", "DD", "DDD"].map(keys => after(keys, found).state.tick) == [20, 25, 25]
 }
 
 test "a later difference that heals isn't a parting" {
   (found, tick) =
     each((with_leaver("0".repeat(20) + "2" + "0".repeat(10)), 2), (demo.sample(), 137))
-  (state, screen) = after(each("", "D"), found)
+  Seen { state, screen, .. } = after(each("", "D"), found)
   expect state.tick == tick and state.machine == 0 and not screen.contains("Later")
 }
 
@@ -110,7 +90,7 @@ test "from any tick, D goes to the model's next parting, or stays and says that 
   (found, partings) = (played.analyze(), played.partings())
   for tick in played.ticks() {
     next = partings.first_where(later => later.tick > tick)?.tick
-    (state, screen) = after("g{tick}\rD", found)
+    Seen { state, screen, .. } = after("g{tick}\rD", found)
     expect state.tick == (next else tick)
     expect screen.contains("There's no later parting.") == (next is none)
   }
@@ -119,7 +99,7 @@ test "from any tick, D goes to the model's next parting, or stays and says that 
 test "the summary has the model's second parting, and counts the rest" {
   played = model.random_match(each(0..model.match_count))
   partings = played.partings()
-  told = summary_on(after("", played.analyze(), (80, 40)).1)
+  told = summary_on(after("", played.analyze(), (80, 40)).screen)
   expect told.count("Later") == if partings.size > 1 { 1 } else { 0 }
 
   second = partings.get(1) else return
@@ -151,7 +131,7 @@ test "a guess that was never redone is told with its tick, its machine and its p
   )
   if each(true, false) { records[1].confirm(1, 1, "1") }
   records[1].confirm(2, 1, "0")
-  expect top_lines(after("", sketches.analyze(records)).1) == [
+  expect top_lines(after("", sketches.analyze(records)).screen) == [
     "Worlds may have parted at tick 2, after a guess that was never redone",
     "Machines: a ≠ b",
     "The guess was at tick 1, by b (for q)",
@@ -175,8 +155,6 @@ fn confirming(inputs: [Str], ends: [Int]) -> List<Record> {
   })
 }
 
-fn top_lines(screen: Str) -> List<Str> { screen.lines()[..3].map(line => line.trim_end()) }
-
 const after_different_inputs = [
   "Worlds parted at tick 2, after different inputs",
   "Machines: a ≠ b",
@@ -197,12 +175,12 @@ test "confirmed inputs that differed are the cause, even if their tick is missin
     if b_runs { b.add_version(1, run(with_x(2), ["2"])) } else { b.confirm(1, 0, "2") }
   }))
 
-  (state, screen) = after("", found)
+  Seen { state, screen, .. } = after("", found)
   expect state.tick == 2 and has_row(screen, "verdict {verdicts}")
   expect screen.contains("It may have begun earlier: tick 1 couldn't be compared.")
   expect screen.contains("Tick 2: same inputs, different results")
   expect top_lines(screen) == after_different_inputs
-  expect has_row(after("h", found).1, "input p 1 2")
+  expect has_row(after("h", found).screen, "input p 1 2")
 }
 
 test "inputs aren't blamed if they ended up equal, only one confirmed them, or the pair agreed since" {
@@ -214,7 +192,7 @@ test "inputs aren't blamed if they ended up equal, only one confirmed them, or t
     (confirming([], [1, 2]), 2),
     (healed, 3),
   )
-  told = summary_on(after("", sketches.analyze(records)).1)
+  told = summary_on(after("", sketches.analyze(records)).screen)
   expect told.starts_with("Worlds parted at tick {tick}: same inputs, different results")
   expect told.count("inputs") == 1
 }
@@ -225,29 +203,29 @@ test "confirmed inputs that differed come ahead of a guess" {
     [run(with_x(0), ["0", "0"]), run(with_x(2), ["2", "0"]), run(with_x(2), ["0", "0"])],
     ["p", "q"],
   )
-  screen = after("", sketches.analyze(records)).1
+  screen = after("", sketches.analyze(records)).screen
   expect top_lines(screen) == after_different_inputs and not summary_on(screen).contains("guess")
 }
 
 test "a later parting is put down to inputs that differed before it" {
   records = confirming(["1"], [1, 2]) + [sketches.lettered(["", "", "9"])[2]]
-  (state, screen) = after("", sketches.analyze(records))
+  Seen { state, screen, .. } = after("", sketches.analyze(records))
   expect state.tick == 0 and has_row(screen, "Machines: a ≠ c, b ≠ c")
   expect has_row(screen, "Later, at tick 2 (press D), a ≠ b parted, after different inputs")
 }
 
 test "Home goes to the first tick, k goes up, and d says if there's nowhere to go" {
   found = analyzed(["-000", "-000"])
-  expect after("{end}\x1b[H", found).0.tick == 1 and after("jjk", found).0.row == 1
-  expect after("d", found).1.contains("There's no lasting difference.")
-  expect after("\t\t", found).1.contains("Tick 1: there's no lasting difference")
+  expect after("{end}{home}", found).state.tick == 1 and after("jjk", found).state.row == 1
+  expect after("d", found).screen.contains("There's no lasting difference.")
+  expect after("\t\t", found).screen.contains("Tick 1: there's no lasting difference")
 }
 
 test "the place where two long values differ is on the screen" {
   shared = each("a", "界", "e\u{301}").repeat(each(0, 10, 14, 20, 29, 60))
   tail = each("", "z".repeat(40))
   states = ["@", "%"].map(mark => with_x("\"{shared}{mark}{tail}\""))
-  screen = after("", sketches.of_states(states)).1
+  screen = after("", sketches.of_states(states)).screen
   expect screen.contains("@") and screen.contains("%")
 }
 
@@ -255,14 +233,15 @@ test "a third machine's value doesn't hide the last digit of two floats" {
   states = ["0.30000000000000004", "0.3000000000000001", "0.5"].map(
     value => `{"players":{"ann":{"velocity":` + value + "}}}"
   )
-  [a, b, c] = last_words(after("", sketches.of_states(states)).1, 3) else panic("there are three")
+  [a, b, c] =
+    last_words(after("", sketches.of_states(states)).screen, 3) else panic("there are three")
   expect a.ends_with("4") and b.ends_with("1") and c == "0.5"
 }
 
 test "a guess's long value is cut where it differs from a final one" {
   states = ["@", "%"].map(last => with_x("\"{"a".repeat(70)}{last}\""))
   records = sketches.pair([run(states[0])], [run(states[1], ["0?"])])
-  screen = after("", sketches.analyze(records)).1
+  screen = after("", sketches.analyze(records)).screen
   expect screen.contains("unconfirmed") and screen.contains(`a%"`)
 }
 
@@ -273,7 +252,7 @@ test "a correction to the end of a long value shows both ends" {
     records[0].add_version(0, run(state))
   }
 
-  screen = after("\t", sketches.analyze(records)).1
+  screen = after("\t", sketches.analyze(records)).screen
   expect screen.contains(`a@" → `) and screen.contains(`a%"`)
 }
 
@@ -297,21 +276,6 @@ fn similar_texts(seed: Int, count: Size) -> List<Text> {
   }
 
   texts.map(chars => chars.join(""))
-}
-
-// Splits a row of a pane into its sign, its label and its cells. Only a number has a space after
-// it.
-fn parts_of(row: Str) -> List<Text> {
-  var parts = List<Text>(), number = ""
-  for word in row.words() {
-    if word.trim_prefix("≈").starts_with("#") {
-      number = "{word} "
-    } else {
-      parts.push(replace(edit number, "") + word)
-    }
-  }
-
-  parts
 }
 
 test "two compared values look the same in their row just when they're equal" {
@@ -343,7 +307,7 @@ test "the two sides of a correction never look the same" {
     records[0].add_version(0, run(state))
   }
 
-  rows = after("\t", sketches.analyze(records)).1.lines().map(row => parts_of(row))
+  rows = after("\t", sketches.analyze(records)).screen.lines().map(row => parts_of(row))
   expect rows.any(row => row is ["x", before, "→", now] and before != now) == (texts[0] != texts[1])
 }
 
@@ -356,7 +320,7 @@ test "a difference in a character that can't be seen is spelled out" {
     ("a", "a\u{e0001}", `"a\udb40\udc01"`),
   )
   found = sketches.of_states([seen, unseen].map(name => json.object().put("x", name).finish()))
-  screen = after(each("", "j\r"), found).1
+  screen = after(each("", "j\r"), found).screen
   expect screen.contains("\"{seen}\"") and screen.contains(spelled)
 }
 
@@ -364,8 +328,8 @@ test "a long path doesn't hide a machine's value, or a column of the spread" {
   states =
     [7, 7, 8].map(ammo => `{"players":[{"inventory":{"primary_weapon":{"ammo":` + "{ammo}}}}]}")
   found = sketches.of_states(states)
-  expect last_words(after("", found).1, 3) == ["7", "7", "8"]
-  expect last_words(after("\t\t", found).1, 3) == ["(+0)", "0", "1"]
+  expect last_words(after("", found).screen, 3) == ["7", "7", "8"]
+  expect last_words(after("\t\t", found).screen, 3) == ["(+0)", "0", "1"]
 }
 
 test "every column is on the screen, or is counted where a key can reach it" {
@@ -379,20 +343,14 @@ test "every column is on the screen, or is counted where a key can reach it" {
     expect screen.contains(" {700 + index}") and screen.contains("+{hidden} more") == (hidden > 0)
   }
 
-  expect last_words(after("\t\t", found, size).1, 4) == ["0", "(+0)", "0", "1"]
+  expect last_words(after("\t\t", found, size).screen, 4) == ["0", "(+0)", "0", "1"]
 }
 
 test "the count of hidden columns is whole, even if every label is short" {
   count = each(5, 13, 14, 64, 104)
   records = List.filled_by(count, index => sketches.machine("m{index}", [run(with_x(0))]))
-  screen = after("", sketches.analyze(records)).1
+  screen = after("", sketches.analyze(records)).screen
   expect screen.contains("+{count - 4} more (m)")
-}
-
-// Returns the end of the row of the field where the divergence began.
-fn last_words(screen: Str, count: Size) -> List<Str> {
-  row = screen.lines().first_where(line => line.starts_with("»")) else ""
-  copy row.words().list().last_items(count)
 }
 
 test "the viewer opens with the odd machine's lane and value in sight" {
@@ -402,10 +360,10 @@ test "the viewer opens with the odd machine's lane and value in sight" {
     records[index].add_version(1, run(state))
   }
 
-  (opened, screen) = after("", sketches.analyze(records))
+  Seen { state: opened, screen, .. } = after("", sketches.analyze(records))
   expect opened.tick == 1 and opened.machine == 3
   expect screen.contains("\n▸d") and last_words(screen, 2) == ["0", "1"]
-  expect after("m", sketches.analyze(records)).1.contains("\n▸a")
+  expect after("m", sketches.analyze(records)).screen.contains("\n▸a")
 }
 
 // The machine has both a lane and a column.
@@ -420,15 +378,15 @@ test "the first machine to part from an earlier one is in sight, and is chosen o
   played = model.random_match(each(0..model.match_count))
   (found, size) = (played.analyze(), each((80, 24), (80, 50), (130, 24), (50, 20)))
   odd = played.parting().map(start => start.pairs.map(pair => pair.second).sorted()[0]) else 0
-  (opened, screen) = after("", found, size)
+  Seen { state: opened, screen, .. } = after("", found, size)
   expect is_in_sight(odd, screen)
 
-  on_first = after("M".repeat(opened.machine), found, size).1
+  on_first = after("M".repeat(opened.machine), found, size).screen
   expect opened.machine == if is_in_sight(odd, on_first) { 0 } else { odd }
 }
 
 test "machines whose names end alike can be told apart in the lanes" {
-  screen = after("", named(["alice-workstation", "bob-workstation"])).1
+  screen = after("", named(["alice-workstation", "bob-workstation"])).screen
   expect screen.contains("▸alice") and screen.contains("\n bob")
 }
 
@@ -443,7 +401,7 @@ test "two machines never share a lane's name or a heading, wherever their names 
   filler = each("a", "界")
   (start, finish) = (filler.repeat(each(0, 4, 12, 60)), filler.repeat(each(0, 4, 12, 60)))
   marks: List<Text> = each(["b", "c"], ["", "\u{200b}"], ["\x01", "\x02"])
-  rows = after("", named(marks.map(mark => "m{start}{mark}{finish}"))).1.lines()
+  rows = after("", named(marks.map(mark => "m{start}{mark}{finish}"))).screen.lines()
 
   lane = try rows.find_where(row => row.starts_with("▸"))
   expect rows[lane].trim_prefix("▸").trim_suffix("A").trim()
@@ -457,7 +415,7 @@ test "two machines never share a lane's name or a heading, wherever their names 
 test "fields whose paths end alike can be told apart" {
   players = [1, 2].map(ammo => `{"inventory":{"primary_weapon":{"ammo":` + "{ammo}}}}")
   found = sketches.of_states(players.map(player => `{"players":[` + "{player},{player}]}"))
-  screen = after(each("", "\t\t"), found).1
+  screen = after(each("", "\t\t"), found).screen
   expect screen.contains("» players[0]") and screen.contains("» players[1]")
 }
 
@@ -467,14 +425,14 @@ test "fields whose paths differ in the middle and at the end show both parts" {
     `{"world":{"simulation":{"entities":` + "\{\"e17\":{entity},\"e42\":{entity}}}}}"
   }))
 
-  rows = after(each("", "\t\t"), found).1.lines().filter(row => row.starts_with("»"))
+  rows = after(each("", "\t\t"), found).screen.lines().filter(row => row.starts_with("»"))
   expect rows.size == 4
   for index, (entity, axis) in [("17", ".x"), ("17", ".y"), ("42", ".x"), ("42", ".y")] {
     label = parts_of(rows[index])[1]
     expect label.contains(entity) and label.ends_with(axis)
   }
 
-  expect after("jjj\r", found).1
+  expect after("jjj\r", found).screen
     .contains("world.simulation.entities.e42.components.transform.position.x")
 }
 
@@ -488,7 +446,8 @@ test "different paths never share a label, in any pane or in the summary" {
   }
 
   found = sketches.analyze(records)
-  screens = [0, 1, 2].map(tabs => after("\t".repeat(tabs), found, ([80, 87, 120][seed % 3], 120)).1)
+  screens =
+    [0, 1, 2].map(tabs => after("\t".repeat(tabs), found, ([80, 87, 120][seed % 3], 120)).screen)
   for screen in [screens[0], screens[2]] {
     labels = screen.lines().filter(row => row.starts_with("»")).map(row => copy parts_of(row)[1])
     expect Set.of(labels).size == keys.size
@@ -511,7 +470,7 @@ test "the labels that are kept follow a change of size" {
       show(edit state, edit shown)
     })
 
-    expect frame.text() == after("", found, size).1
+    expect frame.text() == after("", found, size).screen
   }
 }
 
@@ -520,14 +479,14 @@ test "two players' inputs never share a label" {
   players: List<Text> = each(["{long}1{long}", "{long}2{long}"], ["p", "p "], ["\u{a0}", `\u00a0`])
   runs = [run(with_x(0), ["0", "0"])]
   records = sketches.pair(runs, runs, players)
-  rows = after("", sketches.analyze(records)).1.lines()
+  rows = after("", sketches.analyze(records)).screen.lines()
   version = try rows.find_where(row => row.contains("(version)"))
   expect rows[version + 1] != rows[version + 2]
 }
 
 test "a long name of a field doesn't push the lanes off the screen" {
   key = "k".repeat(2000)
-  screen = after("", sketches.of_states([0, 1].map(x => "\{\"{key}\":{x}}"))).1
+  screen = after("", sketches.of_states([0, 1].map(x => "\{\"{key}\":{x}}"))).screen
   expect screen.contains("▸m0") and last_words(screen, 2) == ["0", "1"]
 }
 
@@ -541,7 +500,7 @@ test "the lanes and the first field stay on the screen, whatever the summary has
     Loaded { record, is_cut_off }
   })
 
-  screen = after("", Analysis.of(files)).1
+  screen = after("", Analysis.of(files)).screen
   expect screen.contains("\n▸") and screen.contains("\n» ") and screen.contains("q quit")
 }
 
@@ -569,7 +528,8 @@ fn wordy(drawn: [Str], length: Size) -> Analysis {
 }
 
 test "a guess and a later parting among long names leave room for a lane and the first field" {
-  screen = after("", wordy(["0c000", "00001", "0000i", "000g2", "0g1", "0g2", "0g3", "0g4"], 60)).1
+  screen =
+    after("", wordy(["0c000", "00001", "0000i", "000g2", "0g1", "0g2", "0g3", "0g4"], 60)).screen
   expect screen.contains("\n▸") and screen.contains("\n» ") and screen.contains("q quit")
 
   // The guess and all of the later causes are still told.
@@ -594,7 +554,7 @@ test "a lane, the first field and each line's start are on the screen, however t
   var most_lines = 0
   for seed in 0..120 {
     found = crowded_match(seed)
-    (report, screen) = (summary.lines(found), after("", found).1)
+    (report, screen) = (summary.lines(found), after("", found).screen)
     expect screen.contains("\n▸") and screen.contains("\n» ") and screen.contains("q quit")
     expect report.all(line => screen.contains(line.text.first_bytes(8)))
     most_lines = max(most_lines, report.size)
@@ -608,7 +568,7 @@ test "the patterns' line fits beside a lane and the first field, however the mac
   var most_lines = 0
   for seed in 0..120 {
     found = crowded_match(seed).setting_aside(sketches.patterns(patterns.map(text => text[..])))
-    (report, screen) = (summary.lines(found), after("", found).1)
+    (report, screen) = (summary.lines(found), after("", found).screen)
     expect screen.contains("\nSet aside") and screen.contains("\n▸") and screen.contains("\n» ")
     expect report.all(line => screen.contains(line.text.first_bytes(8)))
       and screen.contains("q quit")
@@ -620,12 +580,12 @@ test "the patterns' line fits beside a lane and the first field, however the mac
 
 test "with all four causes, machines share their headlines' rows only if the screen is short" {
   found = analyzed(["c000", "000i", "00i", "0l1", "002", "0g3"])
-  screen = after("", found).1
+  screen = after("", found).screen
   expect screen.starts_with(
     "Worlds parted at tick 2: different inputs. Machines: m0 ≠ m2 and 4 more"
   )
   expect screen.count("Machines: ") == 4 and screen.contains("\n» x")
-  expect after("", found, (80, 30)).1.count("\nMachines: ") == 4
+  expect after("", found, (80, 30)).screen.count("\nMachines: ") == 4
 }
 
 test "causes, guesses and later partings go by the fields that aren't set aside" {
@@ -637,13 +597,14 @@ test "causes, guesses and later partings go by the fields that aren't set aside"
   expect sketches.analyze(records).partings is [only] and only.tick == 0 and only.pairs.size == 3
 
   found = sketches.analyze(records, ["camera"])
-  screen = after("", found).1
+  screen = after("", found).screen
   expect top_lines(screen) == [
     "Worlds may have parted at tick 20, after a guess that was never redone",
     "Machines: a ≠ b, b ≠ c",
     "The guess was at tick 19, by b (for p)",
   ]
-  expect screen.contains("at tick 25 (press D), a ≠ c parted") and after("D", found).0.tick == 25
+  expect screen.contains("at tick 25 (press D), a ≠ c parted")
+    and after("D", found).state.tick == 25
   expect screen.contains("\nSet aside: camera")
     and screen.contains("\n▸a")
     and screen.contains("\n» hp")
@@ -660,47 +621,47 @@ test "the lanes give way to inputs that differ, if that brings the first field i
     record
   })
 
-  screen = after("", sketches.analyze(records)).1
+  screen = after("", sketches.analyze(records)).screen
   expect screen.count("redo 1") == lane_count and screen.contains("\n» x") == (player_count < 30)
 }
 
 test "a jump with nowhere to go says so, until the next key" {
   found = demo.sample()
-  expect after("S", found).1.contains("There's no earlier spread to a new field.")
-  expect not after("Sl", found).1.contains("There's no")
+  expect after("S", found).screen.contains("There's no earlier spread to a new field.")
+  expect not after("Sl", found).screen.contains("There's no")
 }
 
 test "Tab goes through the panes, and m through the machines" {
   found = demo.sample()
-  expect after("", found).1.contains("» karts.ann.speed")
-  expect after("\tm", found).1.contains("bo-mac (? follows a guess)")
-  expect after("\tM", found).1.contains("cy-deck (? follows a guess)")
-  expect after("\t\t", found).1.contains("first differs")
+  expect after("", found).screen.contains("» karts.ann.speed")
+  expect after("\tm", found).screen.contains("bo-mac (? follows a guess)")
+  expect after("\tM", found).screen.contains("cy-deck (? follows a guess)")
+  expect after("\t\t", found).screen.contains("first differs")
   expect after("\t\t\t", found) == after(unused_key, found)
 }
 
 test "Enter goes from a field of the spread to where it first differs" {
   found = demo.sample()
-  down = each("j", "\x1b[B")
+  key = each("j", down)
   for index, reach in found.spread {
-    (state, screen) = after("\t\t" + down.repeat(index) + "\r", found)
+    Seen { state, screen, .. } = after("\t\t" + key.repeat(index) + "\r", found)
     expect state.tick == reach.first and screen.contains("» {reach.path}")
   }
 }
 
 test "g goes to a tick, if the match has it" {
   found = demo.sample()
-  expect after("g127\r", found).1.contains("Tick 127: missing from a record")
-  (state, screen) = after("g{each("240", "-1", "x", "", "9".repeat(30))}\r", found)
+  expect after("g127\r", found).screen.contains("Tick 127: missing from a record")
+  Seen { state, screen, .. } = after("g{each("240", "-1", "x", "", "9".repeat(30))}\r", found)
   expect state.tick == 137 and screen.contains("The ticks run from 0 to 239.")
 }
 
 test "x and Enter set aside the field of the chosen row, and x and Esc change nothing" {
   found = sketches.camera_match([])
-  expect after("jx\x1b", found).1 == after("j", found).1
+  expect after("jx\x1b", found).screen == after("j", found).screen
 
-  (state, screen) = after("jx\r", found)
-  expect state.tick == 20 and screen == after("", sketches.camera_match(["camera.x"])).1
+  Seen { state, screen, .. } = after("jx\r", found)
+  expect state.tick == 20 and screen == after("", sketches.camera_match(["camera.x"])).screen
   expect screen.lines().any(line => line.words().list() == ["~", "camera.x", "1", "2"])
 }
 
@@ -718,30 +679,30 @@ test "the box starts with the full path on a field's row in Fields or Spread, an
     ("\t\t", path[..]),
     ("\t\tx\r", ""),
   ] {
-    opened = after("{keys}x", sketches.analyze(records)).0
+    opened = after("{keys}x", sketches.analyze(records)).state
     expect opened.dialog == :add_pattern and opened.typed_pattern == typed
   }
 }
 
 test "a q in the box is just a letter" {
-  state = after("jjxq", sketches.camera_match([])).0
+  state = after("jjxq", sketches.camera_match([])).state
   expect state.dialog == :add_pattern and state.typed_pattern == "q"
 }
 
 test "a malformed pattern leaves the box open, saying why, and the answers as they were" {
   found = sketches.camera_match(["camera"])
   keys = "lx{each("a..b", "cam*", "shots[", "shots[-1]", "")}\r"
-  (state, screen) = after(keys, found)
+  Seen { state, screen, .. } = after(keys, found)
   expect state.dialog == :add_pattern and screen.contains("That's malformed: ")
-  expect after("{keys}\x1b", found).1 == after("l", found).1
-  expect after("{keys}\x1bx", found).1 == after("lx", found).1
-  expect after("{keys}{clear_box}hp\r", found).1
-    == after("", sketches.camera_match(["hp", "camera"])).1
+  expect after("{keys}\x1b", found).screen == after("l", found).screen
+  expect after("{keys}\x1bx", found).screen == after("lx", found).screen
+  expect after("{keys}{clear_box}hp\r", found).screen
+    == after("", sketches.camera_match(["hp", "camera"])).screen
 }
 
 test "repeating a pattern changes nothing" {
   found = sketches.camera_match(["camera"])
-  expect after("lmx{each("camera", `["camera"]`)}\r", found).1 == after("lm", found).1
+  expect after("lmx{each("camera", `["camera"]`)}\r", found).screen == after("lm", found).screen
 }
 
 test "after patterns are added, any pane is as if the viewer had opened with them" {
@@ -749,22 +710,22 @@ test "after patterns are added, any pane is as if the viewer had opened with the
   tabs = "\t".repeat(each(0..3))
   typed = played.patterns.map(text => "x{clear_box}{text}\r").join("")
   plain = model.Match { ..played, patterns: [] }.analyze()
-  expect after("{tabs}mlj{typed}{unused_key}", plain).1 == after(tabs, played.analyze()).1
+  expect after("{tabs}mlj{typed}{unused_key}", plain).screen == after(tabs, played.analyze()).screen
 }
 
 test "X and Enter remove the only pattern, however it was given" {
   plain = sketches.camera_match([])
-  expect after("jx\rX\r", plain).1 == after("", plain).1
-  expect after("X\r", sketches.camera_match(["camera", "camera"])).1 == after("", plain).1
-  expect after("X", plain).1.contains("There are none")
-  expect after("lX\r", plain).1 == after("l", plain).1
+  expect after("jx\rX\r", plain).screen == after("", plain).screen
+  expect after("X\r", sketches.camera_match(["camera", "camera"])).screen == after("", plain).screen
+  expect after("X", plain).screen.contains("There are none")
+  expect after("lX\r", plain).screen == after("l", plain).screen
 }
 
 test "X marks the patterns that cover nothing, the arrows choose one, and Esc closes the list" {
-  (found, down) = (sketches.camera_match(["hp", "cam", "camera"]), "\x1b[B")
-  screen = after("X", found).1
+  found = sketches.camera_match(["hp", "cam", "camera"])
+  screen = after("X", found).screen
   expect screen.contains("cam  (covers nothing)") and screen.count("(covers nothing)") == 1
-  expect after("lX{down}\x1b", found).1 == after("l", found).1
+  expect after("lX{down}\x1b", found).screen == after("l", found).screen
 
   cases: List<(Text, List<Str>)> = [
     ("\r", ["camera", "hp"]),
@@ -773,21 +734,15 @@ test "X marks the patterns that cover nothing, the arrows choose one, and Esc cl
     ("{down}{down}\r\r", ["cam"]),
   ]
   for (keys, left) in cases {
-    expect after("X{keys}\x1b", found).1 == after("", sketches.camera_match(left)).1
+    expect after("X{keys}\x1b", found).screen == after("", sketches.camera_match(left)).screen
   }
 }
 
 test "a long list of long patterns scrolls, and keeps its marks" {
   patterns = List.filled_by(40, index => "{"p".repeat(100)}{index + 10}")
   found = sketches.camera_match(patterns.map(text => text[..]))
-  expect after("X{"\x1b[B".repeat(39)}", found).1.contains("p49  (covers nothing)")
+  expect after("X{down.repeat(39)}", found).screen.contains("p49  (covers nothing)")
 }
-
-fn has_row(screen: Str, words: Str) -> Bool {
-  screen.lines().any(line => line.words().list().join(" ") == words)
-}
-
-fn bottom_line(screen: Str) -> Str { screen.lines()[23].trim_end() }
 
 test "r turns rounding on and off, and says so until the next key" {
   found = sketches.analyze(
@@ -796,18 +751,18 @@ test "r turns rounding on and off, and says so until the next key" {
       [run(`{"x":17.25049,"y":0.30000000000000004}`)],
     )
   )
-  plain = after("j", found).1
+  plain = after("j", found).screen
   expect has_row(plain, "» x 16.368348697767152 17.25049") and not plain.contains("≈")
 
-  (state, screen) = after("jr", found)
+  Seen { state, screen, .. } = after("jr", found)
   expect state.row == 1 and bottom_line(screen) == "Rounding is on."
   expect has_row(screen, "» x ≈16.368 ≈17.250") and has_row(screen, "y ≈0.300 ≈0.300")
-  expect bottom_line(after("jr{unused_key}", found).1) == bottom_line(plain)
+  expect bottom_line(after("jr{unused_key}", found).screen) == bottom_line(plain)
 
-  in_full = after("jr\r", found).1
+  in_full = after("jr\r", found).screen
   expect in_full.contains("16.368348697767152") and in_full.contains("17.25049")
 
-  back = after("jr\r\x1br", found).1
+  back = after("jr\r\x1br", found).screen
   expect back.lines()[..23] == plain.lines()[..23] and bottom_line(back) == "Rounding is off."
 }
 
@@ -839,7 +794,7 @@ test "long numbers are rounded, and shorter numbers, strings and inputs aren't" 
   )
   (state, input) = (state_of(cases.map(one => one.0)), each("0", "0.123456"))
   runs = [run(state, [input])]
-  screen = after("r", sketches.analyze(sketches.pair(runs, runs))).1
+  screen = after("r", sketches.analyze(sketches.pair(runs, runs))).screen
   expect screen.starts_with("No divergence") and has_row(screen, "input p {input} {input}")
   for index, (_, shown) in cases { expect has_row(screen, "f{index} {shown} {shown}") }
 }
@@ -847,17 +802,18 @@ test "long numbers are rounded, and shorter numbers, strings and inputs aren't" 
 test "a correction's change is rounded, but not its inputs, or the row in full" {
   guess = each("1", "0.123456")
   found = sketches.analyze(corrected("1.23456", "2.71828", guess))
-  screen = after("r\t", found).1
+  screen = after("r\t", found).screen
   expect has_row(screen, "x ≈1.235 → ≈2.718") and has_row(screen, "first run, line 1 p={guess}?")
-  expect after("r\tjjj\r", found).1.contains("1.23456 → 2.71828")
+  expect after("r\tjjj\r", found).screen.contains("1.23456 → 2.71828")
 }
 
 test "an input's change is cut and shown in full as a field's is, but isn't rounded or set aside" {
   guess = "0.{"1".repeat(55)}e-17"
   found = sketches.analyze(corrected("0", "0", guess), [each("*", "p", "input")])
-  expect has_row(after("r\t", found).1, "input p 0.{"1".repeat(46)}…e-17 → 0")
-  expect box_rows(after("r\tjj\r", found).1) == ["input p", "a (? follows a guess)", "{guess} → 0"]
-  expect after("\tjjx", found).0.typed_pattern == ""
+  expect has_row(after("r\t", found).screen, "input p 0.{"1".repeat(46)}…e-17 → 0")
+  expect box_rows(after("r\tjj\r", found).screen)
+    == ["input p", "a (? follows a guess)", "{guess} → 0"]
+  expect after("\tjjx", found).state.typed_pattern == ""
 }
 
 fn buttons(jumps: Bool) -> Text {
@@ -891,8 +847,9 @@ test "Corrections names the button that a guess had wrong" {
   told.confirm(0, 1, buttons(true))
   unchanged.add_version(0, run_with_buttons(false, false, 0))
 
-  panes =
-    [redone, told, unchanged].map(own => corrections_on(after("\t", sketches.analyze([own, b])).1))
+  panes = [redone, told, unchanged].map(
+    own => corrections_on(after("\t", sketches.analyze([own, b])).screen)
+  )
   expect panes[0] == [first, redo, jump, "x 0 → 1", confirmed]
   expect panes[1] == [first, confirmed, jump]
   expect panes[2] == [first, redo, confirmed]
@@ -910,23 +867,23 @@ test "rounding lasts through moves and changes of patterns, and an r in a box is
     ("rlX\r", "»", 0),
     ("rlX\rjx\r", "~", 0),
   ] {
-    (state, screen) = after(keys, found)
+    Seen { state, screen, .. } = after(keys, found)
     expect state.tick == tick and has_row(screen, "{sign} camera ≈1.111 ≈2.222")
   }
 
-  typing = after("rxr", found).0
+  typing = after("rxr", found).state
   expect typing.typed_pattern == "r" and typing.is_rounding
-  expect not after("{each("x", "X", "g", "?", "\r")}r\x1b", found).0.is_rounding
+  expect not after("{each("x", "X", "g", "?", "\r")}r\x1b", found).state.is_rounding
 }
 
 test "numbers that would round alike stay as written, unless they're set aside or a guess" {
   (a, b) = ("0.30000000000000004", "0.3000000000000001")
   var records = sketches.pair([run(state_of([a]))], [run(state_of([b]))])
-  expect has_row(after("r", sketches.analyze(records)).1, "» f0 {a} {b}")
-  expect has_row(after("r", sketches.analyze(records, ["f0"])).1, "~ f0 ≈0.300 ≈0.300")
+  expect has_row(after("r", sketches.analyze(records)).screen, "» f0 {a} {b}")
+  expect has_row(after("r", sketches.analyze(records, ["f0"])).screen, "~ f0 ≈0.300 ≈0.300")
 
   records[1].add_version(0, run(state_of([b]), ["1?"]))
-  expect has_row(after("r", sketches.analyze(records)).1, "f0 ≈0.300 ≈0.300")
+  expect has_row(after("r", sketches.analyze(records)).screen, "f0 ≈0.300 ≈0.300")
 }
 
 test "the sides of a correction that would round alike stay as written, whatever is set aside" {
@@ -936,16 +893,16 @@ test "the sides of a correction that would round alike stay as written, whatever
     ("null", "0.12345", "null → ≈0.123"),
   )
   found = sketches.analyze(corrected(before, now), [each("x", "y")])
-  expect has_row(after("r\t", found).1, "x {shown}")
+  expect has_row(after("r\t", found).screen, "x {shown}")
 }
 
 test "a rounded number that's still too long is cut after its mark" {
   [a, b] =
     ["12345", "12456"].map(fraction => "{"7".repeat(70)}.{fraction}") else panic("there are two")
-  screen = after("r", sketches.of_states([state_of([a]), state_of([b])])).1
+  screen = after("r", sketches.of_states([state_of([a]), state_of([b])])).screen
   expect has_row(screen, "» f0 ≈…{"7".repeat(25)}.123 ≈…{"7".repeat(25)}.125")
 
-  changes = after("r\t", sketches.analyze(corrected(a, b))).1
+  changes = after("r\t", sketches.analyze(corrected(a, b))).screen
   expect has_row(changes, "x ≈…{"7".repeat(21)}.123 → ≈…{"7".repeat(21)}.125")
 }
 
@@ -957,7 +914,7 @@ test "rounded or cut, a row has the model's marks, and only its equal numbers lo
   // Every machine has a column, of about the least width.
   size = (max(80, 30 + 16 * numbers.size), 24)
   [plain, cells] = [unused_key, "r"].map(key => {
-    row = after(key, found, size).1
+    row = after(key, found, size).screen
         .lines()
         .map(line => parts_of(line))
         .last_where(parts => parts.has("f0"))
@@ -983,7 +940,7 @@ test "rounded or cut, a row has the model's marks, and only its equal numbers lo
 test "rounded or cut, the sides of a correction have the model's marks, and look different" {
   numbers = model.close_numbers(each(0..200), 2)
   found = sketches.analyze(corrected(numbers[0].written, numbers[1].written))
-  rows = after("r\t", found).1.lines().map(row => parts_of(row))
+  rows = after("r\t", found).screen.lines().map(row => parts_of(row))
   expect rows.any(row => {
     row is ["x", before, "→", now]
       and before != now
@@ -999,8 +956,8 @@ test "a number that's cut keeps its exponent" {
     [other, tiny, other].map(value => `{"players":{"ann":{"velocity":` + value + "}}}")
   )
   start = "{if other == tiny { "" } else { "» " }}players.ann.velocity"
-  expect has_row(after("r", found).1, "{start} {rounded} ≈5.551e-17 {rounded}")
-  expect has_row(after("", found).1, "{start} {cut} 5.551115123…e-17 {cut}")
+  expect has_row(after("r", found).screen, "{start} {rounded} ≈5.551e-17 {rounded}")
+  expect has_row(after("", found).screen, "{start} {cut} 5.551115123…e-17 {cut}")
 }
 
 data Scaled { digits: Text, exponent: Text }
@@ -1056,7 +1013,8 @@ test "every number in Fields keeps its exponent, and only equal compared ones lo
   }
 
   // Every machine has a column, of about the least width.
-  screen = after(each("", "r"), sketches.analyze(records), (max(80, 14 + 16 * numbers.size), 40)).1
+  screen =
+    after(each("", "r"), sketches.analyze(records), (max(80, 14 + 16 * numbers.size), 40)).screen
   for label in ["f0", "ann"] {
     row = try screen.lines().map(line => parts_of(line)).last_where(parts => parts.has(label))
     cells = row.last_items(numbers.size)
@@ -1074,7 +1032,7 @@ test "both sides of a correction keep their exponents, and look different" {
   if numbers[0] == numbers[1] { return }
 
   found = sketches.analyze(corrected(numbers[0].written(), numbers[1].written()))
-  row = try after(each("\t", "r\t"), found).1
+  row = try after(each("\t", "r\t"), found).screen
     .lines()
     .first_where(line => line.starts_with("    x "))
   [_, before, _, now] = parts_of(row) else panic("a change has two sides")
@@ -1086,16 +1044,17 @@ test "r moves nothing and changes nothing above the panes, and a second r undoes
   runs = ["1.23456", "2.34567"].map(value => List.filled(3, run(state_of(List.filled(40, value)))))
   found = sketches.analyze(sketches.pair(runs[0], runs[1]), [each("f0", "other")])
   keys = each("", "\t", "\t\t") + each("", "lm") + "j".repeat(each(0, 30))
-  ((before, plain), (state, screen)) = (after(keys, found), after("{keys}r", found))
+  Seen { state: before, screen: plain, .. } = after(keys, found)
+  Seen { state, screen, .. } = after("{keys}r", found)
   expect (state.tick, state.machine, state.pane, state.row)
     == (before.tick, before.machine, before.pane, before.row)
   expect screen.cut_text("\nTick ").0 == plain.cut_text("\nTick ").0
-  expect after("{keys}rr{unused_key}", found).1 == plain
+  expect after("{keys}rr{unused_key}", found).screen == plain
 }
 
 test "the help fits on a small terminal, and Esc closes it" {
   found = demo.sample()
-  screen = after("?", found).1
+  screen = after("?", found).screen
   expect screen.contains("first, last tick") and screen.contains("no room to stack them")
   expect screen.contains("D  next parting   g  go to tick")
   expect screen.contains("its rows   r  round floats, marked ≈")
@@ -1106,24 +1065,13 @@ test "the help fits on a small terminal, and Esc closes it" {
 
 test "Enter shows long values in full" {
   states = [0, 1].map(first => with_x("\"{first}{"a".repeat(50)}z\""))
-  expect after("j\r", sketches.of_states(states)).1.contains("1{"a".repeat(50)}z")
-}
-
-// Returns the rows of the open box, without the blanks after them.
-fn box_rows(screen: Str) -> List<Text> {
-  rows = screen.lines()
-  top = rows.find_where(row => row.contains("╭")) else panic("a box is open")
-  bottom = rows.find_where(row => row.contains("╰")) else panic("a box is open")
-  rows[top + 1..bottom].map(row => {
-    inside = row.cut_text("│ ").1 else panic("a box has sides")
-    copy inside.cut_text(" │").0.cut_text(" ┃").0.trim_end()
-  })
+  expect after("j\r", sketches.of_states(states)).screen.contains("1{"a".repeat(50)}z")
 }
 
 // Returns the box that Enter opens on x, which has these strings on a and b.
 fn in_full(a: Str, b: Str) -> List<Text> {
   records = sketches.pair([run(with_x(json.quote(a)))], [run(with_x(json.quote(b)))])
-  box_rows(after("j\r", sketches.analyze(records)).1)
+  box_rows(after("j\r", sketches.analyze(records)).screen)
 }
 
 fn board(piece: Size) -> Text { "{" ".repeat(piece)}#{" ".repeat(199 - piece)}" }
@@ -1136,7 +1084,7 @@ test "Enter shows every cell of a board of spaces, in Fields and in a correction
   expect in_full(board(100), board(110)) == ["x", "a"] + board_rows(100) + ["b"] + board_rows(110)
 
   found = sketches.analyze(corrected(json.quote(board(100)), json.quote(board(110)), guess: "0"))
-  expect box_rows(after("\tjj\r", found).1)[2..] == board_rows(100) + ["→"] + board_rows(110)
+  expect box_rows(after("\tjj\r", found).screen)[2..] == board_rows(100) + ["→"] + board_rows(110)
 }
 
 test "in full, one space looks different from two, wherever they fall" {
@@ -1185,15 +1133,15 @@ test "a path and its values can be read back exactly from the box, however wide 
   found = sketches.analyze(records)
   size = (each(33, 80, 200), 200)
 
-  rows = box_rows(after("j\r", found, size).1)
+  rows = box_rows(after("j\r", found, size).screen)
   (a, b) = (try rows.find("a"), try rows.find("b"))
   expect json.try_decode<List<Text>>(read_back(rows[..a])) == [key]
   expect json.try_decode<Text>(read_back(rows[a + 1..b])) == ours
   expect json.try_decode<Text>(read_back(rows[b + 1..])) == theirs
 
   // A narrow screen opens with b chosen.
-  to_a = "m".repeat(after("", found, size).0.machine)
-  change = read_back(box_rows(after("{to_a}\tjj\r", found, size).1))
+  to_a = "m".repeat(after("", found, size).state.machine)
+  change = read_back(box_rows(after("{to_a}\tjj\r", found, size).screen))
   expect change.starts_with(read_back(rows[..a]))
   expect [" → ", "→"].any(arrow => {
     change.ends_with(read_back(rows[b + 1..]) + arrow + read_back(rows[a + 1..b]))
@@ -1207,14 +1155,14 @@ test "a pile of marks that's too high for the screen is spelled out" {
 
 test "a box that's taller than the screen scrolls to the end of its last value" {
   states = ["@", "%"].map(last => json.object().put("x", " ".repeat(1000) + last).finish())
-  screen = after("j\r\x1b[6~\x1b[6~", sketches.of_states(states), (each(60, 80), 24)).1
+  screen = after("j\r\x1b[6~\x1b[6~", sketches.of_states(states), (each(60, 80), 24)).screen
   expect read_back(box_rows(screen)).ends_with("m1\"{" ".repeat(1000)}%\"")
 }
 
 test "Enter spells out a zero-width space in the name of a machine or a player" {
   found = named(["pc", "pc\u{200b}"], player: "p\u{200b}")
-  expect box_rows(after("j\r", found).1) == ["x", "pc", "0", `pc\u200b`, "1"]
-  expect box_rows(after("jj\r", found).1)[0] == `input p\u200b`
+  expect box_rows(after("j\r", found).screen) == ["x", "pc", "0", `pc\u200b`, "1"]
+  expect box_rows(after("jj\r", found).screen)[0] == `input p\u200b`
 }
 
 test "on any row, Enter spells names as if they had been written that way" {
@@ -1228,7 +1176,7 @@ test "on any row, Enter spells names as if they had been written that way" {
   )
   keys = each("", "j", "jj", "\t", "\tj", "\tm")
   boxes = [unseen, spelled].map(mark => {
-    box_rows(after("{keys}\r", named(["a{mark}", "{mark}b"], player: "p{mark}")).1)
+    box_rows(after("{keys}\r", named(["a{mark}", "{mark}b"], player: "p{mark}")).screen)
   })
 
   expect boxes[0] == boxes[1] and boxes[0].any(row => row.contains(spelled))
@@ -1236,7 +1184,7 @@ test "on any row, Enter spells names as if they had been written that way" {
 
 test "a name can't send codes to the terminal" {
   records = sketches.records(["0"]) + [Record("\x1b[2J", ["ann"])]
-  expect not after(each("", "\tm", "\r"), sketches.analyze(records)).1.contains("\x1b")
+  expect not after(each("", "\tm", "\r"), sketches.analyze(records)).screen.contains("\x1b")
 }
 
 type Shape = parted | agreed | one_empty | crowded | far_apart
@@ -1291,6 +1239,6 @@ test "no keys or screen size can lose the cursor" (
   ]
   found = sketches.analyze(records_shaped(shape))
   keys = picks.map(pick => choices[pick % choices.size]).join("")
-  (state, _) = after(keys, found, (columns % 100, rows % 40))
+  state = after(keys, found, (columns % 100, rows % 40)).state
   expect found.timeline.first() <= state.tick <= found.timeline.last()
 }
