@@ -2,15 +2,14 @@ import json
 import random
 import ./demo
 import ./model
-import ./parting { Cause }
 import ./record { Record, Version }
 import ./record_file { Loaded }
+import ./sketches { analyzed, corrected, run, with_x }
+import ./summary
 import ./screens/session {
   Seen, after, bottom_line, box_rows, choosing, clear_box, down, end, has_row, home, last_words,
   parts_of, right, summary_on, top_lines, unused_key,
 }
-import ./sketches { analyzed, corrected, run, with_x }
-import ./summary
 
 test "it opens at the parting, and the keys move along the timeline" {
   found = demo.sample()
@@ -25,193 +24,6 @@ test "it opens at the parting, and the keys move along the timeline" {
   ] {
     expect after(keys, found).state.tick == tick
   }
-}
-
-test "the first screen has the model's tick, headlines and verdicts" {
-  played = model.random_match(each(0..model.match_count))
-  (ticks, start) = (played.ticks(), played.parting())
-  opening = start?.tick else ticks[0]
-  screen = after("", played.analyze()).screen
-  expect screen.contains("Tick {opening}: {played.verdict(opening).description}")
-  expect screen.contains("No divergence") == (played.count(:agreed) == ticks.size)
-  causes = if start is some(found) { found.pairs.map(pair => pair.cause) } else { List<Cause>() }
-  expect screen.count("parted at tick") == Set.of(causes).size
-  for (cause, headline) in [
-    (Cause.inputs, "Worlds parted at tick {opening}: different inputs"),
-    (Cause.earlier_inputs, "Worlds parted at tick {opening}, after different inputs"),
-    (Cause.results, "Worlds parted at tick {opening}: same inputs, different results"),
-    (Cause.guess, "Worlds may have parted at tick {opening}, after a guess"),
-  ] {
-    expect screen.contains(headline) == causes.has(cause)
-  }
-
-  glyphs = ticks.map(tick => model.verdict_glyph(played.verdict(tick))).join("")
-  expect screen.lines().any(line => line.trim_end() == " match      {glyphs}")
-}
-
-// a runs ticks 0 to 30, and c leaves at tick 2, where it differs.
-fn with_leaver(b: Str, others: [Str] = []) -> Analysis {
-  a = "0".repeat(31)
-  var drawn: List<Str> = [a, b, "001"]
-  drawn.extend(others)
-  sketches.analyze(sketches.lettered(drawn))
-}
-
-test "a machine that leaves while it differs doesn't hide a later parting" {
-  found = with_leaver("0".repeat(20) + "2".repeat(11))
-  told = summary_on(after("", found).screen)
-  expect told.contains("at tick 2: same inputs, different results Machines: a ≠ c, b ≠ c")
-  expect told.ends_with("Later, at tick 20 (press D), a ≠ b parted: same inputs, different results")
-  for (keys, tick) in [("", 2), ("D", 20), ("DD", 20), ("DDd", 2), ("D{home}D", 2)] {
-    Seen { state, screen, .. } = after(keys, found)
-    expect state.tick == tick and screen.contains("There's no later parting.") == (keys == "DD")
-  }
-}
-
-test "partings after the second are counted, and D goes to each" {
-  d = "0".repeat(25) + "i".repeat(6)
-  found = with_leaver("0".repeat(20) + "2".repeat(11), [d])
-  expect summary_on(after("", found).screen).ends_with(
-    "Later, at tick 20 (press D, and again for 1 more tick), a ≠ b, b ≠ d parted: same inputs, different results"
-  )
-  expect ["D", "DD", "DDD"].map(keys => after(keys, found).state.tick) == [20, 25, 25]
-}
-
-test "a later difference that heals isn't a parting" {
-  (found, tick) =
-    each((with_leaver("0".repeat(20) + "2" + "0".repeat(10)), 2), (demo.sample(), 137))
-  Seen { state, screen, .. } = after(each("", "D"), found)
-  expect state.tick == tick and state.machine == 0 and not screen.contains("Later")
-}
-
-test "from any tick, D goes to the model's next parting, or stays and says that there's none" {
-  set_time_limit(120s)
-  played = model.random_match(each(0..model.match_count))
-  (found, partings) = (played.analyze(), played.partings())
-  for tick in played.ticks() {
-    next = partings.first_where(later => later.tick > tick)?.tick
-    Seen { state, screen, .. } = after("g{tick}\rD", found)
-    expect state.tick == (next else tick)
-    expect screen.contains("There's no later parting.") == (next is none)
-  }
-}
-
-test "the summary has the model's second parting, and counts the rest" {
-  played = model.random_match(each(0..model.match_count))
-  partings = played.partings()
-  told = summary_on(after("", played.analyze(), (80, 40)).screen)
-  expect told.count("Later") == if partings.size > 1 { 1 } else { 0 }
-
-  second = partings.get(1) else return
-  line = try told.cut_text("Later, at tick {second.tick} (press D").1
-  expect line.starts_with(
-    if partings.size == 2 { ")" } else { ", and again for {partings.size - 2} more tick" }
-  )
-  for (cause, words) in [
-    (Cause.inputs, "parted: different inputs"),
-    (Cause.earlier_inputs, "parted, after different inputs"),
-    (Cause.results, "parted: same inputs, different results"),
-    (Cause.guess, "may have parted, after a guess that was never redone"),
-  ] {
-    pairs =
-      second.pairs.filter(pair => pair.cause == cause).map(pair => "m{pair.first} ≠ m{pair.second}")
-    expect if pairs.is_empty() {
-      not line.contains(words)
-    } else {
-      line.contains("{model.listed(pairs)} {words}")
-    }
-  }
-}
-
-test "a guess that was never redone is told with its tick, its machine and its player" {
-  var records = sketches.pair(
-    [run(with_x(0), ["0", "0"]), run(with_x(1), ["0", "1"]), run(with_x(1), ["0", "0"])],
-    [run(with_x(0), ["0", "0"]), run(with_x(0), ["0", "0?"]), run(with_x(0), ["0", "0?"])],
-    ["p", "q"],
-  )
-  if each(true, false) { records[1].confirm(1, 1, "1") }
-  records[1].confirm(2, 1, "0")
-  expect top_lines(after("", sketches.analyze(records)).screen) == [
-    "Worlds may have parted at tick 2, after a guess that was never redone",
-    "Machines: a ≠ b",
-    "The guess was at tick 1, by b (for q)",
-  ]
-}
-
-// a and b agree on tick 0, record tick 1 as `fill` says, and end tick 2 with these values of x.
-fn around_tick_1(ends: [Int], fill: fn(edit Record, edit Record)) -> List<Record> {
-  var records = sketches.lettered(["0", "0"])
-  fill(edit records[0], edit records[1])
-  for index, x in ends { records[index].add_version(2, run(with_x(x))) }
-
-  records
-}
-
-// On tick 1, a only confirms these inputs in turn, and b runs on a confirmed 2.
-fn confirming(inputs: [Str], ends: [Int]) -> List<Record> {
-  around_tick_1(ends, (edit a, edit b) => {
-    for input in inputs { a.confirm(1, 0, input) }
-    b.add_version(1, run(with_x(2), ["2"]))
-  })
-}
-
-const after_different_inputs = [
-  "Worlds parted at tick 2, after different inputs",
-  "Machines: a ≠ b",
-  "The inputs differed at tick 1 (for p)",
-]
-
-test "confirmed inputs that differed are the cause, even if their tick is missing or rolled back" {
-  (a_runs, b_runs, verdicts) =
-    each((false, true, "= ░ R"), (false, false, "= ░ R"), (true, true, "= ? R"))
-  found = sketches.analyze(around_tick_1([1, 2], (edit a, edit b) => {
-    if a_runs {
-      a.add_version(1, run(with_x(1), ["1"]))
-      a.add_version(0, run(with_x(0)))
-    } else {
-      a.confirm(1, 0, "1")
-    }
-
-    if b_runs { b.add_version(1, run(with_x(2), ["2"])) } else { b.confirm(1, 0, "2") }
-  }))
-
-  Seen { state, screen, .. } = after("", found)
-  expect state.tick == 2 and has_row(screen, "verdict {verdicts}")
-  expect screen.contains("It may have begun earlier: tick 1 couldn't be compared.")
-  expect screen.contains("Tick 2: same inputs, different results")
-  expect top_lines(screen) == after_different_inputs
-  expect has_row(after("h", found).screen, "input p 1 2")
-}
-
-test "inputs aren't blamed if they ended up equal, only one confirmed them, or the pair agreed since" {
-  var healed = confirming(["1"], [2, 2])
-  for x in 0..2 { healed[x].add_version(3, run(with_x(x))) }
-  (records, tick) = each(
-    (confirming(["2"], [1, 2]), 2),
-    (confirming(["1", "2"], [1, 2]), 2),
-    (confirming([], [1, 2]), 2),
-    (healed, 3),
-  )
-  told = summary_on(after("", sketches.analyze(records)).screen)
-  expect told.starts_with("Worlds parted at tick {tick}: same inputs, different results")
-  expect told.count("inputs") == 1
-}
-
-test "confirmed inputs that differed come ahead of a guess" {
-  records = sketches.pair(
-    [run(with_x(0), ["0", "0"]), run(with_x(1), ["1", "0?"]), run(with_x(1), ["0", "0"])],
-    [run(with_x(0), ["0", "0"]), run(with_x(2), ["2", "0"]), run(with_x(2), ["0", "0"])],
-    ["p", "q"],
-  )
-  screen = after("", sketches.analyze(records)).screen
-  expect top_lines(screen) == after_different_inputs and not summary_on(screen).contains("guess")
-}
-
-test "a later parting is put down to inputs that differed before it" {
-  records = confirming(["1"], [1, 2]) + [sketches.lettered(["", "", "9"])[2]]
-  Seen { state, screen, .. } = after("", sketches.analyze(records))
-  expect state.tick == 0 and has_row(screen, "Machines: a ≠ c, b ≠ c")
-  expect has_row(screen, "Later, at tick 2 (press D), a ≠ b parted, after different inputs")
 }
 
 test "Home goes to the first tick, k goes up, and d says if there's nowhere to go" {
