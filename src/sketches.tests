@@ -27,6 +27,11 @@ pub fn run(state: Str, inputs: [Text] = ["0"]) -> Version {
 // Returns a state whose only field is x.
 pub fn with_x<T: Shown>(value: T) -> Text { "\{\"x\":{value}}" }
 
+// Returns a state whose fields are f0, f1 and so on.
+pub fn state_of(values: [Str]) -> Text {
+  "\{{List.filled_by(values.size, index => "\"f{index}\":{values[index]}").join(",")}}"
+}
+
 // A machine that makes these runs, of ticks 0, 1 and so on.
 pub fn machine(name: Str, runs: [Version], players: [Text] = ["p"]) -> Record {
   var made = Record(name, players)
@@ -113,3 +118,26 @@ pub fn analyze(machines: [Record], aside: [Str] = []) -> Analysis {
 
 // Analyzes the records of these sketches.
 pub fn analyzed(sketches: [Str]) -> Analysis { analyze(records(sketches)) }
+
+// Analyzes sketches as records that are cut off, with five players, five fields that hold x, and
+// names that are about this long.
+pub fn wordy(drawn: [Str], length: Size) -> Analysis {
+  (name, key) = ("n".repeat(length), "k".repeat(length))
+  Analysis.of(records(drawn).map(plain => {
+    var record = Record("{name}{plain.machine}", List.filled_by(5, player => "{name}{player}"))
+    for tick, history in plain.histories {
+      if history.versions.is_empty() and history.confirmed[0] is some(input) {
+        for player in 0..5 { record.confirm(tick, player, input) }
+      }
+
+      for drawn_run in history.versions {
+        fields = List.filled_by(5, field => "\"{key}{field}\":{drawn_run.state}")
+        inputs = drawn_run.inputs + List.filled_by(4, player => "{player}")
+        mark = if drawn_run.is_guessed[0] { "?" } else { "" }
+        record.add_version(tick, run("\{{fields.join(",")}}", inputs.map(input => input + mark)))
+      }
+    }
+
+    Loaded { record, is_cut_off: true }
+  }))
+}

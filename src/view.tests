@@ -4,7 +4,7 @@ import ./demo
 import ./model
 import ./record { Record, Version }
 import ./record_file { Loaded }
-import ./sketches { analyzed, corrected, run, with_x }
+import ./sketches { analyzed, corrected, run, state_of, with_x, wordy }
 import ./summary
 import ./screens/session {
   Seen, after, bottom_line, box_rows, choosing, clear_box, down, end, has_row, home, last_words,
@@ -31,96 +31,6 @@ test "Home goes to the first tick, k goes up, and d says if there's nowhere to g
   expect after("{end}{home}", found).state.tick == 1 and after("jjk", found).state.row == 1
   expect after("d", found).screen.contains("There's no lasting difference.")
   expect after("\t\t", found).screen.contains("Tick 1: there's no lasting difference")
-}
-
-test "the place where two long values differ is on the screen" {
-  shared = each("a", "界", "e\u{301}").repeat(each(0, 10, 14, 20, 29, 60))
-  tail = each("", "z".repeat(40))
-  states = ["@", "%"].map(mark => with_x("\"{shared}{mark}{tail}\""))
-  screen = after("", sketches.of_states(states)).screen
-  expect screen.contains("@") and screen.contains("%")
-}
-
-test "a third machine's value doesn't hide the last digit of two floats" {
-  states = ["0.30000000000000004", "0.3000000000000001", "0.5"].map(
-    value => `{"players":{"ann":{"velocity":` + value + "}}}"
-  )
-  [a, b, c] =
-    last_words(after("", sketches.of_states(states)).screen, 3) else panic("there are three")
-  expect a.ends_with("4") and b.ends_with("1") and c == "0.5"
-}
-
-test "a guess's long value is cut where it differs from a final one" {
-  states = ["@", "%"].map(last => with_x("\"{"a".repeat(70)}{last}\""))
-  records = sketches.pair([run(states[0])], [run(states[1], ["0?"])])
-  screen = after("", sketches.analyze(records)).screen
-  expect screen.contains("unconfirmed") and screen.contains(`a%"`)
-}
-
-test "a correction to the end of a long value shows both ends" {
-  var records = sketches.records(["", "0"])
-  for last in ["@", "%"] {
-    state = `{"x":"` + "a".repeat(70) + last + `"}`
-    records[0].add_version(0, run(state))
-  }
-
-  screen = after("\t", sketches.analyze(records)).screen
-  expect screen.contains(`a@" → `) and screen.contains(`a%"`)
-}
-
-// Each text but the first is like an earlier one, with a character changed or added, or its end
-// lost, or no change at all.
-fn similar_texts(seed: Int, count: Size) -> List<Text> {
-  var rng = random.new(u64(seed))
-  filler = ["0", "0", "界", "\u{200b}", "👍", "🇦"][rng.below(6)]
-  var texts: List<List<Str>> = [List.filled([8, 14, 30, 90][rng.below(4)], filler)]
-  for index in 1..count {
-    var chars = texts[rng.below(index) * (seed % 2)]
-    (at, mark) = (rng.below(chars.size), ["0", "1", "2", "間", "🏽", "🇧", "…"][rng.below(7)])
-    match rng.below(6) {
-      0 => chars.insert(at, mark)
-      1 => chars.truncate(at + 1)
-      2 => {}
-      else => chars[at] = mark
-    }
-
-    texts.push(chars)
-  }
-
-  texts.map(chars => chars.join(""))
-}
-
-test "two compared values look the same in their row just when they're equal" {
-  set_time_limit(120s)
-  seed = each(0..300)
-  texts = similar_texts(seed, 2 + seed % 11)
-  found = sketches.of_states(texts.map(text => json.object().put("x", text).finish()))
-  cells = List.filled_by(texts.size, machine => {
-    screen = choosing(machine, found, [80, 87, 120][seed % 3])
-    parts = parts_of(
-      screen.lines().first_where(row => row.words().get(0) == "x" or row.starts_with("» x")) else ""
-    )
-    copy parts[min(machine + if parts[0] == "x" { 1 } else { 2 }, parts.size - 1)]
-  })
-
-  for first, text in texts {
-    for second in 0..first {
-      expect (cells[first] == cells[second]) == (text == texts[second])
-    }
-  }
-}
-
-test "the two sides of a correction never look the same" {
-  seed = each(0..100)
-  texts = similar_texts(seed, 2)
-  var records = sketches.records(["", "0"])
-  for text in texts {
-    state = json.object().put("x", text).finish()
-    records[0].add_version(0, run(state))
-  }
-
-  rows = after("\t", sketches.analyze(records)).screen.lines().map(row => parts_of(row))
-  expect rows.any(row => row is ["x", before, "→", now] and before != now) == (texts[0] != texts[1])
 }
 
 test "a difference in a character that can't be seen is spelled out" {
@@ -224,78 +134,6 @@ test "two machines never share a lane's name or a heading, wherever their names 
   expect words.size is 2 | 4 and words[..words.size / 2] != words[words.size / 2..]
 }
 
-test "fields whose paths end alike can be told apart" {
-  players = [1, 2].map(ammo => `{"inventory":{"primary_weapon":{"ammo":` + "{ammo}}}}")
-  found = sketches.of_states(players.map(player => `{"players":[` + "{player},{player}]}"))
-  screen = after(each("", "\t\t"), found).screen
-  expect screen.contains("» players[0]") and screen.contains("» players[1]")
-}
-
-test "fields whose paths differ in the middle and at the end show both parts" {
-  found = sketches.of_states([0, 1].map(value => {
-    entity = `{"components":{"transform":{"position":` + "\{\"x\":{value},\"y\":{value}}}}}"
-    `{"world":{"simulation":{"entities":` + "\{\"e17\":{entity},\"e42\":{entity}}}}}"
-  }))
-
-  rows = after(each("", "\t\t"), found).screen.lines().filter(row => row.starts_with("»"))
-  expect rows.size == 4
-  for index, (entity, axis) in [("17", ".x"), ("17", ".y"), ("42", ".x"), ("42", ".y")] {
-    label = parts_of(rows[index])[1]
-    expect label.contains(entity) and label.ends_with(axis)
-  }
-
-  expect after("jjj\r", found).screen
-    .contains("world.simulation.entities.e42.components.transform.position.x")
-}
-
-test "different paths never share a label, in any pane or in the summary" {
-  seed = each(0..150)
-  keys = Set.of(similar_texts(seed, 2 + seed % 40)).keys()
-  var records = sketches.records(["", "0"])
-  for value in 0..3 {
-    state = "\{{keys.map(key => "{json.quote("k{key}")}:{value}").join(",")},\"x\":0}"
-    records[0].add_version(0, run(state))
-  }
-
-  found = sketches.analyze(records)
-  screens =
-    [0, 1, 2].map(tabs => after("\t".repeat(tabs), found, ([80, 87, 120][seed % 3], 120)).screen)
-  for screen in [screens[0], screens[2]] {
-    labels = screen.lines().filter(row => row.starts_with("»")).map(row => copy parts_of(row)[1])
-    expect Set.of(labels).size == keys.size
-  }
-
-  // Both redos changed every field, and give it the same label.
-  changed = screens[1].lines().filter(row => row.contains(" → ")).map(row => copy parts_of(row)[0])
-  expect Set.of(changed).size == keys.size and changed[..keys.size] == changed[keys.size..]
-
-  origins = (try summary_on(screens[0]).cut_text("Began in").1).cut(';').0.cut_text(" and ").0
-  expect Set.of(origins.replace(" ", "").replace(",", " ").words().list()).size == min(keys.size, 3)
-}
-
-test "the labels that are kept follow a change of size" {
-  found = wordy(["0", "1"], 60)
-  var state = App(found), shown = Frozen.of(found), session = ui.Session.new((80, 24))
-  for size in [(80, 24), (120, 24), (80, 24)] {
-    session.resize(size)
-    frame = session.render((edit provider) => with ui.View = edit provider {
-      show(edit state, edit shown)
-    })
-
-    expect frame.text() == after("", found, size).screen
-  }
-}
-
-test "two players' inputs never share a label" {
-  long = "p".repeat(40)
-  players: List<Text> = each(["{long}1{long}", "{long}2{long}"], ["p", "p "], ["\u{a0}", `\u00a0`])
-  runs = [run(with_x(0), ["0", "0"])]
-  records = sketches.pair(runs, runs, players)
-  rows = after("", sketches.analyze(records)).screen.lines()
-  version = try rows.find_where(row => row.contains("(version)"))
-  expect rows[version + 1] != rows[version + 2]
-}
-
 test "a long name of a field doesn't push the lanes off the screen" {
   key = "k".repeat(2000)
   screen = after("", sketches.of_states([0, 1].map(x => "\{\"{key}\":{x}}"))).screen
@@ -314,29 +152,6 @@ test "the lanes and the first field stay on the screen, whatever the summary has
 
   screen = after("", Analysis.of(files)).screen
   expect screen.contains("\n▸") and screen.contains("\n» ") and screen.contains("q quit")
-}
-
-// Analyzes sketches as records that are cut off, with five players, five fields that hold x, and
-// names that are about this long.
-fn wordy(drawn: [Str], length: Size) -> Analysis {
-  (name, key) = ("n".repeat(length), "k".repeat(length))
-  Analysis.of(sketches.records(drawn).map(plain => {
-    var record = Record("{name}{plain.machine}", List.filled_by(5, player => "{name}{player}"))
-    for tick, history in plain.histories {
-      if history.versions.is_empty() and history.confirmed[0] is some(input) {
-        for player in 0..5 { record.confirm(tick, player, input) }
-      }
-
-      for drawn_run in history.versions {
-        fields = List.filled_by(5, field => "\"{key}{field}\":{drawn_run.state}")
-        inputs = drawn_run.inputs + List.filled_by(4, player => "{player}")
-        mark = if drawn_run.is_guessed[0] { "?" } else { "" }
-        record.add_version(tick, run("\{{fields.join(",")}}", inputs.map(input => input + mark)))
-      }
-    }
-
-    Loaded { record, is_cut_off: true }
-  }))
 }
 
 test "a guess and a later parting among long names leave room for a lane and the first field" {
@@ -578,11 +393,6 @@ test "r turns rounding on and off, and says so until the next key" {
   expect back.lines()[..23] == plain.lines()[..23] and bottom_line(back) == "Rounding is off."
 }
 
-// Returns a state whose fields are f0, f1 and so on.
-fn state_of(values: [Str]) -> Text {
-  "\{{List.filled_by(values.size, index => "\"f{index}\":{values[index]}").join(",")}}"
-}
-
 test "long numbers are rounded, and shorter numbers, strings and inputs aren't" {
   cases: List<(Str, Str)> = each(
     [
@@ -759,97 +569,6 @@ test "rounded or cut, the sides of a correction have the model's marks, and look
       and [before, now].map(side => side.starts_with("≈"))
         == numbers.map(number => number.is_rounded(numbers))
   }) == (numbers[0] != numbers[1])
-}
-
-test "a number that's cut keeps its exponent" {
-  tiny = "5.551115123125783e-17"
-  (other, cut, rounded) = each(("0.0", "0.0", "0.0"), (tiny, "5.551115123…e-17", "≈5.551e-17"))
-  found = sketches.of_states(
-    [other, tiny, other].map(value => `{"players":{"ann":{"velocity":` + value + "}}}")
-  )
-  start = "{if other == tiny { "" } else { "» " }}players.ann.velocity"
-  expect has_row(after("r", found).screen, "{start} {rounded} ≈5.551e-17 {rounded}")
-  expect has_row(after("", found).screen, "{start} {cut} 5.551115123…e-17 {cut}")
-}
-
-data Scaled { digits: Text, exponent: Text }
-
-fn Scaled.written(self) -> Text { @digits + @exponent }
-
-// Each number but the first is like an earlier one, with other digits or another exponent, or with
-// no change at all.
-fn similar_numbers(seed: Int, count: Size) -> List<Scaled> {
-  var rng = random.new(u64(seed))
-  exponents = ["e-17", "e-16", "e-7", "E+308", "e5", "e-4932", ""]
-  start = ["5.", "-5.", "{"5".repeat(30)}."][rng.below(3)]
-  var numbers: List<Scaled> = [
-    Scaled {
-      digits: start + "0".repeat([8, 16, 70][rng.below(3)]),
-      exponent: exponents[rng.below(6)],
-    },
-  ]
-  for index in 1..count {
-    var number = numbers[rng.below(index) * (seed % 2)]
-    at = start.size + rng.below(number.digits.size - start.size)
-    match rng.below(6) {
-      0 => number.exponent = exponents[rng.below(7)]
-      1 => number.digits.truncate(at + 1)
-      2 => {}
-      else => number.digits = "{number.digits[..at]}{rng.below(3)}{number.digits[at + 1..]}"
-    }
-
-    numbers.push(number)
-  }
-
-  numbers
-}
-
-fn expect_exponents(cells: [Text], numbers: [Scaled]) {
-  for index, cell in cells {
-    at = cell.bytes.find_where(byte => byte is 'e' | 'E') else cell.size
-    expect cell[at..] == numbers[index].exponent
-    expect cell == numbers[index].written() or cell.contains("…") or cell.starts_with("≈")
-  }
-}
-
-test "every number in Fields keeps its exponent, and only equal compared ones look the same" {
-  seed = each(0..300)
-  numbers = similar_numbers(seed, 2 + seed % 11)
-
-  // The last machine may be on a guess, and so not compared.
-  compared = numbers.size - if seed % 3 == 0 { 1 } else { 0 }
-  var records = sketches.records(numbers.map(_ => ""))
-  for index, number in numbers {
-    input = number.written() + if index < compared { "" } else { "?" }
-    records[index].add_version(0, run(state_of([number.written()]), [input]))
-  }
-
-  // Every machine has a column, of about the least width.
-  screen =
-    after(each("", "r"), sketches.analyze(records), (max(80, 14 + 16 * numbers.size), 40)).screen
-  for label in ["f0", "ann"] {
-    row = try screen.lines().map(line => parts_of(line)).last_where(parts => parts.has(label))
-    cells = row.last_items(numbers.size)
-    expect_exponents(cells, numbers)
-    for index in 0..compared {
-      for other in 0..index {
-        expect (cells[index] == cells[other]) == (numbers[index] == numbers[other])
-      }
-    }
-  }
-}
-
-test "both sides of a correction keep their exponents, and look different" {
-  numbers = similar_numbers(each(0..300), 2)
-  if numbers[0] == numbers[1] { return }
-
-  found = sketches.analyze(corrected(numbers[0].written(), numbers[1].written()))
-  row = try after(each("\t", "r\t"), found).screen
-    .lines()
-    .first_where(line => line.starts_with("    x "))
-  [_, before, _, now] = parts_of(row) else panic("a change has two sides")
-  expect_exponents([before, now], numbers)
-  expect before != now
 }
 
 test "r moves nothing and changes nothing above the panes, and a second r undoes it" {
