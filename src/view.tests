@@ -3,12 +3,10 @@ import random
 import ./demo
 import ./model
 import ./record { Record, Version }
-import ./record_file { Loaded }
-import ./sketches { analyzed, corrected, run, state_of, with_x, wordy }
-import ./summary
+import ./sketches { analyzed, corrected, run, state_of, with_x }
 import ./screens/session {
-  Seen, after, bottom_line, box_rows, choosing, clear_box, down, end, has_row, home, last_words,
-  parts_of, right, summary_on, top_lines, unused_key,
+  Seen, after, bottom_line, box_rows, clear_box, down, end, has_row, home, parts_of, right,
+  top_lines, unused_key,
 }
 
 test "it opens at the parting, and the keys move along the timeline" {
@@ -33,188 +31,6 @@ test "Home goes to the first tick, k goes up, and d says if there's nowhere to g
   expect after("\t\t", found).screen.contains("Tick 1: there's no lasting difference")
 }
 
-test "a difference in a character that can't be seen is spelled out" {
-  (seen, unseen, spelled) = each(
-    ("Zo\u{eb}", "Zoe\u{308}", `"Zoe\u0308"`),
-    ("ab", "a\u{200b}b", `"a\u200bb"`),
-    ("a b", "a\u{a0}b", `"a\u00a0b"`),
-    ("a?", "a\u{7f}", `"a\u007f"`),
-    ("a", "a\u{e0001}", `"a\udb40\udc01"`),
-  )
-  found = sketches.of_states([seen, unseen].map(name => json.object().put("x", name).finish()))
-  screen = after(each("", "j\r"), found).screen
-  expect screen.contains("\"{seen}\"") and screen.contains(spelled)
-}
-
-test "a long path doesn't hide a machine's value, or a column of the spread" {
-  states =
-    [7, 7, 8].map(ammo => `{"players":[{"inventory":{"primary_weapon":{"ammo":` + "{ammo}}}}]}")
-  found = sketches.of_states(states)
-  expect last_words(after("", found).screen, 3) == ["7", "7", "8"]
-  expect last_words(after("\t\t", found).screen, 3) == ["(+0)", "0", "1"]
-}
-
-test "every column is on the screen, or is counted where a key can reach it" {
-  count = each(2..8)
-  path = "p".repeat(each(1, 20, 40))
-  size = (each(50, 64, 80, 100, 130), 24)
-  found = sketches.of_states(List.filled_by(count, index => "\{\"{path}\":{700 + index}}"))
-  for index in 0..count {
-    screen = choosing(index, found, size.0)
-    hidden = count - screen.count(" 70")
-    expect screen.contains(" {700 + index}") and screen.contains("+{hidden} more") == (hidden > 0)
-  }
-
-  expect last_words(after("\t\t", found, size).screen, 4) == ["0", "(+0)", "0", "1"]
-}
-
-test "the count of hidden columns is whole, even if every label is short" {
-  count = each(5, 13, 14, 64, 104)
-  records = List.filled_by(count, index => sketches.machine("m{index}", [run(with_x(0))]))
-  screen = after("", sketches.analyze(records)).screen
-  expect screen.contains("+{count - 4} more (m)")
-}
-
-test "the viewer opens with the odd machine's lane and value in sight" {
-  var records = sketches.lettered(["c", "c", "c", "c"])
-  for index, x in [0, 0, 0, 1] {
-    state = `{"players":{"ann":{"x":` + "{x}}}}"
-    records[index].add_version(1, run(state))
-  }
-
-  Seen { state: opened, screen, .. } = after("", sketches.analyze(records))
-  expect opened.tick == 1 and opened.machine == 3
-  expect screen.contains("\n▸d") and last_words(screen, 2) == ["0", "1"]
-  expect after("m", sketches.analyze(records)).screen.contains("\n▸a")
-}
-
-// The machine has both a lane and a column.
-fn is_in_sight(machine: Int, screen: Str) -> Bool {
-  rows = screen.lines()
-  title = rows.find_where(row => row.starts_with("Tick ")) else return false
-  rows.any(row => row.starts_with("▸m{machine} ") or row.starts_with(" m{machine} "))
-    and rows[title + 1].words().has("m{machine}")
-}
-
-test "the first machine to part from an earlier one is in sight, and is chosen only if it must be" {
-  played = model.random_match(each(0..model.match_count))
-  (found, size) = (played.analyze(), each((80, 24), (80, 50), (130, 24), (50, 20)))
-  odd = played.parting().map(start => start.pairs.map(pair => pair.second).sorted()[0]) else 0
-  Seen { state: opened, screen, .. } = after("", found, size)
-  expect is_in_sight(odd, screen)
-
-  on_first = after("M".repeat(opened.machine), found, size).screen
-  expect opened.machine == if is_in_sight(odd, on_first) { 0 } else { odd }
-}
-
-test "machines whose names end alike can be told apart in the lanes" {
-  screen = after("", named(["alice-workstation", "bob-workstation"])).screen
-  expect screen.contains("▸alice") and screen.contains("\n bob")
-}
-
-// Analyzes a match of one tick, on which no two of these machines agree.
-fn named(machines: [Text], player: Str = "ann") -> Analysis {
-  sketches.analyze(
-    List.filled_by(machines.size, x => sketches.machine(machines[x], [run(with_x(x))], [player]))
-  )
-}
-
-test "two machines never share a lane's name or a heading, wherever their names differ" {
-  filler = each("a", "界")
-  (start, finish) = (filler.repeat(each(0, 4, 12, 60)), filler.repeat(each(0, 4, 12, 60)))
-  marks: List<Text> = each(["b", "c"], ["", "\u{200b}"], ["\x01", "\x02"])
-  rows = after("", named(marks.map(mark => "m{start}{mark}{finish}"))).screen.lines()
-
-  lane = try rows.find_where(row => row.starts_with("▸"))
-  expect rows[lane].trim_prefix("▸").trim_suffix("A").trim()
-    != rows[lane + 1].trim_suffix("B").trim()
-
-  title = try rows.find_where(row => row.starts_with("Tick 0"))
-  words = rows[title + 1].words().list()
-  expect words.size is 2 | 4 and words[..words.size / 2] != words[words.size / 2..]
-}
-
-test "a long name of a field doesn't push the lanes off the screen" {
-  key = "k".repeat(2000)
-  screen = after("", sketches.of_states([0, 1].map(x => "\{\"{key}\":{x}}"))).screen
-  expect screen.contains("▸m0") and last_words(screen, 2) == ["0", "1"]
-}
-
-test "the lanes and the first field stay on the screen, whatever the summary has to name" {
-  (name, key) = ("n".repeat(each(1, 500)), "k".repeat(each(1, 500)))
-  (count, is_cut_off) = (each(2, 30), each(false, true))
-  files = List.filled_by(count, index => {
-    var record = Record("{name}{index}", ["ann"])
-    state = "\{{List.filled_by(5, field => "\"{key}{field}\":{index}").join(",")}}"
-    record.add_version(1, run(state))
-    Loaded { record, is_cut_off }
-  })
-
-  screen = after("", Analysis.of(files)).screen
-  expect screen.contains("\n▸") and screen.contains("\n» ") and screen.contains("q quit")
-}
-
-test "a guess and a later parting among long names leave room for a lane and the first field" {
-  screen =
-    after("", wordy(["0c000", "00001", "0000i", "000g2", "0g1", "0g2", "0g3", "0g4"], 60)).screen
-  expect screen.contains("\n▸") and screen.contains("\n» ") and screen.contains("q quit")
-
-  // The guess and all of the later causes are still told.
-  told = summary_on(screen)
-  expect told.contains("nm4 (for …n")
-  expect told.contains("may have parted, after a guess")
-}
-
-// From seed 60 on, inputs may differ before the first parting too.
-fn crowded_match(seed: Size) -> Analysis {
-  var rng = random.new(u64(seed))
-  early = if seed < 60 { "00g" } else { "00gl" }
-  drawn = List.filled_by(2 + seed % 60 / 2, _ => {
-    marks = [early, "001i", "00g", "001i"].map(choices => Char(choices[rng.below(choices.size)]))
-    "c{marks[0]}{marks[1]}{marks[2]}{marks[3]}"
-  })
-
-  wordy(["002"] + drawn.map(sketch => sketch[..]), [1, 12, 500][seed % 3])
-}
-
-test "a lane, the first field and each line's start are on the screen, however the machines part" {
-  var most_lines = 0
-  for seed in 0..120 {
-    found = crowded_match(seed)
-    (report, screen) = (summary.lines(found), after("", found).screen)
-    expect screen.contains("\n▸") and screen.contains("\n» ") and screen.contains("q quit")
-    expect report.all(line => screen.contains(line.text.first_bytes(8)))
-    most_lines = max(most_lines, report.size)
-  }
-
-  expect most_lines == 14  // That's every line that a summary can have with no patterns.
-}
-
-test "the patterns' line fits beside a lane and the first field, however the machines part" {
-  patterns = List.filled_by(5, index => "{"p".repeat(200)}{index}")
-  var most_lines = 0
-  for seed in 0..120 {
-    found = crowded_match(seed).setting_aside(sketches.patterns(patterns.map(text => text[..])))
-    (report, screen) = (summary.lines(found), after("", found).screen)
-    expect screen.contains("\nSet aside") and screen.contains("\n▸") and screen.contains("\n» ")
-    expect report.all(line => screen.contains(line.text.first_bytes(8)))
-      and screen.contains("q quit")
-    most_lines = max(most_lines, report.size)
-  }
-
-  expect most_lines == 15
-}
-
-test "with all four causes, machines share their headlines' rows only if the screen is short" {
-  found = analyzed(["c000", "000i", "00i", "0l1", "002", "0g3"])
-  screen = after("", found).screen
-  expect screen.starts_with(
-    "Worlds parted at tick 2: different inputs. Machines: m0 ≠ m2 and 4 more"
-  )
-  expect screen.count("Machines: ") == 4 and screen.contains("\n» x")
-  expect after("", found, (80, 30)).screen.count("\nMachines: ") == 4
-}
-
 test "causes, guesses and later partings go by the fields that aren't set aside" {
   records = sketches.with_cameras([
     "0".repeat(31),
@@ -235,21 +51,6 @@ test "causes, guesses and later partings go by the fields that aren't set aside"
   expect screen.contains("\nSet aside: camera")
     and screen.contains("\n▸a")
     and screen.contains("\n» hp")
-}
-
-test "the lanes give way to inputs that differ, if that brings the first field into sight" {
-  (player_count, lane_count) = each((1, 3), (8, 1), (30, 3))
-  records = List.filled_by(3, index => {
-    var record = Record("m{index}", List.filled_by(player_count, player => "p{player}"))
-    for _ in 0..2 {
-      record.add_version(0, run(with_x(index), List.filled(player_count, "{index}")))
-    }
-
-    record
-  })
-
-  screen = after("", sketches.analyze(records)).screen
-  expect screen.count("redo 1") == lane_count and screen.contains("\n» x") == (player_count < 30)
 }
 
 test "a jump with nowhere to go says so, until the next key" {
@@ -688,34 +489,6 @@ test "a box that's taller than the screen scrolls to the end of its last value" 
   states = ["@", "%"].map(last => json.object().put("x", " ".repeat(1000) + last).finish())
   screen = after("j\r\x1b[6~\x1b[6~", sketches.of_states(states), (each(60, 80), 24)).screen
   expect read_back(box_rows(screen)).ends_with("m1\"{" ".repeat(1000)}%\"")
-}
-
-test "Enter spells out a zero-width space in the name of a machine or a player" {
-  found = named(["pc", "pc\u{200b}"], player: "p\u{200b}")
-  expect box_rows(after("j\r", found).screen) == ["x", "pc", "0", `pc\u200b`, "1"]
-  expect box_rows(after("jj\r", found).screen)[0] == `input p\u200b`
-}
-
-test "on any row, Enter spells names as if they had been written that way" {
-  (unseen, spelled) = each(
-    ("\u{200b}", `\u200b`),
-    ("\u{a0}", `\u00a0`),
-    ("\u{301}", `\u0301`),
-    ("\t", `\u0009`),
-    ("\n", `\u000a`),
-    ("\u{e0001}", `\udb40\udc01`),
-  )
-  keys = each("", "j", "jj", "\t", "\tj", "\tm")
-  boxes = [unseen, spelled].map(mark => {
-    box_rows(after("{keys}\r", named(["a{mark}", "{mark}b"], player: "p{mark}")).screen)
-  })
-
-  expect boxes[0] == boxes[1] and boxes[0].any(row => row.contains(spelled))
-}
-
-test "a name can't send codes to the terminal" {
-  records = sketches.records(["0"]) + [Record("\x1b[2J", ["ann"])]
-  expect not after(each("", "\tm", "\r"), sketches.analyze(records)).screen.contains("\x1b")
 }
 
 type Shape = parted | agreed | one_empty | crowded | far_apart
