@@ -1,7 +1,9 @@
 // Rule 13: the rows of Corrections.
 import /src/record { Version }
+import /src/analysis { Analysis }
+import /src/record_file
 import /src/sketches { corrected, run, with_x }
-import ./session { after, box_rows, has_row }
+import ./session { after, unused_key, box_rows, has_row }
 
 fn buttons(jumps: Bool) -> Text {
   `{"down":false,"fire":false,"jump":` + "{jumps}" + `,"left":false,"right":false,"up":false}`
@@ -11,13 +13,18 @@ fn run_with_buttons(q_jumps: Bool, is_guessed: Bool, x: Int) -> Version {
   run(with_x(x), [buttons(false), buttons(q_jumps) + if is_guessed { "?" } else { "" }])
 }
 
-// Returns the rows of Corrections, with just the label of each that lists inputs.
-fn corrections_on(screen: Str) -> List<Text> {
+// Returns the rows of Corrections, with single spaces.
+fn pane_rows(screen: Str) -> List<Text> {
   pane = screen.cut_text("(? follows a guess)").1 else panic("Corrections is open")
   pane.cut_text("←→").0
     .lines()
-    .map(row => row.cut_text("p=").0.words().list().join(" "))
+    .map(row => row.words().list().join(" "))
     .filter(row => not row.is_empty())
+}
+
+// The same, with just the label of each row that lists inputs.
+fn corrections_on(screen: Str) -> List<Text> {
+  pane_rows(screen).map(row => copy row.cut_text(" p=").0)
 }
 
 test "Corrections names the button that a guess had wrong" {
@@ -49,4 +56,22 @@ test "an input's change is cut and shown in full as a field's is, but isn't roun
   expect box_rows(after("r\tjj\r", found).screen)
     == ["input p", "a (? follows a guess)", "{guess} → 0"]
   expect after("\tjjx", found).state.typed_pattern == ""
+}
+
+test "an input that was never confirmed says so, and a tick that a record lacks has no rows" {
+  a = """
+    \{"machine":"a","players":["p","q"]}
+    \{"tick":0,"confirmed":\{"p":0},"guessed":\{"q":5},"state":\{"x":0}}
+    \{"tick":1,"confirmed":\{"q":7}}
+    """
+  b = """
+    \{"machine":"b","players":["p","q"]}
+    \{"tick":0,"confirmed":\{"p":0,"q":5},"state":\{"x":0}}
+    """
+  found = Analysis.of([record_file.parse(a), record_file.parse(b)])
+  expect pane_rows(after("\t", found).screen)
+    == ["first run, line 2 p=0 q=5?", "confirmed inputs p=0 q=(never)"]
+  expect pane_rows(after("\tl", found).screen) == ["confirmed inputs p=(never) q=7"]
+  expect pane_rows(after("\tlm", found).screen).is_empty()
+  expect after("\tlm\r", found) == after("\tlm{unused_key}", found)
 }

@@ -2,7 +2,7 @@
 import /src/demo
 import /src/record { Record }
 import /src/sketches { analyzed, run, with_x }
-import ./session { Seen, after, down, end, home, right, unused_key }
+import ./session { Seen, after, bottom_line, box_rows, down, end, has_row, home, right, unused_key }
 
 test "it opens at the parting, and the keys move along the timeline" {
   found = demo.sample()
@@ -32,6 +32,18 @@ test "a jump with nowhere to go says so, until the next key" {
   expect not after("Sl", found).screen.contains("There's no")
 }
 
+test "c and C go to any machine's corrections, whichever is chosen" {
+  found = sketches.analyze(sketches.lettered(["0c000", "000c0"]))
+  for (keys, tick) in [("", 0), ("c", 1), ("cc", 3), ("ccc", 3), ("cccC", 1), ("cccCC", 1)] {
+    Seen { state, screen, .. } = after(keys, found)
+    expect state.tick == tick and state.machine == 0
+    expect (bottom_line(screen) == "There's no later correction.") == (keys == "ccc")
+    expect (bottom_line(screen) == "There's no earlier correction.") == (keys == "cccCC")
+  }
+
+  expect bottom_line(after("n", found).screen) == "There's no later change of verdict."
+}
+
 test "Tab goes through the panes, and m through the machines" {
   found = demo.sample()
   expect after("", found).screen.contains("» karts.ann.speed")
@@ -50,11 +62,38 @@ test "Enter goes from a field of the spread to where it first differs" {
   }
 }
 
+test "Spread keeps its chosen row when the tick changes, and Fields doesn't" {
+  (early, late) = (run(`{"x":1,"y":0}`), run(`{"x":1,"y":1}`))
+  found = sketches.analyze(sketches.pair(List.filled(4, run(`{"x":0,"y":0}`)), [
+    early,
+    early,
+    late,
+    late,
+  ]))
+
+  Seen { state, screen, .. } = after("\t\tjl\r", found)
+  expect state.pane == :fields and state.tick == 2 and has_row(screen, "» y 0 1")
+  expect box_rows(after("jl\r", found).screen)[0] == "(version)"
+}
+
 test "g goes to a tick, if the match has it" {
   found = demo.sample()
   expect after("g127\r", found).screen.contains("Tick 127: missing from a record")
   Seen { state, screen, .. } = after("g{each("240", "-1", "x", "", "9".repeat(30))}\r", found)
   expect state.tick == 137 and screen.contains("The ticks run from 0 to 239.")
+}
+
+test "g allows spaces around its number" {
+  expect after("g 2 \r", sketches.analyze(sketches.lettered(["000", "000"]))).state.tick == 2
+}
+
+test "q closes a box without quitting, and the next key goes to the timeline" {
+  (found, key) = (sketches.analyze(sketches.lettered(["000", "000"])), each("?", "\r", "X"))
+  expect after(key, found).state.dialog is not none
+
+  Seen { state, has_quit, .. } = after("{key}ql", found)
+  expect state.dialog is none and state.tick == 1 and not has_quit
+  expect after("{key}qq", found).has_quit
 }
 
 test "the help fits on a small terminal, and Esc closes it" {
