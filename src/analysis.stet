@@ -127,7 +127,7 @@ fn check_are_one_match(records: [Record]) {
 pub fn Analysis.players(self) -> [Text] { @records[0].players }
 
 // The harm: a pattern hides something that it doesn't cover. Wherever two machines are shown to
-// agree, both settled the tick, on the same inputs and with the same value in every other field.
+// agree, the tick is final on both, with the same inputs and the same value in every other field.
 pub proof fn hides_nothing_else(
   found: Analysis,
   first: Size,

@@ -1,6 +1,6 @@
 // Compares machines on one tick.
 import ./events { real_input }
-import ./record { Record, Tick, is_settled, stands }
+import ./record { Record, Tick, is_final, stands }
 
 pub table Verdict | is_difference: Bool | description: Str {
   agreed          | false               | "all machines agree"
@@ -10,19 +10,19 @@ pub table Verdict | is_difference: Bool | description: Str {
   missing         | false               | "missing from a record"
 }
 
-// Both machines settled the tick, on the same inputs and with the same state.
+// The tick is final on both machines, with the same inputs and the same state.
 pub spec fn agree(first: Record, second: Record, tick: Tick) -> Bool {
-  are_settled(first, second, tick)
+  are_final(first, second, tick)
     and have_same_inputs(first, second, tick)
     and have_same_state(first, second, tick)
 }
 
 pub spec fn differ(first: Record, second: Record, tick: Tick) -> Bool {
-  are_settled(first, second, tick) and not agree(first, second, tick)
+  are_final(first, second, tick) and not agree(first, second, tick)
 }
 
-pub spec fn are_settled(first: Record, second: Record, tick: Tick) -> Bool {
-  is_settled(first, tick) and is_settled(second, tick)
+pub spec fn are_final(first: Record, second: Record, tick: Tick) -> Bool {
+  is_final(first, tick) and is_final(second, tick)
 }
 
 pub spec fn have_same_inputs(first: Record, second: Record, tick: Tick) -> Bool {
@@ -37,20 +37,20 @@ pub spec fn have_same_state(first: Record, second: Record, tick: Tick) -> Bool {
 }
 
 pub spec fn final_state(machine: Record, tick: Tick) -> Text? {
-  if is_settled(machine, tick) { machine.versions(tick).last()?.state } else { none }
+  if is_final(machine, tick) { machine.versions(tick).last()?.state } else { none }
 }
 
-// Returns none unless both machines settled the tick.
+// Returns none unless the tick is final on both machines.
 pub fn of_pair(first: Record, second: Record, tick: Tick) -> Verdict? {
-  claim (result is none) == not are_settled(first, second, tick)
+  claim (result is none) == not are_final(first, second, tick)
   claim (result == :agreed) == agree(first, second, tick)
   claim (result == :inputs_differ)
     == (differ(first, second, tick) and not have_same_inputs(first, second, tick))
   claim (result == :results_differ)
     == (differ(first, second, tick) and have_same_inputs(first, second, tick))
 
-  ours = try first.settled(tick)
-  theirs = try second.settled(tick)
+  ours = try first.final_version(tick)
+  theirs = try second.final_version(tick)
   if ours.inputs != theirs.inputs { return :inputs_differ }
 
   group = first.groups.get(tick)
@@ -96,7 +96,7 @@ pub spec fn strays(first: Record, second: Record, tick: Tick) -> Bool {
 }
 
 pub spec fn stands_on_guess(machine: Record, tick: Tick) -> Bool {
-  stands(machine, tick) and not is_settled(machine, tick)
+  stands(machine, tick) and not is_final(machine, tick)
 }
 
 pub fn has_stray_guess(first: Record, second: Record, tick: Tick) -> Bool {
@@ -109,7 +109,7 @@ pub fn has_stray_guess(first: Record, second: Record, tick: Tick) -> Bool {
 pub fn is_left_on_guess(machine: Record, tick: Tick) -> Bool {
   claim result == stands_on_guess(machine, tick)
 
-  machine.live(tick) is not none and machine.settled(tick) is none
+  machine.live(tick) is not none and machine.final_version(tick) is none
 }
 
 // Every machine has a final, confirmed version of the tick, and they're all the same.
@@ -128,7 +128,7 @@ pub spec fn any_differ(records: [Record], tick: Tick) -> Bool {
 pub spec fn any_inputs_differ(records: [Record], tick: Tick) -> Bool {
   any first in records {
     any second in records {
-      are_settled(first, second, tick) and not have_same_inputs(first, second, tick)
+      are_final(first, second, tick) and not have_same_inputs(first, second, tick)
     }
   }
 }
@@ -163,8 +163,8 @@ pub fn of_all(records: [Record], tick: Tick) -> Verdict {
     every machine in records { not machine.versions(tick).is_empty() }
   }
 
-  // If any two machines differ, one of them differs from the first that settled the tick.
-  if records.first_where(machine => machine.settled(tick) is not none) is some(reference) {
+  // If any two machines differ, one of them differs from the first with a final version.
+  if records.first_where(machine => machine.final_version(tick) is not none) is some(reference) {
     if records.any(other => of_pair(reference, other, tick) == :inputs_differ) {
       return :inputs_differ
     }
@@ -174,6 +174,6 @@ pub fn of_all(records: [Record], tick: Tick) -> Verdict {
     }
   }
 
-  if records.all(machine => machine.settled(tick) is not none) { return :agreed }
+  if records.all(machine => machine.final_version(tick) is not none) { return :agreed }
   if records.any(machine => machine.standing(tick) == :missing) { :missing } else { :unconfirmed }
 }

@@ -1,9 +1,9 @@
 // What the panes below the lanes say, as rows of text.
 import json
 import ./analysis { Analysis }
-import ./compare { any_differ, any_inputs_differ, are_settled }
+import ./compare { any_differ, any_inputs_differ, are_final }
 import ./pattern { is_covered }
-import ./record { Record, Tick, Value, Version, is_settled }
+import ./record { Record, Tick, Value, Version, is_final }
 import ./spread { counts_as_different, field_differs }
 import ./values { Field }
 
@@ -22,7 +22,7 @@ pub const arrow = " → "
 
 pub data Cell {
   text: Text,
-  // A value that isn't settled is shown, but takes no part in a comparison.
+  // A value that isn't final is shown, but takes no part in a comparison.
   is_compared: Bool = true,
   // The value that a correction replaced.
   before: Text? = none,
@@ -126,10 +126,10 @@ fn state_rows(found: Analysis, tick: Tick) -> List<Row> {
   })
 }
 
-// Lines up each machine's last state, whether or not it's settled.
+// Lines up each machine's last state, whether or not it's final.
 fn last_fields(records: [Record], tick: Tick) -> List<Field> {
   claim every field in result {
-    differs_where_settled(field, records, tick) == field_differs(records, tick, field.path)
+    differs_where_final(field, records, tick) == field_differs(records, tick, field.path)
   }
 
   claim every path: Text {
@@ -140,16 +140,16 @@ fn last_fields(records: [Record], tick: Tick) -> List<Field> {
 
   states = records.map(machine => machine.last_state(tick))
   prove every index, machine in records {
-    if machine.settled(tick) is some(version) { states[index] == version.state }
+    if machine.final_version(tick) is some(version) { states[index] == version.state }
   }
 
   values.line_up(states)
 }
 
-spec fn differs_where_settled(field: Field, records: [Record], tick: Tick) -> Bool {
+spec fn differs_where_final(field: Field, records: [Record], tick: Tick) -> Bool {
   any first, ours in records {
     any second, theirs in records {
-      are_settled(ours, theirs, tick) and field.values.get(first) != field.values.get(second)
+      are_final(ours, theirs, tick) and field.values.get(first) != field.values.get(second)
     }
   }
 }
@@ -157,15 +157,15 @@ spec fn differs_where_settled(field: Field, records: [Record], tick: Tick) -> Bo
 fn compared_row(records: [Record], tick: Tick, field: Field) -> Row {
   require field.values.size == records.size
   claim result.label == field.path
-  claim result.flag == if differs_where_settled(field, records, tick) { :differs } else { :plain }
+  claim result.flag == if differs_where_final(field, records, tick) { :differs } else { :plain }
 
   cells = List.filled_by(records.size, index => {
     standing = records[index].standing(tick)
     text = field.values[index] else (if standing == :missing { "" } else { absent })
-    Cell { text: values.visible(text), is_compared: standing == :settled }
+    Cell { text: values.visible(text), is_compared: standing == :final }
   })
 
-  prove every index, cell in cells { cell.is_compared == is_settled(records[index], tick) }
+  prove every index, cell in cells { cell.is_compared == is_final(records[index], tick) }
   differs = cells.find_where(cell => cell.is_compared) is some(reference)
     and any index, cell in cells {
       cell.is_compared and field.values[index] != field.values[reference]
@@ -175,7 +175,7 @@ fn compared_row(records: [Record], tick: Tick, field: Field) -> Row {
 }
 
 fn version_text(machine: Record, tick: Tick) -> Text {
-  if machine.settled(tick) is some(last) { return "final, line {last.line_number}" }
+  if machine.final_version(tick) is some(last) { return "final, line {last.line_number}" }
   machine.standing(tick).brief
 }
 

@@ -5,7 +5,7 @@ import ./analysis { Analysis }
 import ./compare { Verdict, agree, all_agree, any_differ, any_inputs_differ }
 import ./names
 import ./overview { Span }
-import ./record { Standing, Tick, Version, is_settled }
+import ./record { Standing, Tick, Version, is_final }
 
 const gutter = 12
 const tick_width = 2
@@ -29,7 +29,7 @@ pub table verdict_mark(verdict: Verdict) -> Mark {
 }
 
 pub table standing_mark(standing: Standing) -> Mark {
-  :settled     => Mark { glyph: '●' }
+  :final       => Mark { glyph: '●' }
   :guessed     => Mark { glyph: '?', style: warning }
   :uncorrected => Mark { glyph: '!', style: warning }
   :rolled_back => Mark { glyph: '<', style: warning }
@@ -152,8 +152,8 @@ fn lane_mark(found: Analysis, lane: Size, tick: Tick) -> Mark {
   spec own = found.records[lane]
 
   // Rules 1 and 2: a tick that isn't final is marked so, and is never put on a side.
-  claim (result.glyph is '?' | '!' | '<' | '░') == not is_settled(own, tick)
-  claim (result.glyph == '●') == (is_settled(own, tick) and not any_differ(found.records, tick))
+  claim (result.glyph is '?' | '!' | '<' | '░') == not is_final(own, tick)
+  claim (result.glyph == '●') == (is_final(own, tick) and not any_differ(found.records, tick))
 
   // A letter stands for a machine that this one agrees with.
   claim if result.glyph is 'A'..='Z' {

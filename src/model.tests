@@ -48,7 +48,7 @@ pub fn Machine.standing(self, tick: Tick) -> Standing {
   at = @last_run_at(tick) else return :missing
   if @lines[at..].any(line => line.tick < tick and line.state is not none) { return :rolled_back }
 
-  var standing = Standing.settled
+  var standing = Standing.final
   for player, used in @lines[at].inputs() {
     told = @lines.filter_map(line => if line.tick == tick { line.confirmed[player] } else { none })
     if told.is_empty() { standing = :guessed } else if told.last() != used { return :uncorrected }
@@ -58,7 +58,7 @@ pub fn Machine.standing(self, tick: Tick) -> Standing {
 }
 
 pub fn Machine.final_run(self, tick: Tick) -> Run? {
-  if @standing(tick) != :settled { return none }
+  if @standing(tick) != :final { return none }
   line = @lines[try @last_run_at(tick)]
   Run { inputs: line.inputs(), state: try line.state }
 }
@@ -255,7 +255,7 @@ pub table verdict_glyph(verdict: Verdict) -> Str {
 }
 
 table standing_glyph(standing: Standing) -> Str {
-  :settled     => "●"
+  :final       => "●"
   :guessed     => "?"
   :uncorrected => "!"
   :rolled_back => "<"

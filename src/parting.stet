@@ -1,5 +1,5 @@
 // Finds each pair of machines' first lasting difference, which is where their worlds parted.
-import ./compare { agree, are_settled, differ, have_same_inputs }
+import ./compare { agree, are_final, differ, have_same_inputs }
 import ./record { Record, Tick }
 
 // Rule 5: two machines differ on this tick, and never agree again.
@@ -43,9 +43,9 @@ pub spec fn guess_explains(first: Record, second: Record, earlier: Tick, tick: T
   earlier < tick and may_be_apart(first, second, earlier) and compare.strays(first, second, earlier)
 }
 
-// The first machine's record ends on this tick, where the two settled on different states.
+// The first machine's record ends on this tick, where the two have different final states.
 spec fn end_apart(first: Record, second: Record, end: Tick) -> Bool {
-  are_settled(first, second, end)
+  are_final(first, second, end)
     and not compare.have_same_state(first, second, end)
     and every tick, _ in first.histories { tick <= end }
 }
@@ -409,6 +409,6 @@ pub proof fn blames_inputs_fairly(records: [Record], found: Parting, pair: Pair)
 
   prove is_right(pair, records, found.tick)
 
-  record.settles_by_its_events(records[pair.first], found.tick)
-  record.settles_by_its_events(records[pair.second], found.tick)
+  record.is_final_by_its_events(records[pair.first], found.tick)
+  record.is_final_by_its_events(records[pair.second], found.tick)
 }

@@ -20,9 +20,9 @@ pub data History {
   is_rolled_back: Bool = false,
 }
 
-// How a tick was left when the record ended. Only a settled tick can be compared.
+// How a tick was left when the record ended. Only a final tick can be compared.
 pub table Standing | brief: Str    | description: Str {
-  settled          | "final"       | "final, with all inputs confirmed"
+  final            | "final"       | "final, with all inputs confirmed"
   guessed          | "unconfirmed" | "an input was never confirmed"
   uncorrected      | "wrong guess" | "a wrong guess was never redone"
   rolled_back      | "rolled back" | "rolled back and never redone"
@@ -38,7 +38,7 @@ pub spec fn is_final_and_confirmed(history: History) -> Bool {
 }
 
 pub fn History.standing(self) -> Standing {
-  claim (result == :settled) == is_final_and_confirmed(self)
+  claim (result == :final) == is_final_and_confirmed(self)
   claim (result == :missing) == @versions.is_empty()
 
   last = @versions.last() else return :missing
@@ -49,7 +49,7 @@ pub fn History.standing(self) -> Standing {
     if input is some(real) and real != last.inputs[player] { return :uncorrected }
   }
 
-  if @confirmed.any(input => input is none) { :guessed } else { :settled }
+  if @confirmed.any(input => input is none) { :guessed } else { :final }
 }
 
 pub type Record {
@@ -216,7 +216,7 @@ pub spec fn is_same_but_for_groups(now: Record, was: Record) -> Bool {
   identical(now, Record { ..was, groups: now.groups })
 }
 
-pub spec fn is_settled(record: Record, tick: Tick) -> Bool {
+pub spec fn is_final(record: Record, tick: Tick) -> Bool {
   record.histories.get(tick) is some(history) and is_final_and_confirmed(history)
 }
 
@@ -229,9 +229,9 @@ pub spec fn stands(record: Record, tick: Tick) -> Bool {
 
 // Rule 1, from the events alone: a tick is compared just when its last run still stands, and used
 // the input that was last confirmed for every player.
-pub proof fn settles_by_its_events(record: Record, tick: Tick) {
+pub proof fn is_final_by_its_events(record: Record, tick: Tick) {
   claim record.versions(tick) == versions_of(record.events, tick)
-  claim is_settled(record, tick)
+  claim is_final(record, tick)
     == (still_stands(record.events, tick)
       and versions_of(record.events, tick).last() is some(last)
       and last.inputs.size == record.players.size
@@ -265,10 +265,10 @@ pub fn Record.confirmed_inputs(self, tick: Tick) -> [Value?] {
 }
 
 // Returns the only version of a tick that may be compared, if it has one.
-pub fn Record.settled(self, tick: Tick) -> read Version? {
-  claim (result is not none) == is_settled(self, tick)
+pub fn Record.final_version(self, tick: Tick) -> read Version? {
+  claim (result is not none) == is_final(self, tick)
   claim if result is not none { result == @versions(tick).last() }
 
   history = try @histories.get(tick)
-  if history.standing() == :settled { history.versions.last() } else { none }
+  if history.standing() == :final { history.versions.last() } else { none }
 }

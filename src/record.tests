@@ -5,29 +5,29 @@ fn version(bo_input: Str, is_guessed: Bool, state: Str = "0") -> Version {
 
 fn new_record() -> Record { Record("ann", ["ann", "bo"]) }
 
-test "a right guess settles when it's confirmed, with no redo" {
+test "a right guess is final when it's confirmed, with no redo" {
   var record = new_record()
   record.add_version(7, version("idle", true))
-  expect record.standing(7) == :guessed and record.settled(7) is none
+  expect record.standing(7) == :guessed and record.final_version(7) is none
   record.confirm(7, 1, "idle")
-  expect record.standing(7) == :settled
+  expect record.standing(7) == :final
 }
 
-test "a wrong guess settles only when it's redone" {
+test "a wrong guess is final only when it's redone" {
   var record = new_record()
   record.add_version(7, version("idle", true, "wrong"))
   record.confirm(7, 1, "jump")
   expect record.standing(7) == :uncorrected
   record.add_version(7, version("jump", false, "right"))
-  expect record.settled(7)?.state == "right" and record.versions(7).size == 2
+  expect record.final_version(7)?.state == "right" and record.versions(7).size == 2
 }
 
-test "a record that ends during a rollback leaves the later ticks unsettled" {
+test "a record that ends during a rollback leaves the later ticks not final" {
   var record = new_record()
   record.add_version(7, version("idle", true))
   record.add_version(8, version("idle", false))
   record.add_version(7, version("jump", false))
-  expect record.standing(7) == :settled and record.standing(8) == :rolled_back
+  expect record.standing(7) == :final and record.standing(8) == :rolled_back
 }
 
 test "inputs alone don't make a tick present" {
@@ -49,7 +49,7 @@ fn model_standing(steps: [Step], tick: Tick) -> Standing {
   }
 
   truth = steps.last_where(step => step.tick == tick and step.action != :guess) else return :guessed
-  if truth.input == steps[last_run].input { :settled } else { :uncorrected }
+  if truth.input == steps[last_run].input { :final } else { :uncorrected }
 }
 
 test "standings agree with a model, whatever order things happen in" (steps: List<Step>) {

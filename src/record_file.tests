@@ -25,7 +25,7 @@ test "a version is read with its inputs in the order of the players' names" {
 
 test "a line with no state confirms an input" {
   loaded = parse_lines([header, guess, `{"tick":3,"confirmed":{"bo":[1,2]}}`])
-  expect loaded.record.standing(3) == :settled and loaded.record.versions(3).size == 1
+  expect loaded.record.standing(3) == :final and loaded.record.versions(3).size == 1
 }
 
 test "a byte-order mark, CR LF and a last line with no ending are all read" {

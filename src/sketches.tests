@@ -1,8 +1,8 @@
 // Builds records for tests, from lists of runs or from sketches. A sketch has a character for each
 // tick from 0:
 //
-//     0 to 9   settled, with that digit as the state's x
-//     i        settled, with x at 0 but another input
+//     0 to 9   final, with that digit as the state's x
+//     i        final, with x at 0 but another input
 //     c        guessed wrongly, and then corrected so that it's like 0
 //     ?        still a guess, with x at 0
 //     g        still a guess, with x at 9

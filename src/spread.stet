@@ -5,10 +5,10 @@ import ./pattern { Pattern, is_covered }
 import ./record { Record, Tick }
 import ./values { value_at }
 
-// A field that differed between settled versions on `tick_count` ticks, from `first` to `last`.
+// A field that differed between final versions on `tick_count` ticks, from `first` to `last`.
 pub data Reach { path: Text, first: Tick, last: Tick, tick_count: Size }
 
-// Any two machines settled the tick with different values at this path, or one with none.
+// Two machines' final versions have different values at this path, or one has none.
 pub spec fn field_differs(records: [Record], tick: Tick, path: Str) -> Bool {
   opaque
   any first in records {
@@ -147,7 +147,7 @@ fn differing_paths(records: [Record], tick: Tick, patterns: [Pattern]) -> List<T
     result.has(path) == counts_as_different(records, tick, path, patterns)
   }
 
-  states = settled_states(records, tick)
+  states = final_states(records, tick)
   prove every machine in records {
     if final_state(machine, tick) is some(own) {
       any state in states { groups.are_alike(own, state, patterns) }
@@ -182,7 +182,7 @@ fn paths_that_vary(states: [Str]) -> List<Text> {
 }
 
 // Machines that agree share one item, so that their state is only split once.
-fn settled_states(records: [Record], tick: Tick) -> List<Str> {
+fn final_states(records: [Record], tick: Tick) -> List<Str> {
   claim every state in result {
     any machine in records { final_state(machine, tick) == state }
   }
@@ -197,7 +197,7 @@ fn settled_states(records: [Record], tick: Tick) -> List<Str> {
       final_state(other, tick) is none or has_twin_among(states, other, records, tick)
     }
 
-    version = machine.settled(tick) else continue
+    version = machine.final_version(tick) else continue
     is_repeat = machine.groups.has(tick)
       and records[..done].any(earlier => compare.of_pair(earlier, machine, tick) == :agreed)
     if not is_repeat { states.push_unique(version.state) }

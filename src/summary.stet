@@ -1,6 +1,6 @@
 // What was found, in words, for the top of the screen.
 import ./analysis { Analysis }
-import ./compare { all_agree, are_settled, have_same_inputs, right_verdict }
+import ./compare { all_agree, are_final, have_same_inputs, right_verdict }
 import ./disputes { Dispute }
 import ./excerpts
 import ./guesses { Guess }
@@ -275,7 +275,7 @@ spec fn may_be_apart(found: Analysis, pair: Pair, tick: Int) -> Bool {
 spec fn is_uncompared(found: Analysis, pair: Pair, tick: Tick) -> Bool {
   ours = found.records.get(pair.first) else return false
   theirs = found.records.get(pair.second) else return false
-  not are_settled(ours, theirs, tick)
+  not are_final(ours, theirs, tick)
 }
 
 // Returns where the ticks begin that lie between a pair's last agreement and its parting.

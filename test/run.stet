@@ -26,8 +26,8 @@ fn record(machine: Str, drift: Int) -> Text {
       text.add(start + `"guessed":{"ann":1},"state":` + state(tick, 7) + "}\n")
     }
 
-    settled = state(tick, if tick >= parting_tick { drift } else { 0 })
-    text.add(start + `"confirmed":{"ann":0},"state":` + settled + "}\n")
+    final = state(tick, if tick >= parting_tick { drift } else { 0 })
+    text.add(start + `"confirmed":{"ann":0},"state":` + final + "}\n")
   }
 
   text
