@@ -58,8 +58,8 @@ pub fn of_pair(first: Record, second: Record, tick: Tick) -> Verdict? {
   if group is none and ours.state != theirs.state { :results_differ } else { :agreed }
 }
 
-// The two records last confirmed different inputs for this player, whether or not they ran the
-// tick.
+// A *dispute* is where two records last confirmed different inputs for a player, whether or not
+// they ran the tick. The screen says "different inputs".
 pub spec fn dispute(first: Record, second: Record, tick: Tick, player: Int) -> Bool {
   0 <= player < min(first.players.size, second.players.size)
     and real_input(first.events, tick, player) is some(ours)

@@ -45,7 +45,7 @@ test "a sound game is never said to have parted, wherever a record stops" {
     start = found.partings.first() else continue
     doubted += 1
     expect summary.lines(found).all(line => not line.text.starts_with("Worlds parted"))
-    expect start.pairs.all(pair => pair.cause == :guess)
+    expect start.pairs.all(pair => pair.cause is :guess(_))
     expect summary.lines(found).any(line => line.text.starts_with("It may have begun earlier"))
   }
 

@@ -1,4 +1,4 @@
-// Finds whose inputs a parting is put down to, when they differed on an earlier tick.
+// Finds the dispute that a parting is put down to: whose inputs differed, on an earlier tick.
 import ./compare
 import ./parting { Pair, Parting }
 import ./record { Record, Tick }
@@ -6,7 +6,7 @@ import ./record { Record, Tick }
 // A tick, and the positions of the players for whom two records confirm different inputs there.
 pub data Dispute { tick: Tick, players: List<Size> }
 
-// The pair's parting is put down to earlier inputs, and this player's on this tick counts as one.
+// The pair's parting is put down to a dispute, and one over this player on this tick counts.
 pub spec fn is_cause(
   records: [Record],
   start: Parting,
@@ -16,7 +16,7 @@ pub spec fn is_cause(
 ) -> Bool {
   ours = records.get(pair.first) else return false
   theirs = records.get(pair.second) else return false
-  pair.cause == :earlier_inputs
+  pair.cause is :dispute(_)
     and tick < start.tick
     and parting.may_be_apart(ours, theirs, tick)
     and compare.dispute(ours, theirs, tick, player)
@@ -44,8 +44,9 @@ pub fn behind(start: Parting, records: [Record]) -> Dispute? {
   }
 
   prove every pair in start.pairs { parting.is_right(pair, records, start.tick) }
-  tick = try start.pairs.filter_map(pair => pair.first_dispute).min()
-  pairs = start.pairs.filter(pair => pair.first_dispute == tick)
+  tick =
+    try start.pairs.filter_map(pair => if pair.cause is :dispute(at) { at } else { none }).min()
+  pairs = start.pairs.filter(pair => pair.cause == :dispute(tick))
   prove every pair in start.pairs {
     every player: Size {
       is_cause(records, start, pair, tick, player)

@@ -13,7 +13,7 @@ pub data Guess { tick: Tick, guessers: List<Guesser> }
 pub spec fn is_cause(records: [Record], start: Parting, pair: Pair, tick: Tick) -> Bool {
   ours = records.get(pair.first) else return false
   theirs = records.get(pair.second) else return false
-  pair.cause == :guess and parting.guess_explains(ours, theirs, tick, start.tick)
+  pair.cause is :guess(_) and parting.guess_explains(ours, theirs, tick, start.tick)
 }
 
 pub spec fn is_guesser(records: [Record], start: Parting, machine: Int, tick: Tick) -> Bool {
@@ -58,8 +58,8 @@ pub fn behind(start: Parting, records: [Record]) -> Guess? {
   }
 
   prove every pair in start.pairs { parting.is_right(pair, records, start.tick) }
-  tick = try start.pairs.filter_map(pair => pair.first_guess).min()
-  pairs = start.pairs.filter(pair => pair.first_guess == tick)
+  tick = try start.pairs.filter_map(pair => if pair.cause is :guess(at) { at } else { none }).min()
+  pairs = start.pairs.filter(pair => pair.cause == :guess(tick))
   prove every pair in start.pairs { pairs.has(pair) == is_cause(records, start, pair, tick) }
   prove is_guesser(records, start, pairs[0].first, tick)
     or is_guesser(records, start, pairs[0].second, tick)

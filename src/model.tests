@@ -3,7 +3,7 @@
 import random
 import ./analysis { Analysis }
 import ./compare { Verdict }
-import ./parting { Cause, Pair, Parting }
+import ./parting { Cause, CauseKind, Pair, Parting }
 import ./pattern
 import ./record { Standing, Tick }
 import ./record_file
@@ -116,6 +116,17 @@ fn Match.disputed(self, tick: Tick) -> List<Text> {
   disputed
 }
 
+// Why the two machines of this match differ where they part.
+fn Match.cause(self, tick: Tick, last_agreed: Tick?) -> Cause {
+  if @verdict(tick) == :inputs_differ { return :inputs }
+  earlier = @ticks().filter(other => (last_agreed else -1) < other < tick)
+  if earlier.first_where(other => not @disputed(other).is_empty()) is some(at) {
+    return :dispute(at)
+  }
+
+  if earlier.first_where(other => @strays(other)) is some(at) { :guess(at) } else { :results }
+}
+
 pub fn Match.parting(self) -> Parting? { @partings().first() }
 
 // A pair parts once, at its own first lasting difference.
@@ -132,23 +143,7 @@ pub fn Match.partings(self) -> List<Parting> {
         last_agreed = ticks.last_where(other => two.verdict(other) == :agreed)
         if last_agreed is some(healed) and healed > tick { continue }
         if not apart.add((first, second)) { continue }
-        var cause = Cause.results
-        for earlier in (last_agreed else -1) + 1..tick {
-          if two.strays(earlier) { cause = :guess }
-        }
-
-        first_dispute = ticks.first_where(other => {
-          verdict != :inputs_differ
-            and (last_agreed else -1) < other < tick
-            and not two.disputed(other).is_empty()
-        })
-
-        if first_dispute is not none { cause = :earlier_inputs }
-        if verdict == :inputs_differ { cause = :inputs }
-        first_guess = ticks.first_where(
-          other => cause == :guess and other > (last_agreed else -1) and two.strays(other)
-        )
-        pairs.push(Pair { first, second, cause, last_agreed, first_guess, first_dispute })
+        pairs.push(Pair { first, second, cause: two.cause(tick, last_agreed), last_agreed })
       }
     }
 
@@ -165,7 +160,7 @@ pub fn Match.dispute(self) -> (Tick, List<Text>)? {
   for tick in 0..start.tick {
     named = players.filter(name => start.pairs.any(pair => {
       two = Match { ..self, machines: [@machines[pair.first], @machines[pair.second]] }
-      pair.cause == :earlier_inputs
+      pair.cause is :dispute(_)
         and (pair.last_agreed else -1) < tick
         and two.disputed(tick).has(name)
     }))
@@ -200,7 +195,7 @@ pub fn Match.guess(self) -> (Tick, List<Guesser>)? {
   for tick in 0..start.tick {
     pairs = start.pairs.filter(pair => {
       two = Match { ..self, machines: [@machines[pair.first], @machines[pair.second]] }
-      pair.cause == :guess and (pair.last_agreed else -1) < tick and two.strays(tick)
+      pair.cause is :guess(_) and (pair.last_agreed else -1) < tick and two.strays(tick)
     })
 
     if pairs.is_empty() { continue }
@@ -404,18 +399,24 @@ test "the random matches reach every case that the rules name" {
 
   // Some differences heal.
   expect verdicts.count(row => row.any(verdict => verdict.is_difference)) > partings.size
-  expect Cause.all.all(cause => partings.any(start => start.pairs.any(pair => pair.cause == cause)))
-  expect partings.any(start => start.pairs.any(pair => pair.cause != start.pairs[0].cause))
+  expect CauseKind.all.all(
+    kind => partings.any(start => start.pairs.any(pair => pair.cause.kind() == kind))
+  )
+  expect partings.any(
+    start => start.pairs.any(pair => pair.cause.kind() != start.pairs[0].cause.kind())
+  )
   expect partings.any(
     start => start.pairs.any(pair => pair.last_agreed != start.pairs[0].last_agreed)
   )
   expect partings.any(start => start.pairs.all(pair => pair.second >= 4))
 
   several = matches.map(played => played.partings()).filter(found => found.size > 1)
-  expect Cause.all.all(
-    cause => several.any(found => found[1].pairs.any(pair => pair.cause == cause))
+  expect CauseKind.all.all(
+    kind => several.any(found => found[1].pairs.any(pair => pair.cause.kind() == kind))
   )
-  expect several.any(found => found[1].pairs.any(pair => pair.cause != found[1].pairs[0].cause))
+  expect several.any(
+    found => found[1].pairs.any(pair => pair.cause.kind() != found[1].pairs[0].cause.kind())
+  )
   expect several.any(found => found.size > 3)
 
   // Patterns move some partings, and do away with others.

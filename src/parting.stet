@@ -51,17 +51,30 @@ spec fn end_apart(first: Record, second: Record, end: Tick) -> Bool {
 }
 
 // Returns the tick where two machines parted.
-fn between(first: Record, second: Record) -> Tick? {
+fn between(first: Record, second: Record, last_agreed: Tick?) -> Tick? {
+  proved require is_last_agreement(last_agreed, first, second)
   claim if result is some(found) { is_lasting(first, second, found) }
   claim every tick: Tick {
     if is_lasting(first, second, tick) { result is some(found) and found <= tick }
   }
 
-  agreed = last_agreement(first, second)
-  ticks = first.histories.keys().filter(tick => not (agreed is some(last) and tick <= last))
-  ticks
+  ticks_since(last_agreed, first)
     .filter(tick => compare.of_pair(first, second, tick) is some(verdict) and verdict.is_difference)
     .min()
+}
+
+// The first tick on which a pair may have been apart.
+pub fn tick_after(last_agreed: Tick?) -> Int {
+  if last_agreed is some(last) { last + 1 } else { 0 }
+}
+
+// The ticks that a machine's record mentions since a pair last agreed.
+fn ticks_since(last_agreed: Tick?, machine: Record) -> List<Tick> {
+  claim every tick: Tick {
+    result.has(tick) == (machine.histories.has(tick) and tick >= tick_after(last_agreed))
+  }
+
+  machine.histories.keys().filter(tick => tick >= tick_after(last_agreed))
 }
 
 fn last_agreement(first: Record, second: Record) -> Tick? {
@@ -73,27 +86,38 @@ fn last_agreement(first: Record, second: Record) -> Tick? {
   first.histories.keys().filter(tick => compare.of_pair(first, second, tick) == :agreed).max()
 }
 
-// Why two machines differ where they parted. With `earlier_inputs` or `guess` they had the same
-// inputs there, but may not have begun the tick from the same state.
-pub type Cause = inputs | earlier_inputs | results | guess
+// Why two machines differ where they parted. After a dispute or a guess they had the same inputs
+// there, but may not have begun the tick from the same state. Those two hold the earliest tick that
+// counts.
+pub type Cause = inputs | dispute(Tick) | results | guess(Tick)
 
-pub spec fn right_cause(first: Record, second: Record, tick: Tick) -> Cause {
-  if not have_same_inputs(first, second, tick) { return :inputs }
-  if follows_dispute(first, second, tick) { return :earlier_inputs }
-  if follows_guess(first, second, tick) { :guess } else { :results }
+// The summary groups pairs by this, whatever the ticks of their disputes or guesses.
+pub type CauseKind = inputs | dispute | results | guess
+
+pub fn Cause.kind(self) -> CauseKind {
+  match self {
+    :inputs => :inputs
+    :dispute(_) => :dispute
+    :results => :results
+    :guess(_) => :guess
+  }
+}
+
+pub spec fn is_right_cause(cause: Cause, first: Record, second: Record, tick: Tick) -> Bool {
+  if not have_same_inputs(first, second, tick) { return cause == :inputs }
+  if follows_dispute(first, second, tick) {
+    return cause is :dispute(disputed) and is_first_dispute(disputed, first, second, tick)
+  }
+
+  if follows_guess(first, second, tick) {
+    return cause is :guess(guessed) and is_first_guess(guessed, first, second, tick)
+  }
+
+  cause == :results
 }
 
 // Two machines that parted, by their positions among the records.
-pub data Pair {
-  first: Size,
-  second: Size,
-  cause: Cause,
-  last_agreed: Tick?,
-  // If the cause is `guess`, the earliest tick with a guess that counts.
-  first_guess: Tick? = none,
-  // If it's `earlier_inputs`, the earliest tick with different confirmed inputs that count.
-  first_dispute: Tick? = none,
-}
+pub data Pair { first: Size, second: Size, cause: Cause, last_agreed: Tick? }
 
 pub data Parting { tick: Tick, pairs: List<Pair> }
 
@@ -103,29 +127,17 @@ pub spec fn is_right(pair: Pair, records: [Record], tick: Tick) -> Bool {
   if not pair.first < pair.second < records.size { return false }
   (ours, theirs) = (records[pair.first], records[pair.second])
   part_at(ours, theirs, tick)
-    and pair.cause == right_cause(ours, theirs, tick)
+    and is_right_cause(pair.cause, ours, theirs, tick)
     and is_last_agreement(pair.last_agreed, ours, theirs)
-    and if pair.cause == :guess {
-      is_first_guess(pair.first_guess, ours, theirs, tick)
-    } else {
-      pair.first_guess is none
-    }
-    and if pair.cause == :earlier_inputs {
-      is_first_dispute(pair.first_dispute, ours, theirs, tick)
-    } else {
-      pair.first_dispute is none
-    }
 }
 
-pub spec fn is_first_dispute(found: Tick?, first: Record, second: Record, tick: Tick) -> Bool {
-  disputed = found else return not follows_dispute(first, second, tick)
+pub spec fn is_first_dispute(disputed: Tick, first: Record, second: Record, tick: Tick) -> Bool {
   dispute_explains(first, second, disputed, tick) and every other: Tick {
     if dispute_explains(first, second, other, tick) { disputed <= other }
   }
 }
 
-pub spec fn is_first_guess(found: Tick?, first: Record, second: Record, tick: Tick) -> Bool {
-  guessed = found else return not follows_guess(first, second, tick)
+pub spec fn is_first_guess(guessed: Tick, first: Record, second: Record, tick: Tick) -> Bool {
   guess_explains(first, second, guessed, tick) and every other: Tick {
     if guess_explains(first, second, other, tick) { guessed <= other }
   }
@@ -334,52 +346,35 @@ fn parted_pair(records: [Record], first: Size, second: Size) -> PartedPair? {
 
   ours = records[first]
   theirs = records[second]
-  tick = try between(ours, theirs)
-  var pair = Pair { first, second, cause: :inputs, last_agreed: last_agreement(ours, theirs) }
-  if compare.of_pair(ours, theirs, tick) != :inputs_differ {
-    if first_dispute_since(pair.last_agreed, ours, theirs, tick) is some(disputed) {
-      (pair.cause, pair.first_dispute) = (:earlier_inputs, disputed)
-    } else {
-      pair.first_guess = first_guess_since(pair.last_agreed, ours, theirs, tick)
-      pair.cause = if pair.first_guess is none { :results } else { :guess }
-    }
-  }
-
-  PartedPair { tick, pair }
+  last_agreed = last_agreement(ours, theirs)
+  tick = try between(ours, theirs, last_agreed)
+  cause = cause_at(tick, ours, theirs, last_agreed)
+  PartedPair { tick, pair: Pair { first, second, cause, last_agreed } }
 }
 
-fn first_dispute_since(agreed: Tick?, first: Record, second: Record, tick: Tick) -> Tick? {
-  proved require is_last_agreement(agreed, first, second)
-  claim is_first_dispute(result, first, second, tick)
+// Rule 4: the tick's own inputs come first, then an earlier dispute, and then a guess.
+fn cause_at(tick: Tick, first: Record, second: Record, last_agreed: Tick?) -> Cause {
+  proved require differ(first, second, tick) and is_last_agreement(last_agreed, first, second)
+  claim is_right_cause(result, first, second, tick)
 
-  ticks = first.histories.keys().filter(earlier => {
-    not (agreed is some(last) and earlier <= last)
-      and earlier < tick
-      and not compare.disputed_players(first, second, earlier).is_empty()
-  })
+  if compare.of_pair(first, second, tick) == :inputs_differ { return :inputs }
 
+  // A dispute is in both records, but a guess may be in just one.
+  ours = ticks_since(last_agreed, first).filter(earlier => earlier < tick)
+  disputes = ours.filter(earlier => not compare.disputed_players(first, second, earlier).is_empty())
   prove every earlier: Tick {
-    ticks.has(earlier) == dispute_explains(first, second, earlier, tick)
+    disputes.has(earlier) == dispute_explains(first, second, earlier, tick)
   }
 
-  ticks.min()
-}
+  if disputes.min() is some(disputed) { return :dispute(disputed) }
 
-fn first_guess_since(agreed: Tick?, first: Record, second: Record, tick: Tick) -> Tick? {
-  proved require is_last_agreement(agreed, first, second)
-  claim is_first_guess(result, first, second, tick)
-
-  ticks = (first.histories.keys() + second.histories.keys()).filter(earlier => {
-    not (agreed is some(last) and earlier <= last)
-      and earlier < tick
-      and compare.has_stray_guess(first, second, earlier)
-  })
-
+  theirs = ticks_since(last_agreed, second).filter(earlier => earlier < tick)
+  guesses = (ours + theirs).filter(earlier => compare.has_stray_guess(first, second, earlier))
   prove every earlier: Tick {
-    ticks.has(earlier) == guess_explains(first, second, earlier, tick)
+    guesses.has(earlier) == guess_explains(first, second, earlier, tick)
   }
 
-  ticks.min()
+  if guesses.min() is some(guessed) { :guess(guessed) } else { :results }
 }
 
 // The harm: I'm sent to debug my simulation, though the records show that the two machines ran on
@@ -402,7 +397,7 @@ pub proof fn blames_inputs_fairly(records: [Record], found: Parting, pair: Pair)
   require is_parting(found, records) and found.pairs.has(pair)
   require pair.first < records.size and pair.second < records.size
   require records[pair.first].players == records[pair.second].players  // Others are refused.
-  claim (pair.cause is :results | :guess) == every tick in 0..=found.tick {
+  claim (pair.cause is :results | :guess(_)) == every tick in 0..=found.tick {
     not (may_be_apart(records[pair.first], records[pair.second], tick)
       and compare.have_dispute(records[pair.first], records[pair.second], tick))
   }

@@ -36,11 +36,21 @@ fn cause_of(lanes: [Str]) -> Cause? {
 }
 
 test "a guess explains a parting only if the other machine isn't known to have run the same" {
-  expect cause_of(each(["000", "0g1"], ["0!0", "001"], ["0-0", "0?1"], ["0?0", "0-1"])) == :guess
+  expect cause_of(each(["000", "0g1"], ["0!0", "001"], ["0-0", "0?1"], ["0?0", "0-1"])) == :guess(1)
   expect cause_of(each(["000", "0?1"], ["0g0", "0!1"], ["000", "0c1"], ["000", "0-1"])) == :results
 }
 
 test "a guess explains nothing if it healed, came later, or the inputs differ anyway" {
   expect cause_of(["000", "!01"]) == :results and cause_of(["000", "01!"]) == :results
   expect cause_of(["000", "0!i"]) == :inputs
+}
+
+test "a dispute comes ahead of a guess, and each has its earliest tick since the last agreement" {
+  expect cause_of(["000000", "l0gll1"]) == :dispute(3)
+  expect cause_of(["00000", "g0gg1"]) == :guess(2)
+}
+
+test "each cause has its own kind" {
+  expect [Cause.inputs, :dispute(1), :results, :guess(1)].map(cause => cause.kind())
+    == CauseKind.all
 }

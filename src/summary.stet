@@ -5,7 +5,7 @@ import ./disputes { Dispute }
 import ./excerpts
 import ./guesses { Guess }
 import ./names
-import ./parting { Cause, Pair, Parting, any_lasting }
+import ./parting { CauseKind, Pair, Parting, any_lasting }
 import ./record { Tick }
 import ./timeline
 
@@ -154,8 +154,8 @@ fn parted(found: Analysis, start: Parting, max_named: Size) -> List<Line> {
   }
 
   // With three machines, pairs can part on one tick for different causes.
-  var report = parted_by(:inputs, found, start, max_named)
-    + parted_by(:earlier_inputs, found, start, max_named)
+  var report =
+    parted_by(:inputs, found, start, max_named) + parted_by(:dispute, found, start, max_named)
   if disputes.behind(start, found.records) is some(dispute) {
     report.push(Line { text: dispute_text(found, dispute, max_named) })
   }
@@ -197,12 +197,12 @@ fn guess_text(found: Analysis, guess: Guess, max_named: Size) -> Text {
 }
 
 fn later_text(found: Analysis, next: Parting, max_named: Size) -> Text {
-  by_cause = Cause.all.filter_map(cause => {
-    pairs = next.pairs.filter(pair => pair.cause == cause)
+  by_cause = CauseKind.all.filter_map(kind => {
+    pairs = next.pairs.filter(pair => pair.cause.kind() == kind)
     if pairs.is_empty() {
       none
     } else {
-      "{pairs_text(found, pairs, max_named)} {later_words(cause)}"
+      "{pairs_text(found, pairs, max_named)} {later_words(kind)}"
     }
   })
 
@@ -216,11 +216,11 @@ fn later_text(found: Analysis, next: Parting, max_named: Size) -> Text {
   "Later, at tick {next.tick} (press D{again}), {by_cause.join("; ")}"
 }
 
-table later_words(cause: Cause) -> Str {
-  :inputs         => "parted: different inputs"
-  :earlier_inputs => "parted, after different inputs"
-  :results        => "parted: same inputs, different results"
-  :guess          => "may have parted, after a guess that was never redone"
+table later_words(kind: CauseKind) -> Str {
+  :inputs  => "parted: different inputs"
+  :dispute => "parted, after different inputs"
+  :results => "parted: same inputs, different results"
+  :guess   => "may have parted, after a guess that was never redone"
 }
 
 fn warning(first: Int, start: Tick) -> Line {
@@ -231,10 +231,10 @@ fn warning(first: Int, start: Tick) -> Line {
 }
 
 // Returns the headline and the machines for one cause, if any pair parted that way.
-fn parted_by(cause: Cause, found: Analysis, start: Parting, max_named: Size) -> List<Line> {
+fn parted_by(kind: CauseKind, found: Analysis, start: Parting, max_named: Size) -> List<Line> {
   proved require found.partings.first() == start
   claim every pair in start.pairs {
-    if pair.cause == cause {
+    if pair.cause.kind() == kind {
       result.any(line => is_headline(line, found, start.tick, pair))
     }
   }
@@ -243,11 +243,11 @@ fn parted_by(cause: Cause, found: Analysis, start: Parting, max_named: Size) -> 
     line.emphasis == :plain or start.pairs.any(pair => is_headline(line, found, start.tick, pair))
   }
 
-  pairs = start.pairs.filter(pair => pair.cause == cause)
+  pairs = start.pairs.filter(pair => pair.cause.kind() == kind)
   if pairs.is_empty() { return [] }
-  text = match cause {
+  text = match kind {
     :inputs => "Worlds parted at tick {start.tick}: different inputs"
-    :earlier_inputs => "Worlds parted at tick {start.tick}, after different inputs"
+    :dispute => "Worlds parted at tick {start.tick}, after different inputs"
     :results => "Worlds parted at tick {start.tick}: same inputs, different results"
     :guess => "Worlds may have parted at tick {start.tick}, after a guess that was never redone"
   }
@@ -298,13 +298,13 @@ fn first_unverified(found: Analysis, start: Parting) -> Int? {
   prove every pair in start.pairs { parting.is_right(pair, found.records, start.tick) }
   prove every pair in start.pairs {
     every tick in 0..start.tick {
-      if not (pair.last_agreed is some(last) and tick <= last) { is_uncompared(found, pair, tick) }
+      if tick >= parting.tick_after(pair.last_agreed) { is_uncompared(found, pair, tick) }
     }
   } by {
     prove not any_lasting(found.records, tick)
   }
 
-  starts = start.pairs.map(pair => if pair.last_agreed is some(tick) { tick + 1 } else { 0 })
+  starts = start.pairs.map(pair => parting.tick_after(pair.last_agreed))
   starts.filter(tick => tick < start.tick).min()
 }
 

@@ -1,6 +1,6 @@
 // Rules 1, 4 and 8: what the summary puts a parting down to.
 import /src/model
-import /src/parting { Cause }
+import /src/parting { CauseKind }
 import /src/record { Record }
 import /src/sketches { run, with_x }
 import ./session { Seen, after, has_row, summary_on, top_lines }
@@ -12,13 +12,18 @@ test "the first screen has the model's tick, headlines and verdicts" {
   screen = after("", played.analyze()).screen
   expect screen.contains("Tick {opening}: {played.verdict(opening).description}")
   expect screen.contains("No divergence") == (played.count(:agreed) == ticks.size)
-  causes = if start is some(found) { found.pairs.map(pair => pair.cause) } else { List<Cause>() }
+  causes = if start is some(found) {
+    found.pairs.map(pair => pair.cause.kind())
+  } else {
+    List<CauseKind>()
+  }
+
   expect screen.count("parted at tick") == Set.of(causes).size
   for (cause, headline) in [
-    (Cause.inputs, "Worlds parted at tick {opening}: different inputs"),
-    (Cause.earlier_inputs, "Worlds parted at tick {opening}, after different inputs"),
-    (Cause.results, "Worlds parted at tick {opening}: same inputs, different results"),
-    (Cause.guess, "Worlds may have parted at tick {opening}, after a guess"),
+    (CauseKind.inputs, "Worlds parted at tick {opening}: different inputs"),
+    (CauseKind.dispute, "Worlds parted at tick {opening}, after different inputs"),
+    (CauseKind.results, "Worlds parted at tick {opening}: same inputs, different results"),
+    (CauseKind.guess, "Worlds may have parted at tick {opening}, after a guess"),
   ] {
     expect screen.contains(headline) == causes.has(cause)
   }

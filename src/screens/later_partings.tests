@@ -2,7 +2,7 @@
 import /src/analysis { Analysis }
 import /src/demo
 import /src/model
-import /src/parting { Cause }
+import /src/parting { CauseKind }
 import /src/sketches
 import ./session { Seen, after, home, summary_on }
 
@@ -64,14 +64,15 @@ test "the summary has the model's second parting, and counts the rest" {
   expect line.starts_with(
     if partings.size == 2 { ")" } else { ", and again for {partings.size - 2} more tick" }
   )
-  for (cause, words) in [
-    (Cause.inputs, "parted: different inputs"),
-    (Cause.earlier_inputs, "parted, after different inputs"),
-    (Cause.results, "parted: same inputs, different results"),
-    (Cause.guess, "may have parted, after a guess that was never redone"),
+  for (kind, words) in [
+    (CauseKind.inputs, "parted: different inputs"),
+    (CauseKind.dispute, "parted, after different inputs"),
+    (CauseKind.results, "parted: same inputs, different results"),
+    (CauseKind.guess, "may have parted, after a guess that was never redone"),
   ] {
-    pairs =
-      second.pairs.filter(pair => pair.cause == cause).map(pair => "m{pair.first} ≠ m{pair.second}")
+    pairs = second.pairs
+      .filter(pair => pair.cause.kind() == kind)
+      .map(pair => "m{pair.first} ≠ m{pair.second}")
     expect if pairs.is_empty() {
       not line.contains(words)
     } else {
