@@ -44,23 +44,35 @@ pub fn Machine.confirmed(self, tick: Tick, player: Size) -> Int? {
   @lines.filter_map(line => if line.tick == tick { line.confirmed[player] } else { none }).last()
 }
 
+fn Machine.last_run(self, tick: Tick) -> Run? {
+  line = @lines[try @last_run_at(tick)]
+  Run { inputs: line.inputs(), state: try line.state }
+}
+
+// The players whose inputs in the last run of a tick were wrong or unconfirmed, by position.
+fn Machine.doubted(self, tick: Tick) -> List<Size> {
+  run = @last_run(tick) else return []
+  var doubted = List<Size>()
+  for player, used in run.inputs {
+    if @confirmed(tick, player) != used { doubted.push(player) }
+  }
+
+  doubted
+}
+
 pub fn Machine.standing(self, tick: Tick) -> Standing {
   at = @last_run_at(tick) else return :missing
   if @lines[at..].any(line => line.tick < tick and line.state is not none) { return :rolled_back }
 
-  var standing = Standing.final
-  for player, used in @lines[at].inputs() {
-    told = @lines.filter_map(line => if line.tick == tick { line.confirmed[player] } else { none })
-    if told.is_empty() { standing = :guessed } else if told.last() != used { return :uncorrected }
-  }
-
-  standing
+  doubted = @doubted(tick)
+  if doubted.any(player => @confirmed(tick, player) is not none) { return :uncorrected }
+  if doubted.is_empty() { :final } else { :guessed }
 }
 
+fn Machine.is_left_on_guess(self, tick: Tick) -> Bool { @standing(tick) is :guessed | :uncorrected }
+
 pub fn Machine.final_run(self, tick: Tick) -> Run? {
-  if @standing(tick) != :final { return none }
-  line = @lines[try @last_run_at(tick)]
-  Run { inputs: line.inputs(), state: try line.state }
+  if @standing(tick) == :final { @last_run(tick) } else { none }
 }
 
 pub fn Match.ticks(self) -> List<Tick> {
@@ -94,14 +106,21 @@ pub fn Match.count(self, verdict: Verdict) -> Int {
   @ticks().count(tick => @verdict(tick) == verdict)
 }
 
-// Some machine was left on a guess, and they aren't all known to have run on the same inputs.
-fn Match.strays(self, tick: Tick) -> Bool {
-  standings = @machines.map(machine => machine.standing(tick))
-  if not standings.any(standing => standing is :guessed | :uncorrected) { return false }
-  if standings.any(standing => standing is :missing | :rolled_back) { return true }
-  used =
-    @machines.filter_map(machine => machine.last_run_at(tick).map(at => machine.lines[at].inputs()))
-  used.any(inputs => inputs != used[0])
+// The same match, with just two of its machines. The rules for a pair, below, are asked of this.
+fn Match.between(self, first: Size, second: Size) -> Match {
+  Match { ..self, machines: [@machines[first], @machines[second]] }
+}
+
+fn Match.last_agreement(self) -> Tick? { @ticks().last_where(tick => @verdict(tick) == :agreed) }
+
+fn Match.ticks_since_agreement(self) -> List<Tick> {
+  last_agreed = @last_agreement() else return @ticks()
+  @ticks().filter(tick => tick > last_agreed)
+}
+
+// A pair parts once, at its first difference after which it never agrees.
+fn Match.parting_tick(self) -> Tick? {
+  @ticks_since_agreement().first_where(tick => @verdict(tick) is :inputs_differ | :results_differ)
 }
 
 // The players for whom the machines confirmed more than one input between them.
@@ -116,56 +135,56 @@ fn Match.disputed(self, tick: Tick) -> List<Text> {
   disputed
 }
 
-// Why the two machines of this match differ where they part.
-fn Match.cause(self, tick: Tick, last_agreed: Tick?) -> Cause {
-  if @verdict(tick) == :inputs_differ { return :inputs }
-  earlier = @ticks().filter(other => (last_agreed else -1) < other < tick)
-  if earlier.first_where(other => not @disputed(other).is_empty()) is some(at) {
-    return :dispute(at)
+// Some machine was left on a guess, and they aren't all known to have run on the same inputs.
+fn Match.strays(self, tick: Tick) -> Bool {
+  if not @machines.any(machine => machine.is_left_on_guess(tick)) { return false }
+  if @machines.any(machine => machine.standing(tick) is :missing | :rolled_back) { return true }
+  runs = @machines.filter_map(machine => machine.last_run(tick))
+  runs.any(run => run.inputs != runs[0].inputs)
+}
+
+// Why a pair differs on the tick where it parts.
+fn Match.cause(self, parted: Tick) -> Cause {
+  if @verdict(parted) == :inputs_differ { return :inputs }
+
+  earlier = @ticks_since_agreement().filter(tick => tick < parted)
+  for tick in earlier {
+    if not @disputed(tick).is_empty() { return :dispute(tick) }
   }
 
-  if earlier.first_where(other => @strays(other)) is some(at) { :guess(at) } else { :results }
+  for tick in earlier {
+    if @strays(tick) { return :guess(tick) }
+  }
+
+  :results
+}
+
+pub fn Match.partings(self) -> List<Parting> {
+  var pairs_by_tick = Map<Tick, List<Pair>>()
+  for first in 0..@machines.size {
+    for second in first + 1..@machines.size {
+      two = @between(first, second)
+      tick = two.parting_tick() else continue
+      pair = Pair { first, second, cause: two.cause(tick), last_agreed: two.last_agreement() }
+      pairs_by_tick.get_or_insert(tick, []).push(pair)
+    }
+  }
+
+  pairs_by_tick.map((tick, pairs) => Parting { tick, pairs }).sorted_by(parting => parting.tick)
 }
 
 pub fn Match.parting(self) -> Parting? { @partings().first() }
-
-// A pair parts once, at its own first lasting difference.
-pub fn Match.partings(self) -> List<Parting> {
-  ticks = @ticks()
-  var partings = List<Parting>(), apart = Set<(Int, Int)>()
-  for tick in ticks {
-    var pairs = List<Pair>()
-    for first in 0..@machines.size {
-      for second in first + 1..@machines.size {
-        two = Match { ..self, machines: [@machines[first], @machines[second]] }
-        verdict = two.verdict(tick)
-        if verdict is not :inputs_differ | :results_differ { continue }
-        last_agreed = ticks.last_where(other => two.verdict(other) == :agreed)
-        if last_agreed is some(healed) and healed > tick { continue }
-        if not apart.add((first, second)) { continue }
-        pairs.push(Pair { first, second, cause: two.cause(tick, last_agreed), last_agreed })
-      }
-    }
-
-    if not pairs.is_empty() { partings.push(Parting { tick, pairs }) }
-  }
-
-  partings
-}
 
 // The earliest tick whose inputs are the cause for a pair of the first parting, and the players
 // whose inputs differ there for any such pair.
 pub fn Match.dispute(self) -> (Tick, List<Text>)? {
   start = try @parting()
   for tick in 0..start.tick {
-    named = players.filter(name => start.pairs.any(pair => {
-      two = Match { ..self, machines: [@machines[pair.first], @machines[pair.second]] }
-      pair.cause is :dispute(_)
-        and (pair.last_agreed else -1) < tick
-        and two.disputed(tick).has(name)
-    }))
+    pairs = start.pairs.filter(pair => pair.cause == :dispute(tick))
+    if pairs.is_empty() { continue }
 
-    if not named.is_empty() { return (tick, named) }
+    disputed = pairs.flat_map(pair => @between(pair.first, pair.second).disputed(tick))
+    return (tick, players.filter(name => disputed.has(name)))
   }
 
   none
@@ -174,43 +193,26 @@ pub fn Match.dispute(self) -> (Tick, List<Text>)? {
 // A machine, by its position, and the players whose inputs it had wrong or unconfirmed.
 pub data Guesser { machine: Int, players: List<Text> }
 
-fn Machine.doubtful_players(self, tick: Tick) -> List<Text> {
-  var doubtful = List<Text>()
-  if @standing(tick) is :guessed | :uncorrected and @last_run_at(tick) is some(at) {
-    for player, used in @lines[at].inputs() {
-      told = @lines.last_where(line => line.tick == tick and line.confirmed[player] is not none)
-      if not (told is some(line) and line.confirmed[player] == used) {
-        doubtful.push(players[player])
-      }
-    }
-  }
-
-  doubtful
-}
-
 // The earliest tick with a guess that's the cause for a pair of the first parting, and the machines
 // of such pairs that were left on a guess there.
 pub fn Match.guess(self) -> (Tick, List<Guesser>)? {
   start = try @parting()
   for tick in 0..start.tick {
-    pairs = start.pairs.filter(pair => {
-      two = Match { ..self, machines: [@machines[pair.first], @machines[pair.second]] }
-      pair.cause is :guess(_) and (pair.last_agreed else -1) < tick and two.strays(tick)
-    })
-
+    pairs = start.pairs.filter(pair => pair.cause == :guess(tick))
     if pairs.is_empty() { continue }
-    everyone = List.filled_by(@machines.size, machine => Guesser {
-      machine,
-      players: @machines[machine].doubtful_players(tick),
-    })
 
-    return (
-      tick,
-      everyone.filter(one => {
-        not one.players.is_empty()
-          and pairs.any(pair => pair.first == one.machine or pair.second == one.machine)
-      }),
-    )
+    var guessers = List<Guesser>()
+    for machine, own in @machines {
+      if own.is_left_on_guess(tick)
+          and pairs.any(pair => pair.first == machine or pair.second == machine) {
+        guessers.push(Guesser {
+          machine,
+          players: own.doubted(tick).map(player => copy players[player]),
+        })
+      }
+    }
+
+    return (tick, guessers)
   }
 
   none
