@@ -3,10 +3,10 @@ import ./analysis { Analysis }
 import ./cursor { Direction, Landmark }
 import ./details { Sheet }
 import ./excerpts { Labels }
+import ./fitting { Wording }
 import ./parting { any_lasting, any_part }
 import ./pattern { Pattern }
 import ./record { Tick }
-import ./summary { Line }
 
 pub table Pane | title: Str {
   fields       | "Fields"
@@ -42,7 +42,7 @@ pub data App {
   // What the last key switched, or why it did nothing, or else empty.
   notice: Text = "",
   // These are kept, since cutting a large state's paths is slow.
-  summaries: List<List<Line>>,
+  wordings: List<Wording>,
   labels: Frozen<Labels>,
 }
 
@@ -60,7 +60,7 @@ pub fn App.new(found: Analysis) -> App {
 
   App {
     tick: cursor.opening_tick(found),
-    summaries: summary.wordings(found),
+    wordings: fitting.wordings(found),
     labels: Frozen.of(Labels([], 0)),
   }
 }

@@ -10,17 +10,20 @@ import ./record { Tick }
 import ./timeline
 
 // How many items of a list a line names before it counts the rest, if there's room.
-const usually_named = 3
+pub const usually_named = 3
 
 // Longer names are cut, to leave room on the screen for the lanes.
 const max_name_width = 20
 const max_path_width = 48
 
-// On 80 by 24, this many lines and "Set aside" leave room for a lane and the first field.
-const max_lines = 11
-
 pub type Emphasis = alarm | all_clear | caution | plain
-pub data Line { text: Text, emphasis: Emphasis = :plain }
+
+pub data Line {
+  text: Text,
+  emphasis: Emphasis = :plain,
+  // A headline has a second sentence, which names the pairs that it's about.
+  machines: Text? = none,
+}
 
 spec fn always_agree(found: Analysis) -> Bool {
   every tick in found.timeline.first()..=found.timeline.last() { all_agree(found.records, tick) }
@@ -59,33 +62,6 @@ spec fn has_warning(report: [Line], found: Analysis, start: Parting) -> Bool {
       }
     }
   }
-}
-
-// The same lines, from the wording that names the most of each list to the one that names least. If
-// there are too many for a small screen, a last wording joins some.
-pub fn wordings(found: Analysis) -> List<List<Line>> {
-  var reports = List.filled_by(usually_named, fewer => lines(found, usually_named - fewer))
-  limit = if found.patterns.is_empty() { max_lines } else { max_lines + 1 }
-  if reports.last() is some(briefest) and briefest.size > limit {
-    reports.push(joined(briefest, limit))
-  }
-
-  reports
-}
-
-// Puts the machines on their headline's line, from the top, until there are few enough lines.
-fn joined(take report: List<Line>, limit: Size) -> List<Line> {
-  var at = 0
-  while at < report.size and report.size > limit {
-    if report[at].emphasis == :alarm {
-      machines = report.remove(at + 1)
-      report[at].text.add(". {machines.text}")
-    }
-
-    at += 1
-  }
-
-  report
 }
 
 pub fn lines(found: Analysis, max_named: Size = usually_named) -> List<Line> {
@@ -230,7 +206,7 @@ fn warning(first: Int, start: Tick) -> Line {
   }
 }
 
-// Returns the headline and the machines for one cause, if any pair parted that way.
+// Returns the headline for one kind of cause, if any pair parted that way.
 fn parted_by(kind: CauseKind, found: Analysis, start: Parting, max_named: Size) -> List<Line> {
   proved require found.partings.first() == start
   claim every pair in start.pairs {
@@ -240,7 +216,7 @@ fn parted_by(kind: CauseKind, found: Analysis, start: Parting, max_named: Size) 
   }
 
   claim every line in result {
-    line.emphasis == :plain or start.pairs.any(pair => is_headline(line, found, start.tick, pair))
+    start.pairs.any(pair => is_headline(line, found, start.tick, pair))
   }
 
   pairs = start.pairs.filter(pair => pair.cause.kind() == kind)
@@ -252,12 +228,13 @@ fn parted_by(kind: CauseKind, found: Analysis, start: Parting, max_named: Size) 
     :guess => "Worlds may have parted at tick {start.tick}, after a guess that was never redone"
   }
 
-  headline = Line { text, emphasis: :alarm }
+  machines = "Machines: {pairs_text(found, pairs, max_named)}"
+  headline = Line { text, emphasis: :alarm, machines }
   prove every pair in pairs { is_headline(headline, found, start.tick, pair) } by {
     prove parting.is_right(pair, found.records, start.tick)
   }
 
-  [headline, Line { text: "Machines: {pairs_text(found, pairs, max_named)}" }]
+  [headline]
 }
 
 fn pairs_text(found: Analysis, pairs: [Pair], max_named: Size) -> Text {

@@ -3,7 +3,16 @@ import ./record { Record }
 import ./record_file { Loaded }
 import ./sketches { analyzed, run, with_x }
 
-fn said(found: Analysis) -> List<Text> { lines(found).map(line => copy line.text) }
+// Returns each sentence, with a headline's machines after it.
+pub fn said(found: Analysis, max_named: Size = usually_named) -> List<Text> {
+  var sentences = List<Text>()
+  for line in lines(found, max_named) {
+    sentences.push(line.text)
+    if line.machines is some(machines) { sentences.push(machines) }
+  }
+
+  sentences
+}
 
 test "the all-clear is given only if every tick agrees" {
   expect said(analyzed(["0c0", "00c"])) == ["No divergence: all machines agree on ticks 0 to 2"]
@@ -87,7 +96,7 @@ test "the players whose inputs differed are cut and counted" {
 
   cut = "…{"p".repeat(18)}"
   (max_named, named) = each((3, "{cut}1, {cut}2, {cut}3 and 2 more"), (1, "{cut}1 and 4 more"))
-  expect lines(found, max_named)[2].text == "The inputs differed at tick 0 (for {named})"
+  expect said(found, max_named)[2] == "The inputs differed at tick 0 (for {named})"
 }
 
 test "a parting that follows unverified ticks may have begun in them" {

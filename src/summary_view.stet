@@ -1,8 +1,8 @@
-// Draws the summary, within the rows that the lanes and the pane can spare.
+// Wraps and draws the summary.
 import unicode
 import extra/term_ui as ui
 import extra/tui { Run, Style }
-import ./summary { Emphasis, Line }
+import ./summary { Emphasis }
 
 pub table emphasis_style(emphasis: Emphasis) -> Style {
   :alarm     => Style { color: :red, bold: true }
@@ -12,43 +12,28 @@ pub table emphasis_style(emphasis: Emphasis) -> Style {
 }
 
 // A line of the summary, wrapped.
-data Paragraph { rows: List<Text>, emphasis: Emphasis }
+pub data Paragraph { rows: List<Text>, emphasis: Emphasis }
 
-// Returns how many rows it took. That's more than `max_rows` only if there are more lines than
-// that.
-pub fn show(wordings: [List<Line>], columns: Size, max_rows: Int) -> Int {
-  paragraphs = fitted(wordings, columns, max_rows)
+pub fn Paragraph.new(text: Str, emphasis: Emphasis, columns: Size) -> Paragraph {
+  rows = tui.wrap([Run { text: glued(text) }], columns)
+    .map(runs => copy unglued(runs.map(run => run.text[..]).join("")).trim_end())
+  Paragraph { rows, emphasis }
+}
+
+pub fn Paragraph.drop_last_row(edit self, columns: Size) {
+  require @rows.size > 1
+
+  last = @rows.size - 2
+  @rows.truncate(last + 1)
+  @rows[last] = unicode.truncate("{@rows[last]}…", columns)
+}
+
+pub fn height(paragraphs: [Paragraph]) -> Int { paragraphs.sum(paragraph => paragraph.rows.size) }
+
+pub fn show(paragraphs: [Paragraph]) {
   for paragraph in paragraphs {
     for row in paragraph.rows { ui.label(row, style: emphasis_style(paragraph.emphasis)) }
   }
-
-  height(paragraphs)
-}
-
-// To make room, lists name fewer of their items, and then lines lose their last rows.
-fn fitted(wordings: [List<Line>], columns: Size, max_rows: Int) -> List<Paragraph> {
-  var paragraphs = List<Paragraph>()
-  for lines in wordings {
-    paragraphs = lines.map(line => wrapped(line, columns))
-    if height(paragraphs) <= max_rows { return paragraphs }
-  }
-
-  // The shortest lines go first, since they have the least to lose.
-  while height(paragraphs) > max_rows {
-    sizes = paragraphs.map(paragraph => paragraph.rows.size)
-    size = sizes.filter(count => count > 1).min() else break
-    edit rows = paragraphs[sizes.find(size) else panic("the least is among them")].rows
-    rows.truncate(size - 1)
-    rows[size - 2] = unicode.truncate("{rows[size - 2]}…", columns)
-  }
-
-  paragraphs
-}
-
-fn wrapped(line: Line, columns: Size) -> Paragraph {
-  rows = tui.wrap([Run { text: glued(line.text) }], columns)
-    .map(runs => copy unglued(runs.map(run => run.text[..]).join("")).trim_end())
-  Paragraph { rows, emphasis: line.emphasis }
 }
 
 // A row can't end at these. A summary has none of its own, since names have them spelled out.
@@ -68,12 +53,10 @@ fn glued(text: Str) -> Text {
 
 fn unglued(text: Str) -> Text { text.replace(word_joiner, "").replace(no_break_space, " ") }
 
-fn height(paragraphs: [Paragraph]) -> Int { paragraphs.sum(paragraph => paragraph.rows.size) }
-
 test "a cut name stays with its leading ellipsis, and takes no more room for it" {
   name = each("…position", "…界界", "…[2].x", "…-1", "… of ann", "…  pc")
   text = "Began in {"x".repeat(each(55..72))}, {name}"
-  rows = wrapped(Line { text }, 80).rows
+  rows = Paragraph(text, :plain, 80).rows
   expect rows.all(row => not row.ends_with("…"))
   expect rows.join("").replace(" ", "") == text.replace(" ", "")
   expect (rows == [text]) == (unicode.display_width(text) <= 80)

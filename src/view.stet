@@ -6,15 +6,10 @@ import ./app { App, Pane }
 import ./cursor { Landmark }
 import ./details
 import ./dialogs
-import ./lanes { Layout }
+import ./fitting { Fit }
+import ./lanes
 import ./sheet_view
 import ./summary_view
-
-// A pane's rule, title and headings, the versions, and one field.
-const min_pane_rows = 5
-
-// However small the screen, an ordinary summary is left whole: four lines that each wrap once.
-const min_shared_rows = 8 + min_pane_rows
 
 // A letter jumps forward, and its capital jumps back.
 table jump_keys(landmark: Landmark) -> (Char, Char) {
@@ -41,15 +36,18 @@ fn main_screen(edit state: App, found: Analysis) -> Size {
   var width: Size = 0
   ui.with_size((columns, rows) => {
     width = columns
-    layout = summary_and_layout(state, found, columns, rows)
+    fit = Fit.of(found, state.wordings, columns, rows)
+    summary_view.show(fit.summary)
+    if fit.has_rule { ui.separator() }
+
     if state.is_opening {
       with_column = sheet_view.machines_in_sight(details.fields(found, state.tick), columns)
-      state.choose_opening_machine(found, min(layout.lanes, with_column))
+      state.choose_opening_machine(found, min(fit.layout.lanes, with_column))
     }
 
     timeline_keys(edit state, found, lanes.visible_ticks(columns))
-    ui.canvas(height: :fixed(layout.height()), (edit frame) => {
-      lanes.draw(edit frame, found, layout, state.tick, state.machine)
+    ui.canvas(height: :fixed(fit.layout.height()), (edit frame) => {
+      lanes.draw(edit frame, found, fit.layout, state.tick, state.machine)
     })
 
     panes(edit state, found, columns)
@@ -62,29 +60,6 @@ fn main_screen(edit state: App, found: Analysis) -> Size {
   if ui.is_pressed(:char('X')) { (state.dialog, state.pattern_row) = (:patterns, 0) }
   if ui.is_pressed(:char('q')) { ui.quit() }
   width
-}
-
-// Draws the summary and its rule, and returns the lanes' share of the rest. The lanes, and then the
-// summary, give way to keep the first field of the opening tick on the screen.
-fn summary_and_layout(state: App, found: Analysis, columns: Size, rows: Size) -> Layout {
-  var room = max(rows - 1 - Layout.within(0, found).height(), min_shared_rows)
-
-  // Inputs that differ come ahead of that field, and there may be more than any room would hold.
-  wanted = min_pane_rows + details.differing_input_count(found, cursor.opening_tick(found))
-  fewest_lines = state.summaries[state.summaries.size - 1].size
-
-  // If the "Set aside" line is the one too many, it takes the rule's row.
-  has_rule = found.patterns.is_empty() or wanted + fewest_lines != room + 1
-  if not has_rule { room += 1 }
-  pane_rows = if wanted + fewest_lines <= room { wanted } else { min_pane_rows }
-
-  var rest = rows - summary_view.show(state.summaries, columns, room - pane_rows)
-  if has_rule {
-    ui.separator()
-    rest -= 1
-  }
-
-  Layout.within(max(min(rest * 11 / 20, rest - pane_rows), 0), found)
 }
 
 fn status_line(state: App, found: Analysis) {

@@ -54,9 +54,9 @@ test "a lane, the first field and each line's start are on the screen, however t
   var most_lines = 0
   for seed in 0..120 {
     found = crowded_match(seed)
-    (report, screen) = (summary.lines(found), after("", found).screen)
+    (report, screen) = (summary.said(found), after("", found).screen)
     expect screen.contains("\n▸") and screen.contains("\n» ") and screen.contains("q quit")
-    expect report.all(line => screen.contains(line.text.first_bytes(8)))
+    expect report.all(line => screen.contains(line.first_bytes(8)))
     most_lines = max(most_lines, report.size)
   }
 
@@ -68,10 +68,9 @@ test "the patterns' line fits beside a lane and the first field, however the mac
   var most_lines = 0
   for seed in 0..120 {
     found = crowded_match(seed).setting_aside(sketches.patterns(patterns.map(text => text[..])))
-    (report, screen) = (summary.lines(found), after("", found).screen)
+    (report, screen) = (summary.said(found), after("", found).screen)
     expect screen.contains("\nSet aside") and screen.contains("\n▸") and screen.contains("\n» ")
-    expect report.all(line => screen.contains(line.text.first_bytes(8)))
-      and screen.contains("q quit")
+    expect report.all(line => screen.contains(line.first_bytes(8))) and screen.contains("q quit")
     most_lines = max(most_lines, report.size)
   }
 
