@@ -119,7 +119,12 @@ pub fn App.switch_rounding(edit self) {
 
 pub fn App.ask_for_pattern(edit self, found: Analysis) {
   sheet = @sheet(found)
-  @typed_pattern = if sheet.rows.get(@row) is some(row) and row.is_field { row.label } else { "" }
+  @typed_pattern = if sheet.rows.get(@row) is some(row) and row.kind.is_path {
+    row.label
+  } else {
+    ""
+  }
+
   (@dialog, @refusal) = (:add_pattern, "")
 }
 

@@ -10,7 +10,7 @@ import ./values { Field }
 // A state that lacks a field shows this, which can't be mistaken for a JSON value.
 const absent = "(absent)"
 
-// A row's relation to the divergence. The fields pane lists its rows in this order.
+// A row's relation to the divergence. Fields lists most of its rows in this order.
 pub table Flag  | sign: Str | is_difference: Bool {
   newly_differs | "»"       | true
   differs       | "≠"       | true
@@ -18,34 +18,46 @@ pub table Flag  | sign: Str | is_difference: Bool {
   set_aside     | "~"       | false
 }
 
+// What a row is about. Fields has the first three kinds, Corrections the next three, and Spread the
+// last. `is_path` says that the label is a field's path, which `x` offers as a pattern. A change
+// has two cells, for before and after, which share one column.
+pub table Kind  | is_path: Bool | is_change: Bool | is_compared: Bool | can_round: Bool {
+  versions      | false         | false           | false             | false
+  input         | false         | false           | true              | false
+  field         | true          | false           | true              | true
+  listed_inputs | false         | false           | false             | false
+  input_change  | false         | true            | true              | false
+  field_change  | false         | true            | true              | true
+  reach         | true          | false           | false             | false
+}
+
+// What stands between the two cells of a change.
 pub const arrow = " → "
 
 pub data Cell {
   text: Text,
-  // A value that isn't final is shown, but takes no part in a comparison.
-  is_compared: Bool = true,
-  // The value that a correction replaced.
-  before: Text? = none,
+  // The value is from a machine with no final version of the tick, so it's only shown.
+  is_provisional: Bool = false,
 }
 
-pub fn Cell.in_full(self) -> Text {
-  if @before is some(before) { "{before}{arrow}{@text}" } else { @text }
+pub data Row { kind: Kind, label: Text, cells: List<Cell>, flag: Flag = :plain }
+  where not kind.is_change or cells.size == 2
+
+// A change is set in from the row that it belongs to.
+pub fn Row.indent(self) -> Str {
+  if @kind.is_change { "  " } else { "" }
 }
 
-pub data Row {
-  label: Text,
-  cells: List<Cell>,
-  flag: Flag = :plain,
-  // Whether the label is just a field's path.
-  is_field: Bool = false,
-  // Only a state's values are rounded, and never an input's.
-  can_round: Bool = false,
+// Returns each value that's compared with the row's others, once.
+pub fn Row.compared_values(self) -> List<Text> {
+  if not @kind.is_compared or @flag == :set_aside { return [] }
+  Set.of(@cells.filter(cell => not cell.is_provisional).map(cell => copy cell.text)).keys()
 }
 
 pub data Sheet { title: Text, headings: List<Text>, rows: List<Row> }
 
-fn text_row(label: Str, texts: [Text], flag: Flag = :plain) -> Row {
-  Row { label, cells: texts.map(text => Cell { text: values.visible(text) }), flag }
+fn text_row(kind: Kind, label: Str, texts: [Text], flag: Flag = :plain) -> Row {
+  Row { kind, label, cells: texts.map(text => Cell { text: values.visible(text) }), flag }
 }
 
 // Each machine's last version of a tick, side by side.
@@ -63,19 +75,20 @@ pub fn fields(found: Analysis, tick: Tick) -> Sheet {
   }
 
   records = found.records
-  var rows = input_rows(found, tick) + state_rows(found, tick)
-
-  // Inputs that differ come before everything, since they explain the rest.
-  causes = rows[..found.players().size].filter(row => row.flag == :differs)
-  rows.retain(row => not causes.has(row))
-  rows.sort_by(row => Int(row.flag))
+  versions = text_row(:versions, "(version)", records.map(machine => version_text(machine, tick)))
+  var rows = [versions] + input_rows(found, tick) + state_rows(found, tick)
+  rows.sort_by(row => rank_in_fields(row))
   Sheet {
     title: "Tick {tick}: {compare.of_all(records, tick).description}",
     headings: records.map(machine => copy machine.machine),
-    rows: [text_row("(version)", records.map(machine => version_text(machine, tick)))]
-      + causes
-      + rows,
+    rows,
   }
+}
+
+// Inputs that differ come before any field, since they explain the rest.
+fn rank_in_fields(row: Row) -> Int {
+  if row.kind == :versions { return 0 }
+  if row.kind == :input and row.flag == :differs { 1 } else { 2 + Int(row.flag) }
 }
 
 fn input_rows(found: Analysis, tick: Tick) -> List<Row> {
@@ -84,7 +97,7 @@ fn input_rows(found: Analysis, tick: Tick) -> List<Row> {
 
   List.filled_by(found.players().size, player => {
     inputs = found.records.map(machine => shown_input(machine, tick, player))
-    compared_row(found.records, tick, Field {
+    compared_row(:input, found.records, tick, Field {
       path: "input {found.players()[player]}",
       values: inputs,
     })
@@ -119,7 +132,7 @@ fn state_rows(found: Analysis, tick: Tick) -> List<Row> {
     Set.of(found.spread.filter(reach => reach.first == tick).map(reach => copy reach.path))
 
   last_fields(found.records, tick).map(field => {
-    var row = Row { ..compared_row(found.records, tick, field), is_field: true, can_round: true }
+    var row = compared_row(:field, found.records, tick, field)
     if reached_now.has(field.path) { row.flag = :newly_differs }
     if is_covered(field.path, found.patterns) { row.flag = :set_aside }
     row
@@ -154,7 +167,7 @@ spec fn differs_where_final(field: Field, records: [Record], tick: Tick) -> Bool
   }
 }
 
-fn compared_row(records: [Record], tick: Tick, field: Field) -> Row {
+fn compared_row(kind: Kind, records: [Record], tick: Tick, field: Field) -> Row {
   require field.values.size == records.size
   claim result.label == field.path
   claim result.flag == if differs_where_final(field, records, tick) { :differs } else { :plain }
@@ -162,16 +175,16 @@ fn compared_row(records: [Record], tick: Tick, field: Field) -> Row {
   cells = List.filled_by(records.size, index => {
     standing = records[index].standing(tick)
     text = field.values[index] else (if standing == :missing { "" } else { absent })
-    Cell { text: values.visible(text), is_compared: standing == :final }
+    Cell { text: values.visible(text), is_provisional: standing != :final }
   })
 
-  prove every index, cell in cells { cell.is_compared == is_final(records[index], tick) }
-  differs = cells.find_where(cell => cell.is_compared) is some(reference)
+  prove every index, cell in cells { cell.is_provisional == not is_final(records[index], tick) }
+  differs = cells.find_where(cell => not cell.is_provisional) is some(reference)
     and any index, cell in cells {
-      cell.is_compared and field.values[index] != field.values[reference]
+      not cell.is_provisional and field.values[index] != field.values[reference]
     }
 
-  Row { label: field.path, cells, flag: if differs { :differs } else { :plain } }
+  Row { kind, label: field.path, cells, flag: if differs { :differs } else { :plain } }
 }
 
 fn version_text(machine: Record, tick: Tick) -> Text {
@@ -185,12 +198,12 @@ pub fn corrections(machine: Record, tick: Tick) -> Sheet {
   var rows = List<Row>()
   for index, version in versions {
     name = if index == 0 { "first run" } else { "redo {index}" }
-    rows.push(text_row("{name}, line {version.line_number}", [
+    rows.push(text_row(:listed_inputs, "{name}, line {version.line_number}", [
       inputs_text(machine.players, version),
     ]))
     if versions.get(index - 1) is some(earlier) {
       rows.append(input_changes(machine.players, earlier.inputs, version.inputs))
-      rows.append(changes("", earlier.state, version.state, can_round: true))
+      rows.append(changes(:field_change, "", earlier.state, version.state))
     }
   }
 
@@ -199,7 +212,7 @@ pub fn corrections(machine: Record, tick: Tick) -> Sheet {
       "{machine.players[player]}={history.confirmed[player] else "(never)"}"
     })
 
-    rows.push(text_row("confirmed inputs", [known.join(" ")]))
+    rows.push(text_row(:listed_inputs, "confirmed inputs", [known.join(" ")]))
     if versions.last() is some(last) {
       // Nothing shows that an input was wrong if it was never confirmed.
       real = List.filled_by(
@@ -237,18 +250,15 @@ fn input_changes(players: [Text], earlier: [Value], later: [Value]) -> List<Row>
     after.push("{json.quote(name)}:{later[player]}")
   }
 
-  changes("input ", "\{{before.join(",")}}", "\{{after.join(",")}}", can_round: false)
+  changes(:input_change, "input ", "\{{before.join(",")}}", "\{{after.join(",")}}")
 }
 
-fn changes(prefix: Str, earlier: Str, later: Str, can_round: Bool) -> List<Row> {
+fn changes(kind: Kind, prefix: Str, earlier: Str, later: Str) -> List<Row> {
   changed = values.line_up([earlier, later]).filter(field => field.differs())
-  changed.map(field => {
-    sides = field.values.map(value => values.visible(value else absent))
-    Row {
-      label: "  {prefix}{field.path}",
-      cells: [Cell { before: sides[0], text: sides[1] }],
-      can_round,
-    }
+  changed.map(field => Row {
+    kind,
+    label: prefix + field.path,
+    cells: field.values.map(value => Cell { text: values.visible(value else absent) }),
   })
 }
 
@@ -264,13 +274,13 @@ pub fn spread(found: Analysis, tick: Tick) -> Sheet {
   Sheet {
     title: "Tick {tick}: {reached} of {found.spread.size.with_noun("field", "fields")} reached",
     headings: ["first differs", "last differs", "tick count"],
-    rows: found.spread.map(reach => Row {
-      ..text_row(
+    rows: found.spread.map(
+      reach => text_row(
+        :reach,
         reach.path,
         ["{reach.first} (+{reach.first - start})", "{reach.last}", "{reach.tick_count}"],
         if reach.first == tick { :newly_differs } else { :plain },
-      ),
-      is_field: true,
-    }),
+      )
+    ),
   }
 }

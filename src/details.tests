@@ -6,7 +6,9 @@ import ./sketches { analyzed, run, with_x }
 
 fn written(sheet: Sheet) -> List<Text> {
   [sheet.title] + sheet.rows.map(row => {
-    "{row.flag.sign}{row.label}: {row.cells.map(cell => cell.in_full()).join(" | ")}"
+    cells =
+      row.cells.map(cell => copy cell.text).join(if row.kind.is_change { arrow } else { " | " })
+    "{row.flag.sign}{row.indent()}{row.label}: {cells}"
   })
 }
 
@@ -73,7 +75,7 @@ fn expect_row(sheet: Sheet, label: Str, finals: [Int?], is_new: Bool, is_aside: 
       " "
     }
 
-  expect row.cells.filter(cell => cell.is_compared).map(cell => copy cell.text)
+  expect row.cells.filter(cell => not cell.is_provisional).map(cell => copy cell.text)
     == finals.map(value => if value is some(number) { "{number}" } else { "(absent)" })
 }
 
@@ -110,7 +112,7 @@ test "a machine with no run of a tick shows just the inputs that it last confirm
           ""
         }
 
-        expect row.cells[index] == Cell { text, is_compared: false }
+        expect row.cells[index] == Cell { text, is_provisional: true }
       }
     }
   }
@@ -160,9 +162,8 @@ test "values and names that differ never look alike, whatever their characters" 
       machine.add_version(0, run(state))
     }
 
-    [before, after] = look(corrections(machine, 0).rows[2].cells[0].in_full()).split_text(" → ")
-      else panic("a change has two sides")
-    expect before != after
+    sides = corrections(machine, 0).rows[2].cells
+    expect look(sides[0].text) != look(sides[1].text)
   }
 }
 
@@ -259,6 +260,22 @@ test "Corrections has a row for just the parts of inputs that a redo or a confir
   last = runs.last() else return
   real = List.filled_by(last.size, player => copy (confirmed[player] else last[player]))
   expect groups[runs.size].sorted() == due_rows(last, real)
+}
+
+test "each row says what kind it is" {
+  found = analyzed(["c", "1"])
+  sheets = [fields(found, 0), corrections(found.records[0], 0), spread(found, 0)]
+  expect sheets[0].rows.map(row => row.kind) == [:versions, :field, :input]
+  expect sheets[1].rows.map(row => row.kind)
+    == [:listed_inputs, :listed_inputs, :input_change, :field_change, :listed_inputs]
+  expect sheets[2].rows.map(row => row.kind) == [:reach]
+}
+
+test "only final values are compared, and none of the versions or of a row that's set aside" {
+  records = sketches.records(["0", "1", "g"])
+  rows = fields(sketches.analyze(records), 0).rows
+  expect rows[0].compared_values().is_empty() and rows[1].compared_values() == ["0", "1"]
+  expect fields(sketches.analyze(records, ["x"]), 0).rows[2].compared_values().is_empty()
 }
 
 test "the spread counts from the parting" {

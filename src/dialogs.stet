@@ -4,7 +4,7 @@ import extra/tui { Run, Style }
 import ./analysis { Analysis }
 import ./app { App }
 import ./compare { Verdict }
-import ./details { Cell }
+import ./details { Row }
 import ./excerpts
 import ./lanes { Mark }
 import ./names
@@ -99,19 +99,21 @@ fn whole_row(state: App, found: Analysis, width: Size) {
   sheet = state.sheet(found)
   row = sheet.rows[state.row]
   headings = names.distinct(sheet.headings, Size.largest())
-  show_rows(wrapping.rows(values.visible(row.label.trim_start()), width), Style { bold: true })
-  for index, cell in row.cells {
-    show_rows(wrapping.rows(headings[index], width), Style { color: :cyan })
-    show_rows(cell_rows(cell, width), Style { dim: not cell.is_compared })
+  show_rows(wrapping.rows(values.visible(row.label), width), Style { bold: true })
+  for index, heading in headings {
+    show_rows(wrapping.rows(heading, width), Style { color: :cyan })
+    show_rows(column_rows(row, index, width), Style { dim: row.cells[index].is_provisional })
   }
 }
 
 // If a change has to wrap, each side begins a row, so that they line up.
-fn cell_rows(cell: Cell, width: Size) -> List<Text> {
-  rows = wrapping.rows(cell.in_full(), width)
-  before = cell.before else return rows
+fn column_rows(row: Row, column: Size, width: Size) -> List<Text> {
+  if not row.kind.is_change { return wrapping.rows(row.cells[column].text, width) }
+
+  (before, after) = (row.cells[0].text, row.cells[1].text)
+  rows = wrapping.rows("{before}{details.arrow}{after}", width)
   if rows.size == 1 { return rows }
-  wrapping.rows(before, width) + [details.arrow.trim()] + wrapping.rows(cell.text, width)
+  wrapping.rows(before, width) + [details.arrow.trim()] + wrapping.rows(after, width)
 }
 
 fn show_rows(rows: [Text], style: Style) {

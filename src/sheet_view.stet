@@ -45,7 +45,7 @@ pub fn show(
     columns.push(ui.TableColumn { title: heading, width: :fixed(cell_width) })
   }
 
-  (paths, path_width) = (sheet.rows.map(row => copy row.label), max(label_width - 2, 1))
+  (paths, path_width) = (sheet.rows.map(row => row.indent() + row.label), max(label_width - 2, 1))
   if not labels.are_for(paths, path_width) { labels = Frozen.of(Labels(paths, path_width)) }
 
   var cuts_by_row = Map<Size, List<Text>>()
@@ -56,7 +56,7 @@ pub fn show(
     }
 
     cell = row.cells[first + column - 1]
-    style = if cell.is_compared { flag_style(row.flag) } else { Style { dim: true } }
+    style = if cell.is_provisional { Style { dim: true } } else { flag_style(row.flag) }
     cuts = cuts_by_row.get_or_insert_by(index, () => shown_cells(row, cell_width, is_rounding))
     ui.label(cuts[first + column - 1], style: style)
   })
@@ -77,7 +77,7 @@ fn columns_within(sheet: Sheet, room: Int) -> Size {
 // Long labels give up some of their room, if that lets every column fit. Short ones get enough for
 // the count of hidden columns, which is above them.
 fn width_of_labels(sheet: Sheet, width: Size, scrolls: Bool) -> Int {
-  widest = sheet.rows.map(row => unicode.display_width(row.label)).max() else 0
+  widest = sheet.rows.map(row => row.indent().size + unicode.display_width(row.label)).max() else 0
   limit = width * 2 / 5
   var wanted = min(widest + 2, limit)
   spare = width - scrollbar_width - sheet.headings.size * min_column_width
@@ -91,51 +91,55 @@ fn width_of_labels(sheet: Sheet, width: Size, scrolls: Bool) -> Int {
   }
 }
 
-// Only the rows in sight are rounded and cut, so the sheet keeps its values as written.
+// Returns a text for each column. Only the rows in sight are rounded and cut, so the sheet keeps
+// its values as written.
 fn shown_cells(row: Row, width: Size, is_rounding: Bool) -> List<Text> {
-  if row.cells is [cell] and cell.before is some(before) {
-    return [shown_change([before, cell.text], width, is_rounding and row.can_round)]
+  numbers: List<Text?> = if is_rounding and row.kind.can_round {
+    rounding.of_row(row.cells.map(cell => copy cell.text), row.compared_values())
+  } else {
+    List.filled(row.cells.size, none)
   }
 
-  cuts = cut_cells(row.cells, width)
-  if not (is_rounding and row.can_round) { return cuts }
-
-  compared = if row.flag == :set_aside { List<Text>() } else { compared_values(row.cells) }
-  numbers = rounding.of_row(row.cells.map(cell => copy cell.text), compared)
-  var cells = row.cells
-  for index, number in numbers {
-    if number is some(text) { cells[index].text = text }
-  }
-
-  rounding.marked(numbers, cut_cells(cells, width - rounding.mark_width), cuts)
+  if not row.kind.is_change { return marked_cuts(row.cells, numbers, width) }
+  [marked_cuts(row.cells, numbers, side_width(row.cells, numbers, width)).join(details.arrow)]
 }
 
-fn compared_values(cells: [Cell]) -> List<Text> {
-  Set.of(cells.filter(cell => cell.is_compared).map(cell => copy cell.text)).keys()
+// Each side of a change gets half of the column, or more if the other needs less.
+fn side_width(sides: [Cell], numbers: [Text?], width: Size) -> Size {
+  widths = List.filled_by(sides.size, index => {
+    number = numbers[index] else return unicode.display_width(sides[index].text)
+    rounding.mark_width + number.size
+  })
+
+  room = width - unicode.display_width(details.arrow)
+  max(max(room / 2, room - min(widths[0], widths[1])), 1)
+}
+
+// Cuts the cells, with any rounded number in place of its value. One that isn't rounded is cut just
+// as it would be with rounding off.
+fn marked_cuts(cells: [Cell], numbers: [Text?], width: Size) -> List<Text> {
+  written = cut_cells(cells, width)
+  if numbers.all(number => number is none) { return written }
+
+  rounded = List.filled_by(cells.size, index => Cell {
+    ..cells[index],
+    text: numbers[index] else cells[index].text,
+  })
+
+  rounding.marked(numbers, cut_cells(rounded, width - rounding.mark_width), written)
 }
 
 fn cut_cells(cells: [Cell], width: Size) -> List<Text> {
-  compared = compared_values(cells)
-  cuts = excerpts.of_values(compared, width)
+  firm = Set.of(cells.filter(cell => not cell.is_provisional).map(cell => copy cell.text)).keys()
+  cuts = excerpts.of_values(firm, width)
 
   // The least and the greatest share just the start that they all do.
-  (least, greatest) = (compared.min(), compared.max())
+  (least, greatest) = (firm.min(), firm.max())
   cells.map(cell => {
-    if compared.find(cell.text) is some(index) { return copy cuts[index] }
+    if firm.find(cell.text) is some(index) { return copy cuts[index] }
     copy excerpts.from_first_fork(
       [cell.text, least else cell.text, greatest else cell.text],
       width,
     )[0]
   })
-}
-
-fn shown_change(sides: [Text], width: Size, is_rounding: Bool) -> Text {
-  numbers: List<Text?> = if is_rounding { rounding.of_row(sides, sides) } else { [none, none] }
-  rounded = List.filled_by(sides.size, index => copy (numbers[index] else sides[index]))
-  widths = rounding.marked(numbers, rounded, sides).map(side => unicode.display_width(side))
-
-  room = width - unicode.display_width(details.arrow)
-  side_width = max(max(room / 2, room - min(widths[0], widths[1])), 1)
-  rounded_cuts = excerpts.of_values(rounded, side_width - rounding.mark_width)
-  rounding.marked(numbers, rounded_cuts, excerpts.of_values(sides, side_width)).join(details.arrow)
 }
