@@ -1,6 +1,5 @@
 // Cuts the texts of a pane to fit, so that different ones never look the same, and equal ones do.
-// A text's *forks* are the places where it first differs from each of the others. A number
-// keeps its exponent, without which it would read as another size.
+// A text's *forks* are the places where it first differs from each of the others.
 import unicode
 import ./names
 import ./values
@@ -15,7 +14,7 @@ pub fn of_paths(paths: [Text], width: Size) -> List<Text> {
   cuts = names.shortened(paths, width)
   if ambiguous(paths, cuts).is_empty() { return cuts }
   spelled = paths.map(path => values.visible(path))
-  numbered(paths, around_forks(spelled, (path, forks) => keeping(path, forks, width)), width)
+  numbered(paths, cut_each(spelled, (path, forks) => cut_around_forks(path, forks, width)), width)
 }
 
 // The last answer of `of_paths`. The view runs several times for each key, and a large state's
@@ -30,49 +29,50 @@ pub fn Labels.are_for(self, paths: [Text], width: Size) -> Bool {
   @width == width and @paths == paths
 }
 
-// The values have been spelled out already.
-pub fn of_values(texts: [Text], width: Size) -> List<Text> {
-  if texts.all(text => unicode.display_width(text) <= width) { return texts }
-
-  cuts = from_first_fork(texts, width)
-  endings = texts.map(text => "…{kept_exponent(text, width)}")
-  hides_fork = any first, cut in cuts {
-    any second, other in cuts {
-      (cut == other
-          or (cut.strip_suffix(endings[first]) is some(start) and other.starts_with(start)))
-        and texts[first] != texts[second]
-    }
+// The values have been spelled out already. Those at the `provisional` positions needn't be told
+// from the others, and take no room from them.
+pub fn of_values(texts: [Text], width: Size, provisional: [Size] = []) -> List<Text> {
+  var distinct = Set<Text>()
+  for index, value in texts {
+    if not provisional.has(index) { distinct.add(value) }
   }
 
-  if not hides_fork { return cuts }
-  numbered(texts, around_forks(texts, (text, forks) => value_keeping(text, forks, width)), width)
+  firm = distinct.keys()
+  cuts = told_apart(firm, width)
+
+  // A value shares with these two just the start that it shares with them all.
+  extremes = [firm.min(), firm.max()].filter_map(value => copy value)
+  texts.map(value => {
+    if firm.find(value) is some(index) { return copy cuts[index] }
+    without_start(value, droppable_start(value, extremes), width).text
+  })
 }
 
-// Long values often differ only near their ends, so this drops their shared start to make room.
-pub fn from_first_fork(texts: [Text], width: Size) -> List<Text> {
-  shared = texts.filter_map(text => {
-    if text == texts[0] { none } else { text.common_prefix(texts[0]).size }
-  })
+// Long values often differ only near their ends, so this first tries dropping their shared start.
+// If that hides a fork, each keeps all of its forks instead.
+fn told_apart(texts: [Text], width: Size) -> List<Text> {
+  if texts.all(value => unicode.display_width(value) <= width) { return texts }
 
-  var dropped = shared.min() else 0
-  for _ in 0..context_chars {
-    if dropped > 0 { dropped = texts[0].first_bytes(dropped - 1).size }
-  }
+  dropped = droppable_start(texts[0], texts)
+  cuts = texts.map(value => without_start(value, dropped, width))
+  if not hides_a_fork(cuts) { return cuts.map(cut => copy cut.text) }
 
-  // Dropping one character for an ellipsis would gain nothing.
-  is_worth_it = dropped > 0 and texts[0][..dropped].char_count() > 1
-  texts.map(text => {
-    exponent = kept_exponent(text, width)
-    if not is_worth_it or unicode.display_width(text) <= width {
-      return cut_before(exponent, text, width)
-    }
+  numbered(
+    texts,
+    cut_each(texts, (value, forks) => cut_value_around_forks(value, forks, width)),
+    width,
+  )
+}
 
-    rest = "…{text[dropped..]}"
+// A value as it's shown, and the same without its exponent.
+data Cut { text: Text, body: Text }
 
-    // If that leaves room, keep more of the start. A character may be two columns wide, or none.
-    if unicode.display_width(rest) < width { return unicode.truncate_start(text, width) }
-    cut_before(exponent, rest, width)
-  })
+// Has `shorten` cut all but a number's exponent, in the room that's left beside that. Without its
+// exponent, a number would read as another size.
+fn cut_value(value: Str, width: Size, shorten: fn(Str, Size) -> Text) -> Cut {
+  exponent = kept_exponent(value, width)
+  body = shorten(value.trim_suffix(exponent), width - exponent.size)
+  Cut { text: body + exponent, body }
 }
 
 // Returns a number's exponent, if it has one that fits beside an ellipsis.
@@ -82,13 +82,57 @@ fn kept_exponent(value: Str, width: Size) -> Str {
   if value.size - start < width { value[start..] } else { "" }
 }
 
-// Cuts the end of a text, but for this much of it.
-fn cut_before(ending: Str, text: Str, width: Size) -> Text {
-  unicode.truncate(text.trim_suffix(ending), width - ending.size) + ending
+// Returns how many bytes of its start a value can lose, and still show where it first differs from
+// any of the others.
+fn droppable_start(value: Str, others: [Text]) -> Size {
+  shared = others.filter_map(other => {
+    if other == value { none } else { other.common_prefix(value).size }
+  })
+
+  var dropped = shared.min() else 0
+  for _ in 0..context_chars {
+    if dropped > 0 { dropped = value.first_bytes(dropped - 1).size }
+  }
+
+  // Dropping one character for an ellipsis would gain nothing.
+  if value[..dropped].char_count() > 1 { dropped } else { 0 }
+}
+
+// Makes a value fit by dropping up to this many bytes of its start, and then its end.
+fn without_start(value: Str, dropped: Size, width: Size) -> Cut {
+  cut_value(value, width, (body, room) => {
+    if dropped == 0 or unicode.display_width(body) <= room { return unicode.truncate(body, room) }
+    rest = "…{body[min(dropped, body.size)..]}"
+
+    // If that leaves room, keep more of the start. A character may be two columns wide, or none.
+    if unicode.display_width(rest) < room { return unicode.truncate_start(body, room) }
+    unicode.truncate(rest, room)
+  })
+}
+
+// These are the cuts of different values.
+fn hides_a_fork(cuts: [Cut]) -> Bool {
+  any first, cut in cuts {
+    any second, other in cuts { first != second and cut.could_be(other) }
+  }
+}
+
+// Nothing in this cut shows that its value isn't the other's. They needn't look the same for that:
+// beside 0.1234, the ellipsis of 0.123… stands just where the two may differ.
+fn Cut.could_be(self, other: Cut) -> Bool {
+  @text == other.text or (@body.strip_suffix("…") is some(shown) and other.text.starts_with(shown))
+}
+
+fn cut_value_around_forks(value: Str, forks: [Size], width: Size) -> Text {
+  cut_value(value, width, (body, room) => {
+    // A fork in an exponent is in sight anyway.
+    in_body = forks.filter(fork => fork < body.size or body.size == value.size)
+    cut_around_forks(body, in_body, room)
+  }).text
 }
 
 // Finds each text's forks, and has `cut` take out what lies between them.
-fn around_forks(texts: [Text], cut: fn(Str, [Size]) -> Text) -> List<Text> {
+fn cut_each(texts: [Text], cut: fn(Str, [Size]) -> Text) -> List<Text> {
   order = List.filled_by(texts.size, index => index).sorted_by(index => texts[index][..])
   sorted: List<Str> = order.map(index => texts[index][..])
   (before, after) = (forks_with_earlier(sorted), forks_with_earlier(sorted.reversed()))
@@ -119,9 +163,9 @@ fn forks_with_earlier(sorted: [Str]) -> List<List<Size>> {
   found
 }
 
-// Splits a text at its forks, and cuts the longest pieces. If there are too many, the last are
-// kept.
-fn keeping(text: Str, take forks: List<Size>, width: Size) -> Text {
+// Splits a text into pieces that each begin at a fork, and shortens the longest, so that every fork
+// stays in sight. If there's no room for them all, the last ones do.
+fn cut_around_forks(text: Str, take forks: List<Size>, width: Size) -> Text {
   if unicode.display_width(text) <= width { return text }
 
   forks.push(0)
@@ -129,39 +173,35 @@ fn keeping(text: Str, take forks: List<Size>, width: Size) -> Text {
   forks.dedup()
 
   // A text that ends at a fork leaves a blank where the other goes on.
-  var widths =
-    List.filled_by(forks.size, index => max(unicode.display_width(piece(text, forks, index)), 1))
-  while widths.size > 1 and total(widths, min_piece_width) > width {
+  var widths = List.filled_by(
+    forks.size,
+    index => max(unicode.display_width(from_fork_to_next(text, forks, index)), 1),
+  )
+  while widths.size > 1 and width_if_capped(widths, min_piece_width) > width {
     forks.remove(1)
     joined = widths.remove(1)
     widths[0] += joined
   }
 
-  var share = width / widths.size
-  while share < width and total(widths, share + 1) <= width { share += 1 }
+  // Short pieces stay whole, and the long ones share the rest equally.
+  var cap = width / widths.size
+  while cap < width and width_if_capped(widths, cap + 1) <= width { cap += 1 }
 
   var cut = ""
   for index, wanted in widths {
-    whole = piece(text, forks, index)
-    if wanted <= share { cut.add(whole) } else { cut.add(without_middle(whole, share)) }
+    piece = from_fork_to_next(text, forks, index)
+    if wanted <= cap { cut.add(piece) } else { cut.add(without_middle(piece, cap)) }
   }
 
   cut
 }
 
-fn value_keeping(value: Str, forks: [Size], width: Size) -> Text {
-  exponent = kept_exponent(value, width)
-  if exponent.is_empty() { return keeping(value, forks, width) }
-
-  digits = value.trim_suffix(exponent)
-  keeping(digits, forks.filter(fork => fork < digits.size), width - exponent.size) + exponent
+fn from_fork_to_next(text: Str, forks: [Size], index: Size) -> Str {
+  text[forks[index]..(forks.get(index + 1) else text.size)]
 }
 
-fn piece(text: Str, starts: [Size], index: Size) -> Str {
-  text[starts[index]..(starts.get(index + 1) else text.size)]
-}
-
-fn total(widths: [Int], share: Int) -> Int { widths.sum(wanted => min(wanted, share)) }
+// How wide the pieces are together, if none may be wider than `cap`.
+fn width_if_capped(widths: [Int], cap: Int) -> Int { widths.sum(wanted => min(wanted, cap)) }
 
 // The start of a piece gets more of the room, since that's what differs.
 fn without_middle(text: Str, width: Int) -> Text {

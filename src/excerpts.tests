@@ -23,6 +23,14 @@ test "values are numbered only if their cuts are the same, and equal ones share 
   expect cuts[0] != cuts[1] and cuts[..2] == cuts[4..]
 }
 
+test "a provisional value is cut where it differs, and doesn't change how the others are" {
+  [ours, theirs, guess] =
+    ["0001", "0002", "1000"].map(end => "0.{"5".repeat(20)}{end}") else panic("there are three")
+  expect of_values([ours, guess, theirs, ours], 8, provisional: [1, 3])
+    == ["…5550001", "…555510…", "…5550002", "…5550001"]
+  expect of_values([ours, theirs], 8) == ["…5550001", "…5550002"]
+}
+
 test "only a number has an exponent, and it's lost only if there's no room for it" {
   (value, cut) = each(
     ("-1.234567890E+308", "-1.23…E+308"),

@@ -130,16 +130,7 @@ fn marked_cuts(cells: [Cell], numbers: [Text?], width: Size) -> List<Text> {
 }
 
 fn cut_cells(cells: [Cell], width: Size) -> List<Text> {
-  firm = Set.of(cells.filter(cell => not cell.is_provisional).map(cell => copy cell.text)).keys()
-  cuts = excerpts.of_values(firm, width)
-
-  // The least and the greatest share just the start that they all do.
-  (least, greatest) = (firm.min(), firm.max())
-  cells.map(cell => {
-    if firm.find(cell.text) is some(index) { return copy cuts[index] }
-    copy excerpts.from_first_fork(
-      [cell.text, least else cell.text, greatest else cell.text],
-      width,
-    )[0]
-  })
+  provisional =
+    List.filled_by(cells.size, index => Size(index)).filter(index => cells[index].is_provisional)
+  excerpts.of_values(cells.map(cell => copy cell.text), width, provisional)
 }
