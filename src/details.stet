@@ -1,4 +1,5 @@
-// What the panes below the lanes say, as rows of text.
+// What the panes below the lanes say, as rows of text. It's all as written, so whatever draws it
+// has to spell out its unseen characters.
 import json
 import ./analysis { Analysis }
 import ./compare { any_differ, any_inputs_differ, are_final }
@@ -57,7 +58,7 @@ pub fn Row.compared_values(self) -> List<Text> {
 pub data Sheet { title: Text, headings: List<Text>, rows: List<Row> }
 
 fn text_row(kind: Kind, label: Str, texts: [Text], flag: Flag = :plain) -> Row {
-  Row { kind, label, cells: texts.map(text => Cell { text: values.visible(text) }), flag }
+  Row { kind, label, cells: texts.map(text => Cell { text }), flag }
 }
 
 // Each machine's last version of a tick, side by side.
@@ -175,7 +176,7 @@ fn compared_row(kind: Kind, records: [Record], tick: Tick, field: Field) -> Row 
   cells = List.filled_by(records.size, index => {
     standing = records[index].standing(tick)
     text = field.values[index] else (if standing == :missing { "" } else { absent })
-    Cell { text: values.visible(text), is_provisional: standing != :final }
+    Cell { text, is_provisional: standing != :final }
   })
 
   prove every index, cell in cells { cell.is_provisional == not is_final(records[index], tick) }
@@ -258,7 +259,7 @@ fn changes(kind: Kind, prefix: Str, earlier: Str, later: Str) -> List<Row> {
   changed.map(field => Row {
     kind,
     label: prefix + field.path,
-    cells: field.values.map(value => Cell { text: values.visible(value else absent) }),
+    cells: field.values.map(value => Cell { text: value else absent }),
   })
 }
 

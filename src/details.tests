@@ -1,6 +1,4 @@
-import json
 import random
-import unicode
 import ./model
 import ./sketches { analyzed, run, with_x }
 
@@ -115,55 +113,6 @@ test "a machine with no run of a tick shows just the inputs that it last confirm
         expect row.cells[index] == Cell { text, is_provisional: true }
       }
     }
-  }
-}
-
-// What a reader can make out of some text in a terminal.
-fn look(text: Str) -> Text {
-  var seen = ""
-  for char in unicode.nfc(text).chars {
-    if unicode.is_default_ignorable(char) { continue }
-    seen.push_char(
-      if char.is_unsafe_to_print() { '?' } else if char.is_space() { ' ' } else { char }
-    )
-  }
-
-  seen
-}
-
-// Pairs of different strings that look alike, from each character of the planes that are in use.
-fn lookalikes() -> List<(Text, Text)> {
-  var pairs = List<(Text, Text)>()
-  for plane in [0, 1, 2, 14] {
-    for offset in 0..0x10000 {
-      char = Char.of(u32(plane * 0x10000 + offset)) else continue
-      (whole, split) = ("a{char}", unicode.nfd("a{char}"))
-      if look(whole) != whole { pairs.push((whole, look(whole))) }
-      if split != whole { pairs.push((whole, split)) }
-    }
-  }
-
-  pairs
-}
-
-test "values and names that differ never look alike, whatever their characters" {
-  pairs = lookalikes()
-  expect pairs.size > 10_000
-  for (first, second) in pairs {
-    states = [first, second].map(text => json.object().put("x", text).put(text, 0).finish())
-    rows = fields(sketches.of_states(states), 0).rows
-    value = try rows.first_where(row => row.label == "x")
-    expect look(value.cells[0].text) != look(value.cells[1].text)
-    expect Set.of(rows.map(row => look(row.label))).size == rows.size
-
-    var machine = Record("m", ["ann"])
-    for text in [first, second] {
-      state = json.object().put("x", text).finish()
-      machine.add_version(0, run(state))
-    }
-
-    sides = corrections(machine, 0).rows[2].cells
-    expect look(sides[0].text) != look(sides[1].text)
   }
 }
 

@@ -108,9 +108,11 @@ fn whole_row(state: App, found: Analysis, width: Size) {
 
 // If a change has to wrap, each side begins a row, so that they line up.
 fn column_rows(row: Row, column: Size, width: Size) -> List<Text> {
-  if not row.kind.is_change { return wrapping.rows(row.cells[column].text, width) }
+  if not row.kind.is_change {
+    return wrapping.rows(values.visible(row.cells[column].text), width)
+  }
 
-  (before, after) = (row.cells[0].text, row.cells[1].text)
+  (before, after) = (values.visible(row.cells[0].text), values.visible(row.cells[1].text))
   rows = wrapping.rows("{before}{details.arrow}{after}", width)
   if rows.size == 1 { return rows }
   wrapping.rows(before, width) + [details.arrow.trim()] + wrapping.rows(after, width)

@@ -1,5 +1,6 @@
 // Cuts the texts of a pane to fit, so that different ones never look the same, and equal ones do.
-// A text's *forks* are the places where it first differs from each of the others.
+// A text's *forks* are the places where it first differs from each of the others. Paths and
+// values both come as written, and their unseen characters are spelled out here.
 import unicode
 import ./names
 import ./values
@@ -29,12 +30,26 @@ pub fn Labels.are_for(self, paths: [Text], width: Size) -> Bool {
   @width == width and @paths == paths
 }
 
-// The values have been spelled out already. Those at the `provisional` positions needn't be told
-// from the others, and take no room from them.
-pub fn of_values(texts: [Text], width: Size, provisional: [Size] = []) -> List<Text> {
+// The values of one row, which may be cut more than once. Those at the `provisional` positions
+// needn't be told from the others, and don't change how those are cut.
+pub type Values { spelled: List<Text>, provisional: List<Size> }
+
+pub fn Values.new(written: [Str], take provisional: List<Size> = []) -> Values {
+  Values { spelled: written.map(value => values.visible(value)), provisional }
+}
+
+// The same row, with each rounded number in place of its value.
+pub fn Values.rounded_to(self, numbers: [Text?]) -> Values {
+  spelled = List.filled_by(numbers.size, index => copy (numbers[index] else @spelled[index]))
+  Values { spelled, provisional: @provisional }
+}
+
+pub fn Values.full_width(self, index: Size) -> Int { unicode.display_width(@spelled[index]) }
+
+pub fn Values.cut(self, width: Size) -> List<Text> {
   var distinct = Set<Text>()
-  for index, value in texts {
-    if not provisional.has(index) { distinct.add(value) }
+  for index, value in @spelled {
+    if not @provisional.has(index) { distinct.add(value) }
   }
 
   firm = distinct.keys()
@@ -42,7 +57,7 @@ pub fn of_values(texts: [Text], width: Size, provisional: [Size] = []) -> List<T
 
   // A value shares with these two just the start that it shares with them all.
   extremes = [firm.min(), firm.max()].filter_map(value => copy value)
-  texts.map(value => {
+  @spelled.map(value => {
     if firm.find(value) is some(index) { return copy cuts[index] }
     without_start(value, droppable_start(value, extremes), width).text
   })

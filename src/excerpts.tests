@@ -1,3 +1,7 @@
+fn of_values(texts: [Text], width: Size, provisional: [Size] = []) -> List<Text> {
+  Values(texts.map(text => text[..]), provisional).cut(width)
+}
+
 test "a value that's too long is cut so that its difference shows" {
   texts: List<Text> = ["0.30000000000000004", "0.30000000000000007"]
   expect of_values(texts, 8) == ["…0000004", "…0000007"] and of_values(texts, 19) == texts

@@ -2,8 +2,8 @@
 import unicode
 import extra/term_ui as ui
 import extra/tui { Style }
-import ./details { Cell, Flag, Row, Sheet }
-import ./excerpts { Labels }
+import ./details { Flag, Row, Sheet }
+import ./excerpts { Labels, Values }
 import ./names
 import ./rounding
 
@@ -100,37 +100,32 @@ fn shown_cells(row: Row, width: Size, is_rounding: Bool) -> List<Text> {
     List.filled(row.cells.size, none)
   }
 
-  if not row.kind.is_change { return marked_cuts(row.cells, numbers, width) }
-  [marked_cuts(row.cells, numbers, side_width(row.cells, numbers, width)).join(details.arrow)]
+  provisional = List
+    .filled_by(row.cells.size, index => Size(index))
+    .filter(index => row.cells[index].is_provisional)
+  written = Values(row.cells.map(cell => cell.text[..]), provisional)
+  if not row.kind.is_change { return marked_cuts(written, numbers, width) }
+  [marked_cuts(written, numbers, side_width(written, numbers, width)).join(details.arrow)]
 }
 
 // Each side of a change gets half of the column, or more if the other needs less.
-fn side_width(sides: [Cell], numbers: [Text?], width: Size) -> Size {
-  widths = List.filled_by(sides.size, index => {
-    number = numbers[index] else return unicode.display_width(sides[index].text)
-    rounding.mark_width + number.size
+fn side_width(sides: Values, numbers: [Text?], width: Size) -> Size {
+  widths = [0, 1].map(side => {
+    if numbers[side] is some(number) {
+      rounding.mark_width + number.size
+    } else {
+      sides.full_width(side)
+    }
   })
 
   room = width - unicode.display_width(details.arrow)
   max(max(room / 2, room - min(widths[0], widths[1])), 1)
 }
 
-// Cuts the cells, with any rounded number in place of its value. One that isn't rounded is cut just
-// as it would be with rounding off.
-fn marked_cuts(cells: [Cell], numbers: [Text?], width: Size) -> List<Text> {
-  written = cut_cells(cells, width)
-  if numbers.all(number => number is none) { return written }
-
-  rounded = List.filled_by(cells.size, index => Cell {
-    ..cells[index],
-    text: numbers[index] else cells[index].text,
-  })
-
-  rounding.marked(numbers, cut_cells(rounded, width - rounding.mark_width), written)
-}
-
-fn cut_cells(cells: [Cell], width: Size) -> List<Text> {
-  provisional =
-    List.filled_by(cells.size, index => Size(index)).filter(index => cells[index].is_provisional)
-  excerpts.of_values(cells.map(cell => copy cell.text), width, provisional)
+// Cuts a row's values, with any rounded number in place of its value. One that isn't rounded is cut
+// just as it would be with rounding off.
+fn marked_cuts(written: Values, numbers: [Text?], width: Size) -> List<Text> {
+  cuts = written.cut(width)
+  if numbers.all(number => number is none) { return cuts }
+  rounding.marked(numbers, written.rounded_to(numbers).cut(width - rounding.mark_width), cuts)
 }
