@@ -1,12 +1,78 @@
 # Multiplayer Divergence Viewer
 
-Compares several machines' records of one match, tick by tick. It looks past the guesses that
-rollback netcode corrects, and opens at the first lasting difference, with the fields that it began
-in and those that it later spread to.
+This terminal program helps a game developer find out why players finished the same match with
+different results. Their games guess at late inputs, and redo recent ticks (steps of play) when the
+real inputs arrive, so many brief disagreements are normal. The viewer compares each machine's record
+of the match, and looks past those. It opens at the first lasting difference, says whether the inputs
+or the simulation are to blame, and lists the fields that the difference began in and spread to.
+
+The comparison is proved, while reading the files and drawing the screen are only tested.
+[The last section](#whats-proved-and-whats-tested) says exactly what that covers.
+
+## Running it
+Build the viewer, and give it one record for each machine:
 
     stet build
-    tmp/main examples/ann.jsonl examples/bo.jsonl    # one file for each machine
-    tmp/main --demo                                  # the match below
+    tmp/main examples/ann.jsonl examples/bo.jsonl
+
+On a terminal of 80 by 24, it shows this screen:
+
+```
+Worlds parted at tick 2: same inputs, different results
+Machines: ann-pc ≠ bo-mac
+Began in ball.x; later spread to 1 field
+────────────────────────────────────────────────────────────────────────────────
+ match      ==RR
+ tick       ╷0
+ verdict    = = R R
+▸ann-pc     ● ● A A
+   redo 1     ▲
+ bo-mac     ● ● B B
+   redo 1
+────────────────────────────────────────────────────────────────────────────────
+Tick 2: same inputs, different results              Fields  Corrections  Spread
+            ann-pc                          bo-mac
+  (version) final, line 6                   final, line 4
+» ball.x    0.3                             0.30000000000000004
+  input ann "run"                           "run"
+  input bo  "idle"                          "idle"
+  score     0                               0
+
+
+
+
+←→ tick  d divergence  s spread  m machine 1/2  Tab pane  ? help  q quit
+```
+
+On tick 1, ann-pc guessed an input wrongly and redid the tick (`▲`), so the machines still agree
+there (`=`). On tick 2 they had the same inputs but got different results (`R`), because `ball.x`
+differs in its last digits. Press `s` to go to tick 3, where the difference reaches `score`. Press
+`?` for help, and `q` to quit.
+
+## Writing a record
+Have your game write a record on each machine. A record has one JSON object on each line, in the
+order that things happened there. This is how examples/ann.jsonl begins:
+
+```
+{"machine":"ann-pc","players":["ann","bo"]}
+{"tick":0,"confirmed":{"ann":"run"},"guessed":{"bo":"idle"},"state":{"ball":{"x":0.1},"score":0}}
+{"tick":0,"confirmed":{"bo":"idle"}}
+{"tick":1,"confirmed":{"ann":"run"},"guessed":{"bo":"idle"},"state":{"ball":{"x":0.1},"score":0}}
+{"tick":1,"confirmed":{"ann":"run","bo":"kick"},"state":{"ball":{"x":0.2},"score":0}}
+```
+
+- The first line names the machine and every player of the match.
+- Write a line with a `state` each time the game runs or redoes a tick. The state is the object that
+  the tick ended with. Each player's input is under `confirmed` or `guessed`, and may be any JSON
+  value, such as `null` for a player who has left.
+- A line with no `state` confirms inputs that came late, so a right guess needs no redo.
+- Running a tick rolls back all later ones, so record their redos too.
+- Numbers are compared as written, so `1` isn't `1.0`. Print floats the same way everywhere, with
+  all of their digits, and put NaN and the infinities in quotes. The order of members doesn't matter.
+
+## Reading the screen
+The screen has a summary at the top, a lane for each machine in the middle, and one of three panes at
+the bottom. `tmp/main --demo` opens a longer match of three machines, whose screen begins like this:
 
 ```
 Worlds parted at tick 137: same inputs, different results
@@ -30,7 +96,10 @@ Tick 137: same inputs, different results            Fields  Corrections  Spread
 » karts.ann.speed    139               140               139                   ┃
 ```
 
-## Reading the screen
+A machine's last run of a tick is *final* if it used every player's confirmed input and wasn't rolled
+back. Only final runs are compared.
+
+### The summary
 Two machines part once, at their first lasting difference. The opening tick, the headline and the
 spread go by the first pair to do so. If others part later, a line that begins "Later" gives the
 next such tick, with its pairs and their causes, and counts the rest. `D` goes to each in turn.
@@ -45,6 +114,7 @@ Otherwise, after a guess that was never redone, a pair only "may have parted". U
 line such as "The guess was at tick 1, by b (for q)" gives the earliest guess that counts, each
 machine that was left on one there, and the players whose inputs it had wrong or unconfirmed.
 
+### The lanes
 The viewer opens with the first machine chosen. But if that would hide the lane or the column of the
 first machine to part from an earlier one on the opening tick, that one is chosen instead.
 
@@ -56,7 +126,8 @@ first machine to part from an earlier one on the opening tick, that one is chose
 | A machine | `●` final and confirmed, `?` an input was never confirmed, `!` a wrong guess was never redone, `<` rolled back and never redone, `░` missing. In a difference, machines with the same letter agree with each other |
 | Its corrections | `▲` the redo changed the state, `·` it didn't. A digit counts redos that there's no room to stack, and `+` is more than nine |
 
-Below the lanes, Fields sets the machines' values side by side: `≠` marks a row that differs, and
+### The panes
+Fields sets the machines' values side by side: `≠` marks a row that differs, and
 `»` a field that the divergence reaches on this tick. A machine with no run of the tick shows the
 inputs that it confirmed there, which never flag a row.
 
@@ -66,15 +137,19 @@ Under "confirmed inputs" are the parts that differ from the last run's. Inputs a
 if they were a state with a member for each player. Spread has the fields in the order that they were
 reached.
 
+### Long or unseen text
 A character that can't be seen by itself, such as a no-break space or a combining accent, is spelled
-out as `\u00a0`. A path or a value that's too long keeps the parts that tell it from the others, with
-`…` for the rest. Any that would still look the same are numbered `#1`, `#2` and so on. A number
+out as `\u00a0`. Text that's too long is cut, with `…` for what's left out. A path keeps the parts
+that tell it from the pane's other paths, and a compared value keeps those that tell it from the
+other compared values of its row. Any of these that would still look the same are numbered `#1`, `#2`
+and so on. A value from a run that isn't final has no such promise (see [Limits](#limits)). A number
 keeps its whole exponent, as in `5.551115123…e-17`, unless its cell has no room both for that and to
 tell it from the others.
 
 `Enter` opens "In full", which has every character of a row's path and values. A space there is drawn
 as `␣` if it's next to another or at either end of a line, and a real `␣` is spelled out as `\u2423`.
 
+### The keys
 | Key | Action |
 |-|-|
 | `←` `→` or `h` `l`, `[` `]`, `Home` `End` | Move by a tick, by a screen, or to either end |
@@ -127,37 +202,19 @@ A line of the summary that begins "Set aside" names the patterns. It counts thos
 in any version in any record, which `X` marks, and says if only inputs were compared. The all-clear
 becomes "No divergence outside the fields set aside".
 
-## Writing a record
-A record has one JSON object on each line, in the order that things happened on that machine.
-
-```
-{"machine":"ann-pc","players":["ann","bo"]}
-{"tick":0,"confirmed":{"ann":"run"},"guessed":{"bo":"idle"},"state":{"ball":{"x":0.1},"score":0}}
-{"tick":0,"confirmed":{"bo":"idle"}}
-{"tick":1,"confirmed":{"ann":"run"},"guessed":{"bo":"idle"},"state":{"ball":{"x":0.1},"score":0}}
-{"tick":1,"confirmed":{"ann":"run","bo":"kick"},"state":{"ball":{"x":0.2},"score":0}}
-```
-
-- The first line names the machine and every player of the match.
-- Write a line with a `state` each time the game runs or redoes a tick. The state is the object that
-  the tick ended with. Each player's input is under `confirmed` or `guessed`, and may be any JSON
-  value, such as `null` for a player who has left.
-- A line with no `state` confirms inputs that came late, so a right guess needs no redo.
-- Running a tick rolls back all later ones, so record their redos too.
-- Numbers are compared as written, so `1` isn't `1.0`. Print floats the same way everywhere, with
-  all of their digits, and put NaN and the infinities in quotes. The order of members doesn't matter.
-
-Records are held in memory. An hour at 60 ticks a second, from four machines with 100 fields
-(1.8 GB of records), took 18 seconds and 4.7 GB to open on four cores. Twenty minutes (300 MB) took
-4 seconds and 0.8 GB to open with three patterns. A change of patterns then took 5 to 7 seconds and
-1.5 GB, since it runs on one core and works on a copy of the records.
-
 ## Limits
 - A cause is sought only since the pair last agreed, even if they agreed only because of a pattern.
 - A reset after the match heals a difference, and a rematch is read as redos, so a record should end
   with its match.
 - The spread can include the effects of a guess that was never redone.
+- Two long inputs on a tick that isn't final can be cut alike in Fields, even where the summary says
+  that they differed. `Enter` shows them whole.
 - Dozens of machines are slow to open, and tens of thousands of fields slow the keys.
+
+Records are held in memory. An hour at 60 ticks a second, from four machines with 100 fields
+(1.8 GB of records), took 18 seconds and 4.7 GB to open on four cores. Twenty minutes (300 MB) took
+4 seconds and 0.8 GB to open with three patterns. A change of patterns then took 5 to 7 seconds and
+1.5 GB, since it runs on one core and works on a copy of the records.
 
 ## What's proved, and what's tested
 The proofs cover the steps between reading the records and drawing the screen. They don't rule out a
@@ -167,10 +224,10 @@ panic. These jobs, which several of the rules rely on, are only tested:
 - Reading a pattern, and deciding which fields it covers.
 - Drawing the answers, cutting them to fit, and showing the new ones after a change of patterns.
 
-Proved, for any records and patterns:
+These rules are proved, for any records and patterns:
 - **Which version counts.** Only a machine's last run of a tick is compared. It counts just when it
-  used every player's last confirmed input, and no earlier tick was run after it. Below, such a run
-  is called *final*. An input is confirmed only if a line lists it as confirmed.
+  used every player's last confirmed input, and no earlier tick was run after it. That's what makes it
+  final. An input is confirmed only if a line lists it as confirmed.
 - **What's set aside.** Two final states count as equal just when they match in every field that no
   pattern covers, whatever the patterns' order or history. With no patterns, they have to match as a
   whole. Patterns change no input, and don't change which run is final.
@@ -220,16 +277,19 @@ Proved, for any records and patterns:
   handed over as rounded. Handing over the right cells is only tested, as are the rounded digits,
   which rows are rounded, and which values count as long numbers or as compared.
 
-Checked at run time: that each version has one input for every player, and that a stored state is
-JSON.
+Two things are checked at run time: that each version has one input for every player, and that a
+stored state is JSON.
 
-Only tested, besides what's named above: refusing bad files, the corrections, the layout, the keys,
-which machine is chosen at first, that rounding changes nothing above the panes, that cut paths and
-values still look different, that cut numbers keep their exponents, and that "In full" can be read
-back exactly. Random matches of up to six machines, with and without patterns, and with all or only
-some of their states, are checked against a plain model (src/model.tests), from the text of their
-records to the screen. A small rollback game with planted bugs tests the analysis from end to end.
+Everything else is only tested. That includes refusing bad files, the corrections, the layout, the
+keys, and which machine is chosen at first. It's also only tested that rounding changes nothing above
+the panes, that cut paths and compared values still look different, that cut numbers keep their
+exponents, and that "In full" can be read back exactly.
 
-Not promised: that a sound game never shows a difference. If a record stops while a redo is still
-due, a later tick whose own inputs were confirmed can be marked `R`, under the headline "Worlds may
-have parted". Records can't tell a redo that was forgotten from one that was still due.
+Random matches of up to six machines, with and without patterns, and with all or only some of their
+states, are checked against a plain model (src/model.tests), from the text of their records to the
+screen. A small rollback game with planted bugs tests the analysis from end to end. To run the checks,
+use `stet prove` and `stet test --scripts`.
+
+The viewer doesn't promise that a sound game never shows a difference. If a record stops while a redo
+is still due, a later tick whose own inputs were confirmed can be marked `R`, under the headline
+"Worlds may have parted". Records can't tell a redo that was forgotten from one that was still due.

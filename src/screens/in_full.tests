@@ -9,6 +9,16 @@ test "Enter shows long values in full" {
   expect after("j\r", sketches.of_states(states)).screen.contains("1{"a".repeat(50)}z")
 }
 
+test "Enter shows whole the inputs that differed on a tick that isn't final" {
+  inputs = ["true", "false"].map(up => `{"down":false,"fire":false,"left":false,"up":` + "{up}}")
+  var records = sketches.lettered(["-0", "-1"])
+  for index, input in inputs { records[index].confirm(0, 0, input) }
+
+  found = sketches.analyze(records)
+  expect after("", found).screen.contains("The inputs differed at tick 0 (for p)")
+  expect box_rows(after("hj\r", found).screen) == ["input p", "a", inputs[0], "b", inputs[1]]
+}
+
 // Returns the box that Enter opens on x, which has these strings on a and b.
 fn in_full(a: Str, b: Str) -> List<Text> {
   records = sketches.pair([run(with_x(json.quote(a)))], [run(with_x(json.quote(b)))])
