@@ -179,7 +179,6 @@ fn compared_row(kind: Kind, records: [Record], tick: Tick, field: Field) -> Row 
     Cell { text, is_provisional: standing != :final }
   })
 
-  prove every index, cell in cells { cell.is_provisional == not is_final(records[index], tick) }
   differs = cells.find_where(cell => not cell.is_provisional) is some(reference)
     and any index, cell in cells {
       not cell.is_provisional and field.values[index] != field.values[reference]

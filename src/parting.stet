@@ -316,11 +316,14 @@ fn parted_pairs(records: [Record]) -> List<PartedPair> {
 
   var parted = List<PartedPair>()
   for first in 0..records.size {
-    // The pairs so far are right, and include all of those that begin with an earlier machine.
+    // The pairs so far are right.
     invariant every one in parted { is_right(one.pair, records, one.tick) }
+
+    // They include all of those that begin with an earlier machine.
     invariant every done in 0..first { lists_partners(parted, records, done, records.size) }
 
     for second in first + 1..records.size {
+      // Both of those still hold.
       invariant every one in parted { is_right(one.pair, records, one.tick) }
       invariant every done in 0..first { lists_partners(parted, records, done, records.size) }
 
